@@ -1,0 +1,51 @@
+import random
+
+fn raw(samples: [i16]) -> List<u8> {
+  var bytes = List<u8>()
+  for sample in samples { bytes.put_le16(u16.wrap(sample)) }
+  bytes
+}
+
+fn decoded(samples: [i16], rate: Rate, channels: Channels) -> List<F32> {
+  var decoder = Decoder(Format { rate, channels })
+  decoder.decode(raw(samples))
+}
+
+// Cuts each frame into `sample_rate` slivers, and takes the mean of every `rate` of those.
+fn plain_sample(samples: [i16], format: Format, index: Int) -> F64 {
+  var total = 0
+  for sliver in index * format.rate..(index + 1) * format.rate {
+    for channel in 0..format.channels {
+      total += samples[sliver / sample_rate * format.channels + channel]
+    }
+  }
+
+  F64(total) / F64(format.rate * format.channels) / 32_768.0
+}
+
+test "each sample is the mean of the input over its time" {
+  format = Format { rate: each(8000, 11_025, 44_100, 48_000), channels: each(1, 2, 6) }
+  var rng = random.new(1), samples = List<i16>()
+  for _ in 0..40 * format.channels { samples.push(i16.wrap(rng.next())) }
+
+  result = decoded(samples, format.rate, format.channels)
+  expect result.size == 40 * 8000 / format.rate
+  for i, sample in result {
+    expect (F64(sample) - plain_sample(samples, format, i)).abs() < 1e-6
+  }
+}
+
+test "a full second gives 8,000 samples, even at the limits" {
+  (rate, channels) = each((8000, 1), (44_100, 2), (384_000, 8))
+  result = decoded(List.filled(rate * channels, i16(-32_768)), rate, channels)
+  expect result.size == 8000
+  expect result.all(sample => (sample + 1.0).abs() < 1e-6)
+}
+
+test "a short piece isn't affected by the one before it" {
+  var decoder = Decoder(Format { rate: 16_000, channels: 1 })
+  _ = decoder.decode(raw([900, 900, 900, 900, 900, 900]))
+  expect decoder.decode(raw([0, 0, 0])) == [0.0]
+}
+
+expect decoded([], 48_000, 2).is_empty()

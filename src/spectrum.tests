@@ -1,0 +1,42 @@
+import random
+
+// The Fourier transform as it's defined, for one band of one window.
+fn plain_energy(window: [F32], band: Int) -> F64 {
+  var energy = 0.0
+  for bin in band_edges[band]..band_edges[band + 1] {
+    var re = 0.0, im = 0.0
+    for i, sample in window {
+      tapered = F64(sample) * (pi * (F64(i) + 0.5) / 1024.0).sin()
+      angle = tau * F64(bin * i) / 1024.0
+      re += tapered * angle.cos()
+      im -= tapered * angle.sin()
+    }
+
+    energy += re * re + im * im
+  }
+
+  energy
+}
+
+test "every lane agrees with the definition of the transform" {
+  var rng = random.new(1), samples = List<F32>()
+  for _ in 0..batch_samples { samples.push(F32(rng.float() - 0.5)) }
+
+  for lane, bands in measure_batch(samples) {
+    for band, energy in bands {
+      expected = plain_energy(samples[lane * 512..lane * 512 + 1024], band)
+      expect (F64(energy) - expected).abs() < expected * 1e-4
+    }
+  }
+}
+
+test "a tone lands in its band" {
+  (hz, band) = each((260.0, 0), (1000.0, 18), (2900.0, 32))
+  tone = List.filled_by(batch_samples, i => F32((tau * hz * F64(i) / 8000.0).sin()))
+  bands = measure_batch(tone)[0]
+  expect bands.find_max_by(energy => energy) == band
+}
+
+test "no band is empty" {
+  for band in 0..band_count { expect band_edges[band + 1] - band_edges[band] >= 2 }
+}

@@ -1,0 +1,157 @@
+// Finds the sound that two episodes share.
+//
+// Picture a grid with one episode's moments down its side, and the other's along its top. Shared
+// sound is a long run of agreement on one of its diagonals. Vector code searches the whole grid for
+// blocks that agree, and each of those is then followed along its diagonal, a moment at a time.
+import ./distance { Block, block_size }
+import ./fingerprint { Fingerprint, blank, moment_ticks }
+import ./span { Span }
+
+// Where the same sound is in each of the two episodes
+pub data Shared { first: Span, second: Span }
+
+// A run has to average fewer differing bits than this. Unrelated sound averages 16, and the same
+// music under different dialogue averages 8 or more.
+const max_bits = 7
+
+// A run is also held to this many bits more than its own best quarter. That cuts off the part of a
+// theme that one episode talks over.
+const tolerance_bits = 4
+
+// A run ends once it falls this far below its best score, which takes half a second of different
+// sound, or two seconds of silence.
+const max_setback = 64
+const blank_score = -2
+const unrelated_bits = 16
+
+// Chance agreement doesn't last for this many moments, which is about 3 seconds. A run that's this
+// long has two whole blocks in it.
+const min_run = 3 * block_size
+
+// A run can overshoot by chance, so this many ticks are taken off each end.
+const margin = 3
+
+// Neighboring moments hear much of the same sound, so a run has weaker echoes on the diagonals that
+// are up to this far from its own.
+const echo_reach = 3
+
+// A part of a diagonal that agrees on the whole, though perhaps not throughout
+type Stretch { shift: Int, span: Span, score: Int }
+
+pub fn find_shared(first: [Fingerprint], second: [Fingerprint]) -> List<Shared> {
+  stretches = find_stretches(first, second).sorted_by(stretch => stretch.shift)
+
+  var shared = List<Shared>()
+  for stretch in stretches {
+    if stretch.is_echo(stretches) { continue }
+    Diagonal { first, second, shift: stretch.shift }.add_runs(stretch.span, edit shared)
+  }
+
+  shared
+}
+
+fn Stretch.is_echo(self, by_shift: [Stretch]) -> Bool {
+  low = by_shift.partition_point(other => other.shift < @shift - echo_reach)
+  high = by_shift.partition_point(other => other.shift <= @shift + echo_reach)
+  by_shift[low..high].any(
+    other => other.span.overlaps(@span) and (other.score, other.shift) > (@score, @shift)
+  )
+}
+
+fn find_stretches(first: [Fingerprint], second: [Fingerprint]) -> List<Stretch> {
+  var stretches = List<Stretch>()
+  var distances = List.filled(distance.position_count(second.size), u16(0))
+
+  // For each diagonal, how far into `first` it has been followed.
+  var followed = List.filled(first.size + second.size, 0)
+
+  for start in 0..distance.position_count(first.size) by block_size {
+    var block: Block = [blank; block_size]
+    block.copy_from(first[start..start + block_size])
+
+    // Silence agrees with any other silence, so only a block's sound earns it an allowance.
+    sounding = block.count(moment => moment != blank)
+    if sounding < block_size / 2 { continue }
+
+    distance.measure(block, second, edit distances)
+    for at in distance.find_close(distances, u16(sounding * max_bits)) {
+      diagonal = Diagonal { first, second, shift: at - start }
+      edit followed_to = followed[first.size + diagonal.shift]
+      if start < followed_to { continue }
+
+      back = diagonal.reach(start - 1, -1, start - max(followed_to, -diagonal.shift))
+      ahead = diagonal.reach(start, 1, min(first.size - start, second.size - at))
+      followed_to = start + ahead.size
+      if back.size + ahead.size >= min_run {
+        span = Span { start: start - back.size, end: followed_to }
+        stretches.push(Stretch { shift: diagonal.shift, span, score: back.score + ahead.score })
+      }
+    }
+  }
+
+  stretches
+}
+
+// Pairs each moment of `first` with the one of `second` that's `shift` later. Positions on a
+// diagonal are those of `first`.
+type Diagonal { first: [Fingerprint], second: [Fingerprint], shift: Int }
+
+// Is none where both moments are blank, which is no evidence that they're the same.
+fn Diagonal.bits(self, at: Int) -> Int? {
+  (a, b) = (@first[at], @second[at + @shift])
+  if a == blank and b == blank { return none }
+  if a == blank or b == blank { unrelated_bits } else { distance.between(a, b) }
+}
+
+fn Diagonal.score(self, at: Int, allowed_bits: Int) -> Int {
+  @bits(at).map(bits => allowed_bits - bits) else blank_score
+}
+
+type Reach { size: Size, score: Int }
+
+// Walks at most `room` moments in one direction, and returns how far it's best to go.
+fn Diagonal.reach(self, from: Int, direction: Int, room: Int) -> Reach {
+  var score = 0, best = Reach { size: 0, score: 0 }
+  for step in 0..room {
+    score += @score(from + step * direction, max_bits)
+    if score > best.score { best = Reach { size: step + 1, score } }
+    if score < best.score - max_setback { break }
+  }
+
+  best
+}
+
+// Adds the parts of a stretch that also meet its own, stricter standard.
+fn Diagonal.add_runs(self, stretch: Span, edit shared: List<Shared>) {
+  allowed_bits = min(@best_quarter_bits(stretch) + tolerance_bits, max_bits)
+
+  var start = stretch.start, end = stretch.start, score = 0, best = 0
+  for at in stretch.start..stretch.end {
+    score += @score(at, allowed_bits)
+    if score > best { (best, end) = (score, at + 1) }
+    if score <= 0 or score < best - max_setback or at + 1 == stretch.end {
+      if end - start >= min_run { shared.push(@shared_sound(start, end)) }
+      (start, end, score, best) = (at + 1, at + 1, 0, 0)
+    }
+  }
+}
+
+// The distance that a quarter of the sounding moments are within
+fn Diagonal.best_quarter_bits(self, stretch: Span) -> Int {
+  var counts = [0; 33]
+  for at in stretch.start..stretch.end {
+    if @bits(at) is some(bits) { counts[bits] += 1 }
+  }
+
+  total = counts.sum()
+  var limit = 0
+  while 4 * counts[..limit + 1].sum() < total { limit += 1 }
+  limit
+}
+
+// A moment can agree when only the edge of its sound is shared, as happens next to a quiet scene.
+// So all that's certain is from the end of a run's first moment to the start of its last.
+fn Diagonal.shared_sound(self, start: Int, end: Int) -> Shared {
+  first = Span { start: start + moment_ticks + margin, end: end - 1 - margin }
+  Shared { first, second: Span { start: first.start + @shift, end: first.end + @shift } }
+}

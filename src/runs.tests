@@ -1,0 +1,99 @@
+import ./prints { damaged, material }
+import ./sounds
+
+// What a run of this many moments should give, once its ends are trimmed.
+fn expected(first: Int, second: Int, size: Int) -> Shared {
+  Shared {
+    first: Span { start: first + 14, end: first + size - 4 },
+    second: Span { start: second + 14, end: second + size - 4 },
+  }
+}
+
+fn blanks(size: Int) -> List<Fingerprint> { List.filled(size, blank) }
+
+test "a run is found wherever it is" (before: (u8, u8), after: (u8, u8), extra: u8, bits: u8) {
+  theme = material(1, 48 + Int(extra))
+
+  // The stories differ in every bit beside the theme, so that its edges are beyond doubt.
+  (head, tail) = (material(2, 256), material(3, 256))
+  first = head[256 - Int(before.0)..] + theme + tail[..after.0]
+  second = damaged(head[256 - Int(before.1)..], 32)
+    + damaged(theme, bits % 7)
+    + damaged(tail[..after.1], 32)
+
+  expect find_shared(first, second) == [expected(before.0, before.1, theme.size)]
+}
+
+test "unrelated, empty and silent episodes share nothing" {
+  expect find_shared(material(1, 1000), material(2, 1000)).is_empty()
+  expect find_shared([], material(2, 100)).is_empty()
+  expect find_shared(material(2, 100), []).is_empty()
+  expect find_shared(blanks(500), blanks(500)).is_empty()
+}
+
+test "a run that's too short or too rough isn't a match" {
+  expect find_shared(material(1, 47), material(1, 47)).is_empty()
+  expect find_shared(material(1, 500), damaged(material(1, 500), 7)).is_empty()
+}
+
+test "a second of story between two shared parts splits them" {
+  (a, b) = (material(1, 100), material(2, 100))
+  expect find_shared(a + material(3, 16) + b, a + material(4, 16) + b)
+    == [expected(0, 0, 100), expected(116, 116, 100)]
+}
+
+test "a pause in a theme is bridged, but not a silent scene, and silence isn't added to its ends" {
+  (a, b) = (material(1, 100), material(2, 100))
+  paused = blanks(50) + a + blanks(30) + b + blanks(50)
+  expect find_shared(paused, paused) == [expected(50, 50, 230)]
+
+  parted = a + blanks(40) + b
+  expect find_shared(parted, parted) == [expected(0, 0, 100), expected(140, 140, 100)]
+}
+
+test "the part of a theme that agrees less well is cut off" {
+  theme = material(1, 300)
+  expect find_shared(theme, damaged(theme[..100], 6) + theme[100..]) == [expected(100, 100, 200)]
+}
+
+test "sound that's played twice is found twice" {
+  theme = material(1, 64)
+  expect find_shared(theme, theme + material(2, 30) + theme)
+    == [expected(0, 0, 64), expected(0, 94, 64)]
+}
+
+fn listen(samples: [F32]) -> List<Fingerprint> {
+  var fingerprinter = fingerprint.Fingerprinter()
+  fingerprinter.add(samples)
+  fingerprinter.finish()
+}
+
+// A tick is 512 samples, and a second is 8,000.
+fn is_just_inside(found: Span, start: Int, end: Int) -> Bool {
+  start <= found.start * 512 <= start + 12_000 and end - 12_000 <= found.end * 512 <= end
+}
+
+test "a match stays inside the music, whatever is beside it" (seed: u16, offset: u16, quiet: Bool) {
+  theme = sounds.music(seed, 8)
+  (a, b) = if quiet {
+    (sounds.silence(3), sounds.silence(3))
+  } else {
+    (sounds.speech(seed + 100_000, 3), sounds.speech(seed + 200_000, 3))
+  }
+
+  start = 8000 + offset % 8000
+  found =
+    find_shared(listen(a[..8000] + theme + a[8000..]), listen(b[..start] + theme + b[start..]))
+  expect found.any(
+    it => is_just_inside(it.first, 8000, 72_000)
+      and is_just_inside(it.second, start, start + 64_000)
+  )
+  expect found.all(it => 8000 <= it.first.start * 512 and it.first.end * 512 <= 72_000)
+}
+
+test "dialogue over the start of a theme isn't matched" {
+  theme = sounds.music(each(1..4), 20)
+  talk = sounds.mix(theme[..64_000], sounds.speech(9, 8).map(sample => 3.0 * sample))
+  [found] = find_shared(listen(theme), listen(talk + theme[64_000..])) else panic("one match")
+  expect is_just_inside(found.second, 60_000, 160_000)
+}

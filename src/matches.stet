@@ -1,0 +1,63 @@
+// What one episode has in common with the others, and where in the episodes that is.
+import ./runs { Shared }
+import ./span { Span }
+
+pub type Kind = intro | credits
+
+// Episodes are known by their positions in the season.
+pub data Match {
+  other: Size,
+  here: Span,
+  there: Span,
+  kind: Kind?,  // Is none unless the sound has the same part to play in both episodes.
+}
+
+pub fn is_in_opening(span: Span, episode_ticks: Size) -> Bool { 5 * span.start < 2 * episode_ticks }
+
+fn is_in_closing(span: Span, episode_ticks: Size) -> Bool { 4 * span.end > 3 * episode_ticks }
+
+// Sound in the middle of an episode, or that spans the middle, is taken to be part of the story.
+table kind_at(is_in_opening: Bool, is_in_closing: Bool) -> Kind? {
+  true  | false => :intro
+  false | true  => :credits
+  _     | _     => none
+}
+
+fn kind_of(span: Span, episode_ticks: Size) -> Kind? {
+  kind_at(is_in_opening(span, episode_ticks), is_in_closing(span, episode_ticks))
+}
+
+// All that two episodes share
+pub data Pair { first: Size, second: Size, shared: List<Shared> } where first < second
+
+// Returns each episode's matches. `lengths` has each episode's length in ticks.
+pub fn by_episode(pairs: [Pair], lengths: [Size]) -> List<List<Match>> {
+  var matches = List.filled(lengths.size, List<Match>())
+  for pair in pairs {
+    for shared in pair.shared {
+      // A cliffhanger that's replayed at the start of later episodes is neither intro nor credits.
+      first_kind = kind_of(shared.first, lengths[pair.first])
+      kind = if first_kind == kind_of(shared.second, lengths[pair.second]) {
+        first_kind
+      } else {
+        none
+      }
+
+      matches[pair.first].push(Match {
+        other: pair.second,
+        here: shared.first,
+        there: shared.second,
+        kind,
+      })
+
+      matches[pair.second].push(Match {
+        other: pair.first,
+        here: shared.second,
+        there: shared.first,
+        kind,
+      })
+    }
+  }
+
+  matches
+}

@@ -1,0 +1,142 @@
+// Decides which parts of an episode may be skipped.
+import ./matches { Kind, Match }
+import ./span { Span }
+
+pub type MinEpisodes = Int where it >= 2
+
+pub data Rules {
+  min_episodes: MinEpisodes,  // This counts the marker's own episode.
+  min_ticks: Int,
+} where min_ticks >= 1
+
+pub data Marker {
+  kind: Kind,
+  span: Span,
+  others: List<Size>,  // The other episodes that have all of this sound
+}
+
+// One unbroken match with the other episode covers the whole marker.
+pub spec fn is_matched_in(other: Int, kind: Kind, span: Span, matches: [Match]) -> Bool {
+  any found in matches {
+    found.other == other
+      and found.kind == kind
+      and found.here.start <= span.start
+      and span.end <= found.here.end
+  }
+}
+
+// Enough different episodes each have the whole of the marker.
+pub spec fn is_supported(marker: Marker, matches: [Match], min_episodes: Int) -> Bool {
+  marker.others.size + 1 >= min_episodes
+    and every other in marker.others { is_matched_in(other, marker.kind, marker.span, matches) }
+    and every i in 1..marker.others.size { marker.others[i - 1] < marker.others[i] }
+}
+
+// Each marker is over before any later one starts.
+pub spec fn are_apart(markers: [Marker]) -> Bool {
+  every j in 0..markers.size {
+    every i in 0..j { markers[i].span.end <= markers[j].span.start }
+  }
+}
+
+// Returns an episode's markers in order of time. Where two would overlap, the longer one wins.
+pub fn choose(matches: [Match], episode_count: Size, rules: Rules) -> List<Marker> {
+  claim every marker in result { is_supported(marker, matches, rules.min_episodes) }
+  claim every marker in result { marker.span.end - marker.span.start >= rules.min_ticks }
+  claim are_apart(result)
+  claim if matches.is_empty() { result.is_empty() }
+
+  candidates = Kind.all.flat_map(kind => propose(kind, matches, episode_count, rules))
+
+  var markers = List<Marker>()
+  for candidate in candidates.sorted_by(it => (-it.span.size(), it.span.start)) {
+    invariant are_apart(markers)
+    invariant every marker in markers { is_supported(marker, matches, rules.min_episodes) }
+
+    place = free_place(markers, candidate.span) else continue
+    marker = with_evidence(candidate, matches, episode_count)
+    if marker.others.size + 1 >= rules.min_episodes and marker.span.size() >= rules.min_ticks {
+      markers.insert(place, marker)
+    }
+  }
+
+  markers
+}
+
+// Where a marker for this span would go, or none if it would overlap one that's there.
+fn free_place(markers: [Marker], span: Span) -> Size? {
+  proved require are_apart(markers)
+  claim if result is some(place) {
+    place <= markers.size
+      and every i in 0..place { markers[i].span.end <= span.start }
+      and every i in place..markers.size { span.end <= markers[i].span.start }
+  }
+
+  for place, marker in markers {
+    if span.end <= marker.span.start { return place }
+    if span.start < marker.span.end { return none }
+  }
+
+  markers.size
+}
+
+fn with_evidence(candidate: Candidate, matches: [Match], episode_count: Size) -> Marker {
+  claim result.span == candidate.span
+  claim is_supported(result, matches, result.others.size + 1)
+
+  (kind, span) = (candidate.kind, candidate.span)
+  var others = List<Size>()
+  for other in 0..episode_count {
+    invariant every earlier in others {
+      earlier < other and is_matched_in(earlier, kind, span, matches)
+    }
+
+    invariant every i in 1..others.size { others[i - 1] < others[i] }
+
+    if matches.any(it => it.other == other and it.kind == kind and it.here.contains(span)) {
+      others.push(other)
+    }
+  }
+
+  Marker { kind, span, others }
+}
+
+// A span, and how many episodes have all of it, counting this one
+type Candidate { kind: Kind, span: Span, episodes: Int }
+
+// The candidate that fills the most time across the season is this episode's main theme. A marker
+// has to be in at least half as many episodes as that. Otherwise a scene that a few episodes replay
+// would be marked too, and the few matches that reach furthest would decide the theme's edges.
+fn propose(kind: Kind, matches: [Match], episode_count: Size, rules: Rules) -> List<Candidate> {
+  recurring = all_candidates(kind, matches, episode_count, rules)
+  main_theme = recurring.max_by(it => it.span.size() * it.episodes) else return []
+  quorum = max(main_theme.episodes.ceil_div(2), rules.min_episodes)
+  recurring.filter(it => it.episodes == quorum)
+}
+
+// From the start of each match, finds how far 1, 2, 3 or more of the other episodes all go on.
+fn all_candidates(
+  kind: Kind,
+  matches: [Match],
+  episode_count: Size,
+  rules: Rules,
+) -> List<Candidate> {
+  long = matches.filter(it => it.kind == kind and it.here.size() >= rules.min_ticks)
+
+  var candidates = List<Candidate>(), furthest_ends = List.filled(episode_count, 0)
+  for group in long.sorted_by(it => it.here.start).chunks_by(it => it.here.start) {
+    for found in group {
+      furthest_ends[found.other] = max(furthest_ends[found.other], found.here.end)
+    }
+
+    start = group[0].here.start
+    for rank, end in furthest_ends.sorted().reversed() {
+      episodes = rank + 2
+      if end - start >= rules.min_ticks and episodes >= rules.min_episodes {
+        candidates.push(Candidate { kind, span: Span { start, end }, episodes })
+      }
+    }
+  }
+
+  candidates
+}

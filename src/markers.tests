@@ -1,0 +1,86 @@
+const usual = Rules { min_episodes: 3, min_ticks: 100 }
+
+fn heard(other: Size, start: Size, end: Size, kind: Kind? = :intro) -> Match {
+  Match { other, here: Span { start, end }, there: Span { start, end }, kind }
+}
+
+fn heard_in(others: [Size], start: Size, end: Size) -> List<Match> {
+  others.map(other => heard(other, start, end))
+}
+
+fn spans(matches: [Match], rules: Rules = usual) -> List<(Int, Int)> {
+  choose(matches, 12, rules).map(marker => (marker.span.start, marker.span.end))
+}
+
+test "a marker is the part that enough episodes have" {
+  expect choose([heard(4, 100, 400), heard(1, 110, 420)], 5, usual)
+    == [Marker { kind: :intro, span: Span { start: 110, end: 400 }, others: [1, 4] }]
+}
+
+test "too few episodes give no marker, however often they match" {
+  expect spans([]).is_empty()
+  expect spans([heard(1, 100, 400), heard(1, 100, 400), heard(1, 90, 410)]).is_empty()
+  expect spans([heard(1, 100, 400)], Rules { ..usual, min_episodes: 2 }) == [(100, 400)]
+  expect spans(heard_in([1, 2], 100, 400), Rules { ..usual, min_episodes: 4 }).is_empty()
+}
+
+test "a marker can be exactly the shortest length" {
+  expect spans(heard_in([1, 2], 0, 100)) == [(0, 100)]
+  expect spans(heard_in([1, 2], 0, 99)).is_empty()
+}
+
+test "clips from different episodes don't add up to a marker" {
+  expect spans(heard_in([1, 2], 0, 80) + heard_in([3, 4], 80, 160)).is_empty()
+}
+
+test "sound that's neither intro nor credits gets no marker" {
+  expect spans([heard(1, 0, 400, none), heard(2, 0, 400, none), heard(3, 0, 400)]).is_empty()
+}
+
+test "a scene that a few episodes replay isn't marked, even right beside the theme" {
+  theme = heard_in([1, 2, 3, 4, 5, 6, 7], 500, 1500)
+  expect spans(theme + heard_in([1, 2], 0, 300)) == [(500, 1500)]
+  expect spans(theme[2..] + heard_in([1, 2], 200, 1500)) == [(500, 1500)]
+}
+
+test "one episode's shortened theme doesn't shorten the others'" {
+  expect spans(heard_in([1, 2, 3, 4], 0, 1000) + [heard(5, 0, 900)]) == [(0, 1000)]
+}
+
+test "a logo, a theme and credits each get a marker, in order" {
+  credits = [heard(1, 9000, 9900, :credits), heard(2, 9000, 9900, :credits)]
+  expect spans(credits + heard_in([1, 2], 500, 1500) + heard_in([1, 2, 3], 0, 150))
+    == [(0, 150), (500, 1500), (9000, 9900)]
+}
+
+test "of two that overlap, the longer is kept" {
+  expect spans(heard_in([1, 2], 0, 300) + heard_in([3, 4], 299, 700)) == [(299, 700)]
+  expect spans(heard_in([1, 2], 0, 300) + heard_in([3, 4], 300, 700)) == [(0, 300), (300, 700)]
+}
+
+type Small = Int where 0 <= it < 12
+
+test "every skipped tick is in enough episodes, and the best theme is never missed" (
+  drawn: List<(Small, Small, Small, Kind?)>,
+  is_strict: Bool,
+) {
+  matches =
+    drawn.map(((other, start, size, kind)) => heard(other % 4, start, start + size + 1, kind))
+  rules = Rules { min_episodes: if is_strict { 3 } else { 2 }, min_ticks: 3 }
+  markers = choose(matches, 4, rules)
+
+  var could_mark = false
+  for tick in 0..24 {
+    skips = markers.count(marker => marker.span.start <= tick < marker.span.end)
+    here = matches.filter(it => it.here.start <= tick < it.here.end)
+    expect skips == 0
+      or (skips == 1 and Set.of(here.map(it => it.other)).size + 1 >= rules.min_episodes)
+
+    for kind in Kind.all {
+      lasting = here.filter(it => it.kind == kind and it.here.end >= tick + 3)
+      if Set.of(lasting.map(it => it.other)).size + 1 >= rules.min_episodes { could_mark = true }
+    }
+  }
+
+  expect could_mark == not markers.is_empty()
+}

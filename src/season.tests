@@ -1,0 +1,88 @@
+import ./matches { Kind }
+import ./prints { material }
+
+const usual = Rules { min_episodes: 3, min_ticks: 100 }
+
+// Material that's played at a given moment of an episode
+data Part { at: Size, moments: List<Fingerprint> }
+
+fn theme(seed: Int, at: Size) -> Part { Part { at, moments: material(-seed, 200) } }
+
+fn story(number: Int) -> List<Fingerprint> { material(number, 1500) }
+
+// Each episode is a story of its own, with these parts laid over it.
+fn season_of(plans: [List<Part>]) -> List<List<Fingerprint>> {
+  List.filled_by(plans.size, number => {
+    var moments = story(number)
+    for part in plans[number] {
+      moments[part.at..part.at + part.moments.size].copy_from(part.moments)
+    }
+
+    moments
+  })
+}
+
+fn marked(episode: Episode) -> List<(Kind, Int, Int)> {
+  episode.markers.map(marker => (marker.kind, marker.span.start, marker.span.end))
+}
+
+test "intros and credits are found wherever they start, and an episode without them gets none" {
+  episodes = analyze(
+    season_of([
+      [theme(1, 0), theme(2, 1300)],
+      [theme(1, 333), theme(2, 1200)],
+      [],
+      [theme(1, 71), theme(2, 1250)],
+    ]),
+    usual,
+  )
+
+  expect marked(episodes[0]) == [(:intro, 14, 196), (:credits, 1314, 1496)]
+  expect marked(episodes[1]) == [(:intro, 347, 529), (:credits, 1214, 1396)]
+  expect marked(episodes[2]).is_empty()
+  expect marked(episodes[3]) == [(:intro, 85, 267), (:credits, 1264, 1446)]
+  expect episodes[1].markers[0].others == [0, 3]
+}
+
+test "a theme that's played twice in two episodes is still in only two" {
+  twice = [theme(1, 0), theme(1, 300)]
+  expect analyze(season_of([twice[..], twice[..], []]), usual).all(it => it.markers.is_empty())
+}
+
+test "a cliffhanger isn't skipped because later episodes replay it" {
+  replay = Part { at: 0, moments: story(0)[1300..] }
+  episodes = analyze(season_of([[], [replay], [replay]]), usual)
+  expect episodes.all(it => it.markers.is_empty())
+}
+
+test "a scene in the middle of every episode is left alone" {
+  episodes = analyze(season_of(List.filled(4, [theme(1, 700)])), usual)
+  expect episodes.all(it => it.markers.is_empty())
+}
+
+type Start = Int where 0 <= it < 500
+
+test "an intro is marked exactly when enough episodes have it, and no story is" (
+  drawn: [(Bool, Start)?; 5],
+  is_strict: Bool,
+) {
+  rules = Rules { ..usual, min_episodes: if is_strict { 3 } else { 2 } }
+  var plans = List.filled(drawn.size, List<Part>())
+  for i, intro in drawn {
+    if intro is some((is_new, start)) { plans[i].push(theme(1 + Int(is_new), start)) }
+  }
+
+  for i, episode in analyze(season_of(plans), rules) {
+    if drawn[i] is some((is_new, start))
+        and drawn.count(other => other is some((same, _)) and same == is_new)
+          >= rules.min_episodes {
+      [(:intro, from, to)] = marked(episode) else panic("there should be one intro")
+      expect start <= from <= start + 14 and start + 196 <= to <= start + 200
+    } else {
+      expect episode.markers.is_empty()
+    }
+  }
+}
+
+expect analyze([], usual).is_empty()
+expect analyze([[], [], []], usual).all(it => it.markers.is_empty())

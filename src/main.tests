@@ -39,11 +39,11 @@ test "a theme is marked in each episode that has it, in any format" with scenari
     expect run_command("{format} --min-seconds 4 1 2 3 4") == CommandResult {
       stdout: """
         Episode 1: 1
-          intro    0:01.728 to  0:06.272  in 3 episodes
+          intro    0:01.728 to  0:06.272  theme 1, in 3 episodes
         Episode 2: 2
-          intro    0:02.688 to  0:07.296  in 3 episodes
+          intro    0:02.688 to  0:07.296  theme 1, in 3 episodes
         Episode 3: 3
-          intro    0:03.712 to  0:08.256  in 3 episodes
+          intro    0:03.712 to  0:08.256  theme 1, in 3 episodes
         Episode 4: 4
           no markers
 

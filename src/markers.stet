@@ -104,12 +104,16 @@ fn with_evidence(candidate: Candidate, matches: [Match], episode_count: Size) ->
 // A span, and how many episodes have all of it, counting this one
 type Candidate { kind: Kind, span: Span, episodes: Int }
 
-// The candidate that fills the most time across the season is this episode's main theme. A marker
-// has to be in at least half as many episodes as that. Otherwise a scene that a few episodes replay
-// would be marked too, and the few matches that reach furthest would decide the theme's edges.
+// How likely this is to be the main theme. Length counts twice, so that a short logo in every
+// episode doesn't outweigh a theme that only has part of the season.
+fn Candidate.weight(self) -> Int { @span.size() * @span.size() * @episodes }
+
+// A marker has to be in at least half as many episodes as this episode's main theme. Otherwise a
+// scene that a few episodes replay would be marked too, and the few matches that reach furthest
+// would decide the theme's edges.
 fn propose(kind: Kind, matches: [Match], episode_count: Size, rules: Rules) -> List<Candidate> {
   recurring = all_candidates(kind, matches, episode_count, rules)
-  main_theme = recurring.max_by(it => it.span.size() * it.episodes) else return []
+  main_theme = recurring.max_by(it => it.weight()) else return []
   quorum = max(main_theme.episodes.ceil_div(2), rules.min_episodes)
   recurring.filter(it => it.episodes == quorum)
 }

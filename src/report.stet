@@ -10,11 +10,16 @@ pub fn as_text(names: [Text], episodes: [Episode]) -> Text {
   var text = ""
   for index, episode in episodes {
     text.add("Episode {index + 1}: {printf.replace_control_chars(names[index])}\n")
-    for marker in episode.markers {
-      text.add(row(marker.kind.name, marker.span, "in {marker.others.size + 1} episodes"))
+    for change in episode.changes {
+      text.add("  the {change.kind.name} theme changes here, from {change.from} to {change.to}\n")
     }
 
-    if episode.markers.is_empty() { text.add("  no markers\n") }
+    for skip in episode.skips {
+      detail = "theme {skip.theme}, in {skip.marker.others.size + 1} episodes"
+      text.add(row(skip.marker.kind.name, skip.marker.span, detail))
+    }
+
+    if episode.skips.is_empty() { text.add("  no markers\n") }
   }
 
   text

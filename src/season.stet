@@ -1,16 +1,27 @@
 // Compares every episode with every other, and puts together what's known about each.
 import ./fingerprint { Fingerprint }
-import ./markers { Marker, Rules }
-import ./matches { Pair }
+import ./markers { Rules }
+import ./matches { Kind, Pair }
 import ./runs
+import ./themes { Change, Skip }
 
-pub data Episode { markers: List<Marker> }
+pub data Episode {
+  skips: List<Skip>,
+  changes: List<Change>,  // The themes that change with this episode
+}
 
 // Takes each episode's fingerprints, in the order of the season.
 pub fn analyze(prints: [List<Fingerprint>], rules: Rules) -> List<Episode> {
   lengths: List<Size> = prints.map(moments => moments.size)
   found = matches.by_episode(compare_all(prints), lengths)
-  found.map(own => Episode { markers: markers.choose(own, prints.size, rules) })
+  chosen = found.map(own => markers.choose(own, prints.size, rules))
+  skips = themes.identify(chosen, found)
+  changes = Kind.all.flat_map(kind => themes.find_changes(skips, kind))
+
+  List.filled_by(prints.size, index => Episode {
+    skips: skips[index],
+    changes: changes.filter(change => change.episode == index),
+  })
 }
 
 fn compare_all(prints: [List<Fingerprint>]) -> List<Pair> {

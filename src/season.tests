@@ -1,4 +1,3 @@
-import ./matches { Kind }
 import ./prints { material }
 
 const usual = Rules { min_episodes: 3, min_ticks: 100 }
@@ -23,7 +22,7 @@ fn season_of(plans: [List<Part>]) -> List<List<Fingerprint>> {
 }
 
 fn marked(episode: Episode) -> List<(Kind, Int, Int)> {
-  episode.markers.map(marker => (marker.kind, marker.span.start, marker.span.end))
+  episode.skips.map(skip => (skip.marker.kind, skip.marker.span.start, skip.marker.span.end))
 }
 
 test "intros and credits are found wherever they start, and an episode without them gets none" {
@@ -41,23 +40,60 @@ test "intros and credits are found wherever they start, and an episode without t
   expect marked(episodes[1]) == [(:intro, 347, 529), (:credits, 1214, 1396)]
   expect marked(episodes[2]).is_empty()
   expect marked(episodes[3]) == [(:intro, 85, 267), (:credits, 1264, 1446)]
-  expect episodes[1].markers[0].others == [0, 3]
+  expect episodes[1].skips[0].marker.others == [0, 3]
 }
 
 test "a theme that's played twice in two episodes is still in only two" {
   twice = [theme(1, 0), theme(1, 300)]
-  expect analyze(season_of([twice[..], twice[..], []]), usual).all(it => it.markers.is_empty())
+  expect analyze(season_of([twice[..], twice[..], []]), usual).all(it => it.skips.is_empty())
 }
 
 test "a cliffhanger isn't skipped because later episodes replay it" {
   replay = Part { at: 0, moments: story(0)[1300..] }
   episodes = analyze(season_of([[], [replay], [replay]]), usual)
-  expect episodes.all(it => it.markers.is_empty())
+  expect episodes.all(it => it.skips.is_empty())
 }
 
 test "a scene in the middle of every episode is left alone" {
   episodes = analyze(season_of(List.filled(4, [theme(1, 700)])), usual)
-  expect episodes.all(it => it.markers.is_empty())
+  expect episodes.all(it => it.skips.is_empty())
+}
+
+fn themes_of(episodes: [Episode]) -> List<List<Int>> {
+  episodes.map(episode => episode.skips.map(skip => skip.theme))
+}
+
+fn changes_of(episodes: [Episode]) -> List<Change> { episodes.flat_map(episode => episode.changes) }
+
+test "a midseason change is noticed, apart from the credits and across a gap" {
+  before: List<Part> = [theme(1, 50), theme(3, 1300)]
+  after: List<Part> = [theme(2, 200), theme(3, 1300)]
+  episodes = analyze(season_of([before, before, before, [], after, after, after, before]), usual)
+
+  expect themes_of(episodes) == [[1, 1], [1, 1], [1, 1], [], [2, 1], [2, 1], [2, 1], [1, 1]]
+  expect changes_of(episodes) == [
+    Change { episode: 4, kind: :intro, from: 1, to: 2 },
+    Change { episode: 7, kind: :intro, from: 2, to: 1 },
+  ]
+  expect episodes[4].changes.size == 1
+}
+
+test "a logo in every episode neither hides a change nor is one" {
+  logo = Part { at: 0, moments: material(-9, 120) }
+  start = each(120, 300)  // The theme follows the logo directly, or after a scene.
+  before: List<Part> = [logo, theme(1, start)]
+  after: List<Part> = [logo, theme(2, start)]
+  plans = [before, before, before, before, [logo], after, after, [logo], after, after, after]
+  episodes = analyze(season_of(plans), usual)
+  expect changes_of(episodes).map(change => change.episode) == [5]
+}
+
+test "a shortened theme is the same theme" {
+  full: List<Part> = [Part { at: 0, moments: material(-1, 400) }]
+  short: List<Part> = [Part { at: 90, moments: material(-1, 130) }]
+  episodes = analyze(season_of([full, full, full, short]), usual)
+  expect themes_of(episodes) == [[1], [1], [1], [1]]
+  expect changes_of(episodes).is_empty()
 }
 
 type Start = Int where 0 <= it < 500
@@ -79,10 +115,10 @@ test "an intro is marked exactly when enough episodes have it, and no story is" 
       [(:intro, from, to)] = marked(episode) else panic("there should be one intro")
       expect start <= from <= start + 14 and start + 196 <= to <= start + 200
     } else {
-      expect episode.markers.is_empty()
+      expect episode.skips.is_empty()
     }
   }
 }
 
 expect analyze([], usual).is_empty()
-expect analyze([[], [], []], usual).all(it => it.markers.is_empty())
+expect analyze([[], [], []], usual).all(it => it.skips.is_empty())

@@ -19,7 +19,8 @@ fn raw(samples: [F32], copies: Int = 1) -> List<u8> {
   bytes
 }
 
-// In files 1, 2 and 3, a theme of 6 seconds starts after 1, 2 and 3 seconds. File 4 has none.
+// In files 1, 2 and 3, a theme of 6 seconds starts after 1, 2 and 3 seconds. File 4 has none, and
+// begins by replaying the end of file 3.
 fn write_season(copies: Int = 1) {
   for number in 1..=3 {
     story = speech(number, 10)
@@ -29,7 +30,7 @@ fn write_season(copies: Int = 1) {
     )
   }
 
-  write_file("4", raw(speech(4, 16), copies))
+  write_file("4", raw(speech(3, 10)[40_000..] + speech(4, 11), copies))
 }
 
 test "a theme is marked in each episode that has it, in any format" with scenarios {
@@ -45,6 +46,7 @@ test "a theme is marked in each episode that has it, in any format" with scenari
         Episode 3: 3
           intro    0:03.712 to  0:08.256  theme 1, in 3 episodes
         Episode 4: 4
+          recap    0:00.896 to  0:04.096  from episode 3, not skipped
           no markers
 
         """,
@@ -57,7 +59,18 @@ test "nothing is marked if it's too short or in too few episodes" with scenarios
   with_tool(() => {
     write_season()
     expect run_command("{mono} {options} 1 2 3 4") == CommandResult {
-      stdout: [1, 2, 3, 4].map(n => "Episode {n}: {n}\n  no markers\n").join(""),
+      stdout: """
+        Episode 1: 1
+          no markers
+        Episode 2: 2
+          no markers
+        Episode 3: 3
+          no markers
+        Episode 4: 4
+          recap    0:00.896 to  0:04.096  from episode 3, not skipped
+          no markers
+
+        """,
     }
   })
 }

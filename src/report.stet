@@ -14,6 +14,12 @@ pub fn as_text(names: [Text], episodes: [Episode]) -> Text {
       text.add("  the {change.kind.name} theme changes here, from {change.from} to {change.to}\n")
     }
 
+    for recap in episode.recaps {
+      sources = recap.sources.map(source => "{source + 1}").join(", ")
+      noun = if recap.sources.size == 1 { "episode" } else { "episodes" }
+      text.add(row("recap", recap.span, "from {noun} {sources}, not skipped"))
+    }
+
     for skip in episode.skips {
       detail = "theme {skip.theme}, in {skip.marker.others.size + 1} episodes"
       text.add(row(skip.marker.kind.name, skip.marker.span, detail))

@@ -2,11 +2,13 @@
 import ./fingerprint { Fingerprint }
 import ./markers { Rules }
 import ./matches { Kind, Pair }
+import ./recaps { Recap }
 import ./runs
 import ./themes { Change, Skip }
 
 pub data Episode {
   skips: List<Skip>,
+  recaps: List<Recap>,
   changes: List<Change>,  // The themes that change with this episode
 }
 
@@ -20,6 +22,7 @@ pub fn analyze(prints: [List<Fingerprint>], rules: Rules) -> List<Episode> {
 
   List.filled_by(prints.size, index => Episode {
     skips: skips[index],
+    recaps: recaps.find(index, lengths[index], found[index], chosen, rules),
     changes: changes.filter(change => change.episode == index),
   })
 }

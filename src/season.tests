@@ -96,6 +96,45 @@ test "a shortened theme is the same theme" {
   expect changes_of(episodes).is_empty()
 }
 
+fn clip(source: Int, from: Size, size: Size, at: Size) -> Part {
+  Part { at, moments: story(source)[from..from + size] }
+}
+
+fn recaps_of(episodes: [Episode]) -> List<List<(Int, Int, List<Size>)>> {
+  episodes.map(episode => episode.recaps.map(it => (it.span.start, it.span.end, copy it.sources)))
+}
+
+test "a recap's clips are joined and traced, and neither they nor their sources are skipped" {
+  episodes = analyze(
+    season_of([
+      [theme(1, 0)],
+      [clip(0, 300, 150, 0), theme(1, 150)],
+      [clip(1, 1400, 60, 10), clip(0, 800, 60, 90), clip(1, 700, 60, 150), theme(1, 300)],
+    ]),
+    usual,
+  )
+
+  expect recaps_of(episodes) == [[], [(14, 146, [0])], [(24, 206, [0, 1])]]
+  expect episodes.map(episode => marked(episode))
+    == [[(:intro, 14, 196)], [(:intro, 164, 346)], [(:intro, 314, 496)]]
+}
+
+test "a recap isn't joined across the theme" {
+  short = Part { at: 60, moments: material(-1, 120) }
+  plans: List<List<Part>> = [[short], [short], [clip(0, 700, 60, 0), short, clip(1, 700, 60, 180)]]
+  expect recaps_of(analyze(season_of(plans), usual))[2] == [(14, 56, [0]), (194, 236, [1])]
+}
+
+test "a jingle, a theme in too few episodes and a flashback aren't recaps" {
+  jingle = Part { at: 0, moments: material(-9, 60) }
+  plans: List<List<Part>> = [
+    [jingle, theme(1, 200)],
+    [jingle, theme(1, 300)],
+    [jingle, clip(0, 700, 100, 900)],
+  ]
+  expect analyze(season_of(plans), usual).all(it => it.recaps.is_empty() and it.skips.is_empty())
+}
+
 type Start = Int where 0 <= it < 500
 
 test "an intro is marked exactly when enough episodes have it, and no story is" (

@@ -1,0 +1,71 @@
+// Finds "previously on" sequences. They're reported, but never get a marker.
+import ./fingerprint { tick_ms }
+import ./markers { Marker, Rules }
+import ./matches { Match }
+import ./span { Span }
+
+pub data Recap {
+  span: Span,
+  sources: List<Size>,  // The earlier episodes that it replays, in order
+}
+
+// Later repeats are flashbacks or background music.
+const latest_start = 5 * 60_000 / tick_ms
+
+// Clips that are this close together are parts of one recap.
+const max_gap = 10_000 / tick_ms
+
+// Takes one episode's matches, and the whole season's markers.
+pub fn find(
+  episode: Size,
+  ticks: Size,
+  found: [Match],
+  markers: [List<Marker>],
+  rules: Rules,
+) -> List<Recap> {
+  clips = found.filter(clip => {
+    clip.other < episode
+      and clip.here.start < latest_start
+      and matches.is_in_opening(clip.here, ticks)
+      and not is_marked(clip.here, markers[episode])
+      and not is_marked(clip.there, markers[clip.other])
+      and not is_rare_theme(clip, markers[episode], markers[clip.other], rules)
+      and not is_recurring(clip, found, rules)
+  })
+
+  var recaps = List<Recap>()
+  for clip in clips.sorted_by(it => it.here.start) {
+    if edit recaps.last() is some(recap) and clip.here.start <= recap.span.end + max_gap {
+      joined = Span { start: recap.span.start, end: max(recap.span.end, clip.here.end) }
+      if not is_marked(joined, markers[episode]) {
+        recap.span = joined
+        recap.sources.push_unique(clip.other)
+        continue
+      }
+    }
+
+    recaps.push(Recap { span: clip.here, sources: [clip.other] })
+  }
+
+  for edit recap in recaps { recap.sources.sort() }
+  recaps
+}
+
+fn is_marked(span: Span, markers: [Marker]) -> Bool { markers.any(it => it.span.overlaps(span)) }
+
+// Long sound that opens two episodes which have no other intro is a theme that too few share.
+fn is_rare_theme(clip: Match, own: [Marker], others: [Marker], rules: Rules) -> Bool {
+  has_intro = own.any(it => it.kind == :intro) or others.any(it => it.kind == :intro)
+  clip.kind == :intro and clip.here.size() >= rules.min_ticks and not has_intro
+}
+
+// A jingle can open many episodes, and still be too short for a marker.
+fn is_recurring(clip: Match, found: [Match], rules: Rules) -> Bool {
+  middle = (clip.here.start + clip.here.end) / 2
+  var others = Set<Size>()
+  for it in found {
+    if it.kind == :intro and it.here.start <= middle < it.here.end { others.add(it.other) }
+  }
+
+  others.size + 1 >= rules.min_episodes
+}

@@ -75,6 +75,16 @@ test "nothing is marked if it's too short or in too few episodes" with scenarios
   })
 }
 
+test "naming a file three times doesn't make it recur" with scenarios {
+  with_tool(() => {
+    write_file("a", raw(speech(1, 20)))
+    copy_report = "a\n  a copy of episode 1, so it isn't counted\n  no markers\n"
+    expect run_command("{mono} a a a") == CommandResult {
+      stdout: "Episode 1: a\n  no markers\nEpisode 2: {copy_report}Episode 3: {copy_report}",
+    }
+  })
+}
+
 test "a season that's too small for any marker gets a warning" with scenarios {
   with_tool(() => {
     expect run_command("{mono} tiny") == CommandResult {

@@ -30,6 +30,24 @@ fn kind_of(span: Span, episode_ticks: Size) -> Kind? {
 // All that two episodes share
 pub data Pair { first: Size, second: Size, shared: List<Shared> } where first < second
 
+// Two files that share four fifths of their sound are the same episode.
+pub fn Pair.is_one_episode(self, lengths: [Size]) -> Bool {
+  5 * covered_ticks(@shared.map(it => it.first)) > 4 * lengths[@first]
+    and 5 * covered_ticks(@shared.map(it => it.second)) > 4 * lengths[@second]
+}
+
+fn covered_ticks(spans: [Span]) -> Int {
+  var total = 0, reached = 0
+  for span in spans.sorted_by(it => it.start) {
+    if span.end > reached {
+      total += span.end - max(span.start, reached)
+      reached = span.end
+    }
+  }
+
+  total
+}
+
 // Returns each episode's matches. `lengths` has each episode's length in ticks.
 pub fn by_episode(pairs: [Pair], lengths: [Size]) -> List<List<Match>> {
   var matches = List.filled(lengths.size, List<Match>())

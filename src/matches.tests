@@ -7,6 +7,8 @@ test "an intro starts in the first two fifths, and credits end in the last quart
   expect kind_of(span(399, 751), 1000) is none
 }
 
+expect covered_ticks([span(50, 60), span(0, 20), span(5, 10), span(15, 30)]) == 40
+
 test "both episodes get the match, and a kind only if they agree on it" {
   theme = Shared { first: span(0, 100), second: span(500, 600) }
   cliffhanger = Shared { first: span(900, 950), second: span(10, 60) }

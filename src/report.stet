@@ -10,6 +10,10 @@ pub fn as_text(names: [Text], episodes: [Episode]) -> Text {
   var text = ""
   for index, episode in episodes {
     text.add("Episode {index + 1}: {printf.replace_control_chars(names[index])}\n")
+    if episode.copy_of is some(original) {
+      text.add("  a copy of episode {original + 1}, so it isn't counted\n")
+    }
+
     for change in episode.changes {
       text.add("  the {change.kind.name} theme changes here, from {change.from} to {change.to}\n")
     }

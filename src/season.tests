@@ -135,6 +135,24 @@ test "a jingle, a theme in too few episodes and a flashback aren't recaps" {
   expect analyze(season_of(plans), usual).all(it => it.recaps.is_empty() and it.skips.is_empty())
 }
 
+test "copies of an episode count once" {
+  [a, b, c] = season_of([[theme(1, 0)], [theme(1, 100)], [theme(1, 200)]]) else panic("three")
+  extended = b[..700] + material(9, 100) + b[700..]
+
+  with_two = analyze([a, b, b, extended], usual)
+  expect with_two.map(it => it.copy_of) == [none, none, 1, 1]
+  expect with_two.all(it => it.skips.is_empty() and it.recaps.is_empty())
+
+  with_three = analyze([a, b, b, c], usual)
+  expect with_three.map(it => it.skips.map(skip => copy skip.marker.others))
+    == [[[1, 3]], [[0, 3]], [], [[0, 1]]]
+}
+
+test "a file with nothing but the theme isn't a copy" {
+  prints = season_of([[theme(1, 0)], [theme(1, 100)]]) + [theme(1, 0).moments]
+  expect analyze(prints, usual).all(it => it.copy_of is none)
+}
+
 type Start = Int where 0 <= it < 500
 
 test "an intro is marked exactly when enough episodes have it, and no story is" (

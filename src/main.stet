@@ -5,6 +5,7 @@ import io
 import system
 import ./audio
 import ./fingerprint { Fingerprint, tick_ms }
+import ./json_report
 import ./markers
 import ./recording
 import ./report
@@ -18,6 +19,7 @@ data Options {
   channels: audio.Channels,               // 1 for mono, 2 for stereo
   min_episodes: markers.MinEpisodes = 3,  // only mark sound that's in this many episodes
   min_seconds: Seconds = 10,              // only write markers that are this long
+  json: Bool,                             // print JSON instead of text
 }
 
 Options is cli.Cli {
@@ -58,7 +60,12 @@ fn main() -> u8 {
 
   episodes = season.analyze(prints, options.rules())
   names: List<Text> = options.episodes.map(file => file.text())
-  output = report.as_text(names, episodes)
+  output = if options.json {
+    json_report.encode(names, episodes)
+  } else {
+    report.as_text(names, episodes)
+  }
+
   io.with_stdout(add => add(output)) catch e {
     return io.report(3, "intro-finder: the output is incomplete: {e}")
   }

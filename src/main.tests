@@ -94,6 +94,14 @@ test "a season that's too small for any marker gets a warning" with scenarios {
   })
 }
 
+test "--json prints JSON" with scenarios {
+  with_tool(() => {
+    expect run_command("{mono} --json tiny").stdout
+      == `{"episodes":[{"number":1,"file":"tiny","markers":[],"recaps":[],"theme_changes":[]}]}`
+        + "\n"
+  })
+}
+
 test "an episode that can't be read stops the run" with scenarios {
   (contents, problem) = each(
     ("", "it's empty"),

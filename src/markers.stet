@@ -115,7 +115,26 @@ fn propose(kind: Kind, matches: [Match], episode_count: Size, rules: Rules) -> L
   recurring = all_candidates(kind, matches, episode_count, rules)
   main_theme = recurring.max_by(it => it.weight()) else return []
   quorum = max(main_theme.episodes.ceil_div(2), rules.min_episodes)
-  recurring.filter(it => it.episodes == quorum)
+  recurring.filter(it => it.episodes == quorum).map(it => it.tightened(recurring))
+}
+
+// Matches of the same sound have edges that differ by a few ticks.
+const max_tightening = 8
+
+// Gives up those few ticks, if that brings in more episodes.
+fn Candidate.tightened(self, by_start: [Candidate]) -> Candidate {
+  low = by_start.partition_point(it => it.span.start < @span.start)
+  high = by_start.partition_point(it => it.span.start <= @span.start + max_tightening)
+
+  var best = self
+  for other in by_start[low..high] {
+    is_near = @span.contains(other.span) and other.span.size() >= @span.size() - max_tightening
+    if is_near and (other.episodes, other.span.size()) > (best.episodes, best.span.size()) {
+      best = other
+    }
+  }
+
+  best
 }
 
 // From the start of each match, finds how far 1, 2, 3 or more of the other episodes all go on.

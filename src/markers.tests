@@ -47,6 +47,14 @@ test "one episode's shortened theme doesn't shorten the others'" {
   expect spans(heard_in([1, 2, 3, 4], 0, 1000) + [heard(5, 0, 900)]) == [(0, 1000)]
 }
 
+test "a marker gives up half a second, and no more, to be in more episodes" {
+  widest = heard_in([1, 2], 100, 400)
+  expect choose(widest + [heard(3, 103, 400), heard(4, 100, 395)], 5, usual)
+    == [Marker { kind: :intro, span: Span { start: 103, end: 395 }, others: [1, 2, 3, 4] }]
+
+  expect spans(widest + heard_in([3, 4], 104, 395)) == [(100, 400)]
+}
+
 test "a logo, a theme and credits each get a marker, in order" {
   credits = [heard(1, 9000, 9900, :credits), heard(2, 9000, 9900, :credits)]
   expect spans(credits + heard_in([1, 2], 500, 1500) + heard_in([1, 2, 3], 0, 150))

@@ -1,4 +1,6 @@
 // Compares a block of one episode's moments with every position in another episode.
+part nibbles
+
 import ./fingerprint { Fingerprint }
 
 // A single moment often agrees with another by chance, but a second's worth seldom does.
@@ -12,16 +14,64 @@ pub fn between(a: Fingerprint, b: Fingerprint) -> Int { (a ^ b).count_ones() }
 // The number of positions at which a whole block fits.
 pub fn position_count(moments: Size) -> Size { max(moments - block_size + 1, 0) }
 
+// The plain version: how many bits of the block's first `size` moments differ from those at `at`.
+pub spec fn plain_distance(block: Block, moments: [Fingerprint], at: Int, size: Int) -> Int {
+  require 0 <= size <= 16 and 0 <= at and at + size <= moments.size
+  decreases size
+
+  if size == 0 { return 0 }
+  plain_distance(block, moments, at, size - 1)
+    + (block[size - 1] ^ moments[at + size - 1]).count_ones()
+}
+
+pub spec fn plain_distances(block: Block, moments: [Fingerprint]) -> List<u16> {
+  List.filled_by(max(moments.size - 15, 0), at => u16(plain_distance(block, moments, at, 16)))
+}
+
 // Sets distances[at] to the number of bits in which the block differs from the moments at `at`.
-pub simd fn measure(block: Block, moments: [Fingerprint], edit distances: [u16]) {
-  require distances.size == position_count(moments.size)
+pub simd fn measure(block: Block, track: Track, edit distances: [u16]) {
+  require distances.size == position_count(track.moments.size)
+  claim distances == plain_distances(block, track.moments)
+  claim never panics
+  claim terminates
+
+  // AVX-512 counts bits faster than it looks them up. Elsewhere, only what's left over is counted.
+  var done: Size = 0
+  if not has_avx512() {
+    while done + tile_size <= distances.size {
+      invariant done <= distances.size
+      invariant every at in 0..done {
+        distances[at] == plain_distance(block, track.moments, at, 16)
+      }
+
+      distances[done..done + tile_size].copy_from(look_up_tile(block, track, done))
+      done += tile_size
+    }
+  }
 
   // The compiler gives each vector lane a position of its own.
-  for at in 0..distances.size {
-    var total: u32 = 0
-    for i in 0..block_size { total += u32(between(block[i], moments[at + i])) }
-    distances[at] = u16(total)
+  for at in done..distances.size {
+    invariant every earlier in 0..at {
+      distances[earlier] == plain_distance(block, track.moments, earlier, 16)
+    }
+
+    distances[at] = count_at(block, track.moments, at)
   }
+}
+
+inline fn count_at(block: Block, moments: [Fingerprint], at: Size) -> u16 {
+  proved require at + block_size <= moments.size
+  claim result == plain_distance(block, moments, at, 16)
+  claim never panics
+
+  var total: u32 = 0
+  for i in 0..block_size {
+    invariant total == plain_distance(block, moments, at, i) and total <= 32 * i
+
+    total += u32(between(block[i], moments[at + i]))
+  }
+
+  u16(total)
 }
 
 const scan_width = 64

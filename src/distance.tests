@@ -1,7 +1,7 @@
-import random
+import ./prints
 
 // Looks at one bit at a time.
-fn plain_distances(block: Block, moments: [Fingerprint]) -> List<u16> {
+fn bit_by_bit(block: Block, moments: [Fingerprint]) -> List<u16> {
   var distances = List<u16>()
   for at in 0..moments.size - 15 {
     var differing: u16 = 0
@@ -19,15 +19,19 @@ fn plain_distances(block: Block, moments: [Fingerprint]) -> List<u16> {
 
 fn measured(block: Block, moments: [Fingerprint]) -> List<u16> {
   var distances = List.filled(position_count(moments.size), u16(9999))
-  measure(block, moments, edit distances)
+  measure(block, Track(moments), edit distances)
   distances
 }
 
 test "bit distances equal the plain version's" (block: Block, seed: u32, size: u8, repeats: Bool) {
-  var rng = random.new(seed), moments = List<Fingerprint>()
-  for _ in 0..size { moments.push(u32.wrap(rng.next())) }
+  var moments = prints.material(seed, size)
   if repeats { moments = moments + block[..] + moments }
-  expect measured(block, moments) == plain_distances(block, moments)
+  expect measured(block, moments) == bit_by_bit(block, moments)
+}
+
+test "looked-up distances equal the plain version's" (block: Block, seed: u32, start: u8) {
+  moments = prints.material(seed, start + tile_size + 15)
+  expect look_up_tile(block, Track(moments), start)[..] == bit_by_bit(block, moments[start..])
 }
 
 test "every bit can differ, at any length" {

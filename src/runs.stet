@@ -60,6 +60,7 @@ fn Stretch.is_echo(self, by_shift: [Stretch]) -> Bool {
 
 fn find_stretches(first: [Fingerprint], second: [Fingerprint]) -> List<Stretch> {
   var stretches = List<Stretch>()
+  track = distance.Track(second)
   var distances = List.filled(distance.position_count(second.size), u16(0))
 
   // For each diagonal, how far into `first` it has been followed.
@@ -73,7 +74,7 @@ fn find_stretches(first: [Fingerprint], second: [Fingerprint]) -> List<Stretch> 
     sounding = block.count(moment => moment != blank)
     if sounding < block_size / 2 { continue }
 
-    distance.measure(block, second, edit distances)
+    distance.measure(block, track, edit distances)
     for at in distance.find_close(distances, u16(sounding * max_bits)) {
       diagonal = Diagonal { first, second, shift: at - start }
       edit followed_to = followed[first.size + diagonal.shift]

@@ -48,8 +48,23 @@ fn covered_ticks(spans: [Span]) -> Int {
   total
 }
 
+// The two episodes were compared, and found to have this sound in common.
+spec fn is_shared(episode: Int, found: Match, pairs: [Pair]) -> Bool {
+  any pair in pairs {
+    any shared in pair.shared {
+      (pair.first == episode and pair.second == found.other and shared.first == found.here)
+        or (pair.second == episode and pair.first == found.other and shared.second == found.here)
+    }
+  }
+}
+
 // Returns each episode's matches. `lengths` has each episode's length in ticks.
 pub fn by_episode(pairs: [Pair], lengths: [Size]) -> List<List<Match>> {
+  claim result.size == lengths.size
+  claim every episode, own in result {
+    every found in own { found.other != episode and is_shared(episode, found, pairs) }
+  }
+
   var matches = List.filled(lengths.size, List<Match>())
   for pair in pairs {
     for shared in pair.shared {

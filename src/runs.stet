@@ -24,6 +24,10 @@ const max_setback = 64
 const blank_score = -2
 const unrelated_bits = 16
 
+// It also ends if it gains nothing for 8 seconds. Looped music can hover like that for good, and
+// would then be walked to its end from every block.
+const max_stall = 128
+
 // Chance agreement doesn't last for this many moments, which is about 3 seconds. A run that's this
 // long has two whole blocks in it.
 const min_run = 3 * block_size
@@ -116,7 +120,7 @@ fn Diagonal.reach(self, from: Int, direction: Int, room: Int) -> Reach {
   for step in 0..room {
     score += @score(from + step * direction, max_bits)
     if score > best.score { best = Reach { size: step + 1, score } }
-    if score < best.score - max_setback { break }
+    if score < best.score - max_setback or step - best.size >= max_stall { break }
   }
 
   best

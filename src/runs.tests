@@ -56,6 +56,12 @@ test "the part of a theme that agrees less well is cut off" {
   expect find_shared(theme, damaged(theme[..100], 6) + theme[100..]) == [expected(100, 100, 200)]
 }
 
+test "a run ends where it gains nothing for long" {
+  (a, hovering, b) = (material(1, 96), material(2, 160), material(3, 96))
+  expect find_shared(a + hovering + b, damaged(a, 6) + damaged(hovering, 7) + damaged(b, 6))
+    == [expected(0, 0, 96), expected(256, 256, 96)]
+}
+
 test "sound that's played twice is found twice" {
   theme = material(1, 64)
   expect find_shared(theme, theme + material(2, 30) + theme)

@@ -11,3 +11,18 @@
 3. An episode's markers never overlap.
 4. An episode that matches nothing gets no marker.
 5. The fast comparison gives exactly the bit distances that a plain one does.
+
+## Other rules
+- An intro starts in the first two fifths of an episode, and credits end in the last quarter. Sound that does both or neither is never marked.
+- A match only counts toward a marker if it's an intro in both episodes, or credits in both. So a replayed cliffhanger isn't skipped.
+- A marker also has to be in at least half as many episodes as its episode's main theme of that kind. So a scene that a few episodes replay isn't marked, and nor is a short logo that only a few have.
+- An episode may have several markers of a kind. Where two would overlap, the longer is kept.
+- A marker stops about a second short of each end of the shared sound, and leaves out any part that's talked over loudly.
+- Shared sound has to last about 3 seconds to match, whatever `--min-seconds` says.
+- Silence and steady tones never match. A pause of up to 2 seconds inside a theme is bridged.
+- Two files that each share more than four fifths of their sound are one episode. The later is reported as a copy, isn't counted and gets no markers.
+- Intro themes and credits themes are each numbered from 1, in order of first appearance. A shortened theme keeps its number.
+- A theme change is reported at the first episode that has a marker for another theme and none for the current one. So a new theme that's in too few episodes for a marker isn't reported.
+- A recap is sound from an earlier episode's story that starts in the first 5 minutes and the first two fifths, and doesn't open enough episodes to count as recurring. Clips up to 10 seconds apart are one recap, unless a marker is between them.
+- One bad file stops the run, and nothing is reported. A file is bad if it's empty, ends partway through a sample, or begins like a WAV, AIFF, FLAC, Ogg, Matroska or MP4 file.
+- With fewer files than `--min-episodes`, there are no markers, and a warning says why.

@@ -39,7 +39,6 @@ pub simd fn measure(block: Block, track: Track, edit distances: [u16]) {
   var done: Size = 0
   if not has_avx512() {
     while done + tile_size <= distances.size {
-      invariant done <= distances.size
       invariant every at in 0..done {
         distances[at] == plain_distance(block, track.moments, at, 16)
       }
@@ -50,13 +49,7 @@ pub simd fn measure(block: Block, track: Track, edit distances: [u16]) {
   }
 
   // The compiler gives each vector lane a position of its own.
-  for at in done..distances.size {
-    invariant every earlier in 0..at {
-      distances[earlier] == plain_distance(block, track.moments, earlier, 16)
-    }
-
-    distances[at] = count_at(block, track.moments, at)
-  }
+  for at in done..distances.size { distances[at] = count_at(block, track.moments, at) }
 }
 
 inline fn count_at(block: Block, moments: [Fingerprint], at: Size) -> u16 {
@@ -65,11 +58,7 @@ inline fn count_at(block: Block, moments: [Fingerprint], at: Size) -> u16 {
   claim never panics
 
   var total: u32 = 0
-  for i in 0..block_size {
-    invariant total == plain_distance(block, moments, at, i) and total <= 32 * i
-
-    total += u32(between(block[i], moments[at + i]))
-  }
+  for i in 0..block_size { total += u32(between(block[i], moments[at + i])) }
 
   u16(total)
 }

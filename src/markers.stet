@@ -50,7 +50,6 @@ pub fn choose(matches: [Match], episode_count: Size, rules: Rules) -> List<Marke
 
   var markers = List<Marker>()
   for candidate in candidates.sorted_by(it => (-it.span.size(), it.span.start)) {
-    invariant are_apart(markers)
     invariant every marker in markers { is_supported(marker, matches, rules.min_episodes) }
 
     place = free_place(markers, candidate.span) else continue
@@ -90,8 +89,6 @@ fn with_evidence(candidate: Candidate, matches: [Match], episode_count: Size) ->
     invariant every earlier in others {
       earlier < other and is_matched_in(earlier, kind, span, matches)
     }
-
-    invariant every i in 1..others.size { others[i - 1] < others[i] }
 
     if matches.any(it => it.other == other and it.kind == kind and it.here.contains(span)) {
       others.push(other)

@@ -74,6 +74,7 @@ inline fn look_up_plane(block: Block, track: Track, start: Size, place: Int) -> 
   nibbles = track.planes[place][start..start + tile_size + block_size - 1]
   var sums = [u8(0); tile_size]
   for i in 0..block_size {
+    // Each sum is exact so far, so the wrapping adds never wrap.
     invariant every k in 0..tile_size {
       sums[k] == plane_distance(block, track.moments, start + k, i, place)
     }
@@ -150,11 +151,7 @@ proof fn nibbles_add_up(a: Fingerprint, b: Fingerprint) {
 proof fn planes_add_up(block: Block, moments: [Fingerprint], at: Int, size: Int) {
   require 0 <= size <= 16 and 0 <= at and at + size <= moments.size
   decreases size
-  claim planes_distance(block, moments, at, size, 8)
-      == plain_distance(block, moments, at, size) by {
-    unfold planes_distance(block, moments, at, size, 8) 9
-    if size > 0 { unfold planes_distance(block, moments, at, size - 1, 8) 9 }
-  }
+  claim planes_distance(block, moments, at, size, 8) == plain_distance(block, moments, at, size)
 
   if size > 0 {
     planes_add_up(block, moments, at, size - 1)

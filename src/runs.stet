@@ -3,19 +3,16 @@
 // Picture a grid with one episode's moments down its side, and the other's along its top. Shared
 // sound is a long run of agreement on one of its diagonals. Vector code searches the whole grid for
 // blocks that agree, and each of those is then followed along its diagonal, a moment at a time.
-import ./distance { Block, block_size }
+import ./distance { block_size, max_bits }
 import ./fingerprint { Fingerprint, blank, moment_ticks }
+import ./search { Index }
 import ./span { Span }
 
 // Where the same sound is in each of the two episodes
 pub data Shared { first: Span, second: Span }
 
-// A run has to average fewer differing bits than this. Unrelated sound averages 16, and the same
-// music under different dialogue averages 8 or more.
-const max_bits = 7
-
-// A run is also held to this many bits more than its own best quarter. That cuts off the part of a
-// theme that one episode talks over.
+// Besides `max_bits`, a run is held to this many bits more than its own best quarter. That cuts off
+// the part of a theme that one episode talks over.
 const tolerance_bits = 4
 
 // A run ends once it falls this far below its best score, which takes half a second of different
@@ -42,8 +39,27 @@ const echo_reach = 3
 // A part of a diagonal that agrees on the whole, though perhaps not throughout
 type Stretch { shift: Int, span: Span, score: Int }
 
-pub fn find_shared(first: [Fingerprint], second: [Fingerprint]) -> List<Shared> {
-  stretches = find_stretches(first, second).sorted_by(stretch => stretch.shift)
+// Returns what each earlier episode shares with this one.
+pub fn find_shared_with(index: Index, later: Size) -> List<List<Shared>> {
+  second = index.episodes[later]
+  var trails = List.filled(later, Trail {})
+  index.each_close(later, close => {
+    diagonal = Diagonal {
+      first: index.episodes[close.episode],
+      second,
+      shift: close.at - close.start,
+    }
+
+    trails[close.episode].follow(diagonal, close.start)
+  })
+
+  List.filled_by(later, earlier => {
+    find_runs(index.episodes[earlier], second, trails[earlier].stretches)
+  })
+}
+
+fn find_runs(first: [Fingerprint], second: [Fingerprint], found: [Stretch]) -> List<Shared> {
+  stretches = found.sorted_by(stretch => stretch.shift)
 
   var shared = List<Shared>()
   for stretch in stretches {
@@ -62,39 +78,25 @@ fn Stretch.is_echo(self, by_shift: [Stretch]) -> Bool {
   )
 }
 
-fn find_stretches(first: [Fingerprint], second: [Fingerprint]) -> List<Stretch> {
-  var stretches = List<Stretch>()
-  track = distance.Track(second)
-  var distances = List.filled(distance.position_count(second.size), u16(0))
+// What has been found so far in two episodes
+type Trail {
+  stretches: List<Stretch> = [],
+  followed: Map<Int, Int> = Map(),  // For each diagonal's shift, how far it has been followed
+}
 
-  // For each diagonal, how far into `first` it has been followed.
-  var followed = List.filled(first.size + second.size, 0)
+// Follows a diagonal both ways from a close block, unless an earlier one has led past it.
+fn Trail.follow(edit self, diagonal: Diagonal, start: Size) {
+  edit followed_to = @followed.get_or_insert(diagonal.shift, 0)
+  if start < followed_to { return }
 
-  for start in 0..distance.position_count(first.size) by block_size {
-    var block: Block = [blank; block_size]
-    block.copy_from(first[start..start + block_size])
-
-    // Silence agrees with any other silence, so only a block's sound earns it an allowance.
-    sounding = block.count(moment => moment != blank)
-    if sounding < block_size / 2 { continue }
-
-    distance.measure(block, track, edit distances)
-    for at in distance.find_close(distances, u16(sounding * max_bits)) {
-      diagonal = Diagonal { first, second, shift: at - start }
-      edit followed_to = followed[first.size + diagonal.shift]
-      if start < followed_to { continue }
-
-      back = diagonal.reach(start - 1, -1, start - max(followed_to, -diagonal.shift))
-      ahead = diagonal.reach(start, 1, min(first.size - start, second.size - at))
-      followed_to = start + ahead.size
-      if back.size + ahead.size >= min_run {
-        span = Span { start: start - back.size, end: followed_to }
-        stretches.push(Stretch { shift: diagonal.shift, span, score: back.score + ahead.score })
-      }
-    }
+  end = min(diagonal.first.size, diagonal.second.size - diagonal.shift)
+  back = diagonal.reach(start - 1, -1, start - max(followed_to, -diagonal.shift))
+  ahead = diagonal.reach(start, 1, end - start)
+  followed_to = start + ahead.size
+  if back.size + ahead.size >= min_run {
+    span = Span { start: start - back.size, end: followed_to }
+    @stretches.push(Stretch { shift: diagonal.shift, span, score: back.score + ahead.score })
   }
-
-  stretches
 }
 
 // Pairs each moment of `first` with the one of `second` that's `shift` later. Positions on a

@@ -1,5 +1,57 @@
-import ./prints { damaged, material }
+import ./prints { damaged, drifting, material, noisy }
 import ./sounds
+
+fn find_shared(first: [Fingerprint], second: [Fingerprint]) -> List<Shared> {
+  episodes: List<List<Fingerprint>> = [copy first, copy second]
+  shared = find_shared_with(Index(episodes), 1)[0]
+  expect shared == find_runs(first, second, plain_stretches(first, second))
+  shared
+}
+
+// Measures each block in turn at every position, and follows those that are close.
+fn plain_stretches(first: [Fingerprint], second: [Fingerprint]) -> List<Stretch> {
+  var stretches = List<Stretch>(), followed = List.filled(first.size + second.size, 0)
+  for start in 0..first.size - 15 by 16 {
+    sounding = first[start..start + 16].count(moment => moment != blank)
+    if sounding < 8 { continue }
+
+    for at in 0..second.size - 15 {
+      var bits = 0
+      for i in 0..16 { bits += (first[start + i] ^ second[at + i]).count_ones() }
+
+      diagonal = Diagonal { first, second, shift: at - start }
+      edit followed_to = followed[first.size + diagonal.shift]
+      if bits > 7 * sounding or start < followed_to { continue }
+
+      back = diagonal.reach(start - 1, -1, start - max(followed_to, -diagonal.shift))
+      ahead = diagonal.reach(start, 1, min(first.size - start, second.size - at))
+      followed_to = start + ahead.size
+      if back.size + ahead.size >= 48 {
+        span = Span { start: start - back.size, end: followed_to }
+        stretches.push(Stretch { shift: diagonal.shift, span, score: back.score + ahead.score })
+      }
+    }
+  }
+
+  stretches
+}
+
+test "each earlier episode gets the plain version's runs, even of rough loops" (
+  seed: u16,
+  loop_size: u8,
+  roughness: u8,
+) {
+  tune = drifting(seed, 1 + Int(loop_size), 5)
+  episodes = List.filled_by(3, number => {
+    played = List.filled_by(150 + 70 * number, i => tune[i % tune.size])
+    drifting(seed + 1 + number, 41 * number, 5) + noisy(number, played, F64(roughness) / 1500.0)
+  })
+
+  for earlier, shared in find_shared_with(Index(episodes), 2) {
+    (first, second) = (episodes[earlier], episodes[2])
+    expect shared == find_runs(first, second, plain_stretches(first, second))
+  }
+}
 
 // What a run of this many moments should give, once its ends are trimmed.
 fn expected(first: Int, second: Int, size: Int) -> Shared {

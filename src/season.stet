@@ -1,9 +1,11 @@
 // Compares every episode with every other, and puts together what's known about each.
+import parallel
 import ./fingerprint { Fingerprint }
 import ./markers { Rules }
 import ./matches { Kind, Pair }
 import ./recaps { Recap }
 import ./runs
+import ./search
 import ./themes { Change, Skip }
 
 pub data Episode {
@@ -48,14 +50,17 @@ fn find_originals(pairs: [Pair], lengths: [Size]) -> List<Size?> {
 }
 
 fn compare_all(prints: [List<Fingerprint>]) -> List<Pair> {
-  var pairs = List<Pair>()
-  for second in 0..prints.size {
-    for first in 0..second { pairs.push(Pair { first, second, shared: [] }) }
-  }
+  index = search.Index(prints)
 
-  pairs.parallel_each((_, edit pair) => {
-    pair.shared = runs.find_shared(prints[pair.first], prints[pair.second])
-  })
+  // The last episode has the most to be compared with, so it goes first.
+  var found =
+    parallel.filled_by(prints.size, n => runs.find_shared_with(index, prints.size - 1 - n))
+  found.reverse()
+
+  var pairs = List<Pair>()
+  for second, own in take found {
+    for first, shared in take own { pairs.push(Pair { first, second, shared }) }
+  }
 
   pairs
 }

@@ -1,0 +1,119 @@
+// Compares each block of the earlier episodes with every position in a later one.
+import masks
+import parallel
+import cpu/simd512
+import ./distance { Block, block_size }
+import ./fingerprint { Fingerprint }
+import ./sieve { Group, Lanes, Margins, Route, Suspects, lane_count }
+
+// The block at `start` in an earlier episode is within its allowance of the moments at `at`.
+pub data Close { episode: Size, start: Size, at: Size }
+
+// A season's blocks are numbered straight through, so that short episodes fill groups too.
+pub type Index {
+  pub readonly episodes: [List<Fingerprint>],
+  first_blocks: List<Size>,  // The number of each episode's first block
+  groups: List<Group>,
+}
+
+pub fn Index.new(episodes: [List<Fingerprint>]) -> Index {
+  var first_blocks = List<Size>(), total: Size = 0
+  for moments in episodes {
+    first_blocks.push(total)
+    total += moments.size / block_size
+  }
+
+  // The last episode has none after it to be compared with.
+  count = first_blocks.last() else 0
+  groups = parallel.filled_by(count.ceil_div(lane_count), group => {
+    first = group * lane_count
+    Group(List.filled_by(min(lane_count, count - first), lane => {
+      episode = episode_of(first_blocks, first + lane)
+      distance.block_at(episodes[episode], (first + lane - first_blocks[episode]) * block_size)
+    }))
+  })
+
+  Index { episodes, first_blocks, groups }
+}
+
+fn episode_of(first_blocks: [Size], block: Size) -> Size {
+  first_blocks.partition_point(first => first <= block) - 1
+}
+
+// Every group takes this many steps in turn, while their route is in the cache.
+const route_steps = 2048
+
+// Visits each block and position that are close. Those on one diagonal come in order.
+pub fn Index.each_close(self, later: Size, visit: fn(Close)) {
+  moments = @episodes[later]
+  block_count = @first_blocks[later]
+  groups = @groups[..block_count.ceil_div(lane_count)]
+
+  var margins: List<Margins> = groups.map(group => group.margins)
+  var route = Route(), suspects = List.filled(min(route_steps, moments.size), Suspects {})
+  var close = List<Close>()
+  while route.end < moments.size {
+    route.advance(moments, min(route.end + route_steps, moments.size))
+    for number, group in groups {
+      first = number * lane_count
+      wanted = first_lanes(group.allowed, block_count - first)
+      if wanted.all(word => word == 0) { continue }
+
+      count = group.sift(route, wanted, edit margins[number], edit suspects)
+      for batch in suspects[..count].chunks(64) {
+        close.clear()
+        @confirm(first, batch, moments, edit close)
+        for it in close { visit(it) }
+      }
+    }
+  }
+}
+
+fn first_lanes(lanes: Lanes, count: Size) -> Lanes {
+  var kept = lanes
+  for word, edit bits in kept {
+    wanted = max(count - 64 * word, 0)
+    if wanted < 64 { bits &= (u64(1) << wanted) - 1 }
+  }
+
+  kept
+}
+
+// Measures each suspect exactly. `first` is the number of their group's first block.
+simd fn Index.confirm(
+  self,
+  first: Size,
+  suspects: [Suspects],
+  moments: [Fingerprint],
+  edit close: List<Close>,
+) {
+  simd512.enable()
+  first_episode = episode_of(@first_blocks, first)
+  for found in suspects {
+    at = Size.of(found.step - (block_size - 1)) else continue
+
+    var episode = first_episode, words: u8 = 0
+    for k in 0..found.lanes.size {
+      words |= if found.lanes[k] != 0 { u8(1) << k } else { 0 }
+    }
+
+    while words != 0 {
+      word = words.trailing_zeros()
+      words &= words - 1
+
+      var lanes = found.lanes[word]
+      while lanes != 0 {
+        number = first + 64 * word + masks.first_set_bit(lanes)
+        lanes = masks.clear_first_set_bit(lanes)
+        while @first_blocks[episode + 1] <= number { episode += 1 }
+
+        start = (number - @first_blocks[episode]) * block_size
+        block = distance.block_at(@episodes[episode], start)
+        if distance.allowance(block) is some(bits)
+            and distance.measure(block, moments, at) <= bits {
+          close.push(Close { episode, start, at })
+        }
+      }
+    }
+  }
+}

@@ -1,0 +1,314 @@
+// Slides 512 blocks along an episode at once, and rules out nearly every position where one of them
+// isn't close. It never rules out one where it is.
+//
+// Neighboring moments differ in only about 5 bits, which is used twice:
+// - A block's 8 even moments, its outline, stand for all 16. Call the outline's distance from every
+//   second moment at a position its gap. The block's own distance at `at` is at least the gaps at
+//   `at` and `at + 1`, less the bits in which its odd moments differ from its even ones. So if the
+//   block is close, one of those two gaps is small.
+// - From one position to the next, only about 40 of the 256 bits under an outline flip. So a gap is
+//   never counted afresh. Each flip adds 1 to it, or takes 1 away.
+//
+// A vector holds one bit from each of the 512 blocks, and a number is a vector for each of its
+// bits.
+import masks
+import cpu/simd512
+import ./distance { Block, block_size }
+import ./fingerprint { Fingerprint, blank }
+
+pub const lane_count = 512
+const lane_words = lane_count / 64
+
+// A bit for each block
+pub type Lanes = [u64; lane_words]
+
+const outline_size = block_size / 2
+const outline_bits = 32 * outline_size
+
+// For each block, half of how far its gap is above the largest small one, rounded down. Only the
+// sign matters. A gap that's far too large can overflow, which lets a position through needlessly.
+const margin_bits = 7
+const sign_bit = margin_bits - 1
+pub type Margins = [Lanes; margin_bits]
+
+// A margin could overflow the other way if a gap above this counted as small.
+const max_small_gap = 127
+
+pub type Group {
+  outlines: [Lanes; outline_bits],
+  pub readonly margins: Margins,  // As they are over silence, which is where an episode starts from
+  erratic: Lanes,                 // The blocks that an outline says too little about to rule out
+  pub readonly allowed: Lanes,    // The blocks that have an allowance
+}
+
+// The other bits of a word that has a block's margin in its lowest
+const erratic_bit = margin_bits
+const allowed_bit = margin_bits + 1
+
+pub simd fn Group.new(blocks: [Block]) -> Group {
+  require blocks.size <= lane_count
+
+  simd512.enable()
+  var group = Group {
+    outlines: [[0; lane_words]; outline_bits],
+    margins: [[0; lane_words]; margin_bits],
+    erratic: [0; lane_words],
+    allowed: [0; lane_words],
+  }
+
+  for word in 0..blocks.size.ceil_div(64) {
+    var outlines = [[blank; 64]; outline_size], summaries = [u32(0); 64]
+    for lane, block in blocks[64 * word..].first_items(64) {
+      for place in 0..outline_size { outlines[place][lane] = block[2 * place] }
+      summaries[lane] = summarize(block)
+    }
+
+    for bit in 0..outline_bits {
+      group.outlines[bit][word] = slice(outlines[bit / 32], bit % 32)
+    }
+
+    for bit in 0..margin_bits { group.margins[bit][word] = slice(summaries, bit) }
+    group.erratic[word] = slice(summaries, erratic_bit)
+    group.allowed[word] = slice(summaries, allowed_bit)
+  }
+
+  group
+}
+
+inline fn summarize(block: Block) -> u32 {
+  allowance = distance.allowance(block) else return 0
+
+  var gap = 0, left_out = 0
+  for place in 0..outline_size {
+    gap += distance.between(block[2 * place], blank)
+    left_out += distance.between(block[2 * place], block[2 * place + 1])
+  }
+
+  small_gap = (allowance + left_out) / 2
+  margin = (gap - small_gap - 1).floor_div(2).floor_mod(1 << margin_bits)
+  u32(margin | (Int(small_gap > max_small_gap) << erratic_bit) | (1 << allowed_bit))
+}
+
+inline fn slice(words: [u32; 64], bit: Int) -> u64 {
+  require 0 <= bit < 32
+
+  masks.bitmask_x64(lane => words[lane] & (u32(1) << bit) != 0)
+}
+
+// For each bit of the outline, a row of the blocks that disagree with a 0, and a row of those that
+// disagree with a 1. Then a row with no blocks, and one with them all.
+type Table = [u64; all_row + lane_words]
+const place_words = 2 * 32 * lane_words
+const none_row = outline_size * place_words
+const all_row = none_row + lane_words
+
+// Where a row starts in a Table
+type Row = u16 where it <= all_row
+
+// A row for a bit of the outline's first moment
+type FirstRow = u16 where it < place_words
+
+// The rows for the bits in which a moment differs from the one before
+type Flips { rows: [FirstRow; 32] = [0; 32], count: Size = 0 }
+
+// Rows are added in bundles of this many.
+const bundle_size = 8
+
+// What to add to the margins at each step along a part of an episode. It's the same for all groups.
+// Step n brings moment n under the outline's last, and so completes the gaps for position n - 15.
+pub type Route {
+  pub readonly start: Size = 0,
+  pub readonly end: Size = 0,
+  bundle_counts: List<u8> = [],
+  rows: List<Row> = [],                                  // Its end is spare room.
+  recent: [Flips; block_size] = [Flips {}; block_size],  // Moment n's are at n % 16.
+  fillers: Size = 0,
+}
+
+// A step's last bundle is filled up with these in turn, so that they never move a margin far. An
+// odd number of them leaves it half a unit too low, which is the safe side.
+const filler_rows: [Row; bundle_size + 1] = [
+  none_row,
+  all_row,
+  none_row,
+  all_row,
+  none_row,
+  all_row,
+  none_row,
+  all_row,
+  none_row,
+]
+
+pub fn Route.new() -> Route { Route {} }
+
+// Replaces the route's steps with those that follow them, up to `end`.
+pub simd fn Route.advance(edit self, moments: [Fingerprint], end: Size) {
+  require @end <= end <= moments.size
+  claim @end == end
+
+  simd512.enable()
+  (@start, @end) = (@end, end)
+  @bundle_counts.clear()
+
+  var size: Size = 0
+  for step in @start..end {
+    @recent[step % block_size].set(if step > 0 { moments[step - 1] } else { blank }, moments[step])
+
+    room = outline_bits + bundle_size
+    if @rows.size < size + room { @rows.grow_by(16 * room, 0) }
+    edit rows = @rows[size..size + room]
+
+    var count: Size = 0
+    for place in 0..outline_size {
+      flips = @recent[(step + 2 * place + 2) % block_size]
+      edit own = rows[count..count + 32]
+      for i in 0..32 { own[i] = flips.rows[i] + u16(place * place_words) }
+      count += flips.count
+    }
+
+    for i in 0..bundle_size { rows[count + i] = filler_rows[@fillers % 2 + i] }
+    bundles = count.ceil_div(bundle_size)
+    @fillers += bundles * bundle_size - count
+    @bundle_counts.push(u8(bundles))
+    size += bundles * bundle_size
+  }
+}
+
+inline fn Flips.set(edit self, before: Fingerprint, after: Fingerprint) {
+  var left = before ^ after, count: Size = 0
+  while left != 0 {
+    bit = left.trailing_zeros()
+    @rows[count] = u16((2 * bit + Int((after >> bit) & 1)) * lane_words)
+    count += 1
+    left &= left - 1
+  }
+
+  @count = count
+}
+
+// The blocks that may be close at one of a route's steps
+pub data Suspects { step: Size = 0, lanes: Lanes = [0; lane_words] }
+
+// Takes the margins along the route, and returns how many suspects it has put in `found`. Only the
+// `wanted` blocks can be suspects.
+pub simd fn Group.sift(
+  self,
+  route: Route,
+  wanted: Lanes,
+  edit saved: Margins,
+  edit found: [Suspects],
+) -> Size {
+  require found.size >= route.end - route.start
+
+  simd512.enable()
+  var table: Table = [0; all_row + lane_words]
+  for bit, lanes in @outlines[..] {
+    for k in 0..lane_words { table[2 * bit * lane_words + k] = lanes[k] }
+    for k in 0..lane_words { table[(2 * bit + 1) * lane_words + k] = ~lanes[k] }
+  }
+
+  for k in 0..lane_words { table[all_row + k] = u64.max_value() }
+
+  // This is copied by lanes so that it stays in registers.
+  var margins: Margins = [[0; lane_words]; margin_bits]
+  for bit in 0..margin_bits {
+    for k in 0..lane_words { margins[bit][k] = saved[bit][k] }
+  }
+
+  var rest = route.rows[..], count: Size = 0
+  for index, bundles in route.bundle_counts {
+    was_small = margins[sign_bit]
+    rows = rest[..Int(bundles) * bundle_size]
+    rest = rest[rows.size..]
+    add_rows(table, rows, edit margins)
+
+    var lanes = [u64(0); lane_words], any: u8 = 0
+    for k in 0..lane_words {
+      lanes[k] = (was_small[k] | margins[sign_bit][k] | @erratic[k]) & wanted[k]
+    }
+
+    for k in 0..lane_words {
+      any |= if lanes[k] != 0 { u8(1) << k } else { 0 }
+    }
+
+    if any != 0 {
+      found[count] = Suspects { step: route.start + index, lanes }
+      count += 1
+    }
+  }
+
+  for bit in 0..margin_bits {
+    for k in 0..lane_words { saved[bit][k] = margins[bit][k] }
+  }
+
+  count
+}
+
+// Each row raises the margins of its blocks by a half, and lowers all of the others by a half.
+inline fn add_rows(table: Table, rows: [Row], edit margins: Margins) {
+  var at: Size = 0
+  while at + 2 * bundle_size <= rows.size {
+    (a, b) = add_bundle(table, rows, at, edit margins)
+    (c, d) = add_bundle(table, rows, at + bundle_size, edit margins)
+    (fours, first_eights) = add_bits(a, b, c)
+    (total, second_eights) = add_bits(margins[2], fours, d)
+    margins[2] = total
+    add_less_one(edit margins, 3, first_eights, second_eights)
+    at += 2 * bundle_size
+  }
+
+  if at + bundle_size <= rows.size {
+    (a, b) = add_bundle(table, rows, at, edit margins)
+    add_less_one(edit margins, 2, a, b)
+  }
+}
+
+// Adds 8 rows to the two lowest bits, and returns the two carries into the third.
+inline fn add_bundle(table: Table, rows: [Row], at: Size, edit margins: Margins) -> (Lanes, Lanes) {
+  require at + bundle_size <= rows.size
+
+  (a, a_twos) =
+    add_bits(load(table, rows[at]), load(table, rows[at + 1]), load(table, rows[at + 2]))
+  (b, b_twos) =
+    add_bits(load(table, rows[at + 3]), load(table, rows[at + 4]), load(table, rows[at + 5]))
+  (c, c_twos) = add_bits(a, b, load(table, rows[at + 6]))
+  (ones, d_twos) = add_bits(margins[0], c, load(table, rows[at + 7]))
+  (e, first_fours) = add_bits(a_twos, b_twos, c_twos)
+  (twos, second_fours) = add_bits(margins[1], e, d_twos)
+  (margins[0], margins[1]) = (ones, twos)
+  (first_fours, second_fours)
+}
+
+inline fn load(table: Table, row: Row) -> Lanes {
+  var lanes = [u64(0); lane_words]
+  for k in 0..lane_words { lanes[k] = table[Int(row) + k] }
+  lanes
+}
+
+// Returns each lane's sum and carry.
+inline fn add_bits(a: Lanes, b: Lanes, c: Lanes) -> (Lanes, Lanes) {
+  var sum = [u64(0); lane_words], carry = [u64(0); lane_words]
+  for k in 0..lane_words {
+    sum[k] = a[k] ^ (b[k] ^ c[k])
+    carry[k] = (b[k] & c[k]) | ((b[k] ^ c[k]) & ~sum[k])
+  }
+
+  (sum, carry)
+}
+
+// Adds a + b - 1 at the given bit.
+inline fn add_less_one(edit margins: Margins, lowest: Int, a: Lanes, b: Lanes) {
+  require 0 <= lowest < margin_bits
+
+  // Where a margin changes, `a` says whether it goes up or down.
+  var changing = [u64(0); lane_words]
+  for k in 0..lane_words { changing[k] = ~(a[k] ^ b[k]) }
+  for bit in 0..margin_bits {
+    if bit >= lowest {
+      for k in 0..lane_words {
+        margins[bit][k] ^= changing[k]
+        changing[k] &= a[k] ^ margins[bit][k]
+      }
+    }
+  }
+}

@@ -1,6 +1,7 @@
 // Reduces each moment of an episode to 32 bits that say how its frequencies are changing.
+import cpu/simd512
 import ./audio
-import ./spectrum { Bands, band_count, batch_samples, batch_windows, hop, window_size }
+import ./spectrum { Bands, Row, Workspace, band_count, batch_samples, batch_windows, hop }
 
 // All times are counted in ticks, and a new moment begins at each one.
 pub const tick_ms = 1000 * hop / audio.sample_rate
@@ -29,17 +30,35 @@ const steady_share: F32 = 0.02
 // A band is given this share of the moment's energy, so that an empty one has a ratio too.
 const floor_share: F32 = 1e-7
 
-// Takes an episode's samples in pieces of any size, so that they needn't all be in memory.
-pub type Fingerprinter { pending: List<F32>, windows: List<Bands> }
+const no_bands: Bands = [[0.0; batch_windows]; band_count]
 
-pub fn Fingerprinter.new() -> Fingerprinter { Fingerprinter { pending: [], windows: [] } }
+// Takes an episode's samples in pieces of any size, so that they needn't all be in memory.
+pub type Fingerprinter {
+  workspace: Workspace,
+  windows: Bands,  // Those of the latest batch
+  sides: Bands,    // For each of those windows, the weighted sum of the side that it ends
+  window_count: Size,
+  pending: List<F32>,
+  moments: List<Fingerprint>,
+}
+
+pub fn Fingerprinter.new() -> Fingerprinter {
+  Fingerprinter {
+    workspace: Workspace(),
+    windows: no_bands,
+    sides: no_bands,
+    window_count: 0,
+    pending: [],
+    moments: [],
+  }
+}
 
 pub fn Fingerprinter.add(edit self, samples: [F32]) {
   @pending.extend(samples)
 
   var at = 0
   while at + batch_samples <= @pending.size {
-    @windows.extend(spectrum.measure_batch(@pending[at..at + batch_samples]))
+    @add_batch(at, batch_windows)
     at += batch_windows * hop
   }
 
@@ -47,47 +66,81 @@ pub fn Fingerprinter.add(edit self, samples: [F32]) {
 }
 
 // Returns a fingerprint for each moment whose sound is all there.
-pub fn Fingerprinter.finish(edit self) -> List<Fingerprint> {
-  if @pending.size >= window_size {
-    whole_windows = @pending.size / hop - 1
+pub fn Fingerprinter.finish(take self) -> List<Fingerprint> {
+  whole_windows = @pending.size / hop - 1
+  if whole_windows > 0 {
     @pending.grow_to(batch_samples, 0.0)
-    @windows.extend(spectrum.measure_batch(@pending)[..whole_windows])
-    @pending.clear()
+    @add_batch(0, whole_windows)
   }
 
-  moments = max(@windows.size - 2 * side_windows + 1, 0)
-  List.filled_by(moments, moment => of_windows(@windows[moment..moment + 2 * side_windows]))
+  take @moments
 }
 
-fn of_windows(windows: [Bands]) -> Fingerprint {
-  before = add_up(windows[..side_windows])
-  after = add_up(windows[side_windows..])
-
-  var energy = F32(0), change = F32(0)
+// Adds the moments that end with each of a batch's first `count` windows.
+simd fn Fingerprinter.add_batch(edit self, at: Size, count: Size) {
+  simd512.enable()
+  var windows = no_bands, before = no_bands
+  @workspace.measure_batch(@pending[at..at + batch_samples], edit windows)
   for band in 0..band_count {
-    energy += before[band] + after[band]
-    change += (after[band] - before[band]).abs()
+    side = add_up(@windows[band], windows[band])
+    before[band] = earlier(@sides[band], side, side_windows)
+    (@windows[band], @sides[band]) = (windows[band], side)
   }
 
-  if energy < silent_energy or change < energy * steady_share { return blank }
+  // An episode's first few windows don't end a moment.
+  too_early = (2 * side_windows - 1 - @window_count).clamp(0, count)
+  @moments.extend(of_sides(before, @sides)[too_early..count])
+  @window_count += count
+}
 
-  floor = energy * floor_share
-  var bits: u32 = 0
+inline fn of_sides(before: Bands, after: Bands) -> [Fingerprint; batch_windows] {
+  var energy = [F32(0); batch_windows], change = [F32(0); batch_windows]
+  for band in 0..band_count {
+    for lane in 0..batch_windows {
+      energy[lane] += before[band][lane] + after[band][lane]
+      change[lane] += (after[band][lane] - before[band][lane]).abs()
+    }
+  }
+
+  var bits = [blank; batch_windows]
   for band in 0..band_count - 1 {
-    // The two ratios are compared by multiplying across.
-    lower = (after[band] + floor) * (before[band + 1] + floor)
-    higher = (after[band + 1] + floor) * (before[band] + floor)
-    bits |= u32(Int(lower > higher)) << band
+    for lane in 0..batch_windows {
+      // The two ratios are compared by multiplying across.
+      floor = energy[lane] * floor_share
+      lower = (after[band][lane] + floor) * (before[band + 1][lane] + floor)
+      higher = (after[band + 1][lane] + floor) * (before[band][lane] + floor)
+      bits[lane] |= if lower > higher { u32(1) << band } else { 0 }
+    }
+  }
+
+  for lane in 0..batch_windows {
+    is_blank = (energy[lane] < silent_energy) | (change[lane] < energy[lane] * steady_share)
+    bits[lane] = if is_blank { blank } else { bits[lane] }
   }
 
   bits
 }
 
-fn add_up(windows: [Bands]) -> Bands {
-  var total = [F32(0); band_count]
-  for i, window in windows {
-    for band in 0..band_count { total[band] += window[band] * weights[i] }
+inline fn add_up(last_batch: Row, batch: Row) -> Row {
+  var total = [F32(0); batch_windows]
+  for i in 0..side_windows {
+    row = earlier(last_batch, batch, side_windows - 1 - i)
+    for lane in 0..batch_windows { total[lane] += row[lane] * weights[i] }
   }
 
   total
+}
+
+// Gives each lane the number from this many windows before its own.
+inline fn earlier(last_batch: Row, batch: Row, windows: Int) -> Row {
+  var row = [F32(0); batch_windows]
+  for lane in 0..batch_windows {
+    row[lane] = if lane < windows {
+      last_batch[lane + batch_windows - windows]
+    } else {
+      batch[lane - windows]
+    }
+  }
+
+  row
 }

@@ -1,4 +1,5 @@
 import math { tau }
+import ./plain_prints
 import ./sounds { hiss, mix, music, silence, speech }
 
 fn of_samples(samples: [F32]) -> List<Fingerprint> {
@@ -50,6 +51,18 @@ test "a moment hears nothing outside its own ticks" {
 test "the size of the pieces makes no difference" {
   sound = music(1, 3)
   var fingerprinter = Fingerprinter()
-  for piece in sound.chunks(each(1, 511, 4608, 8000)) { fingerprinter.add(piece) }
+  for piece in sound.chunks(each(1, 511, 4608, 8000, 8704)) { fingerprinter.add(piece) }
   expect fingerprinter.finish() == of_samples(sound)
+}
+
+test "fingerprints equal the plain version's, at any length and volume" (
+  seed: u16,
+  size: u16,
+  halvings: u8,
+) {
+  volume = F32(0.5).powi(halvings % 14)
+  hum = List.filled_by(8000, i => F32(0.3 * (F64(i) * 0.4).sin()))
+  sound = (speech(seed, 2) + silence(1) + hum + music(seed, 2)).map(sample => sample * volume)
+  expect of_samples(sound[size % 8000..][..size % 40_000])
+    == plain_prints.of_samples(sound[size % 8000..][..size % 40_000])
 }

@@ -1,20 +1,22 @@
 // Measures how much energy each short window of sound has in each band of frequencies.
 import math { pi, tau }
+import cpu/simd512
 import ./audio { sample_rate }
 
 pub const hop = 512  // The samples from the start of one window to the start of the next
 pub const window_size = 2 * hop
 pub const band_count = 33
 
-pub type Bands = [F32; band_count]
-
 // The transform runs on this many windows side by side, one in each vector lane.
-pub const batch_windows = 8
+pub const batch_windows = 16
 
 // The samples that a batch of windows covers
 pub const batch_samples = (batch_windows + 1) * hop
 
-type Row = [F32; batch_windows]
+// A number for each window of a batch
+pub type Row = [F32; batch_windows]
+
+pub type Bands = [Row; band_count]
 
 // A window's even and odd samples are taken as the two parts of half as many complex points.
 const points = window_size / 2
@@ -37,76 +39,223 @@ const taper: List<F32> =
 const cosines: List<F32> = List.filled_by(points, i => F32((tau * F64(i) / F64(window_size)).cos()))
 const sines: List<F32> = List.filled_by(points, i => F32((tau * F64(i) / F64(window_size)).sin()))
 
-// Where the transform leaves each bin
-const positions: List<Int> = List.filled_by(points, bin => reverse_bits(bin))
+type Point { re: Row, im: Row }
 
-fn reverse_bits(bin: Int) -> Int {
+const zero = Point { re: [0.0; batch_windows], im: [0.0; batch_windows] }
+
+// The transform takes three passes, each of which does three stages on 8 points in registers. After
+// the first, each eighth of the points is a transform of its own, which fits in the fastest cache.
+const radix = 8
+const eighth = points / radix
+
+// A spare point after each eighth keeps them from competing for the same lines of that cache.
+const slot_count = radix * (eighth + 1)
+type Slot = Int where 0 <= it < slot_count
+
+// A bin and its mirror image are worked out together, from the same two slots.
+type Bin { number: Int where 0 < it <= points / 2, at: Slot, mirror: Slot, cos: F32, sin: F32 }
+
+// The order in which the eighths are finished. Each is next to the one that has its mirror images.
+const part_order: List<Int> = [0, 1, 2, 3, 4, 7, 5, 6]
+
+// The bins that can be worked out once each of those is finished
+const ready_bins: List<List<Bin>> = List.filled_by(radix, turn => bins_ready_at(turn))
+
+fn bins_ready_at(turn: Int) -> List<Bin> {
+  var bins = List<Bin>()
+  for number in band_edges[0]..=points / 2 {
+    (at, mirror) = (slot_of(number), slot_of(points - number))
+    needed = [at / (eighth + 1), mirror / (eighth + 1)]
+    if part_order.find_last_where(part => needed.has(part)) == turn {
+      bins.push(Bin { number, at, mirror, cos: cosines[number], sin: sines[number] })
+    }
+  }
+
+  bins
+}
+
+// The transform leaves its bins in the order of their reversed bits.
+fn slot_of(bin: Int) -> Slot {
   var reversed = 0
   for bit in 0..points.trailing_zeros() { reversed = 2 * reversed + ((bin >> bit) & 1) }
-  reversed
+  reversed + reversed / eighth
 }
 
-// Returns the bands of the windows that start at 0, `hop`, `2 * hop` and so on.
-pub simd fn measure_batch(samples: [F32]) -> [Bands; batch_windows] {
+// Room for the transform to work in
+pub type Workspace { slots: [Point; slot_count], energies: [Row; points] }
+
+pub fn Workspace.new() -> Workspace {
+  Workspace { slots: [zero; slot_count], energies: [zero.re; points] }
+}
+
+// Measures the bands of the windows that start at 0, `hop`, `2 * hop` and so on. It's a fast
+// Fourier transform by decimation in frequency.
+pub simd fn Workspace.measure_batch(edit self, samples: [F32], edit bands: Bands) {
   require samples.size == batch_samples
 
-  var re = [[F32(0); batch_windows]; points], im = [[F32(0); batch_windows]; points]
-  for point in 0..points {
-    for lane in 0..batch_windows {
-      re[point][lane] = samples[lane * hop + 2 * point] * taper[2 * point]
-      im[point][lane] = samples[lane * hop + 2 * point + 1] * taper[2 * point + 1]
-    }
+  simd512.enable()
+  first_pass(samples, edit @slots)
+  for turn, part in part_order {
+    later_passes(edit @slots[part * (eighth + 1)..][..eighth])
+    for bin in ready_bins[turn] { measure_bin(@slots, bin, edit @energies) }
   }
 
-  transform(edit re, edit im)
-
-  var windows = [[F32(0); band_count]; batch_windows]
-  for band in 0..band_count {
-    var energy = [F32(0); batch_windows]
-    for bin in band_edges[band]..band_edges[band + 1] { add_bin(re, im, bin, edit energy) }
-    for lane in 0..batch_windows { windows[lane][band] = energy[lane] }
-  }
-
-  windows
+  add_up(@energies, band_edges, edit bands)
 }
 
-// A fast Fourier transform by decimation in frequency, which leaves its bins at `positions`.
-inline fn transform(edit re: [Row; points], edit im: [Row; points]) {
-  var half = points / 2
-  while half >= 1 {
-    stride = points / half
-    for offset in 0..half {
-      (cos, sin) = (cosines[offset * stride], sines[offset * stride])
-      var low = offset
-      while low < points {
-        high = low + half
-        var low_re = re[low], low_im = im[low], high_re = re[high], high_im = im[high]
-        for lane in 0..batch_windows {
-          (x, y) = (low_re[lane] - high_re[lane], low_im[lane] - high_im[lane])
-          low_re[lane] += high_re[lane]
-          low_im[lane] += high_im[lane]
-          high_re[lane] = x * cos + y * sin
-          high_im[lane] = y * cos - x * sin
-        }
+simd fn add_up(energies: [Row], edges: [Int], edit bands: [Row]) {
+  simd512.enable()
+  for band, edit total in bands {
+    var sum = [F32(0); batch_windows]
+    for energy in energies[edges[band]..edges[band + 1]] {
+      for lane in 0..batch_windows { sum[lane] += energy[lane] }
+    }
 
-        (re[low], im[low], re[high], im[high]) = (low_re, low_im, high_re, high_im)
-        low += 2 * half
+    total = sum
+  }
+}
+
+// The points that go together in the first pass are from this many places in each half of a window.
+const places = radix / 2
+
+inline fn first_pass(samples: [F32], edit slots: [Point; slot_count]) {
+  require samples.size == batch_samples
+
+  var tiles = [[[F32(0); batch_windows]; batch_windows]; places]
+  for column in 0..2 * eighth / batch_windows {
+    for place in 0..places {
+      tiles[place] = transposed(samples, hop + 2 * eighth * place + batch_windows * column)
+    }
+
+    for pair in 0..batch_windows / 2 {
+      offset = column * batch_windows / 2 + pair
+      var group = [zero; radix]
+      for place in 0..places {
+        at = 2 * (eighth * place + offset)
+        (even, odd) = (tiles[place][2 * pair], tiles[place][2 * pair + 1])
+
+        // Each window's first half is the second half of the window before it.
+        group[place] = tapered(after(samples[at], even), after(samples[at + 1], odd), at)
+        group[place + places] = tapered(even, odd, hop + at)
       }
+
+      three_stages(edit group, offset, eighth)
+      for i in 0..radix { slots[i * (eighth + 1) + offset] = group[i] }
+    }
+  }
+}
+
+inline fn later_passes(edit part: [Point]) {
+  require part.size == eighth
+
+  for offset in 0..radix {
+    var group = [zero; radix]
+    for i in 0..radix { group[i] = part[radix * i + offset] }
+    three_stages(edit group, offset, radix)
+    for i in 0..radix { part[radix * i + offset] = group[i] }
+  }
+
+  for n in 0..radix {
+    var group = [zero; radix]
+    for i in 0..radix { group[i] = part[radix * n + i] }
+    three_stages(edit group, 0, 1)
+    for i in 0..radix { part[radix * n + i] = group[i] }
+  }
+}
+
+// Row i has sample `start + i` and those that are whole hops after it.
+inline fn transposed(samples: [F32], start: Size) -> [Row; batch_windows] {
+  require start + (batch_windows - 1) * hop + batch_windows <= samples.size
+
+  var rows = [[F32(0); batch_windows]; batch_windows]
+  for i in 0..batch_windows {
+    for lane in 0..batch_windows { rows[i][lane] = samples[start + i * hop + lane] }
+  }
+
+  swap_corners(edit rows, 8)
+  swap_corners(edit rows, 4)
+  swap_corners(edit rows, 2)
+  swap_corners(edit rows, 1)
+  rows
+}
+
+// In each square of twice this size, swaps the top right corner with the bottom left.
+inline fn swap_corners(edit rows: [Row; batch_windows], size: Int) {
+  for n in 0..batch_windows / 2 {
+    i = n / size * 2 * size + n % size
+    var top = [F32(0); batch_windows], bottom = [F32(0); batch_windows]
+    for lane in 0..batch_windows {
+      top[lane] = if lane & size == 0 { rows[i][lane] } else { rows[i + size][lane - size] }
+      bottom[lane] = if lane & size == 0 { rows[i][lane + size] } else { rows[i + size][lane] }
     }
 
-    half /= 2
+    (rows[i], rows[i + size]) = (top, bottom)
   }
 }
 
-// Separates the transforms of the even and the odd samples, and joins them into one bin.
-inline fn add_bin(re: [Row; points], im: [Row; points], bin: Int, edit energy: Row) {
-  (at, mirror) = (positions[bin], positions[points - bin])
-  (cos, sin) = (cosines[bin], sines[bin])
+// Moves a row up a lane, to make room for `first`.
+inline fn after(first: F32, row: Row) -> Row {
+  var moved = [F32(0); batch_windows]
   for lane in 0..batch_windows {
-    (even_re, even_im) = (re[at][lane] + re[mirror][lane], im[at][lane] - im[mirror][lane])
-    (odd_re, odd_im) = (im[at][lane] + im[mirror][lane], re[mirror][lane] - re[at][lane])
-    x = even_re + odd_re * cos + odd_im * sin
-    y = even_im + odd_im * cos - odd_re * sin
-    energy[lane] += 0.25 * (x * x + y * y)
+    moved[lane] = if lane == 0 { first } else { row[lane - 1] }
+  }
+
+  moved
+}
+
+inline fn tapered(even: Row, odd: Row, at: Size) -> Point {
+  var point = zero
+  for lane in 0..batch_windows {
+    point.re[lane] = even[lane] * taper[at]
+    point.im[lane] = odd[lane] * taper[at + 1]
+  }
+
+  point
+}
+
+// The group's points are `spacing` apart, and its first is `offset` into their transform.
+inline fn three_stages(edit group: [Point; radix], offset: Size, spacing: Size) {
+  stage(edit group, 4, offset, spacing)
+  stage(edit group, 2, offset, spacing)
+  stage(edit group, 1, offset, spacing)
+}
+
+inline fn stage(edit group: [Point; radix], half: Int, offset: Size, spacing: Size) {
+  for n in 0..radix / 2 {
+    low = n / half * 2 * half + n % half
+    angle = (offset + n % half * spacing) * (points / (half * spacing))
+    (cos, sin) = (cosines[angle], sines[angle])
+    (a, b) = (group[low], group[low + half])
+
+    // Only the last pass has enough turns by 0 to be worth leaving out.
+    is_turned = spacing > 1 or n % half > 0
+    var sum = zero, turned = zero
+    for lane in 0..batch_windows {
+      (x, y) = (a.re[lane] - b.re[lane], a.im[lane] - b.im[lane])
+      sum.re[lane] = a.re[lane] + b.re[lane]
+      sum.im[lane] = a.im[lane] + b.im[lane]
+      turned.re[lane] = if is_turned { x * cos + y * sin } else { x }
+      turned.im[lane] = if is_turned { y * cos - x * sin } else { y }
+    }
+
+    (group[low], group[low + half]) = (sum, turned)
   }
 }
+
+// Separates the transforms of the even and the odd samples, and joins them into two bins.
+inline fn measure_bin(slots: [Point; slot_count], bin: Bin, edit energies: [Row; points]) {
+  (at, mirror) = (slots[bin.at], slots[bin.mirror])
+  var low = [F32(0); batch_windows], high = [F32(0); batch_windows]
+  for lane in 0..batch_windows {
+    (even_re, even_im) = (at.re[lane] + mirror.re[lane], at.im[lane] - mirror.im[lane])
+    (odd_re, odd_im) = (at.im[lane] + mirror.im[lane], mirror.re[lane] - at.re[lane])
+    (a, b, c, d) = (odd_re * bin.cos, odd_im * bin.sin, odd_im * bin.cos, odd_re * bin.sin)
+    low[lane] = energy_of(even_re + a + b, even_im + c - d)
+    high[lane] = energy_of(even_re - a - b, c - even_im - d)
+  }
+
+  energies[points - bin.number] = high
+  energies[bin.number] = low
+}
+
+inline fn energy_of(x: F32, y: F32) -> F32 { 0.25 * (x * x + y * y) }

@@ -1,4 +1,13 @@
 import random
+import ./plain_prints
+import ./sounds
+
+// Each window's bands
+fn measure_batch(samples: [F32]) -> List<List<F32>> {
+  var workspace = Workspace(), bands: Bands = [[0.0; batch_windows]; band_count]
+  workspace.measure_batch(samples, edit bands)
+  List.filled_by(batch_windows, lane => bands.map(row => row[lane]))
+}
 
 // The Fourier transform as it's defined, for one band of one window.
 fn plain_energy(window: [F32], band: Int) -> F64 {
@@ -27,6 +36,20 @@ test "every lane agrees with the definition of the transform" {
       expected = plain_energy(samples[lane * 512..lane * 512 + 1024], band)
       expect (F64(energy) - expected).abs() < expected * 1e-4
     }
+  }
+}
+
+test "every lane rounds as the plain transform does" (seed: u16, is_music: Bool, quiet: u16) {
+  var samples = if is_music { sounds.music(seed, 2) } else { sounds.hiss(seed, 2, 1.0) }
+  samples[..quiet % batch_samples].fill(0.0)
+  for lane, bands in measure_batch(samples[..batch_samples]) {
+    expect bands == plain_prints.bands(samples[lane * 512..lane * 512 + 1024])
+  }
+}
+
+test "a bin's mirror image has exactly its sine, and the opposite of its cosine" {
+  for bin in 1..points / 2 {
+    expect sines[points - bin] == sines[bin] and cosines[points - bin] == -cosines[bin]
   }
 }
 

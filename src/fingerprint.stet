@@ -1,7 +1,9 @@
 // Reduces each moment of an episode to 32 bits that say how its frequencies are changing.
 import cpu/simd512
 import ./audio
-import ./spectrum { Bands, Row, Workspace, band_count, batch_samples, batch_windows, hop }
+import ./spectrum {
+  Bands, Row, Workspace, band_count, batch_samples, batch_windows, hop, window_size,
+}
 
 // All times are counted in ticks, and a new moment begins at each one.
 pub const tick_ms = 1000 * hop / audio.sample_rate
@@ -38,7 +40,8 @@ pub type Fingerprinter {
   windows: Bands,  // Those of the latest batch
   sides: Bands,    // For each of those windows, the weighted sum of the side that it ends
   window_count: Size,
-  pending: List<F32>,
+  samples: List<F32>,
+  pending: Size,  // How many of those are waiting for the rest of their batch
   moments: List<Fingerprint>,
 }
 
@@ -48,31 +51,35 @@ pub fn Fingerprinter.new() -> Fingerprinter {
     windows: no_bands,
     sides: no_bands,
     window_count: 0,
-    pending: [],
+    samples: [],
+    pending: 0,
     moments: [],
   }
 }
 
-pub fn Fingerprinter.add(edit self, samples: [F32]) {
-  @pending.extend(samples)
+// Makes room for the fingerprints of this many samples.
+pub fn Fingerprinter.reserve(edit self, count: Size) { @moments.reserve(count / hop) }
+
+// Adds the samples that `fill` writes, which saves copying them.
+pub fn Fingerprinter.add_with(edit self, count: Size, fill: fn(edit [F32])) {
+  end = @pending + count
+  @samples.grow_to(batch_samples + count, 0.0)
+  fill(edit @samples[@pending..end])
 
   var at = 0
-  while at + batch_samples <= @pending.size {
+  while at + batch_samples <= end {
     @add_batch(at, batch_windows)
     at += batch_windows * hop
   }
 
-  @pending.remove_range(0, at)
+  @samples.copy_items(at, 0, end - at)
+  @pending = end - at
 }
 
 // Returns a fingerprint for each moment whose sound is all there.
 pub fn Fingerprinter.finish(take self) -> List<Fingerprint> {
-  whole_windows = @pending.size / hop - 1
-  if whole_windows > 0 {
-    @pending.grow_to(batch_samples, 0.0)
-    @add_batch(0, whole_windows)
-  }
-
+  // The batch's other windows hear old samples, but they're left out.
+  if @pending >= window_size { @add_batch(0, @pending / hop - 1) }
   take @moments
 }
 
@@ -80,7 +87,7 @@ pub fn Fingerprinter.finish(take self) -> List<Fingerprint> {
 simd fn Fingerprinter.add_batch(edit self, at: Size, count: Size) {
   simd512.enable()
   var windows = no_bands, before = no_bands
-  @workspace.measure_batch(@pending[at..at + batch_samples], edit windows)
+  @workspace.measure_batch(@samples[at..at + batch_samples], edit windows)
   for band in 0..band_count {
     side = add_up(@windows[band], windows[band])
     before[band] = earlier(@sides[band], side, side_windows)

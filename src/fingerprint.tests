@@ -2,6 +2,10 @@ import math { tau }
 import ./plain_prints
 import ./sounds { hiss, mix, music, silence, speech }
 
+fn Fingerprinter.add(edit self, piece: [F32]) {
+  @add_with(piece.size, (edit samples) => samples.copy_from(piece))
+}
+
 fn of_samples(samples: [F32]) -> List<Fingerprint> {
   var fingerprinter = Fingerprinter()
   fingerprinter.add(samples)

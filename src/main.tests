@@ -34,7 +34,8 @@ fn write_season(copies: Int = 1) {
 }
 
 test "a theme is marked in each episode that has it, in any format" with scenarios {
-  (format, copies) = each((mono, 1), ("--rate 16000 --channels 2", 4))
+  (format, copies) =
+    each((mono, 1), ("--rate 16000 --channels 2", 4), ("--rate 48000 --channels 2", 12))
   with_tool(() => {
     write_season(copies)
     expect run_command("{format} --min-seconds 4 1 2 3 4") == CommandResult {

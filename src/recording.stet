@@ -24,19 +24,48 @@ fn has_header(start: [u8]) -> Bool {
   is_mp4 or container_signatures.any(signature => start.starts_with(signature))
 }
 
+// A piece is long enough to be worth a call to the system, and short enough to stay in the cache.
+fn piece_bytes(format: Format) -> Size {
+  (256 * 1024 / format.second_bytes()).clamp(1, 4) * format.second_bytes()
+}
+
 // The path may be a pipe's, so the audio never has to be on a disk.
 pub fn read(path: Path, format: Format) -> List<Fingerprint> {
-  var input = io.reader(path)
+  file = io.open(path)
+  var input = file.reader()
   if input.fill(8) == 0 { fail Problem.empty }
   if has_header(input.buffered()) { fail Problem.not_raw }
 
   var decoder = Decoder(format), fingerprinter = Fingerprinter()
-  loop {
-    size = min(input.fill(format.second_bytes()), format.second_bytes())
-    if size == 0 { return fingerprinter.finish() }
-    if size % format.frame_bytes() != 0 { fail Problem.partial_frame }
+  if input.size() is some(size) { fingerprinter.reserve(format.sample_count(size)) }
+  each_piece(file, input, piece_bytes(format), piece => {
+    if piece.size % format.frame_bytes() != 0 { fail Problem.partial_frame }
+    fingerprinter.add_with(
+      format.sample_count(piece.size),
+      (edit samples) => decoder.decode(piece, edit samples),
+    )
+  })
 
-    fingerprinter.add(decoder.decode(input.buffered()[..size]))
-    input.skip(size)
+  fingerprinter.finish()
+}
+
+// Only the last piece may be short.
+fn each_piece<E>(file: io.File, take input: io.Reader, size: Size, handle: fn([u8]) fails E) {
+  // The Reader would take a file in smaller pieces, and then move them. So it only gets the end,
+  // where it notices if the file has shrunk, or wasn't the size that it said.
+  if input.size() is some(total) and total >= size {
+    var piece = List.filled(size, u8(0)), at: Size = 0
+    while at + size <= total and file.read_at(at, edit piece) == size {
+      handle(piece)
+      at += size
+    }
+
+    if not input.seek(at) { fail file.error(:busy) }
+  }
+
+  while input.fill(size) > 0 {
+    piece = input.buffered().first_items(size)
+    handle(piece)
+    input.skip(piece.size)
   }
 }

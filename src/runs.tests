@@ -122,7 +122,7 @@ test "sound that's played twice is found twice" {
 
 fn listen(samples: [F32]) -> List<Fingerprint> {
   var fingerprinter = fingerprint.Fingerprinter()
-  fingerprinter.add(samples)
+  fingerprinter.add_with(samples.size, (edit room) => room.copy_from(samples))
   fingerprinter.finish()
 }
 

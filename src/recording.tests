@@ -1,0 +1,23 @@
+import system { FakeDisk }
+import ./plain_prints
+import ./sounds
+
+const mono = Format { rate: 8000, channels: 1 }
+
+with Fs, Disk, FileInfo, FileControl = FakeDisk.new()
+
+test "a file is read to its end, wherever that is in a piece" {
+  size = piece_bytes(mono) / 2 + each(-1, 0, 1, 9000)
+  var bytes = List<u8>(), samples = List<F32>()
+  for sample in sounds.music(1, 6)[..size] {
+    level = (sample * 32_767.0).to_int_clamped(-32_768, 32_767)
+    bytes.put_le16(u16.wrap(level))
+    samples.push(F32(level * 8000) * (1.0 / F32(32_768 * 8000)))
+  }
+
+  io.save("episode", bytes)
+  expect read("episode", mono) == plain_prints.of_samples(samples)
+
+  io.save("episode", concat([bytes, "x"]))
+  expect read("episode", mono) fails Problem.partial_frame
+}

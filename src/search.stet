@@ -61,7 +61,6 @@ pub fn Index.each_close(self, later: Size, visit: fn(Close)) {
 
       count = group.sift(route, wanted, edit margins[number], edit suspects)
       for batch in suspects[..count].chunks(64) {
-        close.clear()
         @confirm(first, batch, moments, edit close)
         for it in close { visit(it) }
       }
@@ -79,7 +78,8 @@ fn first_lanes(lanes: Lanes, count: Size) -> Lanes {
   kept
 }
 
-// Measures each suspect exactly. `first` is the number of their group's first block.
+// Measures each suspect exactly. `first` is the number of their group's first block. They're all
+// listed first, so that their blocks can be on their way from memory together.
 simd fn Index.confirm(
   self,
   first: Size,
@@ -88,6 +88,7 @@ simd fn Index.confirm(
   edit close: List<Close>,
 ) {
   simd512.enable()
+  close.clear()
   first_episode = episode_of(@first_blocks, first)
   for found in suspects {
     at = Size.of(found.step - (block_size - 1)) else continue
@@ -108,12 +109,22 @@ simd fn Index.confirm(
         while @first_blocks[episode + 1] <= number { episode += 1 }
 
         start = (number - @first_blocks[episode]) * block_size
-        block = distance.block_at(@episodes[episode], start)
-        if distance.allowance(block) is some(bits)
-            and distance.measure(block, moments, at) <= bits {
-          close.push(Close { episode, start, at })
-        }
+        @episodes[episode].prefetch(start)
+        @episodes[episode].prefetch(start + block_size - 1)
+        close.push(Close { episode, start, at })
       }
     }
   }
+
+  var kept: Size = 0
+  for i in 0..close.size {
+    it = close[i]
+    block = distance.block_at(@episodes[it.episode], it.start)
+    if distance.allowance(block) is some(bits) and distance.measure(block, moments, it.at) <= bits {
+      close[kept] = it
+      kept += 1
+    }
+  }
+
+  close.truncate(kept)
 }

@@ -289,7 +289,7 @@ inline fn load(table: Table, row: Row) -> Lanes {
 inline fn add_bits(a: Lanes, b: Lanes, c: Lanes) -> (Lanes, Lanes) {
   var sum = [u64(0); lane_words], carry = [u64(0); lane_words]
   for k in 0..lane_words {
-    sum[k] = a[k] ^ (b[k] ^ c[k])
+    sum[k] = a[k] ^ b[k] ^ c[k]
     carry[k] = (b[k] & c[k]) | ((b[k] ^ c[k]) & ~sum[k])
   }
 
@@ -302,9 +302,13 @@ inline fn add_less_one(edit margins: Margins, lowest: Int, a: Lanes, b: Lanes) {
 
   // Where a margin changes, `a` says whether it goes up or down.
   var changing = [u64(0); lane_words]
-  for k in 0..lane_words { changing[k] = ~(a[k] ^ b[k]) }
+  for k in 0..lane_words {
+    margins[lowest][k] = ~(margins[lowest][k] ^ a[k] ^ b[k])
+    changing[k] = ~(a[k] ^ b[k]) & (a[k] ^ margins[lowest][k])
+  }
+
   for bit in 0..margin_bits {
-    if bit >= lowest {
+    if bit > lowest {
       for k in 0..lane_words {
         margins[bit][k] ^= changing[k]
         changing[k] &= a[k] ^ margins[bit][k]

@@ -93,11 +93,7 @@ simd fn Index.confirm(
   for found in suspects {
     at = Size.of(found.step - (block_size - 1)) else continue
 
-    var episode = first_episode, words: u8 = 0
-    for k in 0..found.lanes.size {
-      words |= if found.lanes[k] != 0 { u8(1) << k } else { 0 }
-    }
-
+    var episode = first_episode, words = sieve.nonzero_words(found.lanes)
     while words != 0 {
       word = words.trailing_zeros()
       words &= words - 1

@@ -85,6 +85,33 @@ test "a block is found at its very allowance, however little its outline says" (
   expect found.has(Close { episode: 0, start: 0, at: before })
 }
 
+test "an exact copy is found, even where its margin is at its very lowest" (seed: u16) {
+  // Each odd moment differs from the one before in this many bits.
+  bits = each(14..=19)
+  var block = List<u32>()
+  for moment in material(seed, 8) { block.extend([moment, moment ^ u32((1 << bits) - 1)]) }
+  expect checked_close([block, drifting(seed, 20, 5) + block])
+    .has(Close { episode: 0, start: 0, at: 20 })
+}
+
+test "a block that's only close because of brief flips is found" (seed: u16, count: u8) {
+  var rng = random.new(seed), heard = List.filled(16, u32(0xffff_ff80))
+
+  // Some bits agree for just a moment. Another disagrees for a while, to use up the allowance.
+  for n in 0..count % 15 { heard[rng.below(16)] |= u32(1) << (n % 7) }
+  extra = 112 - heard.sum(moment => (~moment).count_ones())
+  for edit moment in heard[..extra] { moment ^= 0x100 }
+
+  // Its outline leaves out one bit, so the bound is an odd number, and isn't helped by rounding.
+  var block = List.filled(16, u32.max_value())
+  block[15] ^= 0x400
+  heard[15] ^= 0x400
+
+  before = drifting(seed, rng.below(40), 5) + [0xffff_fe80, 0xffff_fe80]
+  found = checked_close([block, before + heard + [0xffff_fb80, 0]])
+  expect found.has(Close { episode: 0, start: 0, at: before.size })
+}
+
 test "a block whose moments have nothing in common is still found" {
   block = List.filled_by(16, i => if i % 2 == 0 { u32(0x0f0f_0f0f) } else { 0xf0f0_f0f0 })
   expect checked_close([block, block + block]).size == 9

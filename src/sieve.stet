@@ -31,8 +31,12 @@ const margin_bits = 7
 const sign_bit = margin_bits - 1
 pub type Margins = [Lanes; margin_bits]
 
+// A bit that flips for just one moment costs two flips, so it's quicker to ignore it and allow for
+// the error. Up to this many are ignored in any 16 moments.
+const max_ignored = 12
+
 // A margin could overflow the other way if a gap above this counted as small.
-const max_small_gap = 127
+const max_small_gap = 127 - (max_ignored + 1)
 
 pub type Group {
   outlines: [Lanes; outline_bits],
@@ -108,8 +112,8 @@ type Row = u16 where it <= all_row
 // A row for a bit of the outline's first moment
 type FirstRow = u16 where it < place_words
 
-// The rows for the bits in which a moment differs from the one before
-type Flips { rows: [FirstRow; 32] = [0; 32], count: Size = 0 }
+// The rows for the bits in which a moment differs from the one before, and how many it ignores
+type Flips { rows: [FirstRow; 32] = [0; 32], count: Size = 0, ignored: Size = 0 }
 
 // Rows are added in bundles of this many.
 const bundle_size = 8
@@ -120,24 +124,12 @@ pub type Route {
   pub readonly start: Size = 0,
   pub readonly end: Size = 0,
   bundle_counts: List<u8> = [],
-  rows: List<Row> = [],                                  // Its end is spare room.
+  rows: List<Row> = [],  // Its end is spare room.
   recent: [Flips; block_size] = [Flips {}; block_size],  // Moment n's are at n % 16.
-  fillers: Size = 0,
+  latest: Fingerprint = blank,  // The last moment, with its ignored bits left as they were
+  ignored: Size = 0,  // The total for the recent moments
+  discount: Size = 0,  // How much lower the gaps are being counted than they are
 }
-
-// A step's last bundle is filled up with these in turn, so that they never move a margin far. An
-// odd number of them leaves it half a unit too low, which is the safe side.
-const filler_rows: [Row; bundle_size + 1] = [
-  none_row,
-  all_row,
-  none_row,
-  all_row,
-  none_row,
-  all_row,
-  none_row,
-  all_row,
-  none_row,
-]
 
 pub fn Route.new() -> Route { Route {} }
 
@@ -152,26 +144,55 @@ pub simd fn Route.advance(edit self, moments: [Fingerprint], end: Size) {
 
   var size: Size = 0
   for step in @start..end {
-    @recent[step % block_size].set(if step > 0 { moments[step - 1] } else { blank }, moments[step])
+    @hear(step, moments[step], moments.get(step + 1) else moments[step])
 
-    room = outline_bits + bundle_size
+    room = outline_bits + max_fillers
     if @rows.size < size + room { @rows.grow_by(16 * room, 0) }
-    edit rows = @rows[size..size + room]
 
     var count: Size = 0
     for place in 0..outline_size {
       flips = @recent[(step + 2 * place + 2) % block_size]
-      edit own = rows[count..count + 32]
-      for i in 0..32 { own[i] = flips.rows[i] + u16(place * place_words) }
+      edit rows = @rows[size + count..][..32]
+      for i in 0..32 { rows[i] = flips.rows[i] + u16(place * place_words) }
       count += flips.count
     }
 
-    for i in 0..bundle_size { rows[count + i] = filler_rows[@fillers % 2 + i] }
-    bundles = count.ceil_div(bundle_size)
-    @fillers += bundles * bundle_size - count
-    @bundle_counts.push(u8(bundles))
-    size += bundles * bundle_size
+    count += @fill_bundle(size + count, count)
+    @bundle_counts.push(u8(count / bundle_size))
+    size += count
   }
+}
+
+inline fn Route.hear(edit self, step: Size, moment: Fingerprint, next: Fingerprint) {
+  edit flips = @recent[step % block_size]
+  @ignored -= flips.ignored
+
+  brief = (@latest ^ moment) & (moment ^ next)
+  ignored = if @ignored + brief.count_ones() <= max_ignored { brief } else { 0 }
+  flips.set(@latest, moment ^ ignored)
+  flips.ignored = ignored.count_ones()
+  @ignored += flips.ignored
+  @latest = moment ^ ignored
+}
+
+const max_fillers = 32
+
+// Rounds a step's `count` rows up to whole bundles, and returns how many that adds at `at`. Those
+// rows move every gap alike, which is used to set the discount. A position's two discounts have to
+// cover all that was ignored under it, and they're kept near a half of that each.
+inline fn Route.fill_bundle(edit self, at: Size, count: Size) -> Size {
+  least = @ignored - @discount
+  wanted = max(least, @ignored.ceil_div(2))
+  fillers = (count + max(least - @discount, 0)).round_up(bundle_size) - count
+  lowering = (fillers + wanted - @discount).ceil_div(2).clamp(0, fillers)
+
+  edit rows = @rows[at..][..max_fillers]
+  for i in 0..max_fillers {
+    rows[i] = if u16(i) < u16(lowering) { none_row } else { all_row }
+  }
+
+  @discount += 2 * lowering - fillers
+  fillers
 }
 
 inline fn Flips.set(edit self, before: Fingerprint, after: Fingerprint) {
@@ -188,6 +209,16 @@ inline fn Flips.set(edit self, before: Fingerprint, after: Fingerprint) {
 
 // The blocks that may be close at one of a route's steps
 pub data Suspects { step: Size = 0, lanes: Lanes = [0; lane_words] }
+
+// Has a bit for each word that has any blocks in it.
+pub inline fn nonzero_words(lanes: Lanes) -> u8 {
+  var words: u8 = 0
+  for k in 0..lane_words {
+    words |= if lanes[k] != 0 { u8(1) << k } else { 0 }
+  }
+
+  words
+}
 
 // Takes the margins along the route, and returns how many suspects it has put in `found`. Only the
 // `wanted` blocks can be suspects.
@@ -215,24 +246,29 @@ pub simd fn Group.sift(
     for k in 0..lane_words { margins[bit][k] = saved[bit][k] }
   }
 
-  var rest = route.rows[..], count: Size = 0
-  for index, bundles in route.bundle_counts {
-    was_small = margins[sign_bit]
-    rows = rest[..Int(bundles) * bundle_size]
-    rest = rest[rows.size..]
-    add_rows(table, rows, edit margins)
+  // Which steps have suspects can't be predicted, so they're picked out after each 64.
+  var latest = [[u64(0); lane_words]; 64], rest = route.rows[..], count: Size = 0
+  for first in 0..route.bundle_counts.size by 64 {
+    var has_suspects: u64 = 0
+    for n, bundles in route.bundle_counts[first..].first_items(64) {
+      was_small = margins[sign_bit]
+      rows = rest[..Int(bundles) * bundle_size]
+      rest = rest[rows.size..]
+      add_rows(table, rows, edit margins)
 
-    var lanes = [u64(0); lane_words], any: u8 = 0
-    for k in 0..lane_words {
-      lanes[k] = (was_small[k] | margins[sign_bit][k] | @erratic[k]) & wanted[k]
+      var lanes = [u64(0); lane_words]
+      for k in 0..lane_words {
+        lanes[k] = (was_small[k] | margins[sign_bit][k] | @erratic[k]) & wanted[k]
+      }
+
+      latest[n] = lanes
+      has_suspects |= u64(Int(nonzero_words(lanes) != 0)) << n
     }
 
-    for k in 0..lane_words {
-      any |= if lanes[k] != 0 { u8(1) << k } else { 0 }
-    }
-
-    if any != 0 {
-      found[count] = Suspects { step: route.start + index, lanes }
+    while has_suspects != 0 {
+      n = masks.first_set_bit(has_suspects)
+      has_suspects = masks.clear_first_set_bit(has_suspects)
+      found[count] = Suspects { step: route.start + first + n, lanes: latest[n] }
       count += 1
     }
   }

@@ -10,3 +10,17 @@ test "nearly every position of unrelated sound is ruled out" {
   suspects = found[..count].sum(it => it.lanes.sum(word => word.count_ones()))
   expect suspects < lane_count * second.size / 100
 }
+
+test "a position's two discounts cover what's ignored under it" (seed: u16, flips: u8) {
+  moments = drifting(seed, 200, flips % 12)
+  var route = Route(), heard = List<Fingerprint>()
+  for step in 0..moments.size {
+    before = route.discount
+    route.advance(moments, step + 1)
+    heard.push(route.latest)
+
+    var ignored = 0
+    for at in max(step - 15, 0)..=step { ignored += (moments[at] ^ heard[at]).count_ones() }
+    expect before + route.discount >= ignored and route.discount <= max_ignored + 1
+  }
+}

@@ -51,15 +51,18 @@ pub fn read(path: Path, format: Format) -> List<Fingerprint> {
 
 // Only the last piece may be short.
 fn each_piece<E>(file: io.File, take input: io.Reader, size: Size, handle: fn([u8]) fails E) {
-  // The Reader would take a file in smaller pieces, and then move them. So it only gets the end,
-  // where it notices if the file has shrunk, or wasn't the size that it said.
+  // The Reader would take a file in smaller pieces, and then move them. So it's only left to deal
+  // with one that's tiny, has shrunk, or isn't the size that it said.
   if input.size() is some(total) and total >= size {
-    var piece = List.filled(size, u8(0)), at: Size = 0
-    while at + size <= total and file.read_at(at, edit piece) == size {
+    var buffer = List.filled(size, u8(0)), at: Size = 0
+    while at < total {
+      edit piece = buffer[..min(size, total - at)]
+      if file.read_at(at, edit piece) < piece.size { break }
       handle(piece)
-      at += size
+      at += piece.size
     }
 
+    if at == total { return }
     if not input.seek(at) { fail file.error(:busy) }
   }
 

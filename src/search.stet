@@ -50,8 +50,7 @@ pub fn Index.each_close(self, later: Size, visit: fn(Close)) {
   groups = @groups[..block_count.ceil_div(lane_count)]
 
   var margins: List<Margins> = groups.map(group => group.margins)
-  var route = Route(), suspects = List.filled(min(route_steps, moments.size), Suspects {})
-  var close = List<Close>()
+  var route = Route(), suspects = List<Suspects>(), close = List<Close>()
   while route.end < moments.size {
     route.advance(moments, min(route.end + route_steps, moments.size))
     for number, group in groups {
@@ -59,8 +58,8 @@ pub fn Index.each_close(self, later: Size, visit: fn(Close)) {
       wanted = first_lanes(group.allowed, block_count - first)
       if wanted.all(word => word == 0) { continue }
 
-      count = group.sift(route, wanted, edit margins[number], edit suspects)
-      for batch in suspects[..count].chunks(64) {
+      group.sift(route, wanted, edit margins[number], edit suspects)
+      for batch in suspects.chunks(64) {
         @confirm(first, batch, moments, edit close)
         for it in close { visit(it) }
       }

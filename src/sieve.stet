@@ -131,6 +131,9 @@ pub type Route {
   discount: Size = 0,  // How much lower the gaps are being counted than they are
 }
 
+// Few routes average more rows than this for a step.
+const usual_rows = 56
+
 pub fn Route.new() -> Route { Route {} }
 
 // Replaces the route's steps with those that follow them, up to `end`.
@@ -141,6 +144,7 @@ pub simd fn Route.advance(edit self, moments: [Fingerprint], end: Size) {
   simd512.enable()
   (@start, @end) = (@end, end)
   @bundle_counts.clear()
+  @rows.reserve(max((end - @start) * usual_rows - @rows.size, 0))
 
   var size: Size = 0
   for step in @start..end {
@@ -208,7 +212,7 @@ inline fn Flips.set(edit self, before: Fingerprint, after: Fingerprint) {
 }
 
 // The blocks that may be close at one of a route's steps
-pub data Suspects { step: Size = 0, lanes: Lanes = [0; lane_words] }
+pub data Suspects { step: Size, lanes: Lanes }
 
 // Has a bit for each word that has any blocks in it.
 pub inline fn nonzero_words(lanes: Lanes) -> u8 {
@@ -220,18 +224,18 @@ pub inline fn nonzero_words(lanes: Lanes) -> u8 {
   words
 }
 
-// Takes the margins along the route, and returns how many suspects it has put in `found`. Only the
-// `wanted` blocks can be suspects.
+// Takes the margins along the route, and replaces `found` with the suspects among the `wanted`
+// blocks.
 pub simd fn Group.sift(
   self,
   route: Route,
   wanted: Lanes,
   edit saved: Margins,
-  edit found: [Suspects],
-) -> Size {
-  require found.size >= route.end - route.start
-
+  edit found: List<Suspects>,
+) {
   simd512.enable()
+  found.clear()
+
   var table: Table = [0; all_row + lane_words]
   for bit, lanes in @outlines[..] {
     for k in 0..lane_words { table[2 * bit * lane_words + k] = lanes[k] }
@@ -247,7 +251,7 @@ pub simd fn Group.sift(
   }
 
   // Which steps have suspects can't be predicted, so they're picked out after each 64.
-  var latest = [[u64(0); lane_words]; 64], rest = route.rows[..], count: Size = 0
+  var latest = [[u64(0); lane_words]; 64], rest = route.rows[..]
   for first in 0..route.bundle_counts.size by 64 {
     var has_suspects: u64 = 0
     for n, bundles in route.bundle_counts[first..].first_items(64) {
@@ -268,16 +272,13 @@ pub simd fn Group.sift(
     while has_suspects != 0 {
       n = masks.first_set_bit(has_suspects)
       has_suspects = masks.clear_first_set_bit(has_suspects)
-      found[count] = Suspects { step: route.start + first + n, lanes: latest[n] }
-      count += 1
+      found.push(Suspects { step: route.start + first + n, lanes: latest[n] })
     }
   }
 
   for bit in 0..margin_bits {
     for k in 0..lane_words { saved[bit][k] = margins[bit][k] }
   }
-
-  count
 }
 
 // Each row raises the margins of its blocks by a half, and lowers all of the others by a half.

@@ -81,11 +81,12 @@ fn slot_of(bin: Int) -> Slot {
   reversed + reversed / eighth
 }
 
-// Room for the transform to work in
-pub type Workspace { slots: [Point; slot_count], energies: [Row; points] }
+// Room for the transform to work in. It's on the heap, where the search can use it afterward.
+pub type Workspace { slots: List<Point>, energies: List<Row> }
+  where slots.size == slot_count and energies.size == points
 
 pub fn Workspace.new() -> Workspace {
-  Workspace { slots: [zero; slot_count], energies: [zero.re; points] }
+  Workspace { slots: List.filled(slot_count, zero), energies: List.filled(points, zero.re) }
 }
 
 // Measures the bands of the windows that start at 0, `hop`, `2 * hop` and so on. It's a fast
@@ -94,13 +95,15 @@ pub simd fn Workspace.measure_batch(edit self, samples: [F32], edit bands: Bands
   require samples.size == batch_samples
 
   simd512.enable()
-  first_pass(samples, edit @slots)
+  edit slots = @slots[..]
+  edit energies = @energies[..]
+  first_pass(samples, edit slots)
   for turn, part in part_order {
-    later_passes(edit @slots[part * (eighth + 1)..][..eighth])
-    for bin in ready_bins[turn] { measure_bin(@slots, bin, edit @energies) }
+    later_passes(edit slots[part * (eighth + 1)..][..eighth])
+    for bin in ready_bins[turn] { measure_bin(slots, bin, edit energies) }
   }
 
-  add_up(@energies, band_edges, edit bands)
+  add_up(energies, band_edges, edit bands)
 }
 
 simd fn add_up(energies: [Row], edges: [Int], edit bands: [Row]) {
@@ -118,8 +121,8 @@ simd fn add_up(energies: [Row], edges: [Int], edit bands: [Row]) {
 // The points that go together in the first pass are from this many places in each half of a window.
 const places = radix / 2
 
-inline fn first_pass(samples: [F32], edit slots: [Point; slot_count]) {
-  require samples.size == batch_samples
+inline fn first_pass(samples: [F32], edit slots: [Point]) {
+  require samples.size == batch_samples, slots.size == slot_count
 
   var tiles = [[[F32(0); batch_windows]; batch_windows]; places]
   for column in 0..2 * eighth / batch_windows {
@@ -243,7 +246,9 @@ inline fn stage(edit group: [Point; radix], half: Int, offset: Size, spacing: Si
 }
 
 // Separates the transforms of the even and the odd samples, and joins them into two bins.
-inline fn measure_bin(slots: [Point; slot_count], bin: Bin, edit energies: [Row; points]) {
+inline fn measure_bin(slots: [Point], bin: Bin, edit energies: [Row]) {
+  require slots.size == slot_count, energies.size == points
+
   (at, mirror) = (slots[bin.at], slots[bin.mirror])
   var low = [F32(0); batch_windows], high = [F32(0); batch_windows]
   for lane in 0..batch_windows {

@@ -10,7 +10,7 @@
 2. A marker is written only for material that's in at least the set number of episodes, so a one-time recap never gets one.
 3. An episode's markers never overlap.
 4. An episode that matches nothing gets no marker.
-5. The fast comparison gives exactly the bit distances that a plain one does.
+5. The fast comparison gives exactly the bit distances that a plain one does, and finds every position that a plain one calls close.
 
 ## Other rules
 - An intro starts in the first two fifths of an episode, and credits end in the last quarter. Sound that does both or neither is never marked.

@@ -42,7 +42,7 @@ pub spec fn plain_distance(block: Block, moments: [Fingerprint], at: Int, size: 
 // The number of bits in which the block differs from the moments at `at`
 pub inline fn measure(block: Block, moments: [Fingerprint], at: Size) -> Int {
   require at + block_size <= moments.size
-  tested claim result == plain_distance(block, moments, at, 16)
+  claim result == plain_distance(block, moments, at, 16)
   claim never panics
 
   var total: u32 = 0

@@ -44,6 +44,7 @@ pub inline fn measure(block: Block, moments: [Fingerprint], at: Size) -> Int {
   require at + block_size <= moments.size
   claim result == plain_distance(block, moments, at, 16)
   claim never panics
+  claim terminates
 
   var total: u32 = 0
   for i in 0..block_size { total += u32(between(block[i], moments[at + i])) }

@@ -11,6 +11,8 @@
 //
 // A vector holds one bit from each of the 512 blocks, and a number is a vector for each of its
 // bits.
+part proofs/sieve_margins
+
 import masks
 import cpu/simd512
 import ./distance { Block, block_size }
@@ -21,6 +23,10 @@ const lane_words = lane_count / 64
 
 // A bit for each block
 pub type Lanes = [u64; lane_words]
+
+pub spec fn has_lane(lanes: Lanes, lane: Int) -> Bool {
+  0 <= lane < lane_count and has_bit(lanes[lane / 64], lane % 64)
+}
 
 const outline_size = block_size / 2
 const outline_bits = 32 * outline_size
@@ -283,8 +289,24 @@ pub simd fn Group.sift(
 
 // Each row raises the margins of its blocks by a half, and lowers all of the others by a half.
 inline fn add_rows(table: Table, rows: [Row], edit margins: Margins) {
+  proved require rows.size % bundle_size == 0
+  claim every lane in 0..lane_count {
+    margin_of(margins, lane)
+      == (margin_of(old margins, lane) + row_count(table, rows, lane) - rows.size / 2).floor_mod(
+        128
+      )
+  }
+
   var at: Size = 0
   while at + 2 * bundle_size <= rows.size {
+    invariant at <= rows.size and at % bundle_size == 0
+    invariant every lane in 0..lane_count {
+      margin_of(margins, lane)
+        == (margin_of(old margins, lane) + row_count(table, rows[..at], lane) - at / 2).floor_mod(
+          128
+        )
+    }
+
     (a, b) = add_bundle(table, rows, at, edit margins)
     (c, d) = add_bundle(table, rows, at + bundle_size, edit margins)
     (fours, first_eights) = add_bits(a, b, c)
@@ -303,6 +325,10 @@ inline fn add_rows(table: Table, rows: [Row], edit margins: Margins) {
 // Adds 8 rows to the two lowest bits, and returns the two carries into the third.
 inline fn add_bundle(table: Table, rows: [Row], at: Size, edit margins: Margins) -> (Lanes, Lanes) {
   require at + bundle_size <= rows.size
+  claim every lane in 0..lane_count {
+    margin_of(margins, lane) + 4 * (digit(result.0, lane) + digit(result.1, lane))
+      == margin_of(old margins, lane) + row_count(table, rows[at..at + bundle_size], lane)
+  }
 
   (a, a_twos) =
     add_bits(load(table, rows[at]), load(table, rows[at + 1]), load(table, rows[at + 2]))
@@ -317,6 +343,8 @@ inline fn add_bundle(table: Table, rows: [Row], at: Size, edit margins: Margins)
 }
 
 inline fn load(table: Table, row: Row) -> Lanes {
+  claim every lane in 0..lane_count { digit(result, lane) == row_digit(table, row, lane) }
+
   var lanes = [u64(0); lane_words]
   for k in 0..lane_words { lanes[k] = table[Int(row) + k] }
   lanes
@@ -324,6 +352,11 @@ inline fn load(table: Table, row: Row) -> Lanes {
 
 // Returns each lane's sum and carry.
 inline fn add_bits(a: Lanes, b: Lanes, c: Lanes) -> (Lanes, Lanes) {
+  claim every lane in 0..lane_count {
+    digit(result.0, lane) + 2 * digit(result.1, lane)
+      == digit(a, lane) + digit(b, lane) + digit(c, lane)
+  }
+
   var sum = [u64(0); lane_words], carry = [u64(0); lane_words]
   for k in 0..lane_words {
     sum[k] = a[k] ^ b[k] ^ c[k]
@@ -336,20 +369,50 @@ inline fn add_bits(a: Lanes, b: Lanes, c: Lanes) -> (Lanes, Lanes) {
 // Adds a + b - 1 at the given bit.
 inline fn add_less_one(edit margins: Margins, lowest: Int, a: Lanes, b: Lanes) {
   require 0 <= lowest < margin_bits
-
-  // Where a margin changes, `a` says whether it goes up or down.
-  var changing = [u64(0); lane_words]
-  for k in 0..lane_words {
-    margins[lowest][k] = ~(margins[lowest][k] ^ a[k] ^ b[k])
-    changing[k] = ~(a[k] ^ b[k]) & (a[k] ^ margins[lowest][k])
+  claim every lane in 0..lane_count {
+    margin_of(margins, lane)
+      == (
+        margin_of(old margins, lane) + ((digit(a, lane) + digit(b, lane) - 1) << lowest)
+      ).floor_mod(128)
   }
 
+  var changing = start_change(edit margins[lowest], a, b)
   for bit in 0..margin_bits {
-    if bit > lowest {
-      for k in 0..lane_words {
-        margins[bit][k] ^= changing[k]
-        changing[k] &= a[k] ^ margins[bit][k]
-      }
+    invariant every lane in 0..lane_count {
+      margin_of(margins, lane) + (carry_of(changing, a, lane) << max(bit, lowest + 1))
+        == margin_of(old margins, lane) + ((digit(a, lane) + digit(b, lane) - 1) << lowest)
+    } by {
+      cases bit, lowest
     }
+
+    if bit > lowest { pass_on_change(edit margins[bit], a, edit changing) }
+  }
+}
+
+// Returns the lanes whose next bit changes. There, `a` says whether it goes up or down.
+inline fn start_change(edit bits: Lanes, a: Lanes, b: Lanes) -> Lanes {
+  claim every lane in 0..lane_count {
+    digit(bits, lane) + 2 * carry_of(result, a, lane)
+      == digit(old bits, lane) + digit(a, lane) + digit(b, lane) - 1
+  }
+
+  var changing = [u64(0); lane_words]
+  for k in 0..lane_words {
+    bits[k] = ~(bits[k] ^ a[k] ^ b[k])
+    changing[k] = ~(a[k] ^ b[k]) & (a[k] ^ bits[k])
+  }
+
+  changing
+}
+
+inline fn pass_on_change(edit bits: Lanes, rising: Lanes, edit changing: Lanes) {
+  claim every lane in 0..lane_count {
+    digit(bits, lane) + 2 * carry_of(changing, rising, lane)
+      == digit(old bits, lane) + carry_of(old changing, rising, lane)
+  }
+
+  for k in 0..lane_words {
+    bits[k] ^= changing[k]
+    changing[k] &= rising[k] ^ bits[k]
   }
 }

@@ -15,6 +15,7 @@ pub fn between(a: Fingerprint, b: Fingerprint) -> Int { (a ^ b).count_ones() }
 
 pub inline fn block_at(moments: [Fingerprint], start: Size) -> Block {
   require start + block_size <= moments.size
+  claim result == moments[start..start + block_size]
 
   var block: Block = [blank; block_size]
   for i in 0..block_size { block[i] = moments[start + i] }
@@ -24,19 +25,39 @@ pub inline fn block_at(moments: [Fingerprint], start: Size) -> Block {
 // The most bits in which a block may differ from moments that are close to it. Silence agrees with
 // any other silence, so only a block's sound earns it an allowance, and a quiet one gets none.
 pub inline fn allowance(block: Block) -> Int? {
+  claim (result is none) == (sounding_count(block) < 8)
+  claim if result is some(bits) { bits == 7 * sounding_count(block) }
+
   var sounding: u32 = 0
   for i in 0..block_size { sounding += u32(Int(block[i] != blank)) }
   if sounding < block_size / 2 { none } else { Int(sounding) * max_bits }
 }
 
 // The plain version: how many bits of the block's first `size` moments differ from those at `at`.
-pub spec fn plain_distance(block: Block, moments: [Fingerprint], at: Int, size: Int) -> Int {
-  require 0 <= size <= 16 and 0 <= at and at + size <= moments.size
+pub spec fn plain_distance(
+  block: [Fingerprint],
+  moments: [Fingerprint],
+  at: Int,
+  size: Int,
+) -> Int {
+  require 0 <= size <= block.size and 0 <= at and at + size <= moments.size
   decreases size
 
   if size == 0 { return 0 }
   plain_distance(block, moments, at, size - 1)
     + (block[size - 1] ^ moments[at + size - 1]).count_ones()
+}
+
+pub spec fn sounding_count(block: [Fingerprint]) -> Int { block.count(moment => moment != 0) }
+
+// What a plain search would look for: at least half of the block is sound, and the moments at `at`
+// differ from it in at most 7 bits for each moment of that sound.
+pub spec fn is_close(block: [Fingerprint], moments: [Fingerprint], at: Int) -> Bool {
+  opaque
+  block.size == 16
+    and 0 <= at <= moments.size - 16
+    and sounding_count(block) >= 8
+    and plain_distance(block, moments, at, 16) <= 7 * sounding_count(block)
 }
 
 // The number of bits in which the block differs from the moments at `at`

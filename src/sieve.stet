@@ -11,7 +11,7 @@
 //
 // A vector holds one bit from each of the 512 blocks, and a number is a vector for each of its
 // bits.
-part proofs/sieve_margins
+part proofs/sieve_bound, proofs/sieve_margins
 
 import masks
 import cpu/simd512

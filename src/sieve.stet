@@ -11,7 +11,7 @@
 //
 // A vector holds one bit from each of the 512 blocks, and a number is a vector for each of its
 // bits.
-part proofs/sieve_bound, proofs/sieve_margins
+part proofs/sieve_bound, proofs/sieve_group, proofs/sieve_margins
 
 import masks
 import cpu/simd512
@@ -44,12 +44,20 @@ const max_ignored = 12
 // A margin could overflow the other way if a gap above this counted as small.
 const max_small_gap = 127 - (max_ignored + 1)
 
+type Outlines = [Lanes; outline_bits]
+
 pub type Group {
-  outlines: [Lanes; outline_bits],
+  outlines: Outlines,
   pub readonly margins: Margins,  // As they are over silence, which is where an episode starts from
   erratic: Lanes,                 // The blocks that an outline says too little about to rule out
   pub readonly allowed: Lanes,    // The blocks that have an allowance
+  pub readonly blocks: ProofOnly<List<Block>>,
 }
+  claim @blocks.size <= lane_count
+  claim every lane, block in @blocks { has_outline(@outlines, lane, block) }
+  claim every lane, block in @blocks {
+    is_summary(summary_of(@margins, @erratic, @allowed, lane), block)
+  }
 
 // The other bits of a word that has a block's margin in its lowest
 const erratic_bit = margin_bits
@@ -57,39 +65,92 @@ const allowed_bit = margin_bits + 1
 
 pub simd fn Group.new(blocks: [Block]) -> Group {
   require blocks.size <= lane_count
+  claim result.blocks == blocks
 
   simd512.enable()
-  var group = Group {
-    outlines: [[0; lane_words]; outline_bits],
-    margins: [[0; lane_words]; margin_bits],
-    erratic: [0; lane_words],
-    allowed: [0; lane_words],
-  }
-
+  var outlines: Outlines = [[0; lane_words]; outline_bits]
+  var margins: Margins = [[0; lane_words]; margin_bits]
+  var erratic: Lanes = [0; lane_words], allowed: Lanes = [0; lane_words]
   for word in 0..blocks.size.ceil_div(64) {
-    var outlines = [[blank; 64]; outline_size], summaries = [u32(0); 64]
+    invariant every lane in 0..min(64 * word, blocks.size) {
+      has_outline(outlines, lane, blocks[lane])
+    }
+
+    invariant every lane in 0..min(64 * word, blocks.size) {
+      is_summary(summary_of(margins, erratic, allowed, lane), blocks[lane])
+    }
+
+    var moments = [[blank; 64]; outline_size], summaries = [u32(0); 64]
     for lane, block in blocks[64 * word..].first_items(64) {
-      for place in 0..outline_size { outlines[place][lane] = block[2 * place] }
+      invariant every done in 0..lane {
+        is_summary(unpacked(summaries[done]), blocks[64 * word + done])
+          and every place in 0..outline_size {
+            moments[place][done] == blocks[64 * word + done][2 * place]
+          }
+      }
+
+      for place in 0..outline_size { moments[place][lane] = block[2 * place] }
       summaries[lane] = summarize(block)
     }
 
-    for bit in 0..outline_bits {
-      group.outlines[bit][word] = slice(outlines[bit / 32], bit % 32)
-    }
-
-    for bit in 0..margin_bits { group.margins[bit][word] = slice(summaries, bit) }
-    group.erratic[word] = slice(summaries, erratic_bit)
-    group.allowed[word] = slice(summaries, allowed_bit)
+    set_outlines(edit outlines, word, moments)
+    set_summaries(edit margins, edit erratic, edit allowed, word, summaries)
   }
 
-  group
+  Group { outlines, margins, erratic, allowed, blocks: proof_only(blocks) }
+}
+
+inline fn set_outlines(
+  edit outlines: Outlines,
+  word: Int,
+  moments: [[Fingerprint; 64]; outline_size],
+) {
+  require 0 <= word < lane_words
+  claim every bit in 0..outline_bits {
+    every lane in 0..64 * word + 64 {
+      has_lane(outlines[bit], lane)
+        == if lane < 64 * word {
+          has_lane((old outlines)[bit], lane)
+        } else {
+          has_bit(moments[bit / 32][lane - 64 * word], bit % 32)
+        }
+    }
+  }
+
+  for bit in 0..outline_bits { outlines[bit][word] = slice(moments[bit / 32], bit % 32) }
+}
+
+inline fn set_summaries(
+  edit margins: Margins,
+  edit erratic: Lanes,
+  edit allowed: Lanes,
+  word: Int,
+  summaries: [u32; 64],
+) {
+  require 0 <= word < lane_words
+  claim every lane in 0..64 * word {
+    summary_of(margins, erratic, allowed, lane)
+      == summary_of(old margins, old erratic, old allowed, lane)
+  }
+
+  claim every lane in 64 * word..64 * word + 64 {
+    summary_of(margins, erratic, allowed, lane) == unpacked(summaries[lane - 64 * word])
+  }
+
+  for bit in 0..margin_bits { margins[bit][word] = slice(summaries, bit) }
+  erratic[word] = slice(summaries, erratic_bit)
+  allowed[word] = slice(summaries, allowed_bit)
 }
 
 inline fn summarize(block: Block) -> u32 {
+  claim is_summary(unpacked(result), block)
+
   allowance = distance.allowance(block) else return 0
 
   var gap = 0, left_out = 0
   for place in 0..outline_size {
+    invariant gap == gap_of(block, silence().under, place) and left_out == left_out_of(block, place)
+
     gap += distance.between(block[2 * place], blank)
     left_out += distance.between(block[2 * place], block[2 * place + 1])
   }
@@ -101,6 +162,7 @@ inline fn summarize(block: Block) -> u32 {
 
 inline fn slice(words: [u32; 64], bit: Int) -> u64 {
   require 0 <= bit < 32
+  claim every lane in 0..64 { has_bit(result, lane) == has_bit(words[lane], bit) }
 
   masks.bitmask_x64(lane => words[lane] & (u32(1) << bit) != 0)
 }

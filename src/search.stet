@@ -50,9 +50,9 @@ pub fn Index.each_close(self, later: Size, visit: fn(Close)) {
   groups = @groups[..block_count.ceil_div(lane_count)]
 
   var margins: List<Margins> = groups.map(group => group.margins)
-  var route = Route(), suspects = List<Suspects>(), close = List<Close>()
+  var route = Route(moments), suspects = List<Suspects>(), close = List<Close>()
   while route.end < moments.size {
-    route.advance(moments, min(route.end + route_steps, moments.size))
+    route.advance(min(route.end + route_steps, moments.size))
     for number, group in groups {
       first = number * lane_count
       wanted = first_lanes(group.allowed, block_count - first)

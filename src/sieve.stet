@@ -11,7 +11,7 @@
 //
 // A vector holds one bit from each of the 512 blocks, and a number is a vector for each of its
 // bits.
-part proofs/sieve_bound, proofs/sieve_group, proofs/sieve_margins
+part proofs/sieve_bound, proofs/sieve_group, proofs/sieve_margins, proofs/sieve_route
 
 import masks
 import cpu/simd512
@@ -181,7 +181,21 @@ type Row = u16 where it <= all_row
 type FirstRow = u16 where it < place_words
 
 // The rows for the bits in which a moment differs from the one before, and how many it ignores
-type Flips { rows: [FirstRow; 32] = [0; 32], count: Size = 0, ignored: Size = 0 }
+type Flips {
+  rows: [FirstRow; 32] = [0; 32],
+  count: Size = 0,
+  ignored: Size = 0,
+  before: ProofOnly<Fingerprint> = proof_only(blank),
+  after: ProofOnly<Fingerprint> = proof_only(blank),
+}
+  claim @count <= 32 and are_flips(@rows[..@count], @before, @after)
+
+// The last 16 moments of an episode so far
+type Recent {
+  flips: [Flips; block_size] = [Flips {}; block_size],  // Moment n's are at n % 16.
+  latest: Fingerprint = blank,  // The last moment, with its ignored bits left as they were
+  ignored: Size = 0,  // The total for these moments
+}
 
 // Rows are added in bundles of this many.
 const bundle_size = 8
@@ -189,94 +203,202 @@ const bundle_size = 8
 // What to add to the margins at each step along a part of an episode. It's the same for all groups.
 // Step n brings moment n under the outline's last, and so completes the gaps for position n - 15.
 pub type Route {
+  pub readonly moments: [Fingerprint],
   pub readonly start: Size = 0,
   pub readonly end: Size = 0,
   bundle_counts: List<u8> = [],
   rows: List<Row> = [],  // Its end is spare room.
-  recent: [Flips; block_size] = [Flips {}; block_size],  // Moment n's are at n % 16.
-  latest: Fingerprint = blank,  // The last moment, with its ignored bits left as they were
-  ignored: Size = 0,  // The total for the recent moments
+  recent: Recent = Recent {},
   discount: Size = 0,  // How much lower the gaps are being counted than they are
+  marks: ProofOnly<List<Mark>> = proof_only([Mark { view: silence(), row: 0 }]),
 }
+  claim @start + @bundle_counts.size == @end and @end <= @moments.size
+  claim are_steps(@marks, @bundle_counts, @rows, @moments, @start)
+  claim @recent.ends_at(@moments, @end) and @discount <= max_ignored + 1
+  claim @marks[@end - @start].view == View { under: @recent.under(@end), discount: @discount }
+
+pub spec fn Route.first_view(self) -> View { @marks[0].view }
+pub spec fn Route.last_view(self) -> View { @marks[@end - @start].view }
 
 // Few routes average more rows than this for a step.
 const usual_rows = 56
 
-pub fn Route.new() -> Route { Route {} }
+pub fn Route.new(moments: [Fingerprint]) -> Route {
+  claim result.moments == moments and result.end == 0 and result.last_view() == silence()
+
+  Route { moments }
+}
 
 // Replaces the route's steps with those that follow them, up to `end`.
-pub simd fn Route.advance(edit self, moments: [Fingerprint], end: Size) {
-  require @end <= end <= moments.size
-  claim @end == end
+pub simd fn Route.advance(edit self, end: Size) {
+  require @end <= end <= @moments.size
+  claim @moments == old @moments and @start == old @end and @end == end
+  claim @first_view() == (old self).last_view()
 
   simd512.enable()
+  @marks = proof_only([Mark { view: @marks[@end - @start].view, row: 0 }])
   (@start, @end) = (@end, end)
   @bundle_counts.clear()
   @rows.reserve(max((end - @start) * usual_rows - @rows.size, 0))
 
   var size: Size = 0
   for step in @start..end {
-    @hear(step, moments[step], moments.get(step + 1) else moments[step])
+    invariant @start + @bundle_counts.size == step and size <= @rows.size
+    invariant are_steps(@marks, @bundle_counts, @rows[..size], @moments, @start)
+    invariant @recent.ends_at(@moments, step) and @discount <= max_ignored + 1
+    invariant @marks[step - @start]
+      == Mark { view: View { under: @recent.under(step), discount: @discount }, row: size }
+    invariant @marks[0].view == (old self).last_view()
 
-    room = outline_bits + max_fillers
-    if @rows.size < size + room { @rows.grow_by(16 * room, 0) }
+    if @rows.size < size + step_room { @rows.grow_by(16 * step_room, 0) }
 
-    var count: Size = 0
-    for place in 0..outline_size {
-      flips = @recent[(step + 2 * place + 2) % block_size]
-      edit rows = @rows[size + count..][..32]
-      for i in 0..32 { rows[i] = flips.rows[i] + u16(place * place_words) }
-      count += flips.count
-    }
-
-    count += @fill_bundle(size + count, count)
+    count = @recent.take_step(@moments, step, edit @discount, edit @rows[size..][..step_room])
     @bundle_counts.push(u8(count / bundle_size))
     size += count
+    @marks = proof_only(
+      @marks
+        + [Mark { view: View { under: @recent.under(step + 1), discount: @discount }, row: size }]
+    )
   }
 }
 
-inline fn Route.hear(edit self, step: Size, moment: Fingerprint, next: Fingerprint) {
-  edit flips = @recent[step % block_size]
+const max_fillers = 32
+const step_room = outline_bits + max_fillers
+
+// Writes a step's rows, and returns how many there are.
+inline fn Recent.take_step(
+  edit self,
+  moments: [Fingerprint],
+  step: Size,
+  edit discount: Size,
+  edit rows: [Row],
+) -> Size {
+  require step < moments.size, rows.size == step_room
+  proved require @ends_at(moments, step) and discount <= max_ignored + 1
+  spec from = View { under: (old self).under(step), discount: old discount }
+  claim @ends_at(moments, step + 1) and discount <= max_ignored + 1
+  claim result <= step_room and result % bundle_size == 0
+  claim leads(rows[..result], from, View { under: @under(step + 1), discount })
+  claim covers(from, View { under: @under(step + 1), discount }, moments, step - 15)
+
+  @hear(moments, step)
+
+  var count: Size = 0
+  for place in 0..outline_size {
+    invariant count <= 32 * place and are_aligned(rows[..count])
+    invariant every block: Block {
+      votes(block, rows[..count])
+        == gap_of(block, @under(step + 1), place) - gap_of(block, from.under, place)
+    }
+
+    flips = @flips[(step + 2 * place + 2) % block_size]
+    spec done = rows[..count]
+    flips.write(place, edit rows[count..][..32])
+    prove flips.before == from.under[place] and flips.after == @under(step + 1)[place]
+    prove rows[..count + flips.count] == done + rows[count..][..32][..flips.count]
+    proof votes_add_up(done, rows[count..][..32][..flips.count])
+    count += flips.count
+  }
+
+  spec flipped = rows[..count]
+  fillers = fill_bundle(count, @ignored, edit discount, edit rows[count..][..max_fillers])
+  prove rows[..count + fillers] == flipped + rows[count..][..max_fillers][..fillers]
+  proof votes_add_up(flipped, rows[count..][..max_fillers][..fillers])
+  count + fillers
+}
+
+inline fn Recent.hear(edit self, moments: [Fingerprint], step: Size) {
+  require step < moments.size
+  proved require @ends_at(moments, step)
+  claim @ends_at(moments, step + 1) and @ignored <= max_ignored
+  claim every place in 0..outline_size {
+    @flips[(step + 2 * place + 2) % block_size].before == (old self).under(step)[place]
+  }
+
+  claim if step >= 15 {
+    @ignored
+      == ignored_in((old self).under(step), @under(step + 1), moments, step - 15, outline_size)
+  }
+
+  edit flips = @flips[step % block_size]
   @ignored -= flips.ignored
 
+  (moment, next) = (moments[step], moments.get(step + 1) else moments[step])
   brief = (@latest ^ moment) & (moment ^ next)
   ignored = if @ignored + brief.count_ones() <= max_ignored { brief } else { 0 }
   flips.set(@latest, moment ^ ignored)
   flips.ignored = ignored.count_ones()
   @ignored += flips.ignored
   @latest = moment ^ ignored
+
+  prove @ends_at(moments, step + 1)
+  proof if step >= 15 {
+    views_have_all_ignored(self, (old self).under(step), moments, step - 15)
+  }
 }
 
-const max_fillers = 32
+// Rounds a step's `count` rows up to whole bundles, and returns how many that adds. Those rows move
+// every gap alike, which is used to set the discount. A position's two discounts have to cover all
+// that was ignored under it, and they're kept near a half of that each.
+inline fn fill_bundle(count: Size, ignored: Size, edit discount: Size, edit rows: [Row]) -> Size {
+  require rows.size == max_fillers
+  proved require ignored <= max_ignored and discount <= max_ignored + 1
+  claim result <= max_fillers and (count + result) % bundle_size == 0
+  claim old discount + discount >= ignored and discount <= max_ignored + 1
+  claim are_aligned(rows[..result])
+  claim every block: Block { votes(block, rows[..result]) == old discount - discount }
 
-// Rounds a step's `count` rows up to whole bundles, and returns how many that adds at `at`. Those
-// rows move every gap alike, which is used to set the discount. A position's two discounts have to
-// cover all that was ignored under it, and they're kept near a half of that each.
-inline fn Route.fill_bundle(edit self, at: Size, count: Size) -> Size {
-  least = @ignored - @discount
-  wanted = max(least, @ignored.ceil_div(2))
-  fillers = (count + max(least - @discount, 0)).round_up(bundle_size) - count
-  lowering = (fillers + wanted - @discount).ceil_div(2).clamp(0, fillers)
-
-  edit rows = @rows[at..][..max_fillers]
+  least = ignored - discount
+  wanted = max(least, ignored.ceil_div(2))
+  fillers = (count + max(least - discount, 0)).round_up(bundle_size) - count
+  lowering = (fillers + wanted - discount).ceil_div(2).clamp(0, fillers)
   for i in 0..max_fillers {
     rows[i] = if u16(i) < u16(lowering) { none_row } else { all_row }
   }
 
-  @discount += 2 * lowering - fillers
+  prove every block: Block { votes(block, rows[..fillers]) == fillers - 2 * lowering } by {
+    fillers_move_all_alike(block, rows, lowering, fillers)
+  }
+
+  discount += 2 * lowering - fillers
   fillers
 }
 
 inline fn Flips.set(edit self, before: Fingerprint, after: Fingerprint) {
+  claim @before == before and @after == after
+
   var left = before ^ after, count: Size = 0
   while left != 0 {
+    invariant count + left.count_ones() <= 32
+    invariant are_flips(@rows[..count], before, after ^ left)
+
     bit = left.trailing_zeros()
+    spec done = @rows[..count]
     @rows[count] = u16((2 * bit + Int((after >> bit) & 1)) * lane_words)
+    proof one_more_flip(done, @rows[count], before, after, left)
     count += 1
     left &= left - 1
   }
 
-  @count = count
+  (@count, @before, @after) = (count, proof_only(before), proof_only(after))
+}
+
+// Moves the rows to a place in the outline. It's quicker to copy all 32 than just those that count.
+inline fn Flips.write(self, place: Int, edit rows: [Row]) {
+  require 0 <= place < outline_size, rows.size == 32
+  claim are_aligned(rows[..@count])
+  claim every block: Block {
+    votes(block, rows[..@count])
+      == apart(block[2 * place], @after) - apart(block[2 * place], @before)
+  }
+
+  for i in 0..32 { rows[i] = @rows[i] + u16(place * place_words) }
+
+  prove every block: Block {
+    votes(block, rows[..@count]) == first_votes(block[2 * place], @rows[..@count])
+  } by {
+    moved_rows_vote_alike(block, place, @rows[..@count], rows[..@count])
+  }
 }
 
 // The blocks that may be close at one of a route's steps

@@ -3,7 +3,9 @@ part of sieve
 
 // What's under an outline after some step, with the ignored bits left as they were, and the
 // discount at that step
-pub spec data View { under: [Fingerprint; outline_size], discount: Int }
+pub spec data View { under: Outline, discount: Int }
+
+pub type Outline = [Fingerprint; outline_size]
 
 pub spec fn silence() -> View { View { under: [blank; outline_size], discount: 0 } }
 
@@ -16,7 +18,7 @@ spec fn apart(a: Fingerprint, b: Fingerprint) -> Int {
 }
 
 // The block's gap, over just the first few places of its outline
-spec fn gap_of(block: Block, under: [Fingerprint; outline_size], places: Int) -> Int {
+spec fn gap_of(block: Block, under: Outline, places: Int) -> Int {
   require 0 <= places <= outline_size
   claim result >= 0
 
@@ -49,13 +51,19 @@ spec fn margin_for(block: Block, view: View) -> Int {
 }
 
 // The bits that two views in a row have ignored, in the first few pairs of moments from `at`
-spec fn ignored_in(even: View, odd: View, moments: [Fingerprint], at: Int, places: Int) -> Int {
+spec fn ignored_in(
+  even: Outline,
+  odd: Outline,
+  moments: [Fingerprint],
+  at: Int,
+  places: Int,
+) -> Int {
   require 0 <= places <= outline_size and 0 <= at <= moments.size - block_size
 
   if places == 0 { return 0 }
   ignored_in(even, odd, moments, at, places - 1)
-    + apart(even.under[places - 1], moments[at + 2 * places - 2])
-    + apart(odd.under[places - 1], moments[at + 2 * places - 1])
+    + apart(even[places - 1], moments[at + 2 * places - 2])
+    + apart(odd[places - 1], moments[at + 2 * places - 1])
 }
 
 // These are a position's two views. Their discounts make up for all that's ignored there, and are
@@ -65,7 +73,7 @@ spec fn covers(even: View, odd: View, moments: [Fingerprint], at: Int) -> Bool {
   even.discount <= max_ignored + 1
     and odd.discount <= max_ignored + 1
     and if 0 <= at <= moments.size - block_size {
-      ignored_in(even, odd, moments, at, outline_size) <= even.discount + odd.discount
+      ignored_in(even.under, odd.under, moments, at, outline_size) <= even.discount + odd.discount
     }
 }
 
@@ -86,7 +94,7 @@ proof fn gaps_bound_distance(
   claim gap_of(block, even.under, places) + gap_of(block, odd.under, places)
     <= distance.plain_distance(block, moments, at, 2 * places)
       + left_out_of(block, places)
-      + ignored_in(even, odd, moments, at, places)
+      + ignored_in(even.under, odd.under, moments, at, places)
 
   if places == 0 { return }
   gaps_bound_distance(block, even, odd, moments, at, places - 1)

@@ -4,7 +4,7 @@ import parallel
 import cpu/simd512
 import ./distance { Block, block_size }
 import ./fingerprint { Fingerprint }
-import ./sieve { Group, Lanes, Margins, Route, Suspects, lane_count }
+import ./sieve { Group, Lanes, Margins, Route, Suspects, has_lane, lane_count }
 
 // The block at `start` in an earlier episode is within its allowance of the moments at `at`.
 pub data Close { episode: Size, start: Size, at: Size }
@@ -52,8 +52,21 @@ pub fn Index.each_close(self, later: Size, visit: fn(Close)) {
   var margins: List<Margins> = groups.map(group => group.margins)
   var route = Route(moments), suspects = List<Suspects>(), close = List<Close>()
   while route.end < moments.size {
+    invariant margins.size == groups.size
+    invariant every g in 0..groups.size {
+      is_ready(groups[g], block_count - g * lane_count, route.last_view(), margins[g])
+    }
+
     route.advance(min(route.end + route_steps, moments.size))
     for number, group in groups {
+      invariant every g in 0..number {
+        is_ready(groups[g], block_count - g * lane_count, route.last_view(), margins[g])
+      }
+
+      invariant every g in number..groups.size {
+        is_ready(groups[g], block_count - g * lane_count, route.first_view(), margins[g])
+      }
+
       first = number * lane_count
       wanted = first_lanes(group.allowed, block_count - first)
       if wanted.all(word => word == 0) { continue }
@@ -67,7 +80,18 @@ pub fn Index.each_close(self, later: Size, visit: fn(Close)) {
   }
 }
 
+// The margins of the group's first `count` blocks are what they should be in this view.
+spec fn is_ready(group: Group, count: Int, view: sieve.View, margins: Margins) -> Bool {
+  require count >= 0
+
+  group.is_at(view, first_lanes(group.allowed, count), margins)
+}
+
 fn first_lanes(lanes: Lanes, count: Size) -> Lanes {
+  claim every lane in 0..lane_count {
+    has_lane(result, lane) == (lane < count and has_lane(lanes, lane))
+  }
+
   var kept = lanes
   for word, edit bits in kept {
     wanted = max(count - 64 * word, 0)

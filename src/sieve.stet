@@ -11,7 +11,11 @@
 //
 // A vector holds one bit from each of the 512 blocks, and a number is a vector for each of its
 // bits.
-part proofs/sieve_bound, proofs/sieve_group, proofs/sieve_margins, proofs/sieve_route
+part proofs/sieve_bound
+part proofs/sieve_group
+part proofs/sieve_margins
+part proofs/sieve_route
+part proofs/sieve_sift
 
 import masks
 import cpu/simd512
@@ -26,6 +30,12 @@ pub type Lanes = [u64; lane_words]
 
 pub spec fn has_lane(lanes: Lanes, lane: Int) -> Bool {
   0 <= lane < lane_count and has_bit(lanes[lane / 64], lane % 64)
+}
+
+pub spec fn is_among(lanes: Lanes, wanted: Lanes) -> Bool {
+  every lane in 0..lane_count {
+    if has_lane(lanes, lane) { has_lane(wanted, lane) }
+  }
 }
 
 const outline_size = block_size / 2
@@ -58,6 +68,16 @@ pub type Group {
   claim every lane, block in @blocks {
     is_summary(summary_of(@margins, @erratic, @allowed, lane), block)
   }
+
+// The margins of the wanted blocks are what they should be in this view.
+pub spec fn Group.is_at(self, view: View, wanted: Lanes, margins: Margins) -> Bool {
+  opaque
+  every lane, block in @blocks {
+    if has_lane(wanted, lane) and has_sound(block) {
+      margin_of(margins, lane) == margin_for(block, view)
+    }
+  }
+}
 
 // The other bits of a word that has a block's margin in its lowest
 const erratic_bit = margin_bits
@@ -404,8 +424,14 @@ inline fn Flips.write(self, place: Int, edit rows: [Row]) {
 // The blocks that may be close at one of a route's steps
 pub data Suspects { step: Size, lanes: Lanes }
 
+pub spec fn is_suspected(found: [Suspects], step: Int, lane: Int) -> Bool {
+  any suspects in found { suspects.step == step and has_lane(suspects.lanes, lane) }
+}
+
 // Has a bit for each word that has any blocks in it.
 pub inline fn nonzero_words(lanes: Lanes) -> u8 {
+  claim every k in 0..lane_words { has_bit(result, k) == (lanes[k] != 0) }
+
   var words: u8 = 0
   for k in 0..lane_words {
     words |= if lanes[k] != 0 { u8(1) << k } else { 0 }
@@ -423,51 +449,176 @@ pub simd fn Group.sift(
   edit saved: Margins,
   edit found: List<Suspects>,
 ) {
+  proved require @is_at(route.first_view(), wanted, saved)
+  claim @is_at(route.last_view(), wanted, saved)
+  claim every suspects in found { is_among(suspects.lanes, wanted) }
+
+  // No position is ruled out where a wanted block is close.
+  claim every step in route.start..route.end {
+    every lane, block in @blocks {
+      if has_lane(wanted, lane) and distance.is_close(block, route.moments, step - 15) {
+        is_suspected(found, step, lane)
+      }
+    }
+  }
+
   simd512.enable()
   found.clear()
 
   var table: Table = [0; all_row + lane_words]
-  for bit, lanes in @outlines[..] {
-    for k in 0..lane_words { table[2 * bit * lane_words + k] = lanes[k] }
-    for k in 0..lane_words { table[(2 * bit + 1) * lane_words + k] = ~lanes[k] }
-  }
-
-  for k in 0..lane_words { table[all_row + k] = u64.max_value() }
+  @fill_table(edit table)
 
   // This is copied by lanes so that it stays in registers.
   var margins: Margins = [[0; lane_words]; margin_bits]
-  for bit in 0..margin_bits {
-    for k in 0..lane_words { margins[bit][k] = saved[bit][k] }
-  }
+  copy_margins(saved, edit margins)
 
   // Which steps have suspects can't be predicted, so they're picked out after each 64.
   var latest = [[u64(0); lane_words]; 64], rest = route.rows[..]
-  for first in 0..route.bundle_counts.size by 64 {
+  for batch in 0..route.bundle_counts.size.ceil_div(64) {
+    spec done = min(64 * batch, route.bundle_counts.size)
+
+    invariant rest == route.rows[route.marks[done].row..]
+    invariant @is_at(route.marks[done].view, wanted, margins)
+    invariant every suspects in found { is_among(suspects.lanes, wanted) }
+    invariant every step in route.start..route.start + done {
+      @is_reported(route.moments, wanted, step, found)
+    }
+
+    first = 64 * batch
     var has_suspects: u64 = 0
     for n, bundles in route.bundle_counts[first..].first_items(64) {
+      invariant rest == route.rows[route.marks[first + n].row..]
+      invariant @is_at(route.marks[first + n].view, wanted, margins)
+      invariant every k in 0..64 {
+        has_bit(has_suspects, k) == (k < n and nonzero_words(latest[k]) != 0)
+      }
+
+      invariant every k in 0..n {
+        @is_sifted(route.moments, wanted, route.start + first + k, latest[k])
+      }
+
+      spec before = margins
       was_small = margins[sign_bit]
       rows = rest[..Int(bundles) * bundle_size]
       rest = rest[rows.size..]
       add_rows(table, rows, edit margins)
+      lanes = @suspects(was_small, margins[sign_bit], wanted)
 
-      var lanes = [u64(0); lane_words]
-      for k in 0..lane_words {
-        lanes[k] = (was_small[k] | margins[sign_bit][k] | @erratic[k]) & wanted[k]
-      }
+      spec (from, to) = (route.marks[first + n], route.marks[first + n + 1])
+      prove rows == route.rows[from.row..to.row]
+      proof margins_follow_rows(self, table, rows, wanted, from.view, to.view, before, margins)
+      proof signs_show_close_blocks(
+        self,
+        route.moments,
+        wanted,
+        route.start + first + n,
+        from.view,
+        to.view,
+        before,
+        margins,
+        lanes,
+      )
 
       latest[n] = lanes
       has_suspects |= u64(Int(nonzero_words(lanes) != 0)) << n
     }
 
-    while has_suspects != 0 {
-      n = masks.first_set_bit(has_suspects)
-      has_suspects = masks.clear_first_set_bit(has_suspects)
-      found.push(Suspects { step: route.start + first + n, lanes: latest[n] })
+    spec earlier = found
+    add_suspects(route.start + first, latest, has_suspects, edit found)
+    prove every step in route.start..route.start + first {
+      @is_reported(route.moments, wanted, step, found)
+    } by {
+      reports_are_kept(self, route.moments, wanted, step, earlier, found)
+    }
+
+    prove every step in route.start + first..min(route.start + first + 64, route.end) {
+      @is_reported(route.moments, wanted, step, found)
+    } by {
+      sifted_step_is_reported(
+        self,
+        route.moments,
+        wanted,
+        step,
+        latest[step - route.start - first],
+        found,
+      )
     }
   }
 
+  copy_margins(margins, edit saved)
+}
+
+inline fn Group.fill_table(self, edit table: Table) {
+  proved require every word in table { word == 0 }
+  claim is_table_of(@outlines, table)
+
+  for bit, lanes in @outlines[..] {
+    invariant every at in 0..2 * bit * lane_words { table[at] == table_word(@outlines, at) }
+    invariant every at in none_row..all_row { table[at] == 0 }
+
+    for k in 0..lane_words { table[2 * bit * lane_words + k] = lanes[k] }
+    for k in 0..lane_words { table[(2 * bit + 1) * lane_words + k] = ~lanes[k] }
+  }
+
+  for k in 0..lane_words { table[all_row + k] = u64.max_value() }
+}
+
+inline fn copy_margins(from: Margins, edit to: Margins) {
+  claim to == from
+
   for bit in 0..margin_bits {
-    for k in 0..lane_words { saved[bit][k] = margins[bit][k] }
+    for k in 0..lane_words { to[bit][k] = from[bit][k] }
+  }
+}
+
+inline fn Group.suspects(self, was_small: Lanes, is_small: Lanes, wanted: Lanes) -> Lanes {
+  claim every lane in 0..lane_count {
+    has_lane(result, lane)
+      == (has_lane(wanted, lane)
+        and (has_lane(was_small, lane) or has_lane(is_small, lane) or has_lane(@erratic, lane)))
+  }
+
+  var lanes = [u64(0); lane_words]
+  for k in 0..lane_words {
+    lanes[k] = (was_small[k] | is_small[k] | @erratic[k]) & wanted[k]
+  }
+
+  lanes
+}
+
+// Adds those of the 64 steps from `first` that have a bit in `steps`.
+inline fn add_suspects(first: Size, latest: [Lanes; 64], steps: u64, edit found: List<Suspects>) {
+  claim (old found).is_prefix_of(found)
+  claim every n in 0..64 {
+    if has_bit(steps, n) {
+      any suspects in found { suspects.step == first + n and suspects.lanes == latest[n] }
+    }
+  }
+
+  claim every i in (old found).size..found.size {
+    has_bit(steps, found[i].step - first) and found[i].lanes == latest[found[i].step - first]
+  }
+
+  var left = steps
+  while left != 0 {
+    invariant (old found).is_prefix_of(found)
+    invariant every k in 0..64 {
+      if has_bit(left, k) { has_bit(steps, k) }
+    }
+
+    invariant every k in 0..64 {
+      if has_bit(steps, k) and not has_bit(left, k) {
+        any suspects in found { suspects.step == first + k and suspects.lanes == latest[k] }
+      }
+    }
+
+    invariant every i in (old found).size..found.size {
+      has_bit(steps, found[i].step - first) and found[i].lanes == latest[found[i].step - first]
+    }
+
+    n = masks.first_set_bit(left)
+    left = masks.clear_first_set_bit(left)
+    found.push(Suspects { step: first + n, lanes: latest[n] })
   }
 }
 

@@ -105,7 +105,7 @@ proof fn gaps_bound_distance(
   unfold distance.plain_distance(block, moments, at, 2 * places) 2
 }
 
-pub proof fn close_block_has_negative_margin(
+proof fn close_block_has_negative_margin(
   block: Block,
   even: View,
   odd: View,

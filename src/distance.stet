@@ -72,3 +72,10 @@ pub inline fn measure(block: Block, moments: [Fingerprint], at: Size) -> Int {
 
   total
 }
+
+pub inline fn is_within_allowance(block: Block, moments: [Fingerprint], at: Size) -> Bool {
+  require at + block_size <= moments.size
+  claim result == is_close(block, moments, at)
+
+  allowance(block) is some(bits) and measure(block, moments, at) <= bits
+}

@@ -3,6 +3,8 @@
 // Picture a grid with one episode's moments down its side, and the other's along its top. Shared
 // sound is a long run of agreement on one of its diagonals. Vector code searches the whole grid for
 // blocks that agree, and each of those is then followed along its diagonal, a moment at a time.
+part proofs/runs
+
 import ./distance { block_size, max_bits }
 import ./fingerprint { Fingerprint, blank, moment_ticks }
 import ./search { Index }
@@ -10,6 +12,87 @@ import ./span { Span }
 
 // Where the same sound is in each of the two episodes
 pub data Shared { first: Span, second: Span }
+
+// The claims' own measure of how well two moments agree. It's positive if they're both sound, and
+// differ in fewer than 7 bits.
+pub spec fn likeness(a: Fingerprint, b: Fingerprint) -> Int {
+  if a == 0 and b == 0 { -2 } else if a == 0 or b == 0 { -9 } else { 7 - (a ^ b).count_ones() }
+}
+
+// The total likeness of `count` moments, from `a` in one episode and from `b` in the other
+pub spec fn agreement(
+  first: [Fingerprint],
+  a: Int,
+  second: [Fingerprint],
+  b: Int,
+  count: Int,
+) -> Int {
+  if count <= 0 { return 0 }
+  agreement(first, a, second, b, count - 1)
+    + likeness(first.get(a + count - 1) else 0, second.get(b + count - 1) else 0)
+}
+
+// These moments are inside both episodes. They agree on the whole from either end to any point
+// between, and no part of them costs more than 64.
+pub spec fn is_run(
+  first: [Fingerprint],
+  a: Int,
+  second: [Fingerprint],
+  b: Int,
+  count: Int,
+) -> Bool {
+  opaque
+  0 <= a <= first.size - count
+    and 0 <= b <= second.size - count
+    and every n in 1..count + 1 { agreement(first, a, second, b, n) > 0 }
+    and every n in 0..count {
+      agreement(first, a, second, b, count) > agreement(first, a, second, b, n)
+    }
+    and every to in 0..count + 1 {
+      every from in 0..to {
+        agreement(first, a, second, b, to) - agreement(first, a, second, b, from) >= -64
+      }
+    }
+}
+
+// The two spans are the same part of a run of at least 48 moments. It starts 14 ticks before them,
+// and ends 4 after.
+pub spec fn is_same_sound(
+  first: [Fingerprint],
+  here: Span,
+  second: [Fingerprint],
+  there: Span,
+) -> Bool {
+  count = here.end + 4 - (here.start - 14)
+  count >= 48
+    and there.end - there.start == here.end - here.start
+    and is_run(first, here.start - 14, second, there.start - 14, count)
+}
+
+pub spec fn are_shared(first: [Fingerprint], second: [Fingerprint], shared: [Shared]) -> Bool {
+  every it in shared { is_same_sound(first, it.first, second, it.second) }
+}
+
+// A match lies inside both of its episodes, and never has half a second in which they're unrelated.
+pub proof fn match_has_no_story(
+  first: [Fingerprint],
+  here: Span,
+  second: [Fingerprint],
+  there: Span,
+  offset: Int,
+) {
+  require is_same_sound(first, here, second, there), 0 <= offset <= here.end - here.start - 8
+  claim here.end <= first.size and there.end <= second.size
+  claim any n in offset..offset + 8 {
+    (first[here.start + n] ^ second[there.start + n]).count_ones() < 16
+  }
+
+  unfold is_run(first, here.start - 14, second, there.start - 14, here.end - here.start + 18)
+  unfold agreement(first, here.start - 14, second, there.start - 14, offset + 22) 8
+  prove agreement(first, here.start - 14, second, there.start - 14, offset + 22)
+      - agreement(first, here.start - 14, second, there.start - 14, offset + 14)
+    >= -64
+}
 
 // Besides `max_bits`, a run is held to this many bits more than its own best quarter. That cuts off
 // the part of a theme that one episode talks over.
@@ -41,6 +124,11 @@ type Stretch { shift: Int, span: Span, score: Int }
 
 // Returns what each earlier episode shares with this one.
 pub fn find_shared_with(index: Index, later: Size) -> List<List<Shared>> {
+  claim result.size == later
+  claim every earlier, shared in result {
+    are_shared(index.episodes[earlier], index.episodes[later], shared)
+  }
+
   second = index.episodes[later]
   var trails = List.filled(later, Trail {})
   index.each_close(later, close => {
@@ -59,6 +147,8 @@ pub fn find_shared_with(index: Index, later: Size) -> List<List<Shared>> {
 }
 
 fn find_runs(first: [Fingerprint], second: [Fingerprint], found: [Stretch]) -> List<Shared> {
+  claim are_shared(first, second, result)
+
   stretches = found.sorted_by(stretch => stretch.shift)
 
   var shared = List<Shared>()
@@ -111,6 +201,9 @@ fn Diagonal.bits(self, at: Int) -> Int? {
 }
 
 fn Diagonal.score(self, at: Int, allowed_bits: Int) -> Int {
+  claim 0 <= at < @first.size and 0 <= at + @shift < @second.size
+  claim if allowed_bits <= 7 { result <= likeness(@first[at], @second[at + @shift]) }
+
   @bits(at).map(bits => allowed_bits - bits) else blank_score
 }
 
@@ -130,11 +223,27 @@ fn Diagonal.reach(self, from: Int, direction: Int, room: Int) -> Reach {
 
 // Adds the parts of a stretch that also meet its own, stricter standard.
 fn Diagonal.add_runs(self, stretch: Span, edit shared: List<Shared>) {
+  claim (old shared).is_prefix_of(shared)
+  claim every it in shared[(old shared).size..] {
+    stretch.contains(it.first) and is_same_sound(@first, it.first, @second, it.second)
+  }
+
   allowed_bits = min(@best_quarter_bits(stretch) + tolerance_bits, max_bits)
 
   var start = stretch.start, end = stretch.start, score = 0, best = 0
   for at in stretch.start..stretch.end {
-    score += @score(at, allowed_bits)
+    invariant (old shared).is_prefix_of(shared)
+    invariant every it in shared[(old shared).size..] {
+      stretch.contains(it.first) and is_same_sound(@first, it.first, @second, it.second)
+    }
+
+    invariant stretch.start <= start <= end <= at
+    invariant @holds_up(start, at - start, score, best)
+    invariant end == start or @is_run_from(start, end - start)
+
+    gain = @score(at, allowed_bits)
+    proof one_more_moment(self, start, at - start, score, best, gain)
+    score += gain
     if score > best { (best, end) = (score, at + 1) }
     if score <= 0 or score < best - max_setback or at + 1 == stretch.end {
       if end - start >= min_run { shared.push(@shared_sound(start, end)) }

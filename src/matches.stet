@@ -49,11 +49,17 @@ fn covered_ticks(spans: [Span]) -> Int {
 }
 
 // The two episodes were compared, and found to have this sound in common.
-spec fn is_shared(episode: Int, found: Match, pairs: [Pair]) -> Bool {
+pub spec fn is_shared(episode: Int, found: Match, pairs: [Pair]) -> Bool {
   any pair in pairs {
     any shared in pair.shared {
-      (pair.first == episode and pair.second == found.other and shared.first == found.here)
-        or (pair.second == episode and pair.first == found.other and shared.second == found.here)
+      (pair.first == episode
+          and pair.second == found.other
+          and shared.first == found.here
+          and shared.second == found.there)
+        or (pair.second == episode
+          and pair.first == found.other
+          and shared.second == found.here
+          and shared.first == found.there)
     }
   }
 }

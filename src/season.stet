@@ -1,11 +1,12 @@
 // Compares every episode with every other, and puts together what's known about each.
 import parallel
 import ./fingerprint { Fingerprint }
-import ./markers { Rules }
-import ./matches { Kind, Pair }
+import ./markers { Marker, Rules }
+import ./matches { Kind, Match, Pair }
 import ./recaps { Recap }
 import ./runs
 import ./search
+import ./span { Span }
 import ./themes { Change, Skip }
 
 pub data Episode {
@@ -15,16 +16,59 @@ pub data Episode {
   changes: List<Change>,  // The themes that change with this episode
 }
 
+// All of this span is inside one stretch of sound that the other episode has too.
+pub spec fn is_heard_in(moments: [Fingerprint], span: Span, other: [Fingerprint]) -> Bool {
+  any here: Span {
+    any there: Span {
+      here.start <= span.start
+        and span.end <= here.end
+        and runs.is_same_sound(moments, here, other, there)
+    }
+  }
+}
+
+// Enough different episodes have all of the marker's sound, and none of them is a copy.
+pub spec fn is_earned(
+  prints: [List<Fingerprint>],
+  episodes: [Episode],
+  index: Int,
+  marker: Marker,
+  rules: Rules,
+) -> Bool {
+  require 0 <= index < prints.size and episodes.size == prints.size
+
+  episodes[index].copy_of is none
+    and marker.span.end - marker.span.start >= rules.min_ticks
+    and marker.others.size + 1 >= rules.min_episodes
+    and every i in 1..marker.others.size { marker.others[i - 1] < marker.others[i] }
+    and every other in marker.others {
+      other != index
+        and other < prints.size
+        and episodes[other].copy_of is none
+        and is_heard_in(prints[index], marker.span, prints[other])
+    }
+}
+
+// The rules for a season's markers, in terms of its fingerprints alone
+pub spec fn keeps_rules(prints: [List<Fingerprint>], episodes: [Episode], rules: Rules) -> Bool {
+  episodes.size == prints.size and every index, episode in episodes {
+    markers.are_apart(themes.markers_of(episode.skips))
+      and every skip in episode.skips { is_earned(prints, episodes, index, skip.marker, rules) }
+  }
+}
+
 // Takes each episode's fingerprints, in the order of the season.
 pub fn analyze(prints: [List<Fingerprint>], rules: Rules) -> List<Episode> {
-  lengths: List<Size> = prints.map(moments => moments.size)
-  var pairs = compare_all(prints)
+  claim keeps_rules(prints, result, rules)
 
-  // If copies were counted, a whole episode would pass for material that recurs.
-  originals = find_originals(pairs, lengths)
-  pairs.retain(pair => originals[pair.first] is none and originals[pair.second] is none)
+  // Each episode gets just the markers that were chosen for it, and every copy is reported.
+  claim every index, episode in result {
+    themes.markers_of(episode.skips)
+        == markers.choose(compare(prints).found[index], prints.size, rules)
+      and episode.copy_of == compare(prints).originals[index]
+  }
 
-  found = matches.by_episode(pairs, lengths)
+  Comparison { originals, found } = compare(prints)
   chosen = found.map(own => markers.choose(own, prints.size, rules))
   skips = themes.identify(chosen, found)
   changes = Kind.all.flat_map(kind => themes.find_changes(skips, kind))
@@ -32,13 +76,63 @@ pub fn analyze(prints: [List<Fingerprint>], rules: Rules) -> List<Episode> {
   List.filled_by(prints.size, index => Episode {
     copy_of: originals[index],
     skips: skips[index],
-    recaps: recaps.find(index, lengths[index], found[index], chosen, rules),
+    recaps: recaps.find(index, prints[index].size, found[index], chosen, rules),
     changes: changes.filter(change => change.episode == index),
   })
 }
 
+// For each episode, the first one that it's a copy of, and its matches
+type Comparison { originals: List<Size?>, found: List<List<Match>> }
+
+fn compare(prints: [List<Fingerprint>]) -> Comparison {
+  claim result.originals == find_originals(compare_all(prints), prints.map(moments => moments.size))
+  claim result.originals.size == prints.size and result.found.size == prints.size
+  claim every index, own in result.found {
+    every it in own {
+      it.other != index
+        and it.other < prints.size
+        and result.originals[index] is none
+        and result.originals[it.other] is none
+        and runs.is_same_sound(prints[index], it.here, prints[it.other], it.there)
+    }
+  }
+
+  lengths: List<Size> = prints.map(moments => moments.size)
+  var pairs = compare_all(prints)
+
+  // If copies were counted, a whole episode would pass for material that recurs.
+  originals = find_originals(pairs, lengths)
+  pairs.retain(pair => originals[pair.first] is none and originals[pair.second] is none)
+
+  prove every pair in pairs {
+    every it in pair.shared {
+      runs.is_same_sound(prints[pair.second], it.second, prints[pair.first], it.first)
+    }
+  } by {
+    runs.same_sound_is_mutual(prints[pair.first], it.first, prints[pair.second], it.second)
+  }
+
+  found = matches.by_episode(pairs, lengths)
+  Comparison { originals, found }
+}
+
 // For each episode, the first one that it's a copy of
 fn find_originals(pairs: [Pair], lengths: [Size]) -> List<Size?> {
+  claim result.size == lengths.size
+
+  // Of any two files of one episode, the later is a copy, and no other file is.
+  claim every pair in pairs {
+    if pair.is_one_episode(lengths) { result.get(pair.second) is some(some(_)) }
+  }
+
+  claim every index, original in result {
+    if original is some(first) {
+      any pair in pairs {
+        pair.first == first and pair.second == index and pair.is_one_episode(lengths)
+      }
+    }
+  }
+
   var originals: List<Size?> = List.filled(lengths.size, none)
   for pair in pairs {
     if originals[pair.second] is none and pair.is_one_episode(lengths) {
@@ -49,7 +143,25 @@ fn find_originals(pairs: [Pair], lengths: [Size]) -> List<Size?> {
   originals
 }
 
+spec fn has_pair(first: Int, second: Int, pairs: [Pair]) -> Bool {
+  any pair in pairs { pair.first == first and pair.second == second }
+}
+
+spec fn has_pairs_before(end: Int, pairs: [Pair]) -> Bool {
+  every second in 0..end {
+    every first in 0..second { has_pair(first, second, pairs) }
+  }
+}
+
 fn compare_all(prints: [List<Fingerprint>]) -> List<Pair> {
+  claim every pair in result {
+    pair.second < prints.size
+      and runs.are_shared(prints[pair.first], prints[pair.second], pair.shared)
+  }
+
+  // No two episodes go uncompared.
+  claim has_pairs_before(prints.size, result)
+
   index = search.Index(prints)
 
   // The last episode has the most to be compared with, so it goes first.
@@ -59,7 +171,14 @@ fn compare_all(prints: [List<Fingerprint>]) -> List<Pair> {
 
   var pairs = List<Pair>()
   for second, own in take found {
-    for first, shared in take own { pairs.push(Pair { first, second, shared }) }
+    invariant has_pairs_before(second, pairs)
+
+    for first, shared in take own {
+      invariant has_pairs_before(second, pairs)
+      invariant every earlier in 0..first { has_pair(earlier, second, pairs) }
+
+      pairs.push(Pair { first, second, shared })
+    }
   }
 
   pairs

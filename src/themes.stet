@@ -5,12 +5,16 @@ import ./matches { Kind, Match }
 // Intros and credits each have their themes numbered from 1, in order of first appearance.
 pub data Skip { marker: Marker, theme: Int }
 
+pub spec fn markers_of(skips: [Skip]) -> [Marker] { skips.map(skip => skip.marker) }
+
 // `from` is replaced by `to`, starting with this episode.
 pub data Change { episode: Size, kind: Kind, from: Int, to: Int }
 
 // Takes each episode's markers and matches.
 pub fn identify(markers: [List<Marker>], matches: [List<Match>]) -> List<List<Skip>> {
   require markers.size == matches.size
+  claim result.size == markers.size
+  claim every index, skips in result { markers_of(skips) == markers[index] }
 
   var catalog = Catalog {}
   for index, own in markers {

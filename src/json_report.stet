@@ -3,6 +3,7 @@ import json { Json }
 import ./fingerprint { tick_ms }
 import ./matches { Kind }
 import ./season
+import ./themes { Skip }
 
 data Report is Json { episodes: List<Episode> }
 
@@ -19,14 +20,44 @@ data Marker { kind: Kind, start_ms: Int, end_ms: Int, theme: Int, also_in: List<
 data Recap { start_ms: Int, end_ms: Int, sources: List<Int> }
 data Change { kind: Kind, from: Int, to: Int }
 
+spec fn is_marker_for(marker: Marker, skip: Skip) -> Bool {
+  marker.kind == skip.marker.kind
+    and marker.start_ms == 64 * skip.marker.span.start
+    and marker.end_ms == 64 * skip.marker.span.end
+    and marker.also_in.size == skip.marker.others.size
+    and every i, number in marker.also_in { number == skip.marker.others[i] + 1 }
+}
+
+spec fn is_entry_for(entry: Episode, index: Int, name: [u8], episode: season.Episode) -> Bool {
+  entry.number == index + 1
+    and entry.file == name
+    and (entry.copy_of else 0) == (episode.copy_of else -1) + 1
+    and entry.markers.size == episode.skips.size
+    and every i, marker in entry.markers { is_marker_for(marker, episode.skips[i]) }
+}
+
+// The output is a line of JSON that gives each file just its own markers, at their exact times.
+pub spec fn lists_markers(output: [u8], names: [Text], episodes: [season.Episode]) -> Bool {
+  names.size == episodes.size and output.last() == '\n' and any report: Report {
+    json.spells(output[..output.size - 1], report)
+      and report.episodes.size == episodes.size
+      and every index, entry in report.episodes {
+        is_entry_for(entry, index, names[index], episodes[index])
+      }
+  }
+}
+
 pub fn encode(names: [Text], episodes: [season.Episode]) -> Text {
   require names.size == episodes.size
+  claim lists_markers(result, names, episodes)
 
   described = List.filled_by(episodes.size, index => describe(index, names[index], episodes[index]))
   "{json.encode(Report { episodes: described })}\n"
 }
 
 fn describe(index: Size, name: Str, episode: season.Episode) -> Episode {
+  claim is_entry_for(result, index, name, episode)
+
   Episode {
     number: index + 1,
     file: name,

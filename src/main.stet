@@ -30,7 +30,12 @@ Options is cli.Cli {
 type Files = List<cli.File> where it.size > 0
 type Seconds = Int where 1 <= it <= 86_400
 
+fn Options.names(self) -> List<Text> { @episodes.map(file => file.text()) }
+
 fn Options.rules(self) -> markers.Rules {
+  claim result.min_episodes == @min_episodes
+  claim 64 * (result.min_ticks - 1) < 1000 * @min_seconds <= 64 * result.min_ticks
+
   markers.Rules { min_episodes: @min_episodes, min_ticks: (@min_seconds * 1000).ceil_div(tick_ms) }
 }
 
@@ -46,6 +51,14 @@ fn read_episode(file: cli.File, format: audio.Format) -> List<Fingerprint> {
 }
 
 fn main() -> u8 {
+  claim never uses Stdout except [cli.read, cli.report, print_markers]
+  claim print_markers.calls.size <= 1
+  claim before print_markers(given, _) {
+    any cli.read<Options>(_, _, _, _, _) returned read { identical(given, read) }
+  }
+
+  claim if result == 0 { print_markers returned _ or cli.report called }
+
   options = cli.read<Options>("intro-finder") catch e { return cli.report(e) }
   format = audio.Format { rate: options.rate, channels: options.channels }
   prints = cores.map(options.episodes, file => read_episode(file, format)) catch e {
@@ -58,17 +71,32 @@ fn main() -> u8 {
     )
   }
 
-  episodes = season.analyze(prints, options.rules())
-  names: List<Text> = options.episodes.map(file => file.text())
-  output = if options.json {
-    json_report.encode(names, episodes)
-  } else {
-    report.as_text(names, episodes)
-  }
-
-  io.with_stdout(add => add(output)) catch e {
+  print_markers(options, prints) catch e {
     return io.report(3, "intro-finder: the output is incomplete: {e}")
   }
 
   0
+}
+
+fn print_markers(options: Options, prints: [List<Fingerprint>]) fails io.Error {
+  // What's printed is the season's markers, and they keep the rules that the user set.
+  claim if succeeds {
+    episodes = season.analyze(prints, options.rules())
+    season.keeps_rules(prints, episodes, options.rules())
+      and io.printed() is some(output)
+      and if options.json {
+        json_report.lists_markers(output, options.names(), episodes)
+      } else {
+        report.lists_markers(output, options.names(), episodes)
+      }
+  }
+
+  episodes = season.analyze(prints, options.rules())
+  output = if options.json {
+    json_report.encode(options.names(), episodes)
+  } else {
+    report.as_text(options.names(), episodes)
+  }
+
+  io.with_stdout(add => add(output))
 }

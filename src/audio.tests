@@ -18,7 +18,7 @@ fn Decoder.decoded(edit self, bytes: [u8]) -> List<F32> {
 }
 
 // Cuts each frame into `sample_rate` slivers, and takes the mean of every `rate` of those.
-fn plain_sample(samples: [i16], format: Format, index: Int) -> F64 {
+fn mean_over(samples: [i16], format: Format, index: Int) -> F64 {
   var total = 0
   for sliver in index * format.rate..(index + 1) * format.rate {
     for channel in 0..format.channels {
@@ -37,7 +37,7 @@ test "each sample is the mean of the input over its time" {
   result = decoded(samples, format.rate, format.channels)
   expect result.size == 40 * 8000 / format.rate
   for i, sample in result {
-    expect (F64(sample) - plain_sample(samples, format, i)).abs() < 1e-6
+    expect (F64(sample) - mean_over(samples, format, i)).abs() < 1e-6
   }
 }
 

@@ -1,4 +1,6 @@
 // Measures how much energy each short window of sound has in each band of frequencies.
+part plain_spectrum, proofs/spectrum
+
 import math { pi, tau }
 import cpu/simd512
 import ./audio { sample_rate }
@@ -40,6 +42,9 @@ const cosines: List<F32> = List.filled_by(points, i => F32((tau * F64(i) / F64(w
 const sines: List<F32> = List.filled_by(points, i => F32((tau * F64(i) / F64(window_size)).sin()))
 
 type Point { re: Row, im: Row }
+
+// The samples that some points came from, which only proofs need
+type Batch = ProofOnly<List<F32>>
 
 const zero = Point { re: [0.0; batch_windows], im: [0.0; batch_windows] }
 
@@ -99,7 +104,11 @@ pub simd fn Workspace.measure_batch(edit self, samples: [F32], edit bands: Bands
   edit energies = @energies[..]
   first_pass(samples, edit slots)
   for turn, part in part_order {
-    later_passes(edit slots[part * (eighth + 1)..][..eighth])
+    later_passes(
+      edit slots[part * (eighth + 1)..][..eighth],
+      proof_only(samples),
+      proof_only(part * eighth),
+    )
     for bin in ready_bins[turn] { measure_bin(slots, bin, edit energies) }
   }
 
@@ -123,45 +132,63 @@ const places = radix / 2
 
 inline fn first_pass(samples: [F32], edit slots: [Point]) {
   require samples.size == batch_samples, slots.size == slot_count
+  claim has_first_pass(slots, samples, eighth)
 
   var tiles = [[[F32(0); batch_windows]; batch_windows]; places]
   for column in 0..2 * eighth / batch_windows {
+    invariant has_first_pass(slots, samples, column * batch_windows / 2)
+
     for place in 0..places {
       tiles[place] = transposed(samples, hop + 2 * eighth * place + batch_windows * column)
     }
 
     for pair in 0..batch_windows / 2 {
+      invariant has_first_pass(slots, samples, column * batch_windows / 2 + pair)
+
       offset = column * batch_windows / 2 + pair
       var group = [zero; radix]
       for place in 0..places {
+        invariant every done in 0..place {
+          is_point(group[done], samples, points, offset + done * eighth)
+            and is_point(group[done + places], samples, points, offset + (done + places) * eighth)
+        }
+
         at = 2 * (eighth * place + offset)
         (even, odd) = (tiles[place][2 * pair], tiles[place][2 * pair + 1])
+        prove is_column(even, samples, hop + at) and is_column(odd, samples, hop + at + 1)
 
         // Each window's first half is the second half of the window before it.
-        group[place] = tapered(after(samples[at], even), after(samples[at + 1], odd), at)
-        group[place + places] = tapered(even, odd, hop + at)
+        group[place] =
+          tapered(after(samples[at], even), after(samples[at + 1], odd), at, proof_only(samples))
+        group[place + places] = tapered(even, odd, hop + at, proof_only(samples))
       }
 
-      three_stages(edit group, offset, eighth)
+      prove are_points(group, samples, points, offset, eighth)
+      three_stages(edit group, offset, eighth, proof_only(samples), proof_only(offset))
       for i in 0..radix { slots[i * (eighth + 1) + offset] = group[i] }
     }
   }
 }
 
-inline fn later_passes(edit part: [Point]) {
+// The part is the eighth that starts with point `first`.
+inline fn later_passes(edit part: [Point], samples: Batch, first: ProofOnly<Int>) {
   require part.size == eighth
+  proved require 0 <= first < points and first % eighth == 0
+  claim if are_points(old part, samples, eighth, first, 1) {
+    are_points(part, samples, 1, first, 1)
+  }
 
   for offset in 0..radix {
     var group = [zero; radix]
     for i in 0..radix { group[i] = part[radix * i + offset] }
-    three_stages(edit group, offset, radix)
+    three_stages(edit group, offset, radix, samples, proof_only(first + offset))
     for i in 0..radix { part[radix * i + offset] = group[i] }
   }
 
   for n in 0..radix {
     var group = [zero; radix]
     for i in 0..radix { group[i] = part[radix * n + i] }
-    three_stages(edit group, 0, 1)
+    three_stages(edit group, 0, 1, samples, proof_only(first + radix * n))
     for i in 0..radix { part[radix * n + i] = group[i] }
   }
 }
@@ -169,6 +196,7 @@ inline fn later_passes(edit part: [Point]) {
 // Row i has sample `start + i` and those that are whole hops after it.
 inline fn transposed(samples: [F32], start: Size) -> [Row; batch_windows] {
   require start + (batch_windows - 1) * hop + batch_windows <= samples.size
+  claim every i in 0..batch_windows { is_column(result[i], samples, start + i) }
 
   var rows = [[F32(0); batch_windows]; batch_windows]
   for i in 0..batch_windows {
@@ -184,20 +212,45 @@ inline fn transposed(samples: [F32], start: Size) -> [Row; batch_windows] {
 
 // In each square of twice this size, swaps the top right corner with the bottom left.
 inline fn swap_corners(edit rows: [Row; batch_windows], size: Int) {
+  proved require size is 1 | 2 | 4 | 8
+  claim every i in 0..batch_windows { is_swapped(rows[i], old rows, size, i) }
+
   for n in 0..batch_windows / 2 {
-    i = n / size * 2 * size + n % size
-    var top = [F32(0); batch_windows], bottom = [F32(0); batch_windows]
-    for lane in 0..batch_windows {
-      top[lane] = if lane & size == 0 { rows[i][lane] } else { rows[i + size][lane - size] }
-      bottom[lane] = if lane & size == 0 { rows[i][lane + size] } else { rows[i + size][lane] }
+    invariant every i in 0..batch_windows {
+      if pair_of(i, size) < n {
+        is_swapped(rows[i], old rows, size, i)
+      } else {
+        identical(rows[i], (old rows)[i])
+      }
     }
 
-    (rows[i], rows[i + size]) = (top, bottom)
+    i = n / size * 2 * size + n % size
+    proof rows_pair_up(size, n)
+    (rows[i], rows[i + size]) = swap_lanes(rows[i], rows[i + size], size)
   }
+}
+
+inline fn swap_lanes(upper: Row, lower: Row, size: Int) -> (Row, Row) {
+  proved require size is 1 | 2 | 4 | 8
+  claim every lane in 0..batch_windows {
+    identical(result.0[lane], if lane & size == 0 { upper[lane] } else { lower[lane ^ size] })
+      and identical(result.1[lane], if lane & size == 0 { upper[lane ^ size] } else { lower[lane] })
+  }
+
+  var top = [F32(0); batch_windows], bottom = [F32(0); batch_windows]
+  for lane in 0..batch_windows {
+    top[lane] = if lane & size == 0 { upper[lane] } else { lower[lane - size] }
+    bottom[lane] = if lane & size == 0 { upper[lane + size] } else { lower[lane] }
+  }
+
+  (top, bottom)
 }
 
 // Moves a row up a lane, to make room for `first`.
 inline fn after(first: F32, row: Row) -> Row {
+  claim identical(result[0], first)
+    and every lane in 1..batch_windows { identical(result[lane], row[lane - 1]) }
+
   var moved = [F32(0); batch_windows]
   for lane in 0..batch_windows {
     moved[lane] = if lane == 0 { first } else { row[lane - 1] }
@@ -206,7 +259,11 @@ inline fn after(first: F32, row: Row) -> Row {
   moved
 }
 
-inline fn tapered(even: Row, odd: Row, at: Size) -> Point {
+inline fn tapered(even: Row, odd: Row, at: Size, _samples: Batch) -> Point {
+  proved require _samples.size == batch_samples and at % 2 == 0 and at < window_size
+  proved require is_column(even, _samples, at) and is_column(odd, _samples, at + 1)
+  claim is_point(result, _samples, points, at / 2)
+
   var point = zero
   for lane in 0..batch_windows {
     point.re[lane] = even[lane] * taper[at]
@@ -216,33 +273,92 @@ inline fn tapered(even: Row, odd: Row, at: Size) -> Point {
   point
 }
 
-// The group's points are `spacing` apart, and its first is `offset` into their transform.
-inline fn three_stages(edit group: [Point; radix], offset: Size, spacing: Size) {
-  stage(edit group, 4, offset, spacing)
-  stage(edit group, 2, offset, spacing)
-  stage(edit group, 1, offset, spacing)
+// The group's points are `spacing` apart. Its first is point `first`, which is `offset` into their
+// transform.
+inline fn three_stages(
+  edit group: [Point; radix],
+  offset: Size,
+  spacing: Size,
+  samples: Batch,
+  first: ProofOnly<Int>,
+) {
+  proved require is_group(first, offset, spacing)
+  claim if are_points(old group, samples, radix * spacing, first, spacing) {
+    are_points(group, samples, spacing, first, spacing)
+  }
+
+  stage(edit group, 4, offset, spacing, samples, first)
+  stage(edit group, 2, offset, spacing, samples, first)
+  stage(edit group, 1, offset, spacing, samples, first)
 }
 
-inline fn stage(edit group: [Point; radix], half: Int, offset: Size, spacing: Size) {
+inline fn stage(
+  edit group: [Point; radix],
+  half: Int,
+  offset: Size,
+  spacing: Size,
+  _samples: Batch,
+  _first: ProofOnly<Int>,
+) {
+  proved require is_group(_first, offset, spacing) and half is 1 | 2 | 4
+  spec is_valid = are_points(old group, _samples, 2 * half * spacing, _first, spacing)
+  claim if is_valid { are_points(group, _samples, half * spacing, _first, spacing) }
+
   for n in 0..radix / 2 {
+    invariant if is_valid { is_partway(group, _samples, _first, spacing, half, n) }
+
     low = n / half * 2 * half + n % half
     angle = (offset + n % half * spacing) * (points / (half * spacing))
-    (cos, sin) = (cosines[angle], sines[angle])
-    (a, b) = (group[low], group[low + half])
 
     // Only the last pass has enough turns by 0 to be worth leaving out.
-    is_turned = spacing > 1 or n % half > 0
-    var sum = zero, turned = zero
-    for lane in 0..batch_windows {
-      (x, y) = (a.re[lane] - b.re[lane], a.im[lane] - b.im[lane])
-      sum.re[lane] = a.re[lane] + b.re[lane]
-      sum.im[lane] = a.im[lane] + b.im[lane]
-      turned.re[lane] = if is_turned { x * cos + y * sin } else { x }
-      turned.im[lane] = if is_turned { y * cos - x * sin } else { y }
+    (sum, turned) = butterfly(group[low], group[low + half], angle, spacing > 1 or n % half > 0)
+    proof if is_valid {
+      pair_is_in_step(_first, offset, spacing, half, n)
+      prove is_point(group[low], _samples, 2 * half * spacing, _first + low * spacing) by {
+        cases half, n
+      }
+
+      prove is_point(
+        group[low + half],
+        _samples,
+        2 * half * spacing,
+        _first + low * spacing + half * spacing,
+      ) by {
+        cases half, n
+      }
+
+      butterfly_halves(
+        group[low],
+        group[low + half],
+        sum,
+        turned,
+        _samples,
+        half * spacing,
+        _first + low * spacing,
+      )
     }
 
     (group[low], group[low + half]) = (sum, turned)
+    prove if is_valid { is_partway(group, _samples, _first, spacing, half, n + 1) } by {
+      cases half, n
+    }
   }
+}
+
+inline fn butterfly(a: Point, b: Point, angle: Int, is_turned: Bool) -> (Point, Point) {
+  claim is_butterfly(a, b, angle, is_turned, result.0, result.1)
+
+  (cos, sin) = (cosines[angle], sines[angle])
+  var sum = zero, turned = zero
+  for lane in 0..batch_windows {
+    (x, y) = (a.re[lane] - b.re[lane], a.im[lane] - b.im[lane])
+    sum.re[lane] = a.re[lane] + b.re[lane]
+    sum.im[lane] = a.im[lane] + b.im[lane]
+    turned.re[lane] = if is_turned { x * cos + y * sin } else { x }
+    turned.im[lane] = if is_turned { y * cos - x * sin } else { y }
+  }
+
+  (sum, turned)
 }
 
 // Separates the transforms of the even and the odd samples, and joins them into two bins.

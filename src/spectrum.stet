@@ -26,7 +26,10 @@ const points = window_size / 2
 // The bands are evenly spaced in pitch, over the range that survives any codec or downmix.
 const lowest_hz = 250.0
 const highest_hz = 3000.0
-const band_edges: List<Int> = List.filled_by(band_count + 1, edge => first_bin(edge))
+const band_edges: Edges = List.filled_by(band_count + 1, edge => first_bin(edge))
+
+type Edges = List<Int>
+  where it.size == band_count + 1 and every edge in it { 0 < it[0] <= edge <= points - it[0] }
 
 fn first_bin(band: Int) -> Int {
   hz = lowest_hz * (highest_hz / lowest_hz).pow(F64(band) / F64(band_count))
@@ -59,19 +62,36 @@ type Slot = Int where 0 <= it < slot_count
 
 // A bin and its mirror image are worked out together, from the same two slots.
 type Bin { number: Int where 0 < it <= points / 2, at: Slot, mirror: Slot, cos: F32, sin: F32 }
+  claim @at == slot_for(reversed_bits(@number, 9))
+    and @mirror == slot_for(reversed_bits(points - @number, 9))
+  claim identical(@cos, cosines[@number]) and identical(@sin, sines[@number])
 
 // The order in which the eighths are finished. Each is next to the one that has its mirror images.
 const part_order: List<Int> = [0, 1, 2, 3, 4, 7, 5, 6]
 
 // The bins that can be worked out once each of those is finished
-const ready_bins: List<List<Bin>> = List.filled_by(radix, turn => bins_ready_at(turn))
+type Schedule { ready_bins: List<List<Bin>> }
+  claim @ready_bins.size == radix and every turn, bins in @ready_bins { are_due(bins, turn) }
+
+const schedule: Schedule = Schedule.new()
+
+fn Schedule.new() -> Schedule {
+  Schedule { ready_bins: List.filled_by(radix, turn => bins_ready_at(turn)) }
+}
 
 fn bins_ready_at(turn: Int) -> List<Bin> {
+  require 0 <= turn < radix
+  claim are_due(result, turn)
+
   var bins = List<Bin>()
-  for number in band_edges[0]..=points / 2 {
+  for number in band_edges[0]..points / 2 + 1 {
+    invariant every bin in bins { is_ready(bin.number, turn + 1) }
+    invariant every done in band_edges[0]..number {
+      if is_ready(done, turn + 1) and not is_ready(done, turn) { has_bin(bins, done) }
+    }
+
     (at, mirror) = (slot_of(number), slot_of(points - number))
-    needed = [at / (eighth + 1), mirror / (eighth + 1)]
-    if part_order.find_last_where(part => needed.has(part)) == turn {
+    if are_finished(at, mirror, turn + 1) and not are_finished(at, mirror, turn) {
       bins.push(Bin { number, at, mirror, cos: cosines[number], sin: sines[number] })
     }
   }
@@ -79,10 +99,22 @@ fn bins_ready_at(turn: Int) -> List<Bin> {
   bins
 }
 
+// Whether both slots are in eighths that are finished before this turn
+fn are_finished(at: Slot, mirror: Slot, turn: Int) -> Bool {
+  part_order[..turn].has(at / (eighth + 1)) and part_order[..turn].has(mirror / (eighth + 1))
+}
+
 // The transform leaves its bins in the order of their reversed bits.
 fn slot_of(bin: Int) -> Slot {
+  claim result == slot_for(reversed_bits(bin, 9))
+
   var reversed = 0
-  for bit in 0..points.trailing_zeros() { reversed = 2 * reversed + ((bin >> bit) & 1) }
+  for bit in 0..points.trailing_zeros() {
+    invariant reversed == reversed_bits(bin, bit)
+
+    reversed = 2 * reversed + ((bin >> bit) & 1)
+  }
+
   reversed + reversed / eighth
 }
 
@@ -99,30 +131,114 @@ pub fn Workspace.new() -> Workspace {
 pub simd fn Workspace.measure_batch(edit self, samples: [F32], edit bands: Bands) {
   require samples.size == batch_samples
 
+  // Each window gets the plain version's bands, so it hears nothing of the other lanes.
+  claim every band in 0..band_count {
+    every lane in 0..batch_windows {
+      identical(bands[band][lane], plain_band(samples[lane * hop..lane * hop + window_size], band))
+    }
+  }
+
   simd512.enable()
   edit slots = @slots[..]
   edit energies = @energies[..]
   first_pass(samples, edit slots)
+  proof every_part_has_one_turn()
   for turn, part in part_order {
-    later_passes(
-      edit slots[part * (eighth + 1)..][..eighth],
+    invariant has_parts(slots, samples, turn)
+    invariant every number in band_edges[0]..points / 2 + 1 {
+      if is_ready(number, turn) { has_energies(energies, samples, number) }
+    }
+
+    finish_part(edit slots, part, proof_only(samples), proof_only(turn))
+    measure_bins(
+      slots,
+      schedule.ready_bins[turn],
+      edit energies,
       proof_only(samples),
-      proof_only(part * eighth),
+      proof_only(turn + 1),
     )
-    for bin in ready_bins[turn] { measure_bin(slots, bin, edit energies) }
   }
 
-  add_up(energies, band_edges, edit bands)
+  prove every number in band_edges[0]..points / 2 + 1 { is_ready(number, radix) }
+  prove every bin in band_edges[0]..points - band_edges[0] {
+    is_energy(energies[bin], samples, bin)
+  } by {
+    prove has_energies(energies, samples, min(bin, points - bin))
+  }
+
+  add_up(energies, band_edges, edit bands, proof_only(samples))
 }
 
-simd fn add_up(energies: [Row], edges: [Int], edit bands: [Row]) {
+inline fn finish_part(edit slots: [Point], part: Int, samples: Batch, _turn: ProofOnly<Int>) {
+  proved require 0 <= _turn < radix
+    and part == part_order[_turn]
+    and has_parts(slots, samples, _turn)
+  claim has_parts(slots, samples, _turn + 1)
+
+  proof every_part_has_one_turn()
+  prove are_points(slots[part * (eighth + 1)..][..eighth], samples, eighth, part * eighth, 1)
+  later_passes(edit slots[part * (eighth + 1)..][..eighth], samples, proof_only(part * eighth))
+  prove every i in 0..eighth {
+    is_point(slots[part * (eighth + 1) + i], samples, 1, part * eighth + i)
+  }
+
+  prove every other in 0..radix {
+    part_order[.._turn + 1].has(other) == (other == part or part_order[.._turn].has(other))
+  }
+}
+
+inline fn measure_bins(
+  slots: [Point],
+  bins: [Bin],
+  edit energies: [Row],
+  samples: Batch,
+  _turn: ProofOnly<Int>,
+) {
+  proved require has_parts(slots, samples, _turn)
+    and every bin in bins { is_ready(bin.number, _turn) }
+  claim every number in 1..points / 2 + 1 {
+    if has_bin(bins, number) or has_energies(old energies, samples, number) {
+      has_energies(energies, samples, number)
+    }
+  }
+
+  for n, bin in bins {
+    invariant every number in 1..points / 2 + 1 {
+      if has_bin(bins[..n], number) or has_energies(old energies, samples, number) {
+        has_energies(energies, samples, number)
+      }
+    }
+
+    proof finished_point_is_there(slots, samples, _turn, reversed_bits(bin.number, 9))
+    proof finished_point_is_there(slots, samples, _turn, reversed_bits(points - bin.number, 9))
+    measure_bin(slots, bin, edit energies, samples)
+  }
+}
+
+simd fn add_up(energies: [Row], edges: [Int], edit bands: [Row], _samples: Batch) {
+  proved require edges == band_edges
+    and bands.size == band_count
+    and energies.size == points
+    and _samples.size == batch_samples
+  proved require every bin in edges[0]..points - edges[0] {
+    is_energy(energies[bin], _samples, bin)
+  }
+
+  claim every band, row in bands { is_band(row, _samples, band) }
+
   simd512.enable()
   for band, edit total in bands {
     var sum = [F32(0); batch_windows]
-    for energy in energies[edges[band]..edges[band + 1]] {
+    for n, energy in energies[edges[band]..edges[band + 1]] {
+      invariant every lane in 0..batch_windows {
+        identical(sum[lane], plain_bins(window_of(_samples, lane), edges[band], n))
+      }
+
+      prove is_energy(energy, _samples, edges[band] + n)
       for lane in 0..batch_windows { sum[lane] += energy[lane] }
     }
 
+    prove is_band(sum, _samples, band)
     total = sum
   }
 }
@@ -362,8 +478,16 @@ inline fn butterfly(a: Point, b: Point, angle: Int, is_turned: Bool) -> (Point, 
 }
 
 // Separates the transforms of the even and the odd samples, and joins them into two bins.
-inline fn measure_bin(slots: [Point], bin: Bin, edit energies: [Row]) {
+inline fn measure_bin(slots: [Point], bin: Bin, edit energies: [Row], _samples: Batch) {
   require slots.size == slot_count, energies.size == points
+  proved require is_point(slots[bin.at], _samples, 1, reversed_bits(bin.number, 9))
+  proved require is_point(slots[bin.mirror], _samples, 1, reversed_bits(points - bin.number, 9))
+  claim has_energies(energies, _samples, bin.number)
+  claim every other in 0..points {
+    other == bin.number
+      or other == points - bin.number
+      or identical(energies[other], (old energies)[other])
+  }
 
   (at, mirror) = (slots[bin.at], slots[bin.mirror])
   var low = [F32(0); batch_windows], high = [F32(0); batch_windows]

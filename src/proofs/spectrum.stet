@@ -168,3 +168,78 @@ spec fn has_first_pass(slots: [Point], samples: [F32], count: Int) -> Bool {
     }
   }
 }
+
+spec fn slot_for(i: Int) -> Int { i + i / eighth }
+
+// The bin's two points are in eighths that are finished before this turn.
+spec fn is_ready(number: Int, turn: Int) -> Bool {
+  require 0 <= turn <= radix
+
+  part_order[..turn].has(reversed_bits(number, 9) / eighth)
+    and part_order[..turn].has(reversed_bits(points - number, 9) / eighth)
+}
+
+spec fn has_bin(bins: [Bin], number: Int) -> Bool {
+  any bin in bins { bin.number == number }
+}
+
+// These are the bins that become ready at this turn.
+spec fn are_due(bins: [Bin], turn: Int) -> Bool {
+  0 <= turn < radix
+    and every bin in bins { is_ready(bin.number, turn + 1) }
+    and every number in band_edges[0]..points / 2 + 1 {
+      if is_ready(number, turn + 1) and not is_ready(number, turn) { has_bin(bins, number) }
+    }
+}
+
+// The eighths that come before this turn are finished, and the others have had their first pass.
+spec fn has_parts(slots: [Point], samples: [F32], turn: Int) -> Bool {
+  slots.size == slot_count and 0 <= turn <= radix and every part in 0..radix {
+    size = if part_order[..turn].has(part) { 1 } else { eighth }
+    every i in 0..eighth {
+      is_point(slots[part * (eighth + 1) + i], samples, size, part * eighth + i)
+    }
+  }
+}
+
+spec fn is_energy(row: Row, samples: [F32], bin: Int) -> Bool {
+  samples.size == batch_samples and every lane in 0..batch_windows {
+    identical(row[lane], plain_bin(window_of(samples, lane), bin))
+  }
+}
+
+// The energies have this bin and its mirror image.
+spec fn has_energies(energies: [Row], samples: [F32], number: Int) -> Bool {
+  energies.size == points
+    and 0 < number <= points / 2
+    and is_energy(energies[number], samples, number)
+    and is_energy(energies[points - number], samples, points - number)
+}
+
+proof fn finished_point_is_there(slots: [Point], samples: [F32], turn: Int, i: Int) {
+  require has_parts(slots, samples, turn), 0 <= i < points, part_order[..turn].has(i / eighth)
+  claim is_point(slots[slot_for(i)], samples, 1, i)
+
+  prove is_point(
+    slots[i / eighth * (eighth + 1) + i % eighth],
+    samples,
+    1,
+    i / eighth * eighth + i % eighth,
+  )
+}
+
+proof fn every_part_has_one_turn() {
+  claim part_order.size == radix
+  claim every part in 0..radix { part_order.has(part) }
+  claim every turn in 0..radix {
+    0 <= part_order[turn] < radix and not part_order[..turn].has(part_order[turn])
+  }
+}
+
+spec fn is_band(row: Row, samples: [F32], band: Int) -> Bool {
+  require samples.size == batch_samples and 0 <= band < band_count
+
+  every lane in 0..batch_windows {
+    identical(row[lane], plain_band(window_of(samples, lane), band))
+  }
+}

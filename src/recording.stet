@@ -1,5 +1,8 @@
 // Reads an episode's raw audio, and fingerprints it as it arrives.
+part proofs/recording
+
 import io
+import system
 import ./audio { Decoder, Format }
 import ./fingerprint { Fingerprint, Fingerprinter }
 
@@ -26,39 +29,82 @@ fn has_header(start: [u8]) -> Bool {
 
 // A piece is long enough to be worth a call to the system, and short enough to stay in the cache.
 fn piece_bytes(format: Format) -> Size {
+  claim result > 0 and result % (2 * format.rate * format.channels) == 0
+
   (256 * 1024 / format.second_bytes()).clamp(1, 4) * format.second_bytes()
+}
+
+// All of the audio, decoded at once by the plain version
+pub spec fn plain_samples(bytes: [u8], format: Format) -> [F32] {
+  count = bytes.size / (2 * format.channels) * 8000 / format.rate
+  range_list(0, count).map(i => audio.plain_sample(bytes, format, i))
 }
 
 // The path may be a pipe's, so the audio never has to be on a disk.
 pub fn read(path: Path, format: Format) -> List<Fingerprint> {
+  claim never uses files except [files.read]
+
+  // Each fingerprint is the plain version's for its place in the file, so times never drift.
+  claim every contents: List<u8> {
+    if succeeds and io.holds(path.display(), contents) {
+      fingerprint.are_moments_of(plain_samples(contents, format), result)
+    }
+  }
+
   file = io.open(path)
   var input = file.reader()
   if input.fill(8) == 0 { fail Problem.empty }
   if has_header(input.buffered()) { fail Problem.not_raw }
 
-  var decoder = Decoder(format), fingerprinter = Fingerprinter()
-  if input.size() is some(size) { fingerprinter.reserve(format.sample_count(size)) }
-  each_piece(file, input, piece_bytes(format), piece => {
-    if piece.size % format.frame_bytes() != 0 { fail Problem.partial_frame }
-    fingerprinter.add_with(
-      format.sample_count(piece.size),
-      (edit samples) => decoder.decode(piece, edit samples),
-    )
-  })
+  var listener = Listener { decoder: Decoder(format), fingerprinter: Fingerprinter() }
+  if input.size() is some(size) { listener.fingerprinter.reserve(format.sample_count(size)) }
+  listener.add_all(file, input)
 
-  fingerprinter.finish()
+  spec sound = listener.fingerprinter.sound
+  moments = (take listener.fingerprinter).finish()
+  prove every contents: List<u8> {
+    if is_start_of(sound, contents, format) {
+      fingerprint.are_moments_of(plain_samples(contents, format), moments)
+    }
+  } by {
+    moments_of_start_are_kept(sound, contents, format, moments)
+  }
+
+  moments
 }
 
+type Listener { decoder: Decoder, fingerprinter: Fingerprinter }
+
 // Only the last piece may be short.
-fn each_piece<E>(file: io.File, take input: io.Reader, size: Size, handle: fn([u8]) fails E) {
+fn Listener.add_all(edit self, file: io.File, take input: io.Reader) {
+  spec format = old @decoder.format
+  proved require @fingerprinter.sound.is_empty()
+  proved require input.name == file.name and input.position() == 0 and input.end == system.no_limit
+  claim every contents: List<u8> {
+    if succeeds and io.holds(file.name, contents) {
+      is_start_of(@fingerprinter.sound, contents, format)
+    }
+  }
+
+  size = piece_bytes(@decoder.format)
+
   // The Reader would take a file in smaller pieces, and then move them. So it's only left to deal
   // with one that's tiny, has shrunk, or isn't the size that it said.
   if input.size() is some(total) and total >= size {
     var buffer = List.filled(size, u8(0)), at: Size = 0
     while at < total {
+      invariant @decoder.format == format and buffer.size == size and at <= total
+      invariant at == total or is_whole_seconds(at, format)
+      invariant every contents: List<u8> {
+        if io.holds(file.name, contents) {
+          is_decoded_to(at, @fingerprinter.sound, contents, format)
+        }
+      }
+
       edit piece = buffer[..min(size, total - at)]
       if file.read_at(at, edit piece) < piece.size { break }
-      handle(piece)
+      @add(piece, proof_only(at))
+      proof seconds_add_up(at, size, format)
       at += piece.size
     }
 
@@ -67,8 +113,48 @@ fn each_piece<E>(file: io.File, take input: io.Reader, size: Size, handle: fn([u
   }
 
   while input.fill(size) > 0 {
+    invariant @decoder.format == format and input.name == file.name and input.end == system.no_limit
+    invariant every contents: List<u8> {
+      if io.holds(file.name, contents) {
+        is_decoded_to(input.position(), @fingerprinter.sound, contents, format)
+          and (input.position() == contents.size or is_whole_seconds(input.position(), format))
+      }
+    }
+
     piece = input.buffered().first_items(size)
-    handle(piece)
+    @add(piece, proof_only(input.position()))
+    proof seconds_add_up(input.position(), size, format)
     input.skip(piece.size)
+  }
+}
+
+// The piece starts this far into the file.
+fn Listener.add(edit self, piece: [u8], _at: ProofOnly<Int>) {
+  spec format = old @decoder.format
+  claim @decoder.format == format
+  claim every contents: List<u8> {
+    if succeeds
+        and is_whole_seconds(_at, format)
+        and is_decoded_to(_at, old @fingerprinter.sound, contents, format)
+        and appears_at(contents, piece, _at) {
+      is_decoded_to(_at + piece.size, @fingerprinter.sound, contents, format)
+    }
+  }
+
+  if piece.size % @decoder.format.frame_bytes() != 0 { fail Problem.partial_frame }
+  @fingerprinter.add_with(
+    @decoder.format.sample_count(piece.size),
+    (edit samples) => @decoder.decode(piece, edit samples),
+  )
+
+  prove identical(@fingerprinter.sound, old @fingerprinter.sound + plain_samples(piece, format))
+  prove every contents: List<u8> {
+    if is_whole_seconds(_at, format)
+        and is_decoded_to(_at, old @fingerprinter.sound, contents, format)
+        and appears_at(contents, piece, _at) {
+      is_decoded_to(_at + piece.size, @fingerprinter.sound, contents, format)
+    }
+  } by {
+    piece_follows_on(contents, format, _at, old @fingerprinter.sound, piece)
   }
 }

@@ -56,7 +56,14 @@ proof fn total_of_part(bytes: [u8], first: Int, part: [u8], from: Int, count: In
 }
 
 // The part is from frame `first` on.
-proof fn area_of_part(bytes: [u8], channels: Int, first: Int, part: [u8], from: Int, count: Int) {
+pub proof fn area_of_part(
+  bytes: [u8],
+  channels: Int,
+  first: Int,
+  part: [u8],
+  from: Int,
+  count: Int,
+) {
   require channels >= 1, first >= 0, 2 * first * channels + part.size <= bytes.size
   require part == bytes[2 * first * channels..2 * first * channels + part.size]
   require from >= 0, count >= 0, from + count <= part.size / (2 * channels) * 8000

@@ -119,26 +119,31 @@ const margin = 3
 // are up to this far from its own.
 const echo_reach = 3
 
+spec fn is_inside(span: Span, shift: Int, first: [Fingerprint], second: [Fingerprint]) -> Bool {
+  span.end <= first.size and 0 <= span.start + shift and span.end + shift <= second.size
+}
+
 // A part of a diagonal that agrees on the whole, though perhaps not throughout
 type Stretch { shift: Int, span: Span, score: Int }
 
 // Returns what each earlier episode shares with this one.
 pub fn find_shared_with(index: Index, later: Size) -> List<List<Shared>> {
+  require later < index.episodes.size
+  claim never panics
   claim result.size == later
   claim every earlier, shared in result {
     are_shared(index.episodes[earlier], index.episodes[later], shared)
   }
 
   second = index.episodes[later]
-  var trails = List.filled(later, Trail {})
+  var trails = index.episodes[..later].map(first => Trail { first, second })
   index.each_close(later, close => {
-    diagonal = Diagonal {
-      first: index.episodes[close.episode],
-      second,
-      shift: close.at - close.start,
+    invariant trails.size == later
+    invariant every earlier, trail in trails {
+      trail.first == index.episodes[earlier] and trail.second == second
     }
 
-    trails[close.episode].follow(diagonal, close.start)
+    trails[close.episode].follow(close.start, close.at)
   })
 
   List.filled_by(later, earlier => {
@@ -147,6 +152,7 @@ pub fn find_shared_with(index: Index, later: Size) -> List<List<Shared>> {
 }
 
 fn find_runs(first: [Fingerprint], second: [Fingerprint], found: [Stretch]) -> List<Shared> {
+  proved require every stretch in found { is_inside(stretch.span, stretch.shift, first, second) }
   claim are_shared(first, second, result)
 
   stretches = found.sorted_by(stretch => stretch.shift)
@@ -161,6 +167,13 @@ fn find_runs(first: [Fingerprint], second: [Fingerprint], found: [Stretch]) -> L
 }
 
 fn Stretch.is_echo(self, by_shift: [Stretch]) -> Bool {
+  proved require -Size.largest() <= @shift <= Size.largest()
+  proved require every j in 0..by_shift.size {
+    every i in 0..j { by_shift[i].shift <= by_shift[j].shift }
+  }
+
+  claim never panics
+
   low = by_shift.partition_point(other => other.shift < @shift - echo_reach)
   high = by_shift.partition_point(other => other.shift <= @shift + echo_reach)
   by_shift[low..high].any(
@@ -170,12 +183,19 @@ fn Stretch.is_echo(self, by_shift: [Stretch]) -> Bool {
 
 // What has been found so far in two episodes
 type Trail {
+  first: [Fingerprint],
+  second: [Fingerprint],
   stretches: List<Stretch> = [],
-  followed: Map<Int, Int> = Map(),  // For each diagonal's shift, how far it has been followed
+  followed: Map<Int, Size> = Map(),  // For each diagonal's shift, how far it has been followed
 }
+  claim every stretch in @stretches { is_inside(stretch.span, stretch.shift, @first, @second) }
 
 // Follows a diagonal both ways from a close block, unless an earlier one has led past it.
-fn Trail.follow(edit self, diagonal: Diagonal, start: Size) {
+fn Trail.follow(edit self, start: Size, at: Size) {
+  require start < @first.size, at < @second.size
+  claim @first == old @first and @second == old @second
+
+  diagonal = Diagonal { first: @first, second: @second, shift: at - start }
   edit followed_to = @followed.get_or_insert(diagonal.shift, 0)
   if start < followed_to { return }
 
@@ -211,6 +231,8 @@ type Reach { size: Size, score: Int }
 
 // Walks at most `room` moments in one direction, and returns how far it's best to go.
 fn Diagonal.reach(self, from: Int, direction: Int, room: Int) -> Reach {
+  claim result.size <= max(room, 0)
+
   var score = 0, best = Reach { size: 0, score: 0 }
   for step in 0..room {
     score += @score(from + step * direction, max_bits)
@@ -223,6 +245,8 @@ fn Diagonal.reach(self, from: Int, direction: Int, room: Int) -> Reach {
 
 // Adds the parts of a stretch that also meet its own, stricter standard.
 fn Diagonal.add_runs(self, stretch: Span, edit shared: List<Shared>) {
+  proved require is_inside(stretch, @shift, @first, @second)
+  claim never panics
   claim (old shared).is_prefix_of(shared)
   claim every it in shared[(old shared).size..] {
     stretch.contains(it.first) and is_same_sound(@first, it.first, @second, it.second)
@@ -237,7 +261,7 @@ fn Diagonal.add_runs(self, stretch: Span, edit shared: List<Shared>) {
       stretch.contains(it.first) and is_same_sound(@first, it.first, @second, it.second)
     }
 
-    invariant stretch.start <= start <= end <= at
+    invariant stretch.start <= start <= end <= at and best <= max_bits * (at - start)
     invariant @holds_up(start, at - start, score, best)
     invariant end == start or @is_run_from(start, end - start)
 
@@ -254,14 +278,26 @@ fn Diagonal.add_runs(self, stretch: Span, edit shared: List<Shared>) {
 
 // The distance that a quarter of the sounding moments are within
 fn Diagonal.best_quarter_bits(self, stretch: Span) -> Int {
+  proved require is_inside(stretch, @shift, @first, @second)
+  claim never panics
+  claim 0 <= result <= 32
+
   var counts = [0; 33]
   for at in stretch.start..stretch.end {
+    invariant counts.sum() <= at - stretch.start
+      and every count in counts { 0 <= count <= at - stretch.start }
+
     if @bits(at) is some(bits) { counts[bits] += 1 }
   }
 
   total = counts.sum()
   var limit = 0
-  while 4 * counts[..limit + 1].sum() < total { limit += 1 }
+  while 4 * counts[..limit + 1].sum() < total {
+    invariant 0 <= limit <= 32
+
+    limit += 1
+  }
+
   limit
 }
 

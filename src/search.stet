@@ -11,11 +11,17 @@ import ./sieve { Group, Lanes, Margins, Route, Suspects, has_lane, lane_count }
 // The block at `start` in an earlier episode is within its allowance of the moments at `at`.
 pub data Close { episode: Size, start: Size, at: Size }
 
-// What a plain search finds, by measuring each block of each earlier episode at every position
-pub spec fn is_close_in(episodes: [List<Fingerprint>], later: Int, it: Close) -> Bool {
+// A whole block of an episode before `later`, at a position where it fits in that one
+pub spec fn is_block(episodes: [List<Fingerprint>], later: Int, it: Close) -> Bool {
   it.episode < later < episodes.size
     and it.start % 16 == 0
     and it.start + 16 <= episodes[it.episode].size
+    and it.at + 16 <= episodes[later].size
+}
+
+// What a plain search finds, by measuring each block of each earlier episode at every position
+pub spec fn is_close_in(episodes: [List<Fingerprint>], later: Int, it: Close) -> Bool {
+  is_block(episodes, later, it)
     and distance.is_close(episodes[it.episode][it.start..it.start + 16], episodes[later], it.at)
 }
 
@@ -77,12 +83,15 @@ const route_steps = 2048
 
 // Visits each block and position that are close. Those on one diagonal come in order.
 pub fn Index.each_close(self, later: Size, visit: fn(Close)) {
+  require later < @episodes.size
+
   // It visits all that a plain search would find, and nothing else.
   claim every it: Close {
     if is_close_in(@episodes, later, it) { hand_over(it) called }
   }
 
   claim before hand_over(it, _) { is_close_in(@episodes, later, it) } except [visit]
+  claim terminates
 
   moments = @episodes[later]
   block_count = @first_blocks[later]
@@ -184,13 +193,6 @@ fn Index.visit_close(
   }
 }
 
-// The margins of the group's first `count` blocks are what they should be in this view.
-spec fn is_ready(group: Group, count: Int, view: sieve.View, margins: Margins) -> Bool {
-  require count >= 0
-
-  group.is_at(view, first_lanes(group.allowed, count), margins)
-}
-
 fn first_lanes(lanes: Lanes, count: Size) -> Lanes {
   claim every lane in 0..lane_count {
     has_lane(result, lane) == (lane < count and has_lane(lanes, lane))
@@ -215,6 +217,7 @@ simd fn Index.confirm(
   edit close: List<Close>,
 ) {
   proved require @are_earlier(later, first, suspects)
+  claim never panics
   claim every it in close { is_close_in(@episodes, later, it) }
   claim every it: Close {
     if is_close_in(@episodes, later, it) and @is_suspect(first, suspects, it) { close.has(it) }
@@ -224,9 +227,9 @@ simd fn Index.confirm(
   close.clear()
   first_episode = episode_of(@first_blocks, first)
   for n, found in suspects {
-    invariant every it in close { @is_block(later, it) }
+    invariant every it in close { is_block(@episodes, later, it) }
     invariant every it: Close {
-      if @is_block(later, it) and @is_suspect(first, suspects[..n], it) { close.has(it) }
+      if is_block(@episodes, later, it) and @is_suspect(first, suspects[..n], it) { close.has(it) }
     }
 
     at = Size.of(found.step - (block_size - 1)) else continue
@@ -249,15 +252,16 @@ inline fn Index.list_blocks(
   proved require later < @episodes.size
     and first_episode < @episodes.size
     and @first_blocks[first_episode] <= first
+    and at + block_size <= @episodes[later].size
   proved require every lane in 0..lane_count {
     if has_lane(lanes, lane) { first + lane < @first_blocks[later] }
   }
 
-  proved require every it in close { @is_block(later, it) }
-  claim every it in close { @is_block(later, it) }
+  proved require every it in close { is_block(@episodes, later, it) }
+  claim every it in close { is_block(@episodes, later, it) }
   claim every it in old close { close.has(it) }
   claim every it: Close {
-    if @is_block(later, it) and it.at == at and has_lane(lanes, @number_of(it) - first) {
+    if is_block(@episodes, later, it) and it.at == at and has_lane(lanes, @number_of(it) - first) {
       close.has(it)
     }
   }
@@ -268,10 +272,10 @@ inline fn Index.list_blocks(
     invariant 0 <= next_word <= 8
       and every k in 0..8 { has_bit(words, k) == (k >= next_word and lanes[k] != 0) }
     invariant episode < @episodes.size and @first_blocks[episode] <= first + 64 * next_word
-    invariant every it in close { @is_block(later, it) }
+    invariant every it in close { is_block(@episodes, later, it) }
     invariant every it in old close { close.has(it) }
     invariant every it: Close {
-      if @is_block(later, it)
+      if is_block(@episodes, later, it)
           and it.at == at
           and has_lane(lanes, @number_of(it) - first)
           and @number_of(it) < first + 64 * next_word {
@@ -290,10 +294,10 @@ inline fn Index.list_blocks(
       invariant 0 <= from <= 64
         and every k in 0..64 { has_bit(left, k) == (k >= from and has_bit(lanes[word], k)) }
       invariant episode < @episodes.size and @first_blocks[episode] <= first + 64 * word + from
-      invariant every it in close { @is_block(later, it) }
+      invariant every it in close { is_block(@episodes, later, it) }
       invariant every it in old close { close.has(it) }
       invariant every it: Close {
-        if @is_block(later, it)
+        if is_block(@episodes, later, it)
             and it.at == at
             and has_lane(lanes, @number_of(it) - first)
             and @number_of(it) < first + 64 * word + from {
@@ -321,7 +325,7 @@ inline fn Index.list_blocks(
 }
 
 inline fn keep_close(episodes: [List<Fingerprint>], later: Size, edit close: List<Close>) {
-  proved require every it in close { it.episode < later and it.start % block_size == 0 }
+  proved require later < episodes.size and every it in close { is_block(episodes, later, it) }
   claim every it in close { is_close_in(episodes, later, it) }
   claim every it in old close {
     if is_close_in(episodes, later, it) { close.has(it) }

@@ -451,7 +451,9 @@ pub simd fn Group.sift(
 ) {
   proved require @is_at(route.first_view(), wanted, saved)
   claim @is_at(route.last_view(), wanted, saved)
-  claim every suspects in found { is_among(suspects.lanes, wanted) }
+  claim every suspects in found {
+    suspects.step < route.end and is_among(suspects.lanes, wanted)
+  }
 
   // No position is ruled out where a wanted block is close.
   claim every step in route.start..route.end {
@@ -479,7 +481,10 @@ pub simd fn Group.sift(
 
     invariant rest == route.rows[route.marks[done].row..]
     invariant @is_at(route.marks[done].view, wanted, margins)
-    invariant every suspects in found { is_among(suspects.lanes, wanted) }
+    invariant every suspects in found {
+      suspects.step < route.end and is_among(suspects.lanes, wanted)
+    }
+
     invariant every step in route.start..route.start + done {
       @is_reported(route.moments, wanted, step, found)
     }

@@ -32,12 +32,6 @@ spec fn has_blocks(
     }
 }
 
-spec fn Index.is_block(self, later: Int, it: Close) -> Bool {
-  it.episode < later < @episodes.size
-    and it.start % block_size == 0
-    and it.start + block_size <= @episodes[it.episode].size
-}
-
 spec fn Index.number_of(self, it: Close) -> Int {
   require it.episode < @episodes.size
 
@@ -50,19 +44,19 @@ spec fn Index.is_suspect(self, first: Int, suspects: [Suspects], it: Close) -> B
   sieve.is_suspected(suspects, it.at + 15, @number_of(it) - first)
 }
 
-// The suspects are all blocks of episodes before `later`.
+// The suspects are all blocks of episodes before `later`, at steps of that episode.
 spec fn Index.are_earlier(self, later: Int, first: Int, suspects: [Suspects]) -> Bool {
   0 <= later < @episodes.size and every found in suspects {
-    every lane in 0..lane_count {
+    found.step < @episodes[later].size and every lane in 0..lane_count {
       if has_lane(found.lanes, lane) { first + lane < @first_blocks[later] }
     }
   }
 }
 
 proof fn numbers_tell_blocks_apart(index: Index, later: Int, one: Close) {
-  require index.is_block(later, one)
+  require is_block(index.episodes, later, one)
   claim every it: Close {
-    if index.is_block(later, it)
+    if is_block(index.episodes, later, it)
         and it.at == one.at
         and index.number_of(it) == index.number_of(one) {
       it == one
@@ -94,4 +88,9 @@ proof fn suspects_split(all: [Suspects], done: Int, count: Int, step: Int, lane:
   }
 
   prove all.first_items(done + count) == all.first_items(done) + all[done..].first_items(count)
+}
+
+// The margins of the group's first `count` blocks are what they should be in this view.
+spec fn is_ready(group: Group, count: Int, view: sieve.View, margins: Margins) -> Bool {
+  Size.of(count) is some(size) and group.is_at(view, first_lanes(group.allowed, size), margins)
 }

@@ -42,6 +42,12 @@ fn Options.rules(self) -> markers.Rules {
 type Unreadable { message: Text }
 
 fn read_episode(file: cli.File, format: audio.Format) -> List<Fingerprint> {
+  claim if succeeds {
+    any recording.read(path, given) returned got {
+      path == file.path() and given == format and got == result
+    }
+  }
+
   recording.read(file.path(), format) catch e {
     fail match e {
       recording.Problem(problem) => Unreadable { message: "\"{file.text()}\": {problem.message}" }
@@ -50,18 +56,41 @@ fn read_episode(file: cli.File, format: audio.Format) -> List<Fingerprint> {
   }
 }
 
+fn read_episodes(files: [cli.File], format: audio.Format) -> List<List<Fingerprint>> {
+  claim never uses files except [files.read]
+
+  // The fingerprints are in the order of their files.
+  claim if succeeds {
+    result.size == files.size and every i, moments in result {
+      any read_episode(file, given) returned got {
+        identical(file, files[i]) and given == format and got == moments
+      }
+    }
+  }
+
+  cores.map(files, file => read_episode(file, format))
+}
+
 fn main() -> u8 {
   claim never uses Stdout except [cli.read, cli.report, print_markers]
   claim print_markers.calls.size <= 1
-  claim before print_markers(given, _) {
-    any cli.read<Options>(_, _, _, _, _) returned read { identical(given, read) }
+
+  // The markers are made by the user's options, from the user's files.
+  claim before print_markers(given, moments) {
+    (any cli.read<Options>(_, _, _, _, _) returned read { identical(given, read) })
+      and any read_episodes(files, read_as) returned got {
+        identical(files, given.episodes)
+          and read_as.rate == given.rate
+          and read_as.channels == given.channels
+          and got == moments
+      }
   }
 
   claim if result == 0 { print_markers returned _ or cli.report called }
 
   options = cli.read<Options>("intro-finder") catch e { return cli.report(e) }
   format = audio.Format { rate: options.rate, channels: options.channels }
-  prints = cores.map(options.episodes, file => read_episode(file, format)) catch e {
+  prints = read_episodes(options.episodes, format) catch e {
     return io.report(2, "intro-finder: {system.unquoted_line(e.message)}")
   }
 

@@ -64,11 +64,29 @@ pub spec fn is_shared(episode: Int, found: Match, pairs: [Pair]) -> Bool {
   }
 }
 
+// An intro starts in the first two fifths and is over by the last quarter, and credits do neither.
+pub spec fn can_be(kind: Kind, span: Span, ticks: Int) -> Bool {
+  match kind {
+    :intro => 5 * span.start < 2 * ticks and 4 * span.end <= 3 * ticks
+    :credits => 5 * span.start >= 2 * ticks and 4 * span.end > 3 * ticks
+  }
+}
+
 // Returns each episode's matches. `lengths` has each episode's length in ticks.
 pub fn by_episode(pairs: [Pair], lengths: [Size]) -> List<List<Match>> {
   claim result.size == lengths.size
   claim every episode, own in result {
     every found in own { found.other != episode and is_shared(episode, found, pairs) }
+  }
+
+  claim every episode, own in result {
+    every found in own {
+      found.other < lengths.size
+        and if found.kind is some(kind) {
+          can_be(kind, found.here, lengths[episode])
+            and can_be(kind, found.there, lengths[found.other])
+        }
+    }
   }
 
   var matches = List.filled(lengths.size, List<Match>())

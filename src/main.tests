@@ -86,8 +86,22 @@ test "naming a file three times doesn't make it recur" with scenarios {
   })
 }
 
+test "a marker has to last 10 seconds, unless the user says otherwise" with scenarios {
+  // A marker stops about a second short of each end.
+  (seconds, marked) = each((11, 0), (12, 3))
+  with_tool(() => {
+    for number in 1..=3 {
+      write_file("{number}", raw(speech(number, 1) + music(1, seconds) + speech(number + 3, 6)))
+    }
+
+    expect run_command("{mono} 1 2 3").stdout.count("intro") == marked
+  })
+}
+
 test "a season that's too small for any marker gets a warning" with scenarios {
   with_tool(() => {
+    expect run_command("{mono} tiny tiny").stderr.contains("a marker needs 3 episodes")
+    expect run_command("{mono} --min-episodes 2 tiny tiny").stderr == ""
     expect run_command("{mono} tiny") == CommandResult {
       stdout: "Episode 1: tiny\n  no markers\n",
       stderr: "intro-finder: a marker needs 3 episodes, so there are none (see --min-episodes)\n",

@@ -43,6 +43,12 @@ test "a scene that a few episodes replay isn't marked, even right beside the the
   expect spans(theme[2..] + heard_in([1, 2], 200, 1500)) == [(500, 1500)]
 }
 
+test "half of an odd number of episodes is rounded up" {
+  theme = heard_in([1, 2, 3, 4, 5, 6], 500, 1500)
+  expect spans(theme + heard_in([1, 2], 0, 300)) == [(500, 1500)]
+  expect spans(theme + heard_in([1, 2, 3], 0, 300)) == [(0, 300), (500, 1500)]
+}
+
 test "one episode's shortened theme doesn't shorten the others'" {
   expect spans(heard_in([1, 2, 3, 4], 0, 1000) + [heard(5, 0, 900)]) == [(0, 1000)]
 }

@@ -25,3 +25,21 @@ test "both episodes get the match, and a kind only if they agree on it" {
       ],
     ]
 }
+
+test "overlapping spans count each tick once" (drawn: List<(u8, u8)>) {
+  spans = drawn.map(((start, size)) => span(start, Int(start) + size + 1))
+  ticks = List.filled_by(512, tick => tick)
+  expect covered_ticks(spans) == ticks.count(tick => spans.any(it => it.start <= tick < it.end))
+}
+
+test "two files are one episode only if each shares more than four fifths of its sound" {
+  pair = Pair {
+    first: 0,
+    second: 1,
+    shared: [Shared { first: span(0, 800), second: span(50, 850) }],
+  }
+
+  expect pair.is_one_episode([999, 999])
+  expect not pair.is_one_episode([1000, 999])
+  expect not pair.is_one_episode([999, 1000])
+}

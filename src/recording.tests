@@ -21,3 +21,21 @@ test "a file is read to its end, wherever that is in a piece" {
   io.save("episode", concat([bytes, "x"]))
   expect read("episode", mono) fails Problem.partial_frame
 }
+
+test "a file that begins like any of the usual containers is refused" {
+  start: List<u8> = each(
+    concat(["RIFF"]),
+    concat(["RF64"]),
+    concat(["FORM"]),
+    concat(["fLaC"]),
+    concat(["OggS"]),
+    concat(["....ftyp"]),
+    [0x1a, 0x45, 0xdf, 0xa3],
+  )
+  io.save("episode", start + [0, 0, 0, 0])
+  expect read("episode", mono) fails Problem.not_raw
+
+  // Further on, it's only sound.
+  io.save("episode", concat(["..", start]))
+  expect read("episode", mono).is_empty()
+}

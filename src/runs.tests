@@ -108,6 +108,18 @@ test "the part of a theme that agrees less well is cut off" {
   expect find_shared(theme, damaged(theme[..100], 6) + theme[100..]) == [expected(100, 100, 200)]
 }
 
+test "a part is kept only if it's less than 4 bits worse than the best" {
+  theme = material(1, 300)
+  expect find_shared(theme, damaged(theme[..100], 3) + theme[100..]) == [expected(0, 0, 300)]
+  expect find_shared(theme, damaged(theme[..100], 4) + theme[100..]) == [expected(100, 100, 200)]
+}
+
+test "a run goes on after gaining nothing for just under 8 seconds" {
+  (a, hovering, b) = (material(1, 96), material(2, 124), material(3, 96))
+  expect find_shared(a + hovering + b, damaged(a, 6) + damaged(hovering, 7) + damaged(b, 6))
+    == [expected(0, 0, 316)]
+}
+
 test "a run ends where it gains nothing for long" {
   (a, hovering, b) = (material(1, 96), material(2, 160), material(3, 96))
   expect find_shared(a + hovering + b, damaged(a, 6) + damaged(hovering, 7) + damaged(b, 6))

@@ -27,5 +27,11 @@ diff expected out
 expect_exit 2 "$PROGRAM" --rate 8000 --channels 1 1 missing
 expect_text err 'no such file or folder'
 
+# A full disk mustn't pass for a complete list of markers.
+if [ -e /dev/full ]; then
+  expect_exit 3 sh -c '"$PROGRAM" --rate 8000 --channels 1 1 2 3 > /dev/full'
+  expect_text err 'the output is incomplete'
+fi
+
 expect_exit 0 "$PROGRAM" --help
 expect_text out usage

@@ -80,7 +80,7 @@ pub fn Decoder.decode(edit self, bytes: [u8], edit samples: [F32]) {
 
   var done = decode_whole_frames(@format, bytes, edit samples)
   while done < samples.size {
-    invariant @format == old @format and done <= samples.size
+    // Each second starts on a whole frame.
     invariant done == samples.size or done * @format.rate % sample_rate == 0
     invariant every i in 0..done { identical(samples[i], plain_sample(bytes, @format, i)) }
 
@@ -131,10 +131,6 @@ inline fn decode_sums(bytes: [u8], terms: Size, scale: F32, edit samples: [F32])
 
   piece_bytes = 2 * terms * lanes
   for n in 0..samples.size / lanes {
-    invariant every i in 0..n * lanes {
-      identical(samples[i], scaled_total(bytes, terms, i, scale))
-    }
-
     piece = bytes[n * piece_bytes..][..piece_bytes]
     totals = sums_of(piece, terms)
     prove every k in 0..lanes { totals[k] == total_of(bytes, (n * lanes + k) * terms, terms) } by {
@@ -259,9 +255,6 @@ inline fn add_up(bytes: [u8], channels: Channels, edit totals: [Int]) {
 
   var total = 0
   for frame in 0..totals.size {
-    invariant total == total_of(bytes, 0, frame * channels)
-    invariant every done in 0..frame { totals[done] == total_of(bytes, 0, (done + 1) * channels) }
-
     for channel in 0..channels {
       invariant total == total_of(bytes, 0, frame * channels + channel)
 

@@ -76,18 +76,10 @@ pub fn Fingerprinter.add_with(edit self, count: Size, fill: fn(edit [F32])) {
   end = @pending + count
   @samples.grow_to(batch_samples + count, 0.0)
   fill(edit @samples[@pending..end])
-  proof later_sound_changes_nothing(@batches, @sound, @samples[@pending..end])
   @sound = proof_only(@sound + @samples[@pending..end])
-
-  spec first = @batches.window_count * hop
-  prove identical(@samples[..end], @sound[first..])
 
   var at = 0
   while at + batch_samples <= end {
-    invariant 0 <= at <= end
-      and @batches.window_count * hop == first + at
-      and @batches.follows(@sound)
-
     @batches.add(@samples[at..at + batch_samples], batch_windows, @sound)
     at += batch_windows * hop
   }

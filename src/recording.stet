@@ -59,18 +59,7 @@ pub fn read(path: Path, format: Format) -> List<Fingerprint> {
   var listener = Listener { decoder: Decoder(format), fingerprinter: Fingerprinter() }
   if input.size() is some(size) { listener.fingerprinter.reserve(format.sample_count(size)) }
   listener.add_all(file, input)
-
-  spec sound = listener.fingerprinter.sound
-  moments = (take listener.fingerprinter).finish()
-  prove every contents: List<u8> {
-    if is_start_of(sound, contents, format) {
-      fingerprint.are_moments_of(plain_samples(contents, format), moments)
-    }
-  } by {
-    moments_of_start_are_kept(sound, contents, format, moments)
-  }
-
-  moments
+  (take listener.fingerprinter).finish()
 }
 
 type Listener { decoder: Decoder, fingerprinter: Fingerprinter }
@@ -93,7 +82,6 @@ fn Listener.add_all(edit self, file: io.File, take input: io.Reader) {
   if input.size() is some(total) and total >= size {
     var buffer = List.filled(size, u8(0)), at: Size = 0
     while at < total {
-      invariant @decoder.format == format and buffer.size == size and at <= total
       invariant at == total or is_whole_seconds(at, format)
       invariant every contents: List<u8> {
         if io.holds(file.name, contents) {
@@ -104,7 +92,6 @@ fn Listener.add_all(edit self, file: io.File, take input: io.Reader) {
       edit piece = buffer[..min(size, total - at)]
       if file.read_at(at, edit piece) < piece.size { break }
       @add(piece, proof_only(at))
-      proof seconds_add_up(at, size, format)
       at += piece.size
     }
 
@@ -113,7 +100,6 @@ fn Listener.add_all(edit self, file: io.File, take input: io.Reader) {
   }
 
   while input.fill(size) > 0 {
-    invariant @decoder.format == format and input.name == file.name and input.end == system.no_limit
     invariant every contents: List<u8> {
       if io.holds(file.name, contents) {
         is_decoded_to(input.position(), @fingerprinter.sound, contents, format)
@@ -147,7 +133,6 @@ fn Listener.add(edit self, piece: [u8], _at: ProofOnly<Int>) {
     (edit samples) => @decoder.decode(piece, edit samples),
   )
 
-  prove identical(@fingerprinter.sound, old @fingerprinter.sound + plain_samples(piece, format))
   prove every contents: List<u8> {
     if is_whole_seconds(_at, format)
         and is_decoded_to(_at, old @fingerprinter.sound, contents, format)

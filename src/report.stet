@@ -105,11 +105,7 @@ fn marker_rows(skips: [Skip]) -> Text {
   if skips.is_empty() { return "  no markers\n" }
 
   var text = ""
-  for n, skip in skips {
-    invariant text == skips[..n].flat_map(it => marker_line(it))
-
-    text.add(marker_row(skip))
-  }
+  for skip in skips { text.add(marker_row(skip)) }
 
   text
 }

@@ -256,11 +256,6 @@ fn Diagonal.add_runs(self, stretch: Span, edit shared: List<Shared>) {
 
   var start = stretch.start, end = stretch.start, score = 0, best = 0
   for at in stretch.start..stretch.end {
-    invariant (old shared).is_prefix_of(shared)
-    invariant every it in shared[(old shared).size..] {
-      stretch.contains(it.first) and is_same_sound(@first, it.first, @second, it.second)
-    }
-
     invariant stretch.start <= start <= end <= at and best <= max_bits * (at - start)
     invariant @holds_up(start, at - start, score, best)
     invariant end == start or @is_run_from(start, end - start)

@@ -168,27 +168,11 @@ fn Index.visit_close(
   }
 
   for batch in 0..suspects.size.ceil_div(64) {
-    invariant every it: Close {
-      if is_close_in(@episodes, later, it)
-          and @is_suspect(first, suspects.first_items(64 * batch), it) {
-        hand_over(it) called
-      }
-    }
-
     @confirm(later, first, suspects[64 * batch..].first_items(64), edit close)
     for it in close { hand_over(it, visit) }
 
     prove every it: Close {
       if close.has(it) { hand_over(it) called }
-    }
-
-    prove every it: Close {
-      if is_close_in(@episodes, later, it)
-          and @is_suspect(first, suspects.first_items(64 * batch + 64), it) {
-        @is_suspect(first, suspects.first_items(64 * batch), it) or close.has(it)
-      }
-    } by {
-      suspects_split(suspects, 64 * batch, 64, it.at + 15, @number_of(it) - first)
     }
   }
 }
@@ -227,7 +211,6 @@ simd fn Index.confirm(
   close.clear()
   first_episode = episode_of(@first_blocks, first)
   for n, found in suspects {
-    invariant every it in close { is_block(@episodes, later, it) }
     invariant every it: Close {
       if is_block(@episodes, later, it) and @is_suspect(first, suspects[..n], it) { close.has(it) }
     }
@@ -272,20 +255,9 @@ inline fn Index.list_blocks(
     invariant 0 <= next_word <= 8
       and every k in 0..8 { has_bit(words, k) == (k >= next_word and lanes[k] != 0) }
     invariant episode < @episodes.size and @first_blocks[episode] <= first + 64 * next_word
-    invariant every it in close { is_block(@episodes, later, it) }
-    invariant every it in old close { close.has(it) }
-    invariant every it: Close {
-      if is_block(@episodes, later, it)
-          and it.at == at
-          and has_lane(lanes, @number_of(it) - first)
-          and @number_of(it) < first + 64 * next_word {
-        close.has(it)
-      }
-    }
 
     word = words.trailing_zeros()
     words &= words - 1
-    prove next_word <= word < 8 and every k in next_word..word { lanes[k] == 0 }
     spec next_word = word + 1
 
     var left = lanes[word]
@@ -295,7 +267,6 @@ inline fn Index.list_blocks(
         and every k in 0..64 { has_bit(left, k) == (k >= from and has_bit(lanes[word], k)) }
       invariant episode < @episodes.size and @first_blocks[episode] <= first + 64 * word + from
       invariant every it in close { is_block(@episodes, later, it) }
-      invariant every it in old close { close.has(it) }
       invariant every it: Close {
         if is_block(@episodes, later, it)
             and it.at == at
@@ -309,11 +280,7 @@ inline fn Index.list_blocks(
       spec from = masks.first_set_bit(left) + 1
       left = masks.clear_first_set_bit(left)
       prove has_lane(lanes, number - first)
-      while @first_blocks[episode + 1] <= number {
-        invariant episode < @episodes.size and @first_blocks[episode] <= number
-
-        episode += 1
-      }
+      while @first_blocks[episode + 1] <= number { episode += 1 }
 
       start = (number - @first_blocks[episode]) * block_size
       @episodes[episode].prefetch(start)
@@ -335,6 +302,8 @@ inline fn keep_close(episodes: [List<Fingerprint>], later: Size, edit close: Lis
   var kept: Size = 0
   for i in 0..close.size {
     invariant kept <= i and close.size == (old close).size and close[i..] == (old close)[i..]
+
+    // The close ones so far have been moved to the front, in order.
     invariant close[..kept] == (old close)[..i].filter(it => is_close_in(episodes, later, it))
 
     it = close[i]

@@ -96,10 +96,6 @@ pub simd fn Group.new(blocks: [Block]) -> Group {
       has_outline(outlines, lane, blocks[lane])
     }
 
-    invariant every lane in 0..min(64 * word, blocks.size) {
-      is_summary(summary_of(margins, erratic, allowed, lane), blocks[lane])
-    }
-
     var moments = [[blank; 64]; outline_size], summaries = [u32(0); 64]
     for lane, block in blocks[64 * word..].first_items(64) {
       invariant every done in 0..lane {
@@ -263,12 +259,9 @@ pub simd fn Route.advance(edit self, end: Size) {
 
   var size: Size = 0
   for step in @start..end {
-    invariant @start + @bundle_counts.size == step and size <= @rows.size
     invariant are_steps(@marks, @bundle_counts, @rows[..size], @moments, @start)
-    invariant @recent.ends_at(@moments, step) and @discount <= max_ignored + 1
     invariant @marks[step - @start]
       == Mark { view: View { under: @recent.under(step), discount: @discount }, row: size }
-    invariant @marks[0].view == (old self).last_view()
 
     if @rows.size < size + step_room { @rows.grow_by(16 * step_room, 0) }
 
@@ -316,7 +309,6 @@ inline fn Recent.take_step(
     flips.write(place, edit rows[count..][..32])
     prove flips.before == from.under[place] and flips.after == @under(step + 1)[place]
     prove rows[..count + flips.count] == done + rows[count..][..32][..flips.count]
-    proof votes_add_up(done, rows[count..][..32][..flips.count])
     count += flips.count
   }
 
@@ -481,9 +473,6 @@ pub simd fn Group.sift(
 
     invariant rest == route.rows[route.marks[done].row..]
     invariant @is_at(route.marks[done].view, wanted, margins)
-    invariant every suspects in found {
-      suspects.step < route.end and is_among(suspects.lanes, wanted)
-    }
 
     invariant every step in route.start..route.start + done {
       @is_reported(route.moments, wanted, step, found)
@@ -493,6 +482,8 @@ pub simd fn Group.sift(
     var has_suspects: u64 = 0
     for n, bundles in route.bundle_counts[first..].first_items(64) {
       invariant rest == route.rows[route.marks[first + n].row..]
+
+      // Each margin is what it would be if its gap were counted afresh.
       invariant @is_at(route.marks[first + n].view, wanted, margins)
       invariant every k in 0..64 {
         has_bit(has_suspects, k) == (k < n and nonzero_words(latest[k]) != 0)
@@ -510,7 +501,6 @@ pub simd fn Group.sift(
       lanes = @suspects(was_small, margins[sign_bit], wanted)
 
       spec (from, to) = (route.marks[first + n], route.marks[first + n + 1])
-      prove rows == route.rows[from.row..to.row]
       proof margins_follow_rows(self, table, rows, wanted, from.view, to.view, before, margins)
       proof signs_show_close_blocks(
         self,
@@ -528,26 +518,7 @@ pub simd fn Group.sift(
       has_suspects |= u64(Int(nonzero_words(lanes) != 0)) << n
     }
 
-    spec earlier = found
     add_suspects(route.start + first, latest, has_suspects, edit found)
-    prove every step in route.start..route.start + first {
-      @is_reported(route.moments, wanted, step, found)
-    } by {
-      reports_are_kept(self, route.moments, wanted, step, earlier, found)
-    }
-
-    prove every step in route.start + first..min(route.start + first + 64, route.end) {
-      @is_reported(route.moments, wanted, step, found)
-    } by {
-      sifted_step_is_reported(
-        self,
-        route.moments,
-        wanted,
-        step,
-        latest[step - route.start - first],
-        found,
-      )
-    }
   }
 
   copy_margins(margins, edit saved)
@@ -558,9 +529,6 @@ inline fn Group.fill_table(self, edit table: Table) {
   claim is_table_of(@outlines, table)
 
   for bit, lanes in @outlines[..] {
-    invariant every at in 0..2 * bit * lane_words { table[at] == table_word(@outlines, at) }
-    invariant every at in none_row..all_row { table[at] == 0 }
-
     for k in 0..lane_words { table[2 * bit * lane_words + k] = lanes[k] }
     for k in 0..lane_words { table[(2 * bit + 1) * lane_words + k] = ~lanes[k] }
   }
@@ -606,7 +574,6 @@ inline fn add_suspects(first: Size, latest: [Lanes; 64], steps: u64, edit found:
 
   var left = steps
   while left != 0 {
-    invariant (old found).is_prefix_of(found)
     invariant every k in 0..64 {
       if has_bit(left, k) { has_bit(steps, k) }
     }
@@ -615,10 +582,6 @@ inline fn add_suspects(first: Size, latest: [Lanes; 64], steps: u64, edit found:
       if has_bit(steps, k) and not has_bit(left, k) {
         any suspects in found { suspects.step == first + k and suspects.lanes == latest[k] }
       }
-    }
-
-    invariant every i in (old found).size..found.size {
-      has_bit(steps, found[i].step - first) and found[i].lanes == latest[found[i].step - first]
     }
 
     n = masks.first_set_bit(left)
@@ -721,8 +684,6 @@ inline fn add_less_one(edit margins: Margins, lowest: Int, a: Lanes, b: Lanes) {
     invariant every lane in 0..lane_count {
       margin_of(margins, lane) + (carry_of(changing, a, lane) << max(bit, lowest + 1))
         == margin_of(old margins, lane) + ((digit(a, lane) + digit(b, lane) - 1) << lowest)
-    } by {
-      cases bit, lowest
     }
 
     if bit > lowest { pass_on_change(edit margins[bit], a, edit changing) }

@@ -85,7 +85,6 @@ fn bins_ready_at(turn: Int) -> List<Bin> {
 
   var bins = List<Bin>()
   for number in band_edges[0]..points / 2 + 1 {
-    invariant every bin in bins { is_ready(bin.number, turn + 1) }
     invariant every done in band_edges[0]..number {
       if is_ready(done, turn + 1) and not is_ready(done, turn) { has_bin(bins, done) }
     }
@@ -175,16 +174,7 @@ inline fn finish_part(edit slots: [Point], part: Int, samples: Batch, _turn: Pro
     and has_parts(slots, samples, _turn)
   claim has_parts(slots, samples, _turn + 1)
 
-  proof every_part_has_one_turn()
-  prove are_points(slots[part * (eighth + 1)..][..eighth], samples, eighth, part * eighth, 1)
   later_passes(edit slots[part * (eighth + 1)..][..eighth], samples, proof_only(part * eighth))
-  prove every i in 0..eighth {
-    is_point(slots[part * (eighth + 1) + i], samples, 1, part * eighth + i)
-  }
-
-  prove every other in 0..radix {
-    part_order[.._turn + 1].has(other) == (other == part or part_order[.._turn].has(other))
-  }
 }
 
 inline fn measure_bins(
@@ -209,8 +199,6 @@ inline fn measure_bins(
       }
     }
 
-    proof finished_point_is_there(slots, samples, _turn, reversed_bits(bin.number, 9))
-    proof finished_point_is_there(slots, samples, _turn, reversed_bits(points - bin.number, 9))
     measure_bin(slots, bin, edit energies, samples)
   }
 }
@@ -234,11 +222,9 @@ simd fn add_up(energies: [Row], edges: [Int], edit bands: [Row], _samples: Batch
         identical(sum[lane], plain_bins(window_of(_samples, lane), edges[band], n))
       }
 
-      prove is_energy(energy, _samples, edges[band] + n)
       for lane in 0..batch_windows { sum[lane] += energy[lane] }
     }
 
-    prove is_band(sum, _samples, band)
     total = sum
   }
 }
@@ -279,7 +265,6 @@ inline fn first_pass(samples: [F32], edit slots: [Point]) {
         group[place + places] = tapered(even, odd, hop + at, proof_only(samples))
       }
 
-      prove are_points(group, samples, points, offset, eighth)
       three_stages(edit group, offset, eighth, proof_only(samples), proof_only(offset))
       for i in 0..radix { slots[i * (eighth + 1) + offset] = group[i] }
     }
@@ -434,15 +419,6 @@ inline fn stage(
         cases half, n
       }
 
-      prove is_point(
-        group[low + half],
-        _samples,
-        2 * half * spacing,
-        _first + low * spacing + half * spacing,
-      ) by {
-        cases half, n
-      }
-
       butterfly_halves(
         group[low],
         group[low + half],
@@ -455,9 +431,7 @@ inline fn stage(
     }
 
     (group[low], group[low + half]) = (sum, turned)
-    prove if is_valid { is_partway(group, _samples, _first, spacing, half, n + 1) } by {
-      cases half, n
-    }
+    prove if is_valid { is_partway(group, _samples, _first, spacing, half, n + 1) }
   }
 }
 

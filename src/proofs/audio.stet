@@ -51,8 +51,6 @@ proof fn total_of_part(bytes: [u8], first: Int, part: [u8], from: Int, count: In
 
   if count == 0 { return }
   total_of_part(bytes, first, part, from, count - 1)
-  unfold number_at(part, from + count - 1)
-  unfold number_at(bytes, first + from + count - 1)
 }
 
 // The part is from frame `first` on.
@@ -73,8 +71,6 @@ pub proof fn area_of_part(
   if count == 0 { return }
   area_of_part(bytes, channels, first, part, from, count - 1)
   frame = (from + count - 1) / 8000
-  prove frame + 1 <= part.size / (2 * channels)
-  prove (first * 8000 + from + count - 1) / 8000 == first + frame
   total_of_part(bytes, first * channels, part, frame * channels, channels)
 }
 
@@ -94,11 +90,9 @@ proof fn second_has_its_samples(bytes: [u8], format: Format, done: Int, count: I
 
   prove (done + count) * rate <= bytes.size / (2 * channels) * 8000
   prove count * rate <= 8000 * rate
-  prove count * rate <= second.size / (2 * channels) * 8000 by { cases channels }
   prove every i in 0..count {
     area_of(second, channels, i * rate, rate) == area_of(bytes, channels, (done + i) * rate, rate)
   } by {
-    prove (i + 1) * rate <= count * rate
     area_of_part(bytes, channels, first, second, i * rate, rate)
   }
 }

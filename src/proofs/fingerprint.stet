@@ -72,21 +72,6 @@ spec fn Batches.follows(self, sound: [F32]) -> Bool {
     and are_sides(@sides, sound, @window_count - batch_windows, batch_windows)
 }
 
-proof fn later_sound_changes_nothing(batches: Batches, sound: [F32], more: [F32]) {
-  require batches.follows(sound)
-  claim batches.follows(sound + more)
-
-  unfold batches.follows(sound)
-  prove batches.has_moments(sound + more)
-  prove are_windows(
-    batches.windows,
-    sound + more,
-    batches.window_count - batch_windows,
-    batch_windows,
-  )
-  prove are_sides(batches.sides, sound + more, batches.window_count - batch_windows, batch_windows)
-}
-
 proof fn windows_make_a_side(
   last_batch: Row,
   batch: Row,
@@ -101,24 +86,6 @@ proof fn windows_make_a_side(
   }
 
   claim is_side(weighted(last_batch, batch, lane), sound, first + lane, band)
-
-  n = first + lane
-  if n < 4 { return }
-  prove is_window(lane_before(last_batch, batch, lane), sound, n, band)
-  side = sound[(n - 4) * hop..(n + 2) * hop]
-  prove every k in 0..5 {
-    identical(
-      lane_before(last_batch, batch, lane - 4 + k),
-      spectrum.plain_band(side[k * hop..k * hop + window_size], band),
-    )
-  } by {
-    prove identical(
-      side[k * hop..k * hop + window_size],
-      sound[(n - 4 + k) * hop..(n - 4 + k) * hop + window_size],
-    )
-  }
-
-  unfold plain_side_band(side, band)
 }
 
 proof fn sides_make_a_moment(
@@ -138,11 +105,7 @@ proof fn sides_make_a_moment(
     and plain_comparison(column(before, lane), column(after, lane))
       == plain_moment(sound[start..start + 5632])
 
-  prove is_side(after[0][lane], sound, first + lane, 0)
   own = sound[start..start + 5632]
-  prove identical(own[..3072], sound[start..start + 3072])
-    and identical(own[2560..], sound[start + 2560..start + 5632])
   prove identical(column(before, lane), plain_side(own[..3072]))
   prove identical(column(after, lane), plain_side(own[2560..]))
-  unfold plain_moment(own)
 }

@@ -34,34 +34,18 @@ proof fn piece_follows_on(contents: [u8], format: Format, at: Int, sound: [F32],
   seconds = at / (2 * rate * channels)
   (first, frames) = (seconds * rate, piece.size / (2 * channels))
   count = frames * 8000 / rate
-  unfold is_whole_seconds(at, format)
-  prove at == 2 * first * channels
   prove at / (2 * channels) == first and (at + piece.size) / (2 * channels) == first + frames by {
     cases channels
   }
 
-  prove sound.size == seconds * 8000
   prove (first + frames) * 8000 / rate == sound.size + count
-  prove first + frames <= contents.size / (2 * channels) by { cases channels }
-  prove sound.size + count <= contents.size / (2 * channels) * 8000 / rate
+  prove first + frames <= contents.size / (2 * channels)
   prove every i in 0..count {
     identical(
       audio.plain_sample(piece, format, i),
       audio.plain_sample(contents, format, sound.size + i),
     )
   } by {
-    prove (i + 1) * rate <= frames * 8000
     audio.area_of_part(contents, channels, first, piece, i * rate, rate)
-    prove first * 8000 + i * rate == (sound.size + i) * rate
   }
-}
-
-proof fn moments_of_start_are_kept(
-  sound: [F32],
-  contents: [u8],
-  format: Format,
-  moments: [Fingerprint],
-) {
-  require is_start_of(sound, contents, format), fingerprint.are_moments_of(sound, moments)
-  claim fingerprint.are_moments_of(plain_samples(contents, format), moments)
 }

@@ -40,18 +40,6 @@ proof fn one_more_moment(
   }
 
   claim if score + gain > best { diagonal.is_run_from(start, count + 1) }
-
-  prove diagonal.total(start, count + 1) >= diagonal.total(start, count) + gain
-}
-
-proof fn agreement_is_mutual(
-  first: [Fingerprint],
-  a: Int,
-  second: [Fingerprint],
-  b: Int,
-  count: Int,
-) {
-  claim agreement(first, a, second, b, count) == agreement(second, b, first, a, count)
 }
 
 pub proof fn same_sound_is_mutual(
@@ -62,14 +50,4 @@ pub proof fn same_sound_is_mutual(
 ) {
   require is_same_sound(first, here, second, there)
   claim is_same_sound(second, there, first, here)
-
-  (a, b, count) = (here.start - 14, there.start - 14, here.end - here.start + 18)
-  prove every n in 0..count + 1 {
-    agreement(first, a, second, b, n) == agreement(second, b, first, a, n)
-  } by {
-    agreement_is_mutual(first, a, second, b, n)
-  }
-
-  unfold is_run(first, a, second, b, count)
-  unfold is_run(second, b, first, a, count)
 }

@@ -75,19 +75,6 @@ proof fn close_block_is_in_its_group(index: Index, later: Int, number: Int, it: 
   claim index.number_of(it) < index.first_blocks[later] and lane < group.blocks.size
   claim distance.is_close(group.blocks[lane], index.episodes[later], it.at)
   claim has_lane(group.allowed, lane)
-
-  prove group.blocks[lane] == index.episodes[it.episode][it.start..it.start + block_size]
-  unfold distance.is_close(group.blocks[lane], index.episodes[later], it.at)
-}
-
-proof fn suspects_split(all: [Suspects], done: Int, count: Int, step: Int, lane: Int) {
-  require 0 <= done <= all.size, count >= 0
-  claim if sieve.is_suspected(all.first_items(done + count), step, lane) {
-    sieve.is_suspected(all.first_items(done), step, lane)
-      or sieve.is_suspected(all[done..].first_items(count), step, lane)
-  }
-
-  prove all.first_items(done + count) == all.first_items(done) + all[done..].first_items(count)
 }
 
 // The margins of the group's first `count` blocks are what they should be in this view.

@@ -102,7 +102,6 @@ proof fn gaps_bound_distance(
   no_shortcut(block[i], moments[at + i], even.under[places - 1])
   no_shortcut(block[i], moments[at + i + 1], odd.under[places - 1])
   no_shortcut(block[i], block[i + 1], moments[at + i + 1])
-  unfold distance.plain_distance(block, moments, at, 2 * places) 2
 }
 
 proof fn close_block_has_negative_margin(
@@ -116,6 +115,5 @@ proof fn close_block_has_negative_margin(
   require small_gap_of(block) <= max_small_gap
   claim margin_for(block, even) >= 64 or margin_for(block, odd) >= 64
 
-  unfold distance.is_close(block, moments, at)
   gaps_bound_distance(block, even, odd, moments, at, outline_size)
 }

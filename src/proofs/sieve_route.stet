@@ -144,9 +144,6 @@ spec fn Recent.ignored_from(self, at: Int, count: Int) -> Int {
 
 proof fn ring_has_one_total(recent: Recent, at: Int) {
   claim recent.ignored_from(at, 16) == recent.flips.sum(flips => flips.ignored)
-
-  unfold recent.ignored_from(at, 16) 17
-  cases at.floor_mod(16)
 }
 
 proof fn views_have_all_ignored(recent: Recent, even: Outline, moments: [Fingerprint], at: Int) {
@@ -154,12 +151,9 @@ proof fn views_have_all_ignored(recent: Recent, even: Outline, moments: [Fingerp
   require every place in 0..outline_size { even[place] == recent.flips_of(at + 2 * place).after }
   claim recent.ignored == ignored_in(even, recent.under(at + 16), moments, at, outline_size)
 
-  unfold recent.ends_at(moments, at + 16)
   ring_has_one_total(recent, at)
   prove every places in 0..outline_size + 1 {
     ignored_in(even, recent.under(at + 16), moments, at, places)
       == recent.ignored_from(at, 2 * places)
-  } by {
-    unfold recent.ignored_from(at, 2 * places) 2
   }
 }

@@ -49,10 +49,8 @@ proof fn row_has_its_voters(outlines: Outlines, table: Table, row: Row, lane: In
   require is_table_of(outlines, table), row % lane_words == 0
   claim 2 * row_digit(table, row, lane) - 1 == vote(block, row)
 
-  unfold is_table_of(outlines, table)
-  unfold row_digit(table, row, lane)
-  unfold vote(block, row)
   prove table[row + lane / 64] == table_word(outlines, row + lane / 64)
+
   if row < none_row {
     prove has_lane(outlines[row / 16], lane) == outline_has(block, row / 16)
   }
@@ -95,7 +93,6 @@ proof fn margins_follow_rows(
 
   claim group.is_at(to, wanted, after)
 
-  unfold leads(rows, from, to)
   unfold group.is_at(from, wanted, before)
   prove every lane, block in group.blocks {
     if has_lane(wanted, lane) and has_sound(block) {
@@ -104,7 +101,6 @@ proof fn margins_follow_rows(
   } by {
     rows_have_their_voters(group.outlines, table, rows, lane, block)
     unfold margin_for(block, from)
-    unfold margin_for(block, to)
   }
 }
 
@@ -131,42 +127,13 @@ proof fn signs_show_close_blocks(
 
   claim group.is_sifted(moments, wanted, step, lanes)
 
-  unfold group.is_at(from, wanted, before)
-  unfold group.is_at(to, wanted, after)
   prove every lane, block in group.blocks {
     if has_lane(wanted, lane) and distance.is_close(block, moments, step - 15) {
       has_lane(lanes, lane)
     }
   } by {
-    unfold distance.is_close(block, moments, step - 15)
     if small_gap_of(block) <= max_small_gap {
       close_block_has_negative_margin(block, from, to, moments, step - 15)
     }
   }
-}
-
-proof fn reports_are_kept(
-  group: Group,
-  moments: [Fingerprint],
-  wanted: Lanes,
-  step: Int,
-  earlier: [Suspects],
-  found: [Suspects],
-) {
-  require group.is_reported(moments, wanted, step, earlier), earlier.is_prefix_of(found)
-  claim group.is_reported(moments, wanted, step, found)
-}
-
-proof fn sifted_step_is_reported(
-  group: Group,
-  moments: [Fingerprint],
-  wanted: Lanes,
-  step: Int,
-  lanes: Lanes,
-  found: [Suspects],
-) {
-  require group.is_sifted(moments, wanted, step, lanes)
-  require nonzero_words(lanes) == 0
-    or any suspects in found { suspects.step == step and suspects.lanes == lanes }
-  claim group.is_reported(moments, wanted, step, found)
 }

@@ -70,20 +70,6 @@ proof fn butterfly_halves(
   require is_point(a, samples, 2 * size, i), is_point(b, samples, 2 * size, i + size)
   require is_butterfly(a, b, i % size * (points / size), size >= 8 or i % size > 0, sum, turned)
   claim is_point(sum, samples, size, i), is_point(turned, samples, size, i + size)
-
-  unfold is_point(a, samples, 2 * size, i)
-  unfold is_point(b, samples, 2 * size, i + size)
-  prove every lane in 0..batch_windows {
-    identical(lane_of(sum, lane), plain_point(window_of(samples, lane), size, i))
-  } by {
-    unfold plain_point(window_of(samples, lane), size, i)
-  }
-
-  prove every lane in 0..batch_windows {
-    identical(lane_of(turned, lane), plain_point(window_of(samples, lane), size, i + size))
-  } by {
-    unfold plain_point(window_of(samples, lane), size, i + size)
-  }
 }
 
 // A stage has done its first `done` butterflies.
@@ -156,8 +142,6 @@ proof fn rows_pair_up(size: Int, n: Int) {
     i ^ size == i + size,
     (i + size) ^ size == i
   claim every row in 0..batch_windows { (pair_of(row, size) == n) == (row == i or row == i + size) }
-
-  cases size, n
 }
 
 // The first pass has made the first `count` points of each eighth.
@@ -214,18 +198,6 @@ spec fn has_energies(energies: [Row], samples: [F32], number: Int) -> Bool {
     and 0 < number <= points / 2
     and is_energy(energies[number], samples, number)
     and is_energy(energies[points - number], samples, points - number)
-}
-
-proof fn finished_point_is_there(slots: [Point], samples: [F32], turn: Int, i: Int) {
-  require has_parts(slots, samples, turn), 0 <= i < points, part_order[..turn].has(i / eighth)
-  claim is_point(slots[slot_for(i)], samples, 1, i)
-
-  prove is_point(
-    slots[i / eighth * (eighth + 1) + i % eighth],
-    samples,
-    1,
-    i / eighth * eighth + i % eighth,
-  )
 }
 
 proof fn every_part_has_one_turn() {

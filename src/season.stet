@@ -94,6 +94,10 @@ fn compare(prints: [List<Fingerprint>]) -> Comparison {
         and result.originals[index] is none
         and result.originals[it.other] is none
         and runs.is_same_sound(prints[index], it.here, prints[it.other], it.there)
+        and if it.kind is some(kind) {
+          matches.can_be(kind, it.here, prints[index].size)
+            and matches.can_be(kind, it.there, prints[it.other].size)
+        }
     }
   }
 

@@ -167,3 +167,16 @@ test "dialogue over the start of a theme isn't matched" {
   [found] = find_shared(listen(theme), listen(talk + theme[64_000..])) else panic("one match")
   expect is_just_inside(found.second, 60_000, 160_000)
 }
+
+// Some match has all of this part of the first episode, but for its edges.
+fn covers(found: [Shared], start: Int, end: Int) -> Bool {
+  found.any(it => it.first.start * 512 <= start + 12_000 and end - 12_000 <= it.first.end * 512)
+}
+
+test "both parts of a theme are matched when the pause between them differs by a few frames" {
+  (a, b, pause) = (sounds.music(1, 10), sounds.music(2, 12), sounds.silence(1))
+  longer = 2400 + each(333, 667, 1000)
+  found = find_shared(listen(a + pause[..2400] + b), listen(a + pause[..longer] + b))
+  expect covers(found, 0, a.size)
+  expect covers(found, a.size + 2400, a.size + 2400 + b.size)
+}

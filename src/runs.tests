@@ -180,3 +180,26 @@ test "both parts of a theme are matched when the pause between them differs by a
   expect covers(found, 0, a.size)
   expect covers(found, a.size + 2400, a.size + 2400 + b.size)
 }
+
+test "each part of a theme is matched, however the parts are spaced" (
+  seed: u16,
+  offset: u16,
+  pauses: [(u16, u16); 2],
+) {
+  var first = sounds.speech(seed + 100_000, 1)
+  var second = sounds.speech(seed + 200_000, 2)[..8000 + offset % 512].map(sample => sample)
+  var starts = List<Int>()
+  for number in 0..3 {
+    starts.push(first.size)
+    part = sounds.music(seed + number, 6)
+    first.extend(part)
+    second.extend(part)
+    if pauses.get(number) is some((here, there)) {
+      first.grow_by(here % 2500, 0.0)
+      second.grow_by(there % 2500, 0.0)
+    }
+  }
+
+  found = find_shared(listen(first), listen(second))
+  for start in starts { expect covers(found, start, start + 48_000) }
+}

@@ -159,15 +159,18 @@ fn find_runs(first: [Fingerprint], second: [Fingerprint], found: [Stretch]) -> L
 
   var shared = List<Shared>()
   for stretch in stretches {
-    if stretch.is_echo(stretches) { continue }
+    if stretch.is_echo(stretches, first, second) { continue }
     Diagonal { first, second, shift: stretch.shift }.add_runs(stretch.span, edit shared)
   }
 
   shared
 }
 
-fn Stretch.is_echo(self, by_shift: [Stretch]) -> Bool {
-  proved require -Size.largest() <= @shift <= Size.largest()
+// Overlapping a stronger stretch isn't enough to make an echo. Where a pause is a few frames longer
+// in one episode, the sound on each side of it has its own diagonal, and echoes on the other's.
+fn Stretch.is_echo(self, by_shift: [Stretch], first: [Fingerprint], second: [Fingerprint]) -> Bool {
+  proved require is_inside(@span, @shift, first, second)
+  proved require every it in by_shift { is_inside(it.span, it.shift, first, second) }
   proved require every j in 0..by_shift.size {
     every i in 0..j { by_shift[i].shift <= by_shift[j].shift }
   }
@@ -176,9 +179,39 @@ fn Stretch.is_echo(self, by_shift: [Stretch]) -> Bool {
 
   low = by_shift.partition_point(other => other.shift < @shift - echo_reach)
   high = by_shift.partition_point(other => other.shift <= @shift + echo_reach)
-  by_shift[low..high].any(
-    other => other.span.overlaps(@span) and (other.score, other.shift) > (@score, @shift)
-  )
+  by_shift[low..high].any(other => {
+    other.span.overlaps(@span)
+      and (other.score, other.shift) > (@score, @shift)
+      and not @has_better_part(other, first, second)
+  })
+}
+
+// Whether some part of this stretch scores far more than the other one does there
+fn Stretch.has_better_part(
+  self,
+  other: Stretch,
+  first: [Fingerprint],
+  second: [Fingerprint],
+) -> Bool {
+  proved require is_inside(@span, @shift, first, second)
+  proved require is_inside(other.span, other.shift, first, second)
+  claim never panics
+
+  own = Diagonal { first, second, shift: @shift }
+  rival = Diagonal { first, second, shift: other.shift }
+  var lead = 0
+  for at in @span.start..@span.end {
+    rival_score = if other.span.start <= at < other.span.end {
+      rival.score(at, max_bits)
+    } else {
+      0
+    }
+
+    lead = max(lead + own.score(at, max_bits) - rival_score, 0)
+    if lead > max_setback { return true }
+  }
+
+  false
 }
 
 // What has been found so far in two episodes

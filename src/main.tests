@@ -1,6 +1,6 @@
 // These tests run the real main on a simulated machine.
 import server/scenarios { CommandResult, run_command, start_command, write_file }
-import ./sounds { music, speech }
+import ./sounds { music, silence, speech }
 
 const mono = "--rate 8000 --channels 1"
 
@@ -79,6 +79,16 @@ test "nothing is marked if it's too short or in too few episodes" with scenarios
 test "naming a file three times doesn't make it recur" with scenarios {
   with_tool(() => {
     write_file("a", raw(speech(1, 20)))
+    copy_report = "a\n  a copy of episode 1, so it isn't counted\n  no markers\n"
+    expect run_command("{mono} a a a") == CommandResult {
+      stdout: "Episode 1: a\n  no markers\nEpisode 2: {copy_report}Episode 3: {copy_report}",
+    }
+  })
+}
+
+test "a file with silent pauses is a copy of itself" with scenarios {
+  with_tool(() => {
+    write_file("a", raw(speech(1, 14) + silence(12) + speech(2, 14)))
     copy_report = "a\n  a copy of episode 1, so it isn't counted\n  no markers\n"
     expect run_command("{mono} a a a") == CommandResult {
       stdout: "Episode 1: a\n  no markers\nEpisode 2: {copy_report}Episode 3: {copy_report}",

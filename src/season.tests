@@ -1,4 +1,5 @@
-import ./prints { material }
+import ./fingerprint
+import ./prints { material, noisy }
 
 const usual = Rules { min_episodes: 3, min_ticks: 100 }
 
@@ -151,6 +152,27 @@ test "copies of an episode count once" {
 test "a file with nothing but the theme isn't a copy" {
   prints = season_of([[theme(1, 0)], [theme(1, 100)]]) + [theme(1, 0).moments]
   expect analyze(prints, usual).all(it => it.copy_of is none)
+}
+
+type Length = Int where 0 <= it < 200
+
+test "a copy is told from another episode, whatever its pauses are" (
+  lines: [(Length, Length); 8],
+  delay: Length,
+) {
+  // The episodes have the same theme and the same pauses, but their own lines between those.
+  episodes = List.filled_by(2, number => {
+    var moments = theme(1, 0).moments
+    for i, (line, pause) in lines {
+      moments.grow_by(pause, fingerprint.blank)
+      moments.extend(material(10 * number + i, 10 + line))
+    }
+
+    moments
+  })
+
+  second_release = List.filled(delay, fingerprint.blank) + noisy(1, episodes[0], 0.05)
+  expect analyze(episodes + [second_release], usual).map(it => it.copy_of) == [none, none, 0]
 }
 
 type Start = Int where 0 <= it < 500

@@ -1,4 +1,6 @@
 // What one episode has in common with the others, and where in the episodes that is.
+import ./distance { max_bits }
+import ./fingerprint { Fingerprint, blank }
 import ./runs { Shared }
 import ./span { Span }
 
@@ -30,22 +32,45 @@ fn kind_of(span: Span, episode_ticks: Size) -> Kind? {
 // All that two episodes share
 pub data Pair { first: Size, second: Size, shared: List<Shared> } where first < second
 
-// Two files that share four fifths of their sound are the same episode.
-pub fn Pair.is_one_episode(self, lengths: [Size]) -> Bool {
-  5 * covered_ticks(@shared.map(it => it.first)) > 4 * lengths[@first]
-    and 5 * covered_ticks(@shared.map(it => it.second)) > 4 * lengths[@second]
+// Two files that each share more than four fifths of their sound are the same episode.
+pub fn Pair.is_one_episode(self, prints: [List<Fingerprint>]) -> Bool {
+  (first, second) = (prints[@first], prints[@second])
+  is_mostly_in(first, second, @shared) and is_mostly_in(second, first, @shared.map(it => Shared {
+    first: it.second,
+    second: it.first,
+  }))
 }
 
-fn covered_ticks(spans: [Span]) -> Int {
-  var total = 0, reached = 0
-  for span in spans.sorted_by(it => it.start) {
-    if span.end > reached {
-      total += span.end - max(span.start, reached)
-      reached = span.end
+// Silence doesn't count either way. Matches leave out their own edges, and lines that are brief, so
+// a moment between two of them is shared too if it agrees on the diagonal of either.
+fn is_mostly_in(first: [Fingerprint], second: [Fingerprint], shared: [Shared]) -> Bool {
+  by_start = shared.sorted_by(it => it.first.start)
+  var furthest = by_start.first() else return false
+  var next = 0, unshared = 0
+
+  sound = first.count(moment => moment != blank)
+  for at, moment in first {
+    while by_start.get(next) is some(it) and it.first.start <= at {
+      if it.first.end > furthest.first.end { furthest = it }
+      next += 1
     }
+
+    if moment == blank or furthest.first.start <= at < furthest.first.end { continue }
+
+    neighbors = [furthest, by_start.get(next) else furthest]
+    if neighbors.any(it => agrees(moment, second, at + it.second.start - it.first.start)) {
+      continue
+    }
+
+    unshared += 1
+    if 5 * unshared >= sound { return false }
   }
 
-  total
+  true
+}
+
+fn agrees(moment: Fingerprint, moments: [Fingerprint], at: Int) -> Bool {
+  moments.get(at) is some(other) and other != blank and distance.between(moment, other) <= max_bits
 }
 
 // The two episodes were compared, and found to have this sound in common.

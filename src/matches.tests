@@ -1,3 +1,5 @@
+import ./prints { material }
+
 fn span(start: Size, end: Size) -> Span { Span { start, end } }
 
 test "an intro starts in the first two fifths, and credits end in the last quarter" {
@@ -6,8 +8,6 @@ test "an intro starts in the first two fifths, and credits end in the last quart
   expect kind_of(span(400, 751), 1000) == :credits
   expect kind_of(span(399, 751), 1000) is none
 }
-
-expect covered_ticks([span(50, 60), span(0, 20), span(5, 10), span(15, 30)]) == 40
 
 test "both episodes get the match, and a kind only if they agree on it" {
   theme = Shared { first: span(0, 100), second: span(500, 600) }
@@ -27,9 +27,12 @@ test "both episodes get the match, and a kind only if they agree on it" {
 }
 
 test "overlapping spans count each tick once" (drawn: List<(u8, u8)>) {
-  spans = drawn.map(((start, size)) => span(start, Int(start) + size + 1))
-  ticks = List.filled_by(512, tick => tick)
-  expect covered_ticks(spans) == ticks.count(tick => spans.any(it => it.start <= tick < it.end))
+  spans = drawn.map(((start, size)) => span(start % 64, start % 64 + Int(size) + 1))
+  covered = List.filled_by(320, tick => spans.any(it => it.start <= tick < it.end))
+  first = material(1, 320)
+  second = first.map(moment => ~moment)
+  expect is_mostly_in(first, second, spans.map(it => Shared { first: it, second: it }))
+    == (covered.count(it => it) > 256)
 }
 
 test "two files are one episode only if each shares more than four fifths of its sound" {
@@ -39,7 +42,9 @@ test "two files are one episode only if each shares more than four fifths of its
     shared: [Shared { first: span(0, 800), second: span(50, 850) }],
   }
 
-  expect pair.is_one_episode([999, 999])
-  expect not pair.is_one_episode([1000, 999])
-  expect not pair.is_one_episode([999, 1000])
+  (a, pause) = (material(1, 1000), List.filled(each(0, 500), blank))
+  b = material(2, 50) + a[..800] + a[800..950].map(moment => ~moment)
+  expect pair.is_one_episode([a[..999] + pause, b[..999] + pause])
+  expect not pair.is_one_episode([a + pause, b[..999] + pause])
+  expect not pair.is_one_episode([a[..999] + pause, b + pause])
 }

@@ -85,7 +85,7 @@ pub fn analyze(prints: [List<Fingerprint>], rules: Rules) -> List<Episode> {
 type Comparison { originals: List<Size?>, found: List<List<Match>> }
 
 fn compare(prints: [List<Fingerprint>]) -> Comparison {
-  claim result.originals == find_originals(compare_all(prints), prints.map(moments => moments.size))
+  claim result.originals == find_originals(compare_all(prints), prints)
   claim result.originals.size == prints.size and result.found.size == prints.size
   claim every index, own in result.found {
     every it in own {
@@ -105,7 +105,7 @@ fn compare(prints: [List<Fingerprint>]) -> Comparison {
   var pairs = compare_all(prints)
 
   // If copies were counted, a whole episode would pass for material that recurs.
-  originals = find_originals(pairs, lengths)
+  originals = find_originals(pairs, prints)
   pairs.retain(pair => originals[pair.first] is none and originals[pair.second] is none)
 
   prove every pair in pairs {
@@ -121,25 +121,25 @@ fn compare(prints: [List<Fingerprint>]) -> Comparison {
 }
 
 // For each episode, the first one that it's a copy of
-fn find_originals(pairs: [Pair], lengths: [Size]) -> List<Size?> {
-  claim result.size == lengths.size
+fn find_originals(pairs: [Pair], prints: [List<Fingerprint>]) -> List<Size?> {
+  claim result.size == prints.size
 
   // Of any two files of one episode, the later is a copy, and no other file is.
   claim every pair in pairs {
-    if pair.is_one_episode(lengths) { result.get(pair.second) is some(some(_)) }
+    if pair.is_one_episode(prints) { result.get(pair.second) is some(some(_)) }
   }
 
   claim every index, original in result {
     if original is some(first) {
       any pair in pairs {
-        pair.first == first and pair.second == index and pair.is_one_episode(lengths)
+        pair.first == first and pair.second == index and pair.is_one_episode(prints)
       }
     }
   }
 
-  var originals: List<Size?> = List.filled(lengths.size, none)
+  var originals: List<Size?> = List.filled(prints.size, none)
   for pair in pairs {
-    if originals[pair.second] is none and pair.is_one_episode(lengths) {
+    if originals[pair.second] is none and pair.is_one_episode(prints) {
       originals[pair.second] = pair.first
     }
   }

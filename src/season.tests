@@ -120,6 +120,14 @@ test "a recap's clips are joined and traced, and neither they nor their sources 
     == [[(:intro, 14, 196)], [(:intro, 164, 346)], [(:intro, 314, 496)]]
 }
 
+test "a one-time recap and its source aren't skipped when two episodes are enough" {
+  plans: List<List<Part>> = [[theme(1, 0)], [clip(0, 300, 150, 0), theme(1, 200)], [theme(1, 0)]]
+  episodes = analyze(season_of(plans), Rules { ..usual, min_episodes: 2 })
+  expect episodes.map(episode => marked(episode))
+    == [[(:intro, 14, 196)], [(:intro, 214, 396)], [(:intro, 14, 196)]]
+  expect recaps_of(episodes) == [[], [(14, 146, [0])], []]
+}
+
 test "a recap isn't joined across the theme" {
   short = Part { at: 60, moments: material(-1, 120) }
   plans: List<List<Part>> = [[short], [short], [clip(0, 700, 60, 0), short, clip(1, 700, 60, 180)]]

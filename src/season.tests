@@ -207,5 +207,23 @@ test "an intro is marked exactly when enough episodes have it, and no story is" 
   }
 }
 
+test "beside a theme, no scene that's replayed once is skipped, whatever the minimum" (
+  recaps: [(Length, Length); 4],
+  extra_episodes: (Bool, Bool),
+) {
+  // After its theme, each episode replays a clip of the one before, which may be the longer.
+  short_theme = Part { at: 0, moments: material(-1, 130) }
+  var plans = List<List<Part>>()
+  plans.push([short_theme])
+  for source, (from, size) in recaps[..2 + Int(extra_episodes.0) + Int(extra_episodes.1)] {
+    plans.push([clip(source, 450 + from, 300 - size, 140), short_theme])
+  }
+
+  for episode in analyze(season_of(plans), Rules { ..usual, min_episodes: each(2, 3) }) {
+    [(:intro, 14, to)] = marked(episode) else panic("there should be one intro")
+    expect 126 <= to <= 130
+  }
+}
+
 expect analyze([], usual).is_empty()
 expect analyze([[], [], []], usual).all(it => it.skips.is_empty())

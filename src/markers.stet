@@ -9,6 +9,9 @@ pub data Rules {
   min_ticks: Int,
 } where min_ticks >= 1
 
+// Sound recurs if it's in this many episodes. A one-time recap is in two, counting its source.
+pub fn Rules.recurring_episodes(self) -> Int { max(@min_episodes, 3) }
+
 pub data Marker {
   kind: Kind,
   span: Span,
@@ -109,9 +112,15 @@ fn Candidate.weight(self) -> Int { @span.size() * @span.size() * @episodes }
 // scene that a few episodes replay would be marked too, and the few matches that reach furthest
 // would decide the theme's edges.
 fn propose(kind: Kind, matches: [Match], episode_count: Size, rules: Rules) -> List<Candidate> {
-  recurring = all_candidates(kind, matches, episode_count, rules)
-  main_theme = recurring.max_by(it => it.weight()) else return []
-  quorum = max(main_theme.episodes.ceil_div(2), rules.min_episodes)
+  candidates = all_candidates(kind, matches, episode_count, rules)
+  recurring = candidates.filter(it => it.episodes >= rules.recurring_episodes())
+  main_theme = recurring.max_by(it => it.weight()) else {
+    // Any of these could be a recap, so only the likeliest is taken for the theme.
+    likeliest = candidates.max_by(it => it.weight()) else return []
+    return [likeliest]
+  }
+
+  quorum = max(main_theme.episodes.ceil_div(2), rules.recurring_episodes())
   recurring.filter(it => it.episodes == quorum).map(it => it.tightened(recurring))
 }
 

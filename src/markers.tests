@@ -24,6 +24,11 @@ test "too few episodes give no marker, however often they match" {
   expect spans(heard_in([1, 2], 100, 400), Rules { ..usual, min_episodes: 4 }).is_empty()
 }
 
+test "of what's in only two episodes, just the longest is marked" {
+  expect spans([heard(1, 0, 300), heard(1, 500, 1500)], Rules { ..usual, min_episodes: 2 })
+    == [(500, 1500)]
+}
+
 test "a marker can be exactly the shortest length" {
   expect spans(heard_in([1, 2], 0, 100)) == [(0, 100)]
   expect spans(heard_in([1, 2], 0, 99)).is_empty()

@@ -67,5 +67,5 @@ fn is_recurring(clip: Match, found: [Match], rules: Rules) -> Bool {
     if it.kind == :intro and it.here.start <= middle < it.here.end { others.add(it.other) }
   }
 
-  others.size + 1 >= rules.min_episodes
+  others.size + 1 >= rules.recurring_episodes()
 }

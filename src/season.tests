@@ -128,6 +128,14 @@ test "a one-time recap and its source aren't skipped when two episodes are enoug
   expect recaps_of(episodes) == [[], [(14, 146, [0])], []]
 }
 
+test "a pilot with no intro isn't given one where later episodes replay its scene" {
+  plain: List<Part> = [theme(1, 200)]
+  recapped = plain + [clip(0, 300, 150, 0)]
+  episodes = analyze(season_of([[], recapped, recapped] + List.filled(6, plain)), usual)
+  expect episodes[0].skips.is_empty()
+  expect changes_of(episodes).is_empty()
+}
+
 test "a recap isn't joined across the theme" {
   short = Part { at: 60, moments: material(-1, 120) }
   plans: List<List<Part>> = [[short], [short], [clip(0, 700, 60, 0), short, clip(1, 700, 60, 180)]]

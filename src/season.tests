@@ -233,5 +233,26 @@ test "beside a theme, no scene that's replayed once is skipped, whatever the min
   }
 }
 
+test "a scene that a few episodes replay is never skipped, whether or not its own has a theme" (
+  from: Length,
+  size: Length,
+  has_theme: Bool,
+  is_replayed_twice: Bool,
+) {
+  (kind, theme_at, scene_at) = each((Kind.intro, 0, 250), (Kind.credits, 1300, 1090))
+  plain: List<Part> = [theme(1, theme_at)]
+  replay = plain + [clip(0, scene_at + from / 10, 120 + size / 4, scene_at)]
+
+  var plans = List.filled(8, plain)
+  if not has_theme { plans[0].clear() }
+  plans[1] = replay
+  if is_replayed_twice { plans[2] = replay }
+
+  for i, episode in analyze(season_of(plans), Rules { ..usual, min_episodes: each(2, 3) }) {
+    expect marked(episode).map(it => it.0) == List.filled(min(plans[i].size, 1), kind)
+    expect marked(episode).all(it => theme_at <= it.1 and it.2 <= theme_at + 200)
+  }
+}
+
 expect analyze([], usual).is_empty()
 expect analyze([[], [], []], usual).all(it => it.skips.is_empty())

@@ -16,6 +16,7 @@
 - An intro starts in the first two fifths of an episode, and credits end in the last quarter. Sound that does both or neither is never marked.
 - A match only counts toward a marker if it's an intro in both episodes, or credits in both. So a replayed cliffhanger isn't skipped.
 - A marker also has to be in at least half as many episodes as its episode's main theme of that kind. So a scene that a few episodes replay isn't marked, and nor is a short logo that only a few have.
+- A marker is dropped unless that sound was chosen for a marker in the set number of episodes. So the rule above also protects a pilot that has no theme.
 - With `--min-episodes 2`, sound that's in only two episodes could be a recap. So it's marked only if it's the longest of its kind, and the episode has nothing of that kind that's in more.
 - An episode may have several markers of a kind. Where two would overlap, the longer is kept.
 - A marker stops about a second short of each end of the shared sound, and leaves out any part that's talked over loudly.

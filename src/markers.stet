@@ -42,8 +42,41 @@ pub spec fn are_apart(markers: [Marker]) -> Bool {
   }
 }
 
+// Takes each episode's matches, and returns each one's markers.
+//
+// An episode with no theme has nothing to weigh a replayed scene against. Those that replay it
+// usually do, so a marker is only kept if enough episodes chose its sound.
+pub fn choose_all(matches: [List<Match>], rules: Rules) -> List<List<Marker>> {
+  claim result.size == matches.size
+  claim every index, own in result {
+    are_apart(own) and every marker in own {
+      is_supported(marker, matches[index], rules.min_episodes)
+        and marker.span.end - marker.span.start >= rules.min_ticks
+    }
+  }
+
+  chosen = matches.map(own => choose(own, matches.size, rules))
+  List.filled_by(matches.size, index => {
+    chosen[index].filter(it => it.times_chosen(matches[index], chosen) >= rules.min_episodes)
+  })
+}
+
+// How many episodes have a marker on this sound, counting its own
+fn Marker.times_chosen(self, matches: [Match], chosen: [List<Marker>]) -> Int {
+  var others = Set<Size>()
+  for found in matches {
+    if found.kind != @kind or not found.here.contains(@span) { continue }
+
+    shift = found.there.start - found.here.start
+    there = Span { start: @span.start + shift, end: @span.end + shift }
+    if chosen[found.other].any(it => it.span.overlaps(there)) { others.add(found.other) }
+  }
+
+  others.size + 1
+}
+
 // Returns an episode's markers in order of time. Where two would overlap, the longer one wins.
-pub fn choose(matches: [Match], episode_count: Size, rules: Rules) -> List<Marker> {
+fn choose(matches: [Match], episode_count: Size, rules: Rules) -> List<Marker> {
   claim every marker in result { is_supported(marker, matches, rules.min_episodes) }
   claim every marker in result { marker.span.end - marker.span.start >= rules.min_ticks }
   claim are_apart(result)

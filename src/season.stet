@@ -63,13 +63,12 @@ pub fn analyze(prints: [List<Fingerprint>], rules: Rules) -> List<Episode> {
 
   // Each episode gets just the markers that were chosen for it, and every copy is reported.
   claim every index, episode in result {
-    themes.markers_of(episode.skips)
-        == markers.choose(compare(prints).found[index], prints.size, rules)
+    themes.markers_of(episode.skips) == markers.choose_all(compare(prints).found, rules)[index]
       and episode.copy_of == compare(prints).originals[index]
   }
 
   Comparison { originals, found } = compare(prints)
-  chosen = found.map(own => markers.choose(own, prints.size, rules))
+  chosen = markers.choose_all(found, rules)
   skips = themes.identify(chosen, found)
   changes = Kind.all.flat_map(kind => themes.find_changes(skips, kind))
 

@@ -97,6 +97,17 @@ test "a shortened theme is the same theme" {
   expect changes_of(episodes).is_empty()
 }
 
+test "a theme keeps its number when its shortened cuts come first" {
+  full = material(-1, 400)
+  plans: List<List<Part>> = [
+    [Part { at: 0, moments: full[..130] }],
+    [Part { at: 0, moments: full[250..] }],
+  ]
+  episodes = analyze(season_of(plans + List.filled(3, [Part { at: 0, moments: full }])), usual)
+  expect themes_of(episodes) == [[1], [1], [1], [1], [1]]
+  expect changes_of(episodes).is_empty()
+}
+
 fn clip(source: Int, from: Size, size: Size, at: Size) -> Part {
   Part { at, moments: story(source)[from..from + size] }
 }

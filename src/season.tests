@@ -108,6 +108,29 @@ test "a theme keeps its number when its shortened cuts come first" {
   expect changes_of(episodes).is_empty()
 }
 
+type Cut = whole | head | tail | head_and_tail | twice
+
+test "one theme has one number, however each episode cuts it" (cuts: [Cut; 3]) {
+  full = material(-1, 300)
+  (whole, head, tail) = (
+    Part { at: 0, moments: full },
+    Part { at: 0, moments: full[..130] },
+    Part { at: 200, moments: full[170..] },
+  )
+
+  plans: List<List<Part>> = cuts.map(cut => match cut {
+    :whole => List.filled(1, whole)
+    :head => [head]
+    :tail => [tail]
+    :head_and_tail => [head, tail]
+    :twice => [whole, Part { ..whole, at: 400 }]
+  })
+
+  episodes = analyze(season_of(plans + List.filled(3, [whole])), usual)
+  expect themes_of(episodes).all(own => not own.is_empty() and own.all(theme => theme == 1))
+  expect changes_of(episodes).is_empty()
+}
+
 fn clip(source: Int, from: Size, size: Size, at: Size) -> Part {
   Part { at, moments: story(source)[from..from + size] }
 }

@@ -16,47 +16,84 @@ pub fn identify(markers: [List<Marker>], matches: [List<Match>]) -> List<List<Sk
   claim result.size == markers.size
   claim every index, skips in result { markers_of(skips) == markers[index] }
 
-  var catalog = Catalog {}
-  for index, own in markers {
+  fullest = fullest_versions(markers, matches)
+
+  var numbers = Map<Place, Int>(), counts = Map<Kind, Int>(), season = List<List<Skip>>()
+  for episode, own in markers {
     var skips = List<Skip>()
-    for marker in own {
-      theme = catalog.known_theme(marker, matches[index]) else catalog.next_theme(marker.kind)
-      edit full_length = catalog.full_lengths.get_or_insert((marker.kind, theme), 0)
-      full_length = max(full_length, marker.span.size())
-      skips.push(Skip { marker, theme })
+    for index, marker in own {
+      version = fullest[Place { episode, index }]
+      if not numbers.has(version) {
+        counts.increment(marker.kind)
+        numbers[version] = counts[marker.kind]
+      }
+
+      skips.push(Skip { marker, theme: numbers[version] })
     }
 
-    catalog.episodes.push(skips)
+    season.push(skips)
   }
 
-  catalog.episodes
+  season
 }
 
-// The episodes so far, and the longest that each of their themes has been
-type Catalog { episodes: List<List<Skip>> = [], full_lengths: Map<(Kind, Int), Int> = Map() }
+// Where a marker is among the season's
+type Place { episode: Size, index: Size }
 
-fn Catalog.next_theme(self, kind: Kind) -> Int {
-  @full_lengths.count((key, _) => key.0 == kind) + 1
-}
+// For each marker, the longest that has its theme. The longest are placed first, since two cuts of
+// one theme may have nothing in common but the whole that they're cut from.
+fn fullest_versions(markers: [List<Marker>], matches: [List<Match>]) -> Map<Place, Place> {
+  var places = List<Place>(), fullest = Map<Place, Place>()
+  for episode, own in markers {
+    for index in 0..own.size { places.push(Place { episode, index }) }
+  }
 
-// A shortened theme is still the same theme, but two that begin with the same logo aren't. That
-// logo alone would fit either, so the latest episode that fits decides.
-fn Catalog.known_theme(self, marker: Marker, matches: [Match]) -> Int? {
-  var theme: Int? = none, best = (0, 0)
-  for found in matches {
-    skips = @episodes.get(found.other) else continue
-    for skip in skips {
-      if skip.marker.kind != marker.kind { continue }
+  for place in places.sorted_by(it => -markers[it.episode][it.index].span.size()) {
+    if fullest.has(place) { continue }
 
-      shared = shared_ticks(marker, skip.marker, found)
-      shorter = min(marker.span.size(), @full_lengths[(marker.kind, skip.theme)])
-      if 2 * shared > shorter and (found.other, shared) > best {
-        (theme, best) = (skip.theme, (found.other, shared))
+    // A shortened theme is still the same theme, but two that begin with the same logo aren't. That
+    // logo alone would fit either, so the latest episode before it decides, or else the next.
+    half = markers[place.episode][place.index].span.size() / 2
+    fits = sharing_more_than(half, place, markers, matches).filter(it => fullest.has(it))
+    if fits.min_by(it => (it.episode > place.episode, (it.episode - place.episode).abs()))
+        is some(fit) {
+      fullest[place] = fullest[fit]
+      continue
+    }
+
+    // An episode isn't compared with itself, so its own repeats are reached through the others.
+    fullest[place] = place
+    var waiting: List<Place> = [place]
+    while waiting.pop() is some(member) {
+      for other in sharing_more_than(half, member, markers, matches) {
+        if fullest.has(other) { continue }
+        fullest[other] = place
+        waiting.push(other)
       }
     }
   }
 
-  theme
+  fullest
+}
+
+// The other episodes' markers of the same kind that have more than this many ticks of this one
+fn sharing_more_than(
+  ticks: Int,
+  place: Place,
+  markers: [List<Marker>],
+  matches: [List<Match>],
+) -> List<Place> {
+  marker = markers[place.episode][place.index]
+  var places = List<Place>()
+  for found in matches[place.episode] {
+    for index, other in markers[found.other] {
+      if other.kind == marker.kind and shared_ticks(marker, other, found) > ticks {
+        places.push(Place { episode: found.other, index })
+      }
+    }
+  }
+
+  places
 }
 
 // How much of a match is inside a marker in both of its episodes

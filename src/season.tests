@@ -79,6 +79,14 @@ test "a midseason change is noticed, apart from the credits and across a gap" {
   expect episodes[4].changes.size == 1
 }
 
+test "a change is noticed after an episode that has both themes" {
+  before: List<Part> = [theme(1, 0)]
+  after: List<Part> = [Part { at: 300, moments: material(-2, each(150, 250)) }]
+  episodes =
+    analyze(season_of([before, before, before, before + after, after, after, after]), usual)
+  expect changes_of(episodes) == [Change { episode: 4, kind: :intro, from: 1, to: 2 }]
+}
+
 test "a logo in every episode neither hides a change nor is one" {
   logo = Part { at: 0, moments: material(-9, 120) }
   start = each(120, 300)  // The theme follows the logo directly, or after a scene.

@@ -97,6 +97,38 @@ test "a logo in every episode neither hides a change nor is one" {
   expect changes_of(episodes).map(change => change.episode) == [5]
 }
 
+type Logo = absent | joined | apart
+
+fn opening(logo: Logo, seed: Int, size: Int) -> List<Part> {
+  tune = Part { at: if logo == :joined { 120 } else { 160 }, moments: material(-seed, size) }
+  if logo == :absent { [tune] } else { [Part { at: 0, moments: material(-9, 120) }, tune] }
+}
+
+test "one change is reported once, where it is, whatever logos and odd episodes surround it" (
+  logos: (Logo, Logo),
+  is_new_longer: Bool,
+  has_handover: Bool,
+  specials: [Bool; 3],
+) {
+  before = opening(logos.0, 1, 230)
+  after = opening(logos.1, 2, if is_new_longer { 260 } else { 200 })
+
+  // There may be specials that have only the logo, and an episode that has both themes.
+  var plans = List<List<Part>>()
+  if specials[0] { plans.push(before[..before.size - 1]) }
+  plans.grow_by(4, before)
+  if has_handover {
+    plans.push(before + [Part { ..after[after.size - 1], at: 450 }])
+  }
+
+  if specials[1] { plans.push(before[..before.size - 1]) }
+  first_new = plans.size
+  plans.grow_by(4, after)
+  if specials[2] { plans.push(after[..after.size - 1]) }
+
+  expect changes_of(analyze(season_of(plans), usual)).map(it => it.episode) == [first_new]
+}
+
 test "a shortened theme is the same theme" {
   full: List<Part> = [Part { at: 0, moments: material(-1, 400) }]
   short: List<Part> = [Part { at: 90, moments: material(-1, 130) }]

@@ -106,22 +106,41 @@ fn shared_ticks(here: Marker, there: Marker, found: Match) -> Size {
   max(end - start, 0)
 }
 
-// An episode's theme is that of its longest marker. One that has no theme, or only a logo that
-// came with the current theme, is passed over.
+// An episode's theme is that of its longest marker. One that has no theme, or only the current
+// theme's logo, is passed over. So is one that has the current theme as well as another.
 pub fn find_changes(season: [List<Skip>], kind: Kind) -> List<Change> {
-  var changes = List<Change>(), current: Int? = none, companions = List<Int>()
-  for episode, all_skips in season {
-    skips = all_skips.filter(skip => skip.marker.kind == kind)
-    longest = skips.max_by(skip => skip.marker.span.size()) else continue
-    heard = skips.map(skip => skip.theme)
+  heard = season.map(skips => skips.filter(skip => skip.marker.kind == kind))
 
-    if current is some(theme) and not heard.has(theme) {
-      if companions.has(longest.theme) { continue }
-      changes.push(Change { episode, kind, from: theme, to: longest.theme })
+  var changes = List<Change>(), current: Skip? = none
+  for episode, skips in heard {
+    longest = skips.max_by(skip => skip.size()) else continue
+    before = current else longest
+    if longest.theme == before.theme {
+      if longest.size() >= before.size() { current = longest }
+    } else if before.is_among(skips) {
+      if before.is_logo_of(longest, heard) { current = longest }
+    } else if not longest.is_logo_of(before, heard) {
+      changes.push(Change { episode, kind, from: before.theme, to: longest.theme })
+      current = longest
     }
-
-    (current, companions) = (longest.theme, heard)
   }
 
   changes
+}
+
+fn Skip.size(self) -> Size { @marker.span.size() }
+
+// A logo has a theme's number if the two run together elsewhere, so the length has to fit too.
+fn Skip.is_among(self, skips: [Skip]) -> Bool {
+  skips.any(it => it.theme == @theme and 2 * it.size() > @size())
+}
+
+// A logo is heard with its theme. It also comes second to a longer marker in more than half as many
+// episodes as have the rarer of the two, which a theme that shares one episode with another
+// doesn't.
+fn Skip.is_logo_of(self, theme: Skip, season: [List<Skip>]) -> Bool {
+  with_logo = season.filter(skips => @is_among(skips))
+  second = with_logo.count(skips => skips.max_by(it => it.size())?.theme != @theme)
+  with_logo.any(skips => theme.is_among(skips))
+    and 2 * second > min(with_logo.size, season.count(skips => theme.is_among(skips)))
 }

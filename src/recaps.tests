@@ -39,3 +39,9 @@ test "sound that's marked in either episode isn't a recap" {
   expect spans([clip(0, 50)], markers: [[marker_at(20_049)], []]).is_empty()
   expect spans([clip(0, 50)], markers: [[marker_at(20_050)], [marker_at(50)]]) == [(0, 50)]
 }
+
+test "a loop that gives 200,000 matches is soon seen to recur" {
+  clips =
+    List.filled_by(200_000, n => Match { ..clip(n % 4000, 50), other: n / 4000, kind: :intro })
+  expect find(50, 40_000, clips, List.filled(51, List<Marker>()), usual).is_empty()
+}

@@ -328,5 +328,24 @@ test "a scene that a few episodes replay is never skipped, whether or not its ow
   }
 }
 
+// Every stretch of the loop matches every other at each beat, which makes 400,000 matches in all.
+// So this runs out of steps if any stage's work grows with the square of their number.
+test "a loop between lines of dialogue doesn't stall any stage, marked or not" {
+  (min_ticks, marked_count) = each((100, 12), (157, 0))
+  beat = material(-1, 8)
+  episodes = List.filled_by(12, number => {
+    var moments = material(number, 4500)
+    for at in 0..1800 {
+      if at % 150 < 128 { moments[at] = beat[at % 150 % 8] }
+    }
+
+    moments
+  })
+
+  for episode in analyze(episodes, Rules { ..usual, min_ticks }) {
+    expect episode.skips.size == marked_count and episode.recaps.is_empty()
+  }
+}
+
 expect analyze([], usual).is_empty()
 expect analyze([[], [], []], usual).all(it => it.skips.is_empty())

@@ -23,6 +23,7 @@ pub fn find(
   markers: [List<Marker>],
   rules: Rules,
 ) -> List<Recap> {
+  openings = other_openings(found, ticks, markers.size)
   clips = found.filter(clip => {
     clip.other < episode
       and clip.here.start < latest_start
@@ -30,7 +31,7 @@ pub fn find(
       and not is_marked(clip.here, markers[episode])
       and not is_marked(clip.there, markers[clip.other])
       and not is_rare_theme(clip, markers[episode], markers[clip.other], rules)
-      and not is_recurring(clip, found, rules)
+      and not is_recurring(clip, openings, rules)
   })
 
   var recaps = List<Recap>()
@@ -60,12 +61,18 @@ fn is_rare_theme(clip: Match, own: [Marker], others: [Marker], rules: Rules) -> 
 }
 
 // A jingle can open many episodes, and still be too short for a marker.
-fn is_recurring(clip: Match, found: [Match], rules: Rules) -> Bool {
-  middle = (clip.here.start + clip.here.end) / 2
-  var others = Set<Size>()
-  for it in found {
-    if it.kind == :intro and it.here.start <= middle < it.here.end { others.add(it.other) }
+fn is_recurring(clip: Match, openings: [Int], rules: Rules) -> Bool {
+  openings[(clip.here.start + clip.here.end) / 2] + 1 >= rules.recurring_episodes()
+}
+
+// For each tick, how many other episodes open with its sound. A loop can give an episode many
+// thousands of matches, so they're only gone through once.
+fn other_openings(found: [Match], ticks: Size, episode_count: Size) -> List<Int> {
+  var counts = List.filled(ticks, 0), counted_to = List.filled(episode_count, 0)
+  for it in found.filter(it => it.kind == :intro).sorted_by(it => it.here.start) {
+    for tick in max(it.here.start, counted_to[it.other])..it.here.end { counts[tick] += 1 }
+    counted_to[it.other] = max(counted_to[it.other], it.here.end)
   }
 
-  others.size + 1 >= rules.recurring_episodes()
+  counts
 }

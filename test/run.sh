@@ -27,6 +27,10 @@ diff expected out
 expect_exit 2 "$PROGRAM" --rate 8000 --channels 1 1 missing
 expect_text err 'no such file or folder'
 
+# Two readers of one pipe would each get part of the audio, and put its markers at the wrong times.
+expect_exit 2 sh -c 'cat 1 | "$PROGRAM" --rate 8000 --channels 1 /dev/stdin /dev/stdin 2'
+expect_text err 'the same pipe as episode 1'
+
 # A full disk mustn't pass for a complete list of markers.
 if [ -e /dev/full ]; then
   expect_exit 3 sh -c '"$PROGRAM" --rate 8000 --channels 1 1 2 3 > /dev/full'

@@ -31,6 +31,16 @@ expect_text err 'no such file or folder'
 expect_exit 2 sh -c 'cat 1 | "$PROGRAM" --rate 8000 --channels 1 /dev/stdin /dev/stdin 2'
 expect_text err 'the same pipe as episode 1'
 
+# That holds under any of its names. Different pipes are fine, and so is a plain file twice.
+ln -s /dev/stdin link
+for first in /dev/stdin /dev/fd/0 link; do
+  for second in /dev/stdin /dev/fd/0 link; do
+    cat 1 | expect_exit 2 "$PROGRAM" --rate 8000 --channels 1 2 $first 3 $second
+    expect_text err 'the same pipe as episode 2'
+  done
+done
+cat 1 | { cat 2 | expect_exit 0 "$PROGRAM" --rate 8000 --channels 1 /dev/fd/3 /dev/stdin 3 3; } 3<&0
+
 # A full disk mustn't pass for a complete list of markers.
 if [ -e /dev/full ]; then
   expect_exit 3 sh -c '"$PROGRAM" --rate 8000 --channels 1 1 2 3 > /dev/full'

@@ -26,5 +26,5 @@
 - Intro themes and credits themes are each numbered from 1, in order of first appearance. A shortened theme keeps its number.
 - A theme change is reported at the first episode that has a marker for another theme and none for the current one. So a new theme that's in too few episodes for a marker isn't reported. A logo that usually comes with a longer theme counts as neither.
 - A recap is sound from an earlier episode's story that starts in the first 5 minutes and the first two fifths, and doesn't open enough episodes to count as recurring. Clips up to 10 seconds apart are one recap, unless a marker is between them.
-- One bad file stops the run, and nothing is reported. A file is bad if it's empty, ends partway through a sample, or begins like a WAV, AIFF, FLAC, Ogg, Matroska or MP4 file.
+- One bad file stops the run, and nothing is reported. A file is bad if it's empty, is a pipe that was already named, ends partway through a sample, or begins like a WAV, AIFF, FLAC, Ogg, Matroska or MP4 file.
 - With fewer files than `--min-episodes`, there are no markers, and a warning says why.

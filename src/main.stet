@@ -56,6 +56,22 @@ fn read_episode(file: cli.File, format: audio.Format) -> List<Fingerprint> {
   }
 }
 
+// Two readers of one pipe would each get only some of its audio, which would misplace its markers.
+fn refuse_repeated_pipes(files: [cli.File]) {
+  stats = files.map(file => io.stat(file.path()) catch e { fail Unreadable { message: "{e}" } })
+  for index, found in stats {
+    stat = found else continue  // A missing file is reported when it's read.
+    if stat.kind != :pipe { continue }
+
+    if stats[..index].find_where(it => it is some(other) and other.is_same_file(stat))
+        is some(first) {
+      fail Unreadable {
+        message: "\"{files[index].text()}\": it's the same pipe as episode {first + 1}",
+      }
+    }
+  }
+}
+
 fn read_episodes(files: [cli.File], format: audio.Format) -> List<List<Fingerprint>> {
   claim never uses files except [files.read]
 
@@ -68,6 +84,7 @@ fn read_episodes(files: [cli.File], format: audio.Format) -> List<List<Fingerpri
     }
   }
 
+  refuse_repeated_pipes(files)
   cores.map(files, file => read_episode(file, format))
 }
 

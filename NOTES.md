@@ -1,11 +1,22 @@
 # Notes
 
 ## Open questions
+These four can put a marker on story:
+- A scene from the first two fifths that two later recaps replay is in three episodes, so it can pass for a second theme. It's marked if the real theme is in six episodes or fewer, or is much shorter than the scene. Raising `--min-episodes` stops that. Should only an episode's commonest theme be marked? A logo would then win over a theme that changes.
+- With `--min-episodes 2`, a one-time recap and its source are marked if it's the longest sound that their openings share, and neither has a theme that's in three episodes. Should the least minimum be 3? A season of two would then get no markers.
+- Talk over a theme can be inside its marker. On made-up audio, that was steady talk 15 dB or more below the music, and remarks of under a second at about its volume. Should matching be stricter? That would split more themes, and needs real audio to tune.
+- A file that's cut short, or that holds two episodes, counts as an episode of its own beside the full or single ones. So sound can reach the minimum with one episode too few, and the episodes that it repeats can lose their markers. Should a file that's mostly inside another be left out? That would also leave out a file with nothing but the theme.
+
+The rest:
+- A preview of the next episode looks like a cliffhanger, so its scenes are reported as that episode's recap. Should sound after the credits be ignored?
+- Only the containers listed below are refused. Any other, such as MP3, AAC, AU or CAF, is read as raw audio, usually with no markers and no warning. Should more be refused, or an episode that matches nothing get a warning?
 - SPEC.md doesn't say what "raw audio" is. It's taken as signed 16-bit little-endian samples with no header, at a rate and a channel count that the user gives.
 - SPEC.md doesn't name a media server or a marker format, so the markers are printed as text or JSON.
 - A recap is reported, and never gets a marker, since it's found in too few episodes. Should the owner be able to skip recaps too?
 
 ## Rules that must always hold
+The first four questions above are the known exceptions to rules 1 and 2.
+
 1. The skip button never skips story: a marker stays inside the stretch that matched.
 2. A marker is written only for material that's in at least the set number of episodes, so a one-time recap never gets one.
 3. An episode's markers never overlap.
@@ -15,16 +26,17 @@
 ## Other rules
 - An intro starts in the first two fifths of an episode, and credits end in the last quarter. Sound that does both or neither is never marked.
 - A match only counts toward a marker if it's an intro in both episodes, or credits in both. So a replayed cliffhanger isn't skipped.
-- A marker also has to be in at least half as many episodes as its episode's main theme of that kind. So a scene that a few episodes replay isn't marked, and nor is a short logo that only a few have.
+- A marker also has to be in at least half as many episodes as its episode's main theme of that kind. That keeps out most scenes that a few episodes replay, and a short logo that only a few have. The main theme is the one whose length squared, times its episodes, is greatest.
 - A marker is dropped unless that sound was chosen for a marker in the set number of episodes. So the rule above also protects a pilot that has no theme.
 - With `--min-episodes 2`, sound that's in only two episodes could be a recap. So it's marked only if it's the longest of its kind, and the episode has nothing of that kind that's in more.
 - An episode may have several markers of a kind. Where two would overlap, the longer is kept.
-- A marker stops about a second short of each end of the shared sound, and leaves out any part that's talked over loudly.
+- A marker stops about a second short of each end of the shared sound, and leaves out any part that's talked over loudly for a second or more.
 - Shared sound has to last about 3 seconds to match, whatever `--min-seconds` says.
 - Silence and steady tones never match. A pause of up to 2 seconds inside a theme is bridged.
 - Two files that each share more than four fifths of their sound are one episode, and silence counts neither way. The later is reported as a copy, isn't counted and gets no markers.
 - Intro themes and credits themes are each numbered from 1, in order of first appearance. A shortened theme keeps its number.
 - A theme change is reported at the first episode that has a marker for another theme and none for the current one. So a new theme that's in too few episodes for a marker isn't reported. A logo that usually comes with a longer theme counts as neither.
 - A recap is sound from an earlier episode's story that starts in the first 5 minutes and the first two fifths, and doesn't open enough episodes to count as recurring. Clips up to 10 seconds apart are one recap, unless a marker is between them.
+- A clip isn't reported as a recap if its match runs on into a marker. Nor is one that could be a theme: it's long enough for a marker, it starts in the first two fifths of both episodes, and neither has an intro.
 - One bad file stops the run, and nothing is reported. A file is bad if it's empty, is a pipe that was already named, ends partway through a sample, or begins like a WAV, AIFF, FLAC, Ogg, Matroska or MP4 file.
 - With fewer files than `--min-episodes`, there are no markers, and a warning says why.

@@ -7,7 +7,7 @@ pub const block_size = 16
 pub type Block = [Fingerprint; block_size]
 
 // A run has to average fewer differing bits than this. Unrelated sound averages 16, and the same
-// music under different dialogue averages 8 or more.
+// music under different dialogue averages 8 or more, unless the dialogue is much the quieter.
 pub const max_bits = 7
 
 // The number of bits in which two fingerprints differ

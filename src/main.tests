@@ -1,4 +1,5 @@
 // These tests run the real main on a simulated machine.
+import random
 import server/scenarios { CommandResult, run_command, start_command, write_file }
 import ./sounds { music, silence, speech }
 
@@ -170,4 +171,84 @@ test "a reader that goes away ends the tool with 141" with scenarios {
     process.close_output()
     expect process.wait_for_exit(1m) == 141
   })
+}
+
+// Letters that play as noise for this many ticks
+fn noise(seed: Int, ticks: Size) -> List<u8> {
+  var rng = random.new(seed), letters = List<u8>()
+  for _ in 0..512 * ticks {
+    letters.extend(if rng.chance(0.5) { "mz" } else { "mA" })
+  }
+
+  letters
+}
+
+fn with_pauses(parts: [List<u8>]) -> List<u8> { parts.join("m^".repeat(512 * 12).bytes) }
+
+// e2 and e3 replay a scene that both e1 and pilot have. All but pilot have the theme.
+fn expect_report(arguments: Str, stdout: Str) {
+  (theme, scene) = (noise(1, 80), noise(2, 60))
+  with_tool(() => {
+    write_file("e1", with_pauses([noise(3, 4), theme, scene, noise(4, 230)]))
+    write_file("e2", with_pauses([noise(5, 4), scene, noise(6, 8), theme, noise(7, 110)]))
+    write_file("e3", with_pauses([noise(8, 2), scene, noise(9, 14), theme, noise(10, 110)]))
+    write_file("e4", with_pauses([noise(11, 10), theme, noise(12, 90)]))
+    write_file("pilot", with_pauses([noise(13, 20), scene, noise(14, 90)]))
+    expect run_command("{mono} --min-seconds 2 {arguments}") == CommandResult { stdout }
+  })
+}
+
+test "a scene isn't skipped where it first plays, beside a commoner theme" with scenarios {
+  expect_report(
+    "e1 e2 e3 e4",
+    """
+      Episode 1: e1
+        intro    0:01.280 to  0:05.888  theme 1, in 4 episodes
+      Episode 2: e2
+        intro    0:01.280 to  0:04.608  theme 2, in 3 episodes
+        intro    0:07.168 to  0:11.776  theme 1, in 4 episodes
+      Episode 3: e3
+        intro    0:01.152 to  0:04.480  theme 2, in 3 episodes
+        intro    0:07.424 to  0:12.032  theme 1, in 4 episodes
+      Episode 4: e4
+        intro    0:01.664 to  0:06.272  theme 1, in 4 episodes
+
+      """,
+  )
+}
+
+test "a scene isn't skipped where it first plays, beside a longer theme" with scenarios {
+  expect_report(
+    "e1 e2 e3",
+    """
+      Episode 1: e1
+        intro    0:01.280 to  0:05.888  theme 1, in 3 episodes
+      Episode 2: e2
+        intro    0:01.280 to  0:04.608  theme 2, in 3 episodes
+        intro    0:07.168 to  0:11.776  theme 1, in 3 episodes
+      Episode 3: e3
+        intro    0:01.152 to  0:04.480  theme 2, in 3 episodes
+        intro    0:07.424 to  0:12.032  theme 1, in 3 episodes
+
+      """,
+  )
+}
+
+test "a scene isn't skipped in a pilot with no theme, and keeps its number" with scenarios {
+  expect_report(
+    "pilot e2 e3 e4",
+    """
+      Episode 1: pilot
+        no markers
+      Episode 2: e2
+        intro    0:01.280 to  0:04.608  theme 1, in 3 episodes
+        intro    0:07.168 to  0:11.776  theme 2, in 3 episodes
+      Episode 3: e3
+        intro    0:01.152 to  0:04.480  theme 1, in 3 episodes
+        intro    0:07.424 to  0:12.032  theme 2, in 3 episodes
+      Episode 4: e4
+        intro    0:01.664 to  0:06.272  theme 2, in 3 episodes
+
+      """,
+  )
 }

@@ -328,6 +328,35 @@ test "a scene that a few episodes replay is never skipped, whether or not its ow
   }
 }
 
+// Each row says which of two sounds an episode has. Returns those that have this one.
+fn having(sound: Size, rows: [[Bool; 2]]) -> List<Int> {
+  List.filled_by(rows.size, i => i).filter(i => rows[i][sound])
+}
+
+test "of two sounds that recur, only the first play of one that's outranked goes unskipped" (
+  drawn: [[Bool; 2]?; 6],
+  is_scene_longer: Bool,
+) {
+  (kind, starts) = each((Kind.intro, [0, 300]), (Kind.credits, [1020, 1250]))
+  sizes = [200, if is_scene_longer { 240 } else { 150 }]
+  rows = drawn.map(row => row else [true, true])
+  parts =
+    [0, 1].map(sound => Part { at: starts[sound], moments: material(-1 - sound, sizes[sound]) })
+  plans = rows.map(row => [0, 1].filter(sound => row[sound]).map(sound => parts[sound]))
+
+  for i, episode in analyze(season_of(plans), usual) {
+    skipped = [0, 1].filter(sound => {
+      (own, rival) = (having(sound, rows), having(1 - sound, rows))
+      is_outranked = (rival.size, sizes[1 - sound]) > (own.size, sizes[sound])
+        and 2 * own.count(it => rival.has(it)) > own.size
+      own.has(i) and own.size >= 3 and not (kind == :intro and i == own[0] and is_outranked)
+    })
+
+    expect marked(episode).map(it => (it.0, Int(it.1 > starts[1])))
+      == skipped.map(sound => (kind, sound))
+  }
+}
+
 // Every stretch of the loop matches every other at each beat, which makes 400,000 matches in all.
 // So this runs out of steps if any stage's work grows with the square of their number.
 test "a loop between lines of dialogue doesn't stall any stage, marked or not" {

@@ -1,8 +1,7 @@
 # Notes
 
 ## Open questions
-These four can put a marker on story:
-- A scene from the first two fifths that two later recaps replay is in three episodes, so it can pass for a second theme. It's marked if the real theme is in six episodes or fewer, or is much shorter than the scene. Raising `--min-episodes` stops that. Should only an episode's commonest theme be marked? A logo would then win over a theme that changes.
+These three can put a marker on story:
 - With `--min-episodes 2`, a one-time recap and its source are marked if it's the longest sound that their openings share, and neither has a theme that's in three episodes. Should the least minimum be 3? A season of two would then get no markers.
 - Talk over a theme can be inside its marker. On made-up audio, that was steady talk 15 dB or more below the music, and remarks of under a second at about its volume. Should matching be stricter? That would split more themes, and needs real audio to tune.
 - A file that's cut short, or that holds two episodes, counts as an episode of its own beside the full or single ones. So sound can reach the minimum with one episode too few, and the episodes that it repeats can lose their markers. Should a file that's mostly inside another be left out? That would also leave out a file with nothing but the theme.
@@ -15,13 +14,14 @@ The rest:
 - A recap is reported, and never gets a marker, since it's found in too few episodes. Should the owner be able to skip recaps too?
 
 ## Rules that must always hold
-The first four questions above are the known exceptions to rules 1 and 2.
+The first three questions above, and README.md's limits, are the known exceptions to rules 1 and 2.
 
 1. The skip button never skips story: a marker stays inside the stretch that matched.
 2. A marker is written only for material that's in at least the set number of episodes, so a one-time recap never gets one.
 3. An episode's markers never overlap.
 4. An episode that matches nothing gets no marker.
 5. The fast comparison gives exactly the bit distances that a plain one does, and finds every position that a plain one calls close.
+6. A replayed scene is never skipped as an intro where it first plays, if the theme beside it outranks it.
 
 ## Other rules
 - An intro starts in the first two fifths of an episode, and credits end in the last quarter. Sound that does both or neither is never marked.

@@ -1,6 +1,7 @@
 // Compares every episode with every other, and puts together what's known about each.
 import parallel
 import ./fingerprint { Fingerprint }
+import ./first_plays
 import ./markers { Marker, Rules }
 import ./matches { Kind, Match, Pair }
 import ./recaps { Recap }
@@ -61,9 +62,12 @@ pub spec fn keeps_rules(prints: [List<Fingerprint>], episodes: [Episode], rules:
 pub fn analyze(prints: [List<Fingerprint>], rules: Rules) -> List<Episode> {
   claim keeps_rules(prints, result, rules)
 
-  // Each episode gets just the markers that were chosen for it, and every copy is reported.
+  // Each episode gets just the markers that were chosen for it, apart from first plays, and every
+  // copy is reported.
   claim every index, episode in result {
-    themes.markers_of(episode.skips) == markers.choose_all(compare(prints).found, rules)[index]
+    matched = compare(prints).found
+    numbered = themes.identify(markers.choose_all(matched, rules), matched)
+    episode.skips == first_plays.leave_out(numbered)[index]
       and episode.copy_of == compare(prints).originals[index]
   }
 
@@ -72,9 +76,11 @@ pub fn analyze(prints: [List<Fingerprint>], rules: Rules) -> List<Episode> {
   skips = themes.identify(chosen, found)
   changes = Kind.all.flat_map(kind => themes.find_changes(skips, kind))
 
+  // This comes last, since the rest of the report goes by all the markers that were chosen.
+  kept = first_plays.leave_out(skips)
   List.filled_by(prints.size, index => Episode {
     copy_of: originals[index],
-    skips: skips[index],
+    skips: kept[index],
     recaps: recaps.find(index, prints[index].size, found[index], chosen, rules),
     changes: changes.filter(change => change.episode == index),
   })

@@ -188,12 +188,17 @@ fn with_pauses(parts: [List<u8>]) -> List<u8> { parts.join("m^".repeat(512 * 12)
 // e2 and e3 replay a scene that both e1 and pilot have. All but pilot have the theme.
 fn expect_report(arguments: Str, stdout: Str) {
   (theme, scene) = (noise(1, 80), noise(2, 60))
+  e1 = with_pauses([noise(3, 4), theme, scene, noise(4, 230)])
+  e2 = with_pauses([noise(5, 4), scene, noise(6, 8), theme, noise(7, 110)])
+  e4 = with_pauses([noise(11, 10), theme, noise(12, 90)])
   with_tool(() => {
-    write_file("e1", with_pauses([noise(3, 4), theme, scene, noise(4, 230)]))
-    write_file("e2", with_pauses([noise(5, 4), scene, noise(6, 8), theme, noise(7, 110)]))
+    write_file("e1", e1)
+    write_file("e2", e2)
     write_file("e3", with_pauses([noise(8, 2), scene, noise(9, 14), theme, noise(10, 110)]))
-    write_file("e4", with_pauses([noise(11, 10), theme, noise(12, 90)]))
+    write_file("e4", e4)
     write_file("pilot", with_pauses([noise(13, 20), scene, noise(14, 90)]))
+    write_file("e1-cut", e1[..1024 * 310])
+    write_file("e4+e2", e4 + e2)
     expect run_command("{mono} --min-seconds 2 {arguments}") == CommandResult { stdout }
   })
 }
@@ -248,6 +253,57 @@ test "a scene isn't skipped in a pilot with no theme, and keeps its number" with
         intro    0:07.424 to  0:12.032  theme 2, in 3 episodes
       Episode 4: e4
         intro    0:01.664 to  0:06.272  theme 2, in 3 episodes
+
+      """,
+  )
+}
+
+test "what two cuts of an episode share is no marker and no recap" with scenarios {
+  expect_report(
+    "e1 e1-cut e4",
+    """
+      Episode 1: e1
+        no markers
+      Episode 2: e1-cut
+        no markers
+      Episode 3: e4
+        no markers
+
+      """,
+  )
+}
+
+test "two cuts each earn a marker, and elsewhere only the earlier counts" with scenarios {
+  expect_report(
+    "e1 e1-cut e2 e4",
+    """
+      Episode 1: e1
+        intro    0:01.280 to  0:05.888  theme 1, in 3 episodes
+      Episode 2: e1-cut
+        intro    0:01.280 to  0:05.888  theme 1, in 3 episodes
+      Episode 3: e2
+        recap    0:01.280 to  0:04.608  from episode 1, not skipped
+        intro    0:07.168 to  0:11.776  theme 1, in 3 episodes
+      Episode 4: e4
+        intro    0:01.664 to  0:06.272  theme 1, in 3 episodes
+
+      """,
+  )
+}
+
+test "a double episode is a cut of its halves, which still count as two" with scenarios {
+  expect_report(
+    "e1 e4 e2 e4+e2",
+    """
+      Episode 1: e1
+        intro    0:01.280 to  0:05.888  theme 1, in 3 episodes
+      Episode 2: e4
+        intro    0:01.664 to  0:06.272  theme 1, in 3 episodes
+      Episode 3: e2
+        recap    0:01.280 to  0:04.608  from episode 1, not skipped
+        intro    0:07.168 to  0:11.776  theme 1, in 3 episodes
+      Episode 4: e4+e2
+        no markers
 
       """,
   )

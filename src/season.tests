@@ -244,6 +244,20 @@ test "a file with nothing but the theme isn't a copy" {
   expect analyze(prints, usual).all(it => it.copy_of is none)
 }
 
+test "a scene that one episode recaps isn't skipped because its source has two cuts" {
+  [a, b, c] = season_of([[theme(1, 0)], [theme(1, 0)], [clip(1, 250, 240, 0), theme(1, 300)]])
+    else panic("three")
+  episodes = analyze([a, b, b[..900], c], usual)
+  expect episodes.map(episode => marked(episode))
+    == [[(:intro, 14, 196)], [(:intro, 14, 196)], [(:intro, 14, 196)], [(:intro, 314, 496)]]
+  expect recaps_of(episodes) == [[], [], [], [(14, 236, [1])]]
+}
+
+test "three cuts of one episode get no markers and no recaps" {
+  episodes = analyze([story(0), story(0)[..1100], story(0)[..400] + story(0)[700..1100]], usual)
+  expect episodes.all(it => it.skips.is_empty() and it.recaps.is_empty() and it.copy_of is none)
+}
+
 type Length = Int where 0 <= it < 200
 
 test "a copy is told from another episode, whatever its pauses are" (

@@ -258,6 +258,47 @@ test "three cuts of one episode get no markers and no recaps" {
   expect episodes.all(it => it.skips.is_empty() and it.recaps.is_empty() and it.copy_of is none)
 }
 
+// The lengths of an episode's files, in the order that they're given
+table Release | sizes: List<Size> {
+  single      | [1500]
+  short_last  | [1500, 900]
+  short_first | [900, 1500]
+  three       | [1150, 1500, 900]
+}
+
+test "each cut is reported as its episode is alone, and others name just its first file" (
+  drawn: [(Release, Bool, Bool); 4],
+  is_strict: Bool,
+) {
+  rules = Rules { ..usual, min_episodes: if is_strict { 3 } else { 2 } }
+  var plans = List.filled(drawn.size, List<Part>())
+  for i, (_, lacks_theme, has_replay) in drawn {
+    if not lacks_theme { plans[i].push(theme(1, 0)) }
+    if has_replay { plans[i].push(clip(0, 220, 130, 220)) }
+  }
+
+  wholes = season_of(plans)
+  var files = List<List<Fingerprint>>(), first_files = List<Size>()
+  for i, (release, _, _) in drawn {
+    first_files.push(files.size)
+    for size in release.sizes { files.push(copy wholes[i][..size]) }
+  }
+
+  episodes = analyze(files, rules)
+  for i, alone in take analyze(wholes, rules) {
+    var expected = alone
+    for edit skip in expected.skips {
+      skip.marker.others = skip.marker.others.map(it => first_files[it])
+    }
+
+    for edit recap in expected.recaps { recap.sources = recap.sources.map(it => first_files[it]) }
+
+    for cut in episodes[first_files[i]..][..drawn[i].0.sizes.size] {
+      expect cut.skips == expected.skips and cut.recaps == expected.recaps and cut.copy_of is none
+    }
+  }
+}
+
 type Length = Int where 0 <= it < 200
 
 test "a copy is told from another episode, whatever its pauses are" (

@@ -1,10 +1,9 @@
 # Notes
 
 ## Open questions
-These three can put a marker on story:
+These two can put a marker on story:
 - With `--min-episodes 2`, a one-time recap and its source are marked if it's the longest sound that their openings share, and neither has a theme that's in three episodes. Should the least minimum be 3? A season of two would then get no markers.
 - Talk over a theme can be inside its marker. On made-up audio, that was steady talk 15 dB or more below the music, and remarks of under a second at about its volume. Should matching be stricter? That would split more themes, and needs real audio to tune.
-- A file that's cut short, or that holds two episodes, counts as an episode of its own beside the full or single ones. So sound can reach the minimum with one episode too few, and the episodes that it repeats can lose their markers. Should a file that's mostly inside another be left out? That would also leave out a file with nothing but the theme.
 
 The rest:
 - A preview of the next episode looks like a cliffhanger, so its scenes are reported as that episode's recap. Should sound after the credits be ignored?
@@ -14,7 +13,7 @@ The rest:
 - A recap is reported, and never gets a marker, since it's found in too few episodes. Should the owner be able to skip recaps too?
 
 ## Rules that must always hold
-The first three questions above, and README.md's limits, are the known exceptions to rules 1 and 2.
+The first two questions above, and README.md's limits, are the known exceptions to rules 1 and 2.
 
 1. The skip button never skips story: a marker stays inside the stretch that matched.
 2. A marker is written only for material that's in at least the set number of episodes, so a one-time recap never gets one.
@@ -22,6 +21,7 @@ The first three questions above, and README.md's limits, are the known exception
 4. An episode that matches nothing gets no marker.
 5. The fast comparison gives exactly the bit distances that a plain one does, and finds every position that a plain one calls close.
 6. A replayed scene is never skipped as an intro where it first plays, if the theme beside it outranks it.
+7. Two cuts of one episode never both count toward a marker.
 
 ## Other rules
 - An intro starts in the first two fifths of an episode, and credits end in the last quarter. Sound that does both or neither is never marked.
@@ -34,6 +34,8 @@ The first three questions above, and README.md's limits, are the known exception
 - Shared sound has to last about 3 seconds to match, whatever `--min-seconds` says.
 - Silence and steady tones never match. A pause of up to 2 seconds inside a theme is bridged.
 - Two files that each share more than four fifths of their sound are one episode, and silence counts neither way. The later is reported as a copy, isn't counted and gets no markers.
+- Cuts are counted in the order given, and a file is passed over only for a cut that was counted. So with a double episode between its halves, both halves count.
+- An earlier cut has a match's sound if it has all but half a second at each end. A recap lists a later cut too if that has more of it.
 - Intro themes and credits themes are each numbered from 1, in order of first appearance. A shortened theme keeps its number.
 - A theme change is reported at the first episode that has a marker for another theme and none for the current one. So a new theme that's in too few episodes for a marker isn't reported. A logo that usually comes with a longer theme counts as neither.
 - A recap is sound from an earlier episode's story that starts in the first 5 minutes and the first two fifths, and doesn't open enough episodes to count as recurring. Clips up to 10 seconds apart are one recap, unless a marker is between them.

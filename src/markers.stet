@@ -1,5 +1,6 @@
 // Decides which parts of an episode may be skipped.
-import ./matches { Kind, Match }
+import ./cuts { Cuts }
+import ./matches { Kind, Match, max_drift }
 import ./span { Span }
 
 pub type MinEpisodes = Int where it >= 2
@@ -46,7 +47,7 @@ pub spec fn are_apart(markers: [Marker]) -> Bool {
 //
 // An episode with no theme has nothing to weigh a replayed scene against. Those that replay it
 // usually do, so a marker is only kept if enough episodes chose its sound.
-pub fn choose_all(matches: [List<Match>], rules: Rules) -> List<List<Marker>> {
+pub fn choose_all(matches: [List<Match>], cuts: Cuts, rules: Rules) -> List<List<Marker>> {
   claim result.size == matches.size
   claim every index, own in result {
     are_apart(own) and every marker in own {
@@ -55,14 +56,14 @@ pub fn choose_all(matches: [List<Match>], rules: Rules) -> List<List<Marker>> {
     }
   }
 
-  chosen = matches.map(own => choose(own, matches.size, rules))
+  chosen = matches.map(own => choose(own, matches.size, cuts, rules))
   List.filled_by(matches.size, index => {
-    chosen[index].filter(it => it.times_chosen(matches[index], chosen) >= rules.min_episodes)
+    chosen[index].filter(it => it.times_chosen(matches[index], chosen, cuts) >= rules.min_episodes)
   })
 }
 
 // How many episodes have a marker on this sound, counting its own
-fn Marker.times_chosen(self, matches: [Match], chosen: [List<Marker>]) -> Int {
+fn Marker.times_chosen(self, matches: [Match], chosen: [List<Marker>], cuts: Cuts) -> Int {
   var others = Set<Size>()
   for found in matches {
     if found.kind != @kind or not found.here.contains(@span) { continue }
@@ -72,24 +73,24 @@ fn Marker.times_chosen(self, matches: [Match], chosen: [List<Marker>]) -> Int {
     if chosen[found.other].any(it => it.span.overlaps(there)) { others.add(found.other) }
   }
 
-  others.size + 1
+  cuts.distinct(others.keys().sorted()).size + 1
 }
 
 // Returns an episode's markers in order of time. Where two would overlap, the longer one wins.
-fn choose(matches: [Match], episode_count: Size, rules: Rules) -> List<Marker> {
+fn choose(matches: [Match], episode_count: Size, cuts: Cuts, rules: Rules) -> List<Marker> {
   claim every marker in result { is_supported(marker, matches, rules.min_episodes) }
   claim every marker in result { marker.span.end - marker.span.start >= rules.min_ticks }
   claim are_apart(result)
   claim if matches.is_empty() { result.is_empty() }
 
-  candidates = Kind.all.flat_map(kind => propose(kind, matches, episode_count, rules))
+  candidates = Kind.all.flat_map(kind => propose(kind, matches, episode_count, cuts, rules))
 
   var markers = List<Marker>()
   for candidate in candidates.sorted_by(it => (-it.span.size(), it.span.start)) {
     invariant every marker in markers { is_supported(marker, matches, rules.min_episodes) }
 
     place = free_place(markers, candidate.span) else continue
-    marker = with_evidence(candidate, matches, episode_count)
+    marker = with_evidence(candidate, matches, episode_count, cuts)
     if marker.others.size + 1 >= rules.min_episodes and marker.span.size() >= rules.min_ticks {
       markers.insert(place, marker)
     }
@@ -115,7 +116,12 @@ fn free_place(markers: [Marker], span: Span) -> Size? {
   markers.size
 }
 
-fn with_evidence(candidate: Candidate, matches: [Match], episode_count: Size) -> Marker {
+fn with_evidence(
+  candidate: Candidate,
+  matches: [Match],
+  episode_count: Size,
+  cuts: Cuts,
+) -> Marker {
   claim result.span == candidate.span
   claim is_supported(result, matches, result.others.size + 1)
 
@@ -126,6 +132,7 @@ fn with_evidence(candidate: Candidate, matches: [Match], episode_count: Size) ->
       earlier < other and is_matched_in(earlier, kind, span, matches)
     }
 
+    if cuts.has_cut_among(other, others) { continue }
     if matches.any(it => it.other == other and it.kind == kind and it.here.contains(span)) {
       others.push(other)
     }
@@ -144,8 +151,14 @@ fn Candidate.weight(self) -> Int { @span.size() * @span.size() * @episodes }
 // A marker has to be in at least half as many episodes as this episode's main theme. Otherwise a
 // scene that a few episodes replay would be marked too, and the few matches that reach furthest
 // would decide the theme's edges.
-fn propose(kind: Kind, matches: [Match], episode_count: Size, rules: Rules) -> List<Candidate> {
-  candidates = all_candidates(kind, matches, episode_count, rules)
+fn propose(
+  kind: Kind,
+  matches: [Match],
+  episode_count: Size,
+  cuts: Cuts,
+  rules: Rules,
+) -> List<Candidate> {
+  candidates = all_candidates(kind, matches, episode_count, cuts, rules)
   recurring = candidates.filter(it => it.episodes >= rules.recurring_episodes())
   main_theme = recurring.max_by(it => it.weight()) else {
     // Any of these could be a recap, so only the likeliest is taken for the theme.
@@ -157,17 +170,14 @@ fn propose(kind: Kind, matches: [Match], episode_count: Size, rules: Rules) -> L
   recurring.filter(it => it.episodes == quorum).map(it => it.tightened(recurring))
 }
 
-// Matches of the same sound have edges that differ by a few ticks.
-const max_tightening = 8
-
-// Gives up those few ticks, if that brings in more episodes.
+// Gives up a few ticks at its edges, if that brings in more episodes.
 fn Candidate.tightened(self, by_start: [Candidate]) -> Candidate {
   low = by_start.partition_point(it => it.span.start < @span.start)
-  high = by_start.partition_point(it => it.span.start <= @span.start + max_tightening)
+  high = by_start.partition_point(it => it.span.start <= @span.start + max_drift)
 
   var best = self
   for other in by_start[low..high] {
-    is_near = @span.contains(other.span) and other.span.size() >= @span.size() - max_tightening
+    is_near = @span.contains(other.span) and other.span.size() >= @span.size() - max_drift
     if is_near and (other.episodes, other.span.size()) > (best.episodes, best.span.size()) {
       best = other
     }
@@ -181,9 +191,13 @@ fn all_candidates(
   kind: Kind,
   matches: [Match],
   episode_count: Size,
+  cuts: Cuts,
   rules: Rules,
 ) -> List<Candidate> {
-  long = matches.filter(it => it.kind == kind and it.here.size() >= rules.min_ticks)
+  long = cuts.without_repeats(
+    matches.filter(it => it.kind == kind and it.here.size() >= rules.min_ticks)
+  )
+  files = List.filled_by(episode_count, file => Size(file))
 
   var candidates = List<Candidate>(), furthest_ends = List.filled(episode_count, 0)
   for group in long.sorted_by(it => it.here.start).chunks_by(it => it.here.start) {
@@ -192,8 +206,8 @@ fn all_candidates(
     }
 
     start = group[0].here.start
-    for rank, end in furthest_ends.sorted().reversed() {
-      episodes = rank + 2
+    for rank, other in cuts.distinct(files.sorted_by(it => -furthest_ends[it])) {
+      (end, episodes) = (furthest_ends[other], rank + 2)
       if end - start >= rules.min_ticks and episodes >= rules.min_episodes {
         candidates.push(Candidate { kind, span: Span { start, end }, episodes })
       }

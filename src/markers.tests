@@ -1,3 +1,7 @@
+import ./matches { Pair }
+
+fn uncut(file_count: Size) -> Cuts { Cuts(file_count, []) }
+
 const usual = Rules { min_episodes: 3, min_ticks: 100 }
 
 fn heard(other: Size, start: Size, end: Size, kind: Kind? = :intro) -> Match {
@@ -9,11 +13,11 @@ fn heard_in(others: [Size], start: Size, end: Size) -> List<Match> {
 }
 
 fn spans(matches: [Match], rules: Rules = usual) -> List<(Int, Int)> {
-  choose(matches, 12, rules).map(marker => (marker.span.start, marker.span.end))
+  choose(matches, 12, uncut(12), rules).map(marker => (marker.span.start, marker.span.end))
 }
 
 test "a marker is the part that enough episodes have" {
-  expect choose([heard(4, 100, 400), heard(1, 110, 420)], 5, usual)
+  expect choose([heard(4, 100, 400), heard(1, 110, 420)], 5, uncut(5), usual)
     == [Marker { kind: :intro, span: Span { start: 110, end: 400 }, others: [1, 4] }]
 }
 
@@ -60,7 +64,7 @@ test "one episode's shortened theme doesn't shorten the others'" {
 
 test "a marker gives up half a second, and no more, to be in more episodes" {
   widest = heard_in([1, 2], 100, 400)
-  expect choose(widest + [heard(3, 103, 400), heard(4, 100, 395)], 5, usual)
+  expect choose(widest + [heard(3, 103, 400), heard(4, 100, 395)], 5, uncut(5), usual)
     == [Marker { kind: :intro, span: Span { start: 103, end: 395 }, others: [1, 2, 3, 4] }]
 
   expect spans(widest + heard_in([3, 4], 104, 395)) == [(100, 400)]
@@ -86,7 +90,7 @@ test "every skipped tick is in enough episodes, and the best theme is never miss
   matches =
     drawn.map(((other, start, size, kind)) => heard(other % 4, start, start + size + 1, kind))
   rules = Rules { min_episodes: if is_strict { 3 } else { 2 }, min_ticks: 3 }
-  markers = choose(matches, 4, rules)
+  markers = choose(matches, 4, uncut(4), rules)
 
   var could_mark = false
   for tick in 0..24 {
@@ -102,4 +106,18 @@ test "every skipped tick is in enough episodes, and the best theme is never miss
   }
 
   expect could_mark == not markers.is_empty()
+}
+
+// Files 1 and 2 are one episode.
+fn two_cuts() -> Cuts { Cuts(4, [Pair { first: 1, second: 2, shared: [] }]) }
+
+test "the earlier cut is listed even if the later one's match reaches a few ticks further" {
+  expect choose([heard(1, 103, 397), heard(2, 100, 400), heard(3, 100, 400)], 4, two_cuts(), usual)
+    == [Marker { kind: :intro, span: Span { start: 103, end: 397 }, others: [1, 3] }]
+}
+
+test "a cut doesn't make up the number of episodes that chose a sound" {
+  marker = Marker { kind: :intro, span: Span { start: 0, end: 200 }, others: [1, 3] }
+  expect marker.times_chosen(heard_in([2, 1, 3], 0, 200), [[], [marker], [marker], []], two_cuts())
+    == 2
 }

@@ -14,6 +14,9 @@ pub data Match {
   kind: Kind?,  // Is none unless the sound has the same part to play in both episodes.
 }
 
+// Matches of the same sound have edges that differ by a few ticks.
+pub const max_drift = 8
+
 pub fn is_in_opening(span: Span, episode_ticks: Size) -> Bool { 5 * span.start < 2 * episode_ticks }
 
 fn is_in_closing(span: Span, episode_ticks: Size) -> Bool { 4 * span.end > 3 * episode_ticks }
@@ -34,11 +37,21 @@ pub data Pair { first: Size, second: Size, shared: List<Shared> } where first < 
 
 // Two files that each share more than four fifths of their sound are the same episode.
 pub fn Pair.is_one_episode(self, prints: [List<Fingerprint>]) -> Bool {
-  (first, second) = (prints[@first], prints[@second])
-  is_mostly_in(first, second, @shared) and is_mostly_in(second, first, @shared.map(it => Shared {
-    first: it.second,
-    second: it.first,
-  }))
+  @is_first_repeated(prints) and @is_second_repeated(prints)
+}
+
+// If they aren't copies, it's enough for either to share that much.
+pub fn Pair.are_cuts(self, prints: [List<Fingerprint>]) -> Bool {
+  @is_first_repeated(prints) or @is_second_repeated(prints)
+}
+
+fn Pair.is_first_repeated(self, prints: [List<Fingerprint>]) -> Bool {
+  is_mostly_in(prints[@first], prints[@second], @shared)
+}
+
+fn Pair.is_second_repeated(self, prints: [List<Fingerprint>]) -> Bool {
+  swapped = @shared.map(it => Shared { first: it.second, second: it.first })
+  is_mostly_in(prints[@second], prints[@first], swapped)
 }
 
 // Silence doesn't count either way. Matches leave out their own edges, and lines that are brief, so

@@ -47,4 +47,9 @@ test "two files are one episode only if each shares more than four fifths of its
   expect pair.is_one_episode([a[..999] + pause, b[..999] + pause])
   expect not pair.is_one_episode([a + pause, b[..999] + pause])
   expect not pair.is_one_episode([a[..999] + pause, b + pause])
+
+  // For cuts, either will do.
+  expect pair.are_cuts([a + pause, b[..999] + pause])
+  expect pair.are_cuts([a[..999] + pause, b + pause])
+  expect not pair.are_cuts([a + pause, b + pause])
 }

@@ -1,4 +1,5 @@
 // Finds "previously on" sequences. They're reported, but never get a marker.
+import ./cuts { Cuts }
 import ./fingerprint { tick_ms }
 import ./markers { Marker, Rules }
 import ./matches { Match }
@@ -21,12 +22,12 @@ pub fn find(
   ticks: Size,
   found: [Match],
   markers: [List<Marker>],
+  cuts: Cuts,
   rules: Rules,
 ) -> List<Recap> {
-  openings = other_openings(found, ticks, markers.size)
-  clips = found.filter(clip => {
-    clip.other < episode
-      and clip.here.start < latest_start
+  openings = other_openings(found, ticks, markers.size, cuts)
+  clips = cuts.without_repeats(found.filter(it => it.other < episode)).filter(clip => {
+    clip.here.start < latest_start
       and matches.is_in_opening(clip.here, ticks)
       and not is_marked(clip.here, markers[episode])
       and not is_marked(clip.there, markers[clip.other])
@@ -67,10 +68,14 @@ fn is_recurring(clip: Match, openings: [Int], rules: Rules) -> Bool {
 
 // For each tick, how many other episodes open with its sound. A loop can give an episode many
 // thousands of matches, so they're only gone through once.
-fn other_openings(found: [Match], ticks: Size, episode_count: Size) -> List<Int> {
+fn other_openings(found: [Match], ticks: Size, episode_count: Size, cuts: Cuts) -> List<Int> {
   var counts = List.filled(ticks, 0), counted_to = List.filled(episode_count, 0)
-  for it in found.filter(it => it.kind == :intro).sorted_by(it => it.here.start) {
-    for tick in max(it.here.start, counted_to[it.other])..it.here.end { counts[tick] += 1 }
+  intros = cuts.without_repeats(found.filter(it => it.kind == :intro))
+  for it in intros.sorted_by(it => it.here.start) {
+    var from = max(it.here.start, counted_to[it.other])
+    for cut in cuts.of(it.other) { from = max(from, counted_to[cut]) }
+
+    for tick in from..it.here.end { counts[tick] += 1 }
     counted_to[it.other] = max(counted_to[it.other], it.here.end)
   }
 

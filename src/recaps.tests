@@ -19,7 +19,8 @@ fn spans(
   ticks: Size = 40_000,
   markers: [List<Marker>] = [[], []],
 ) -> List<(Int, Int)> {
-  find(1, ticks, clips, markers, usual).map(recap => (recap.span.start, recap.span.end))
+  find(1, ticks, clips, markers, Cuts(markers.size, []), usual)
+    .map(recap => (recap.span.start, recap.span.end))
 }
 
 test "a recap starts in the first 5 minutes and the first two fifths" {
@@ -43,5 +44,5 @@ test "sound that's marked in either episode isn't a recap" {
 test "a loop that gives 200,000 matches is soon seen to recur" {
   clips =
     List.filled_by(200_000, n => Match { ..clip(n % 4000, 50), other: n / 4000, kind: :intro })
-  expect find(50, 40_000, clips, List.filled(51, List<Marker>()), usual).is_empty()
+  expect find(50, 40_000, clips, List.filled(51, List<Marker>()), Cuts(51, []), usual).is_empty()
 }

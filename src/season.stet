@@ -1,5 +1,6 @@
 // Compares every episode with every other, and puts together what's known about each.
 import parallel
+import ./cuts { Cuts }
 import ./fingerprint { Fingerprint }
 import ./first_plays
 import ./markers { Marker, Rules }
@@ -66,13 +67,13 @@ pub fn analyze(prints: [List<Fingerprint>], rules: Rules) -> List<Episode> {
   // copy is reported.
   claim every index, episode in result {
     matched = compare(prints).found
-    numbered = themes.identify(markers.choose_all(matched, rules), matched)
+    numbered = themes.identify(markers.choose_all(matched, compare(prints).cuts, rules), matched)
     episode.skips == first_plays.leave_out(numbered)[index]
       and episode.copy_of == compare(prints).originals[index]
   }
 
-  Comparison { originals, found } = compare(prints)
-  chosen = markers.choose_all(found, rules)
+  Comparison { originals, cuts, found } = compare(prints)
+  chosen = markers.choose_all(found, cuts, rules)
   skips = themes.identify(chosen, found)
   changes = Kind.all.flat_map(kind => themes.find_changes(skips, kind))
 
@@ -81,13 +82,13 @@ pub fn analyze(prints: [List<Fingerprint>], rules: Rules) -> List<Episode> {
   List.filled_by(prints.size, index => Episode {
     copy_of: originals[index],
     skips: kept[index],
-    recaps: recaps.find(index, prints[index].size, found[index], chosen, rules),
+    recaps: recaps.find(index, prints[index].size, found[index], chosen, cuts, rules),
     changes: changes.filter(change => change.episode == index),
   })
 }
 
-// For each episode, the first one that it's a copy of, and its matches
-type Comparison { originals: List<Size?>, found: List<List<Match>> }
+// For each episode, the first one that it's a copy of, its other cuts, and its matches
+type Comparison { originals: List<Size?>, cuts: Cuts, found: List<List<Match>> }
 
 fn compare(prints: [List<Fingerprint>]) -> Comparison {
   claim result.originals == find_originals(compare_all(prints), prints)
@@ -113,6 +114,10 @@ fn compare(prints: [List<Fingerprint>]) -> Comparison {
   originals = find_originals(pairs, prints)
   pairs.retain(pair => originals[pair.first] is none and originals[pair.second] is none)
 
+  // So would most of one, between two cuts of it.
+  cuts = Cuts(prints.size, parallel.filter(pairs, pair => pair.are_cuts(prints)))
+  pairs.retain(pair => not cuts.of(pair.first).has(pair.second))
+
   prove every pair in pairs {
     every it in pair.shared {
       runs.is_same_sound(prints[pair.second], it.second, prints[pair.first], it.first)
@@ -122,7 +127,7 @@ fn compare(prints: [List<Fingerprint>]) -> Comparison {
   }
 
   found = matches.by_episode(pairs, lengths)
-  Comparison { originals, found }
+  Comparison { originals, cuts, found }
 }
 
 // For each episode, the first one that it's a copy of

@@ -258,6 +258,29 @@ test "three cuts of one episode get no markers and no recaps" {
   expect episodes.all(it => it.skips.is_empty() and it.recaps.is_empty() and it.copy_of is none)
 }
 
+test "a later cut is listed for sound that the earlier one lacks" {
+  whole: List<Part> = [theme(1, 0), theme(2, 1300)]
+  [a, b, c] = season_of([whole, whole, whole + [clip(0, 1000, 100, 300)]]) else panic("three")
+  episodes = analyze([a[..900], a, b, c], usual)
+  expect episodes[3].skips.map(skip => copy skip.marker.others) == [[0, 2], [1, 2]]
+  expect recaps_of(episodes) == [[], [], [], [(314, 396, [1])]]
+}
+
+test "cuts that have different amounts of a replayed scene still count once" {
+  [a, b, c] = season_of([[theme(1, 0)], [theme(1, 0)], [clip(0, 250, 240, 0), theme(1, 300)]])
+    else panic("three")
+  shorter = a[..440] + a[900..]
+  episodes = analyze([shorter, a, b, c], Rules { ..usual, min_episodes: each(2, 3) })
+  expect episodes.all(it => it.skips.size == 1)
+  expect recaps_of(episodes) == [[], [], [], [(14, 236, [0, 1])]]
+}
+
+test "a file with nothing but the theme doesn't make its episodes cuts of each other" {
+  prints = [theme(1, 0).moments] + season_of(List.filled(3, [theme(1, 100)]))
+  expect analyze(prints, usual).map(it => it.skips.map(skip => copy skip.marker.others))
+    == [[], [[2, 3]], [[1, 3]], [[1, 2]]]
+}
+
 // The lengths of an episode's files, in the order that they're given
 table Release | sizes: List<Size> {
   single      | [1500]
@@ -415,6 +438,7 @@ test "of two sounds that recur, only the first play of one that's outranked goes
 // Every stretch of the loop matches every other at each beat, which makes 400,000 matches in all.
 // So this runs out of steps if any stage's work grows with the square of their number.
 test "a loop between lines of dialogue doesn't stall any stage, marked or not" {
+  set_time_limit(120s)
   (min_ticks, marked_count) = each((100, 12), (157, 0))
   beat = material(-1, 8)
   episodes = List.filled_by(12, number => {

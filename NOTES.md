@@ -36,6 +36,7 @@ The first two questions above, and README.md's limits, are the known exceptions 
 - Two files that each share more than four fifths of their sound are one episode, and silence counts neither way. The later is reported as a copy, isn't counted and gets no markers.
 - Cuts are counted in the order given, and a file is passed over only for a cut that was counted. So with a double episode between its halves, both halves count.
 - An earlier cut has a match's sound if it has all but half a second at each end. A recap lists a later cut too if that has more of it.
+- In judging a first play, an episode has the markers of all its cuts, and is as early as its first cut that has that intro. So a cut that's named last doesn't have its own scene skipped. A sound that's outranked in one cut is outranked in the others.
 - Intro themes and credits themes are each numbered from 1, in order of first appearance. A shortened theme keeps its number.
 - A theme change is reported at the first episode that has a marker for another theme and none for the current one. So a new theme that's in too few episodes for a marker isn't reported. A logo that usually comes with a longer theme counts as neither.
 - A recap is sound from an earlier episode's story that starts in the first 5 minutes and the first two fifths, and doesn't open enough episodes to count as recurring. Clips up to 10 seconds apart are one recap, unless a marker is between them.

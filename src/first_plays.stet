@@ -1,24 +1,50 @@
 // Sound alone can't tell a scene that's replayed from a second theme. So whichever might be a scene
 // is left to play the first time.
+import ./cuts { Cuts }
 import ./themes { Skip }
 
 // Takes each episode's markers, and judges them all before any is left out.
-pub fn leave_out(season: [List<Skip>]) -> List<List<Skip>> {
-  List.filled_by(season.size, episode => {
-    season[episode].filter(skip => not is_first_play(skip, episode, season))
+pub fn leave_out(season: [List<Skip>], cuts: Cuts) -> List<List<Skip>> {
+  List.filled_by(season.size, file => {
+    season[file].filter(skip => not is_first_play(skip, file, season, cuts))
   })
 }
 
-fn is_first_play(skip: Skip, episode: Size, season: [List<Skip>]) -> Bool {
-  others = skip.marker.others
-  if skip.marker.kind != :intro or others.any(other => other < episode) { return false }
+fn is_first_play(skip: Skip, file: Size, season: [List<Skip>], cuts: Cuts) -> Bool {
+  if skip.marker.kind != :intro or is_replay(skip, file, season, cuts) { return false }
 
-  outranked = (others + [episode]).count(it => season[it].any(rival => outranks(rival, skip)))
-  2 * outranked > others.size + 1
+  // A double episode can make the counts differ between cuts, so any of them may decide.
+  is_outranked(skip, file, season, cuts) or cuts.of(file).any(cut => {
+    season[cut].any(it => is_same_theme(it, skip) and is_outranked(it, cut, season, cuts))
+  })
 }
 
-fn outranks(rival: Skip, skip: Skip) -> Bool {
-  rival.marker.kind == :intro and rival.theme != skip.theme and rank(rival) > rank(skip)
+// A cut may be named after the episodes that follow its own, and doesn't replay those.
+fn is_replay(skip: Skip, file: Size, season: [List<Skip>], cuts: Cuts) -> Bool {
+  place = first_cut_with(skip, file, season, cuts)
+  skip.marker.others.any(it => it < file and first_cut_with(skip, it, season, cuts) <= place)
+}
+
+// The earliest of a file and those of its cuts that have a marker for this theme
+fn first_cut_with(skip: Skip, file: Size, season: [List<Skip>], cuts: Cuts) -> Size {
+  marked = cuts.of(file).filter(cut => season[cut].any(it => is_same_theme(it, skip)))
+  min(file, marked.min() else file)
+}
+
+// More than half of the marker's episodes have an intro that outranks it, in one of their cuts.
+fn is_outranked(skip: Skip, file: Size, season: [List<Skip>], cuts: Cuts) -> Bool {
+  episodes = skip.marker.others + [file]
+  with_rival = episodes.count(it => {
+    has_rival(skip, season[it]) or cuts.of(it).any(cut => has_rival(skip, season[cut]))
+  })
+
+  2 * with_rival > episodes.size
+}
+
+fn has_rival(skip: Skip, skips: [Skip]) -> Bool {
+  skips.any(it => it.marker.kind == :intro and it.theme != skip.theme and rank(it) > rank(skip))
 }
 
 fn rank(skip: Skip) -> (Size, Size) { (skip.marker.others.size, skip.marker.span.size()) }
+
+fn is_same_theme(a: Skip, b: Skip) -> Bool { a.marker.kind == b.marker.kind and a.theme == b.theme }

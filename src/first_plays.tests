@@ -11,7 +11,7 @@ fn is_skipped(rival: Skip, rivals: Size = 3) -> Bool {
   var season = List.filled(9, List<Skip>())
   season[0].push(intro(1, 100, [1, 2, 3]))
   for episode in 1..=rivals { season[episode].push(rival) }
-  not leave_out(season)[0].is_empty()
+  not leave_out(season, Cuts(9, []))[0].is_empty()
 }
 
 test "a theme outranks one that's in fewer episodes, or in as many and shorter" {
@@ -31,5 +31,5 @@ test "it takes an intro of another theme, in more than half of the episodes" {
 test "a marker that's left out still outranks others" {
   (scene, logo, theme) = (intro(1, 100, [1, 2]), intro(2, 200, [1, 3]), intro(3, 300, [2, 4]))
   season: List<List<Skip>> = [[scene, logo], [intro(2, 200, [0, 3]), theme], [], [theme], []]
-  expect leave_out(season)[0].is_empty()
+  expect leave_out(season, Cuts(5, []))[0].is_empty()
 }

@@ -68,7 +68,7 @@ pub fn analyze(prints: [List<Fingerprint>], rules: Rules) -> List<Episode> {
   claim every index, episode in result {
     matched = compare(prints).found
     numbered = themes.identify(markers.choose_all(matched, compare(prints).cuts, rules), matched)
-    episode.skips == first_plays.leave_out(numbered)[index]
+    episode.skips == first_plays.leave_out(numbered, compare(prints).cuts)[index]
       and episode.copy_of == compare(prints).originals[index]
   }
 
@@ -78,7 +78,7 @@ pub fn analyze(prints: [List<Fingerprint>], rules: Rules) -> List<Episode> {
   changes = Kind.all.flat_map(kind => themes.find_changes(skips, kind))
 
   // This comes last, since the rest of the report goes by all the markers that were chosen.
-  kept = first_plays.leave_out(skips)
+  kept = first_plays.leave_out(skips, cuts)
   List.filled_by(prints.size, index => Episode {
     copy_of: originals[index],
     skips: kept[index],

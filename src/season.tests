@@ -435,6 +435,30 @@ test "of two sounds that recur, only the first play of one that's outranked goes
   }
 }
 
+test "a scene isn't skipped in any cut of its own episode, wherever that's named" {
+  replay: List<Part> = [clip(0, 0, 150, 0), theme(1, 200)]
+  var prints = season_of([[theme(1, 200)], replay, replay, [theme(1, 200)]])
+  place = each(0..=4)
+  prints.insert(place, copy prints[0][..900])
+
+  episodes = analyze(prints, usual)
+  for cut in [place, Int(place == 0)] { expect marked(episodes[cut]) == [(:intro, 214, 396)] }
+  expect episodes.count(it => it.skips.size == 2) == 2
+}
+
+test "an episode has the theme that outranks a scene even if its first cut doesn't" {
+  replay: List<Part> = [clip(0, 0, 150, 0), theme(1, 200)]
+  [pilot, b, c, d] = season_of([[], replay, replay, [theme(1, 200)]]) else panic("four")
+  expect analyze([pilot, b[..200] + b[800..], b, c, d], usual)[0].skips.is_empty()
+}
+
+test "a replay is still skipped if a double episode that has its source comes first" {
+  replay: List<Part> = [clip(0, 0, 150, 0), theme(1, 200)]
+  halves = season_of([[theme(1, 200)], replay, replay, replay])
+  episodes = analyze([halves[0] + halves[1]] + halves, usual)
+  expect episodes.map(it => it.skips.size) == [1, 1, 2, 2, 2]
+}
+
 // Every stretch of the loop matches every other at each beat, which makes 400,000 matches in all.
 // So this runs out of steps if any stage's work grows with the square of their number.
 test "a loop between lines of dialogue doesn't stall any stage, marked or not" {

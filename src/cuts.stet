@@ -32,6 +32,9 @@ pub fn Cuts.distinct(self, files: [Size]) -> List<Size> {
   kept
 }
 
+// How many episodes these files are
+pub fn Cuts.count(self, files: [Size]) -> Size { @distinct(files).size }
+
 // Leaves out each match whose sound is in an earlier cut too, give or take its edges.
 pub fn Cuts.without_repeats(self, take found: List<Match>) -> List<Match> {
   for file, cuts in @by_file {

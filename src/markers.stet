@@ -73,7 +73,7 @@ fn Marker.times_chosen(self, matches: [Match], chosen: [List<Marker>], cuts: Cut
     if chosen[found.other].any(it => it.span.overlaps(there)) { others.add(found.other) }
   }
 
-  cuts.distinct(others.keys().sorted()).size + 1
+  cuts.count(others.keys().sorted()) + 1
 }
 
 // Returns an episode's markers in order of time. Where two would overlap, the longer one wins.

@@ -75,7 +75,7 @@ pub fn analyze(prints: [List<Fingerprint>], rules: Rules) -> List<Episode> {
   Comparison { originals, cuts, found } = compare(prints)
   chosen = markers.choose_all(found, cuts, rules)
   skips = themes.identify(chosen, found)
-  changes = Kind.all.flat_map(kind => themes.find_changes(skips, kind))
+  changes = Kind.all.flat_map(kind => themes.find_changes(skips, kind, cuts))
 
   // This comes last, since the rest of the report goes by all the markers that were chosen.
   kept = first_plays.leave_out(skips, cuts)

@@ -87,6 +87,14 @@ test "a change is noticed after an episode that has both themes" {
   expect changes_of(episodes) == [Change { episode: 4, kind: :intro, from: 1, to: 2 }]
 }
 
+test "cuts of the episode that has both themes don't hide a change" {
+  (before, after) = (theme(1, 0), Part { at: 220, moments: material(-2, each(150, 250)) })
+  prints = season_of([[before], [before], [before, after], [after], [after]])
+  cuts: List<List<Fingerprint>> = [prints[2][..1150], prints[2][..900]]
+  episodes = analyze(prints[..3] + cuts + prints[3..], usual)
+  expect changes_of(episodes) == [Change { episode: 5, kind: :intro, from: 1, to: 2 }]
+}
+
 test "a logo in every episode neither hides a change nor is one" {
   logo = Part { at: 0, moments: material(-9, 120) }
   start = each(120, 300)  // The theme follows the logo directly, or after a scene.

@@ -1,4 +1,5 @@
 // Tells a season's themes apart, and notices where one gives way to another.
+import ./cuts { Cuts }
 import ./markers { Marker }
 import ./matches { Kind, Match }
 
@@ -108,7 +109,7 @@ fn shared_ticks(here: Marker, there: Marker, found: Match) -> Size {
 
 // An episode's theme is that of its longest marker. One that has no theme, or only the current
 // theme's logo, is passed over. So is one that has the current theme as well as another.
-pub fn find_changes(season: [List<Skip>], kind: Kind) -> List<Change> {
+pub fn find_changes(season: [List<Skip>], kind: Kind, cuts: Cuts) -> List<Change> {
   heard = season.map(skips => skips.filter(skip => skip.marker.kind == kind))
 
   var changes = List<Change>(), current: Skip? = none
@@ -118,8 +119,8 @@ pub fn find_changes(season: [List<Skip>], kind: Kind) -> List<Change> {
     if longest.theme == before.theme {
       if longest.size() >= before.size() { current = longest }
     } else if before.is_among(skips) {
-      if before.is_logo_of(longest, heard) { current = longest }
-    } else if not longest.is_logo_of(before, heard) {
+      if before.is_logo_of(longest, heard, cuts) { current = longest }
+    } else if not longest.is_logo_of(before, heard, cuts) {
       changes.push(Change { episode, kind, from: before.theme, to: longest.theme })
       current = longest
     }
@@ -138,9 +139,11 @@ fn Skip.is_among(self, skips: [Skip]) -> Bool {
 // A logo is heard with its theme. It also comes second to a longer marker in more than half as many
 // episodes as have the rarer of the two, which a theme that shares one episode with another
 // doesn't.
-fn Skip.is_logo_of(self, theme: Skip, season: [List<Skip>]) -> Bool {
-  with_logo = season.filter(skips => @is_among(skips))
-  second = with_logo.count(skips => skips.max_by(it => it.size())?.theme != @theme)
-  with_logo.any(skips => theme.is_among(skips))
-    and 2 * second > min(with_logo.size, season.count(skips => theme.is_among(skips)))
+fn Skip.is_logo_of(self, theme: Skip, season: [List<Skip>], cuts: Cuts) -> Bool {
+  files = List.filled_by(season.size, file => Size(file))
+  with_logo = files.filter(file => @is_among(season[file]))
+  with_theme = files.filter(file => theme.is_among(season[file]))
+  second = with_logo.filter(file => season[file].max_by(it => it.size())?.theme != @theme)
+  with_logo.any(file => theme.is_among(season[file]))
+    and 2 * cuts.count(second) > min(cuts.count(with_logo), cuts.count(with_theme))
 }

@@ -308,3 +308,20 @@ test "a double episode is a cut of its halves, which still count as two" with sc
       """,
   )
 }
+
+test "a scene that was previewed after the credits isn't a recap" with scenarios {
+  (credits, scene) = (noise(1, 80), noise(2, 60))
+  with_tool(() => {
+    write_file("v1", with_pauses([noise(3, 160), credits, scene]))
+    write_file("v2", with_pauses([noise(4, 6), scene, noise(5, 60), credits, noise(6, 4)]))
+    expect run_command("{mono} --min-seconds 2 --min-episodes 2 v1 v2") == CommandResult {
+      stdout: """
+        Episode 1: v1
+          credits  0:11.264 to  0:15.872  theme 1, in 2 episodes
+        Episode 2: v2
+          credits  0:10.624 to  0:15.232  theme 1, in 2 episodes
+
+        """,
+    }
+  })
+}

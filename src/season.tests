@@ -218,6 +218,36 @@ test "a pilot with no intro isn't given one where later episodes replay its scen
   expect changes_of(episodes).is_empty()
 }
 
+test "a scene is a recap's source unless it comes after the longest credits" (
+  order: [u8; 3],
+  has_credits: Bool,
+  has_logo: Bool,
+) {
+  // The first episode ends with these in any order, and the second has the scene early on.
+  (credits, logo, scene) = (material(-1, 150), material(-2, 120), story(1)[100..160])
+  var plans = List.filled(3, List<Part>()), at = 1050
+  for piece in [0, 1, 2].sorted_by(it => order[it]) {
+    for number, edit plan in plans {
+      if piece == 0 and has_credits { plan.push(Part { at, moments: credits }) }
+      if piece == 1 and has_logo { plan.push(Part { at, moments: logo }) }
+      if piece == 2 and number == 0 { plan.push(Part { at, moments: scene }) }
+    }
+
+    at += [credits.size, logo.size, scene.size][piece] + 20
+  }
+
+  is_preview = if has_credits { order[0] <= order[2] } else { has_logo and order[1] <= order[2] }
+  sources = analyze(season_of(plans), usual)[1].recaps.flat_map(it => copy it.sources)
+  expect sources == if is_preview { [] } else { [0] }
+}
+
+test "a preview isn't a recap's source in a later cut that has no credits marker" {
+  ending: List<Part> = [theme(1, 950)]
+  [a, b, c] = season_of([ending + [clip(1, 100, 60, 1400)], ending, ending]) else panic("three")
+  episodes = analyze([a, a[1200..], b, c], usual)
+  expect episodes[0].skips.size == 1 and episodes.all(it => it.recaps.is_empty())
+}
+
 test "a recap isn't joined across the theme" {
   short = Part { at: 60, moments: material(-1, 120) }
   plans: List<List<Part>> = [[short], [short], [clip(0, 700, 60, 0), short, clip(1, 700, 60, 180)]]

@@ -6,7 +6,6 @@ These two can put a marker on story:
 - Talk over a theme can be inside its marker. On made-up audio, that was steady talk 15 dB or more below the music, and remarks of under a second at about its volume. Should matching be stricter? That would split more themes, and needs real audio to tune.
 
 The rest:
-- A preview of the next episode looks like a cliffhanger, so its scenes are reported as that episode's recap. Should sound after the credits be ignored?
 - Only the containers listed below are refused. Any other, such as MP3, AAC, AU or CAF, is read as raw audio, usually with no markers and no warning. Should more be refused, or an episode that matches nothing get a warning?
 - SPEC.md doesn't say what "raw audio" is. It's taken as signed 16-bit little-endian samples with no header, at a rate and a channel count that the user gives.
 - SPEC.md doesn't name a media server or a marker format, so the markers are printed as text or JSON.
@@ -41,5 +40,6 @@ The first two questions above, and README.md's limits, are the known exceptions 
 - A theme change is reported at the first episode that has a marker for another theme and none for the current one. So a new theme that's in too few episodes for a marker isn't reported. A logo that usually comes with a longer theme counts as neither.
 - A recap is sound from an earlier episode's story that starts in the first 5 minutes and the first two fifths, and doesn't open enough episodes to count as recurring. Clips up to 10 seconds apart are one recap, unless a marker is between them.
 - A clip isn't reported as a recap if its match runs on into a marker. Nor is one that could be a theme: it's long enough for a marker, it starts in the first two fifths of both episodes, and neither has an intro.
+- Of two credits markers that are equally long, the first says where previews begin. A preview in one cut is no recap's source in a later cut either.
 - One bad file stops the run, and nothing is reported. A file is bad if it's empty, is a pipe that was already named, ends partway through a sample, or begins like a WAV, AIFF, FLAC, Ogg, Matroska or MP4 file.
 - With fewer files than `--min-episodes`, there are no markers, and a warning says why.

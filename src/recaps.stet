@@ -31,6 +31,7 @@ pub fn find(
       and matches.is_in_opening(clip.here, ticks)
       and not is_marked(clip.here, markers[episode])
       and not is_marked(clip.there, markers[clip.other])
+      and not is_preview(clip.there, markers[clip.other])
       and not is_rare_theme(clip, markers[episode], markers[clip.other], rules)
       and not is_recurring(clip, openings, rules)
   })
@@ -54,6 +55,13 @@ pub fn find(
 }
 
 fn is_marked(span: Span, markers: [Marker]) -> Bool { markers.any(it => it.span.overlaps(span)) }
+
+// What follows the credits may be scenes of a later episode. A shorter marker could be a logo, or
+// music that leads into the last scene.
+fn is_preview(span: Span, markers: [Marker]) -> Bool {
+  credits = markers.filter(it => it.kind == :credits)
+  credits.max_by(it => it.span.size()) is some(longest) and span.start >= longest.span.end
+}
 
 // Long sound that opens two episodes which have no other intro is a theme that too few share.
 fn is_rare_theme(clip: Match, own: [Marker], others: [Marker], rules: Rules) -> Bool {

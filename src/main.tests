@@ -325,3 +325,15 @@ test "a scene that was previewed after the credits isn't a recap" with scenarios
     }
   })
 }
+
+test "an MP3 is refused, and not read as raw audio" with scenarios {
+  sound = "mAmz".repeat(8)
+  with_tool(() => {
+    write_file("a", sound)
+    write_file("b.mp3", concat(["ID3", [3], sound]))
+    expect run_command("{mono} a b.mp3 a") == CommandResult {
+      exit_code: 2,
+      stderr: "intro-finder: \"b.mp3\": it has a header, so convert it to raw 16-bit samples first\n",
+    }
+  })
+}

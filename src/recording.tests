@@ -39,3 +39,13 @@ test "a file that begins like any of the usual containers is refused" {
   io.save("episode", concat(["..", start]))
   expect read("episode", mono).is_empty()
 }
+
+test "an MP3, AU or CAF file is refused, whatever follows its signature" (rest: List<u8>) {
+  signature = each("ID3", ".snd", "caff")
+  io.save("episode", concat([signature, rest]))
+  expect read("episode", mono) fails Problem.not_raw
+
+  // Audio that only nearly begins that way is read.
+  io.save("episode", concat([signature[..signature.size - 1], "....."]).first_items(6))
+  expect read("episode", mono).is_empty()
+}

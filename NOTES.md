@@ -6,7 +6,7 @@ These two can put a marker on story:
 - Talk over a theme can be inside its marker. On made-up audio, that was steady talk 15 dB or more below the music, and remarks of under a second at about its volume. Should matching be stricter? That would split more themes, and needs real audio to tune.
 
 The rest:
-- Only the containers listed below are refused. Any other, such as MP3, AAC, AU or CAF, is read as raw audio, usually with no markers and no warning. Should more be refused, or an episode that matches nothing get a warning?
+- Should an episode that matches nothing get a warning?
 - SPEC.md doesn't say what "raw audio" is. It's taken as signed 16-bit little-endian samples with no header, at a rate and a channel count that the user gives.
 - SPEC.md doesn't name a media server or a marker format, so the markers are printed as text or JSON.
 - A recap is reported, and never gets a marker, since it's found in too few episodes. Should the owner be able to skip recaps too?
@@ -41,5 +41,5 @@ The first two questions above, and README.md's limits, are the known exceptions 
 - A recap is sound from an earlier episode's story that starts in the first 5 minutes and the first two fifths, and doesn't open enough episodes to count as recurring. Clips up to 10 seconds apart are one recap, unless a marker is between them.
 - A clip isn't reported as a recap if its match runs on into a marker. Nor is one that could be a theme: it's long enough for a marker, it starts in the first two fifths of both episodes, and neither has an intro.
 - Of two credits markers that are equally long, the first says where previews begin. A preview in one cut is no recap's source in a later cut either.
-- One bad file stops the run, and nothing is reported. A file is bad if it's empty, is a pipe that was already named, ends partway through a sample, or begins like a WAV, AIFF, FLAC, Ogg, Matroska or MP4 file.
+- One bad file stops the run, and nothing is reported. A file is bad if it's empty, is a pipe that was already named, ends partway through a sample, or begins like a WAV, AIFF, FLAC, Ogg, Matroska, MP4, AU or CAF file, or an MP3 with an ID3 tag.
 - With fewer files than `--min-episodes`, there are no markers, and a warning says why.

@@ -19,6 +19,9 @@ const container_signatures: List<List<u8>> = [
   copy "FORM".bytes,
   copy "fLaC".bytes,
   copy "OggS".bytes,
+  copy "ID3".bytes,   // MP3
+  copy ".snd".bytes,  // AU
+  copy "caff".bytes,
   [0x1a, 0x45, 0xdf, 0xa3],  // Matroska and WebM
 ]
 

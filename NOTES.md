@@ -1,18 +1,10 @@
 # Notes
 
 ## Open questions
-These two can put a marker on story:
-- With `--min-episodes 2`, a one-time recap and its source are marked if it's the longest sound that their openings share, and neither has a theme that's in three episodes. Should the least minimum be 3? A season of two would then get no markers.
-- Talk over a theme can be inside its marker. On made-up audio, that was steady talk 15 dB or more below the music, and remarks of under a second at about its volume. Should matching be stricter? That would split more themes, and needs real audio to tune.
-
-The rest:
-- Should an episode that matches nothing get a warning?
-- SPEC.md doesn't say what "raw audio" is. It's taken as signed 16-bit little-endian samples with no header, at a rate and a channel count that the user gives.
-- SPEC.md doesn't name a media server or a marker format, so the markers are printed as text or JSON.
-- A recap is reported, and never gets a marker, since it's found in too few episodes. Should the owner be able to skip recaps too?
+None.
 
 ## Rules that must always hold
-The first two questions above, and README.md's limits, are the known exceptions to rules 1 and 2.
+README.md gives the known exceptions to rules 1 and 2, under "Where sound alone can't tell".
 
 1. The skip button never skips story: a marker stays inside the stretch that matched.
 2. A marker is written only for material that's in at least the set number of episodes, so a one-time recap never gets one.

@@ -1,10 +1,20 @@
 // Sound alone can't tell a scene that's replayed from a second theme. So whichever might be a scene
 // is left to play the first time.
 import ./cuts { Cuts }
+import ./markers
 import ./themes { Skip }
 
 // Takes each episode's markers, and judges them all before any is left out.
 pub fn leave_out(season: [List<Skip>], cuts: Cuts) -> List<List<Skip>> {
+  claim result.size == season.size
+  claim every file, kept in result {
+    every skip in kept { season[file].has(skip) }
+      and every skip in season[file] { skip.marker.kind == :intro or kept.has(skip) }
+      and if markers.are_apart(themes.markers_of(season[file])) {
+        markers.are_apart(themes.markers_of(kept))
+      }
+  }
+
   List.filled_by(season.size, file => {
     season[file].filter(skip => not is_first_play(skip, file, season, cuts))
   })

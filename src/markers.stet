@@ -158,6 +158,8 @@ fn propose(
   cuts: Cuts,
   rules: Rules,
 ) -> List<Candidate> {
+  claim if matches.is_empty() { result.is_empty() }
+
   candidates = all_candidates(kind, matches, episode_count, cuts, rules)
   recurring = candidates.filter(it => it.episodes >= rules.recurring_episodes())
   main_theme = recurring.max_by(it => it.weight()) else {
@@ -194,6 +196,8 @@ fn all_candidates(
   cuts: Cuts,
   rules: Rules,
 ) -> List<Candidate> {
+  claim if matches.is_empty() { result.is_empty() }
+
   long = cuts.without_repeats(
     matches.filter(it => it.kind == kind and it.here.size() >= rules.min_ticks)
   )

@@ -79,6 +79,10 @@ pub fn analyze(prints: [List<Fingerprint>], rules: Rules) -> List<Episode> {
 
   // This comes last, since the rest of the report goes by all the markers that were chosen.
   kept = first_plays.leave_out(skips, cuts)
+  prove every index, own in kept {
+    every skip in own { chosen[index].has(skip.marker) }
+  }
+
   List.filled_by(prints.size, index => Episode {
     copy_of: originals[index],
     skips: kept[index],

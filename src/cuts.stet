@@ -4,8 +4,22 @@ import ./matches { Match, Pair, max_drift }
 
 pub type Cuts { by_file: List<List<Size>> }
 
+// The two files are cuts of one episode.
+pub spec fn Cuts.has(self, first: Int, second: Int) -> Bool {
+  @by_file.get(second) is some(cuts) and any cut in cuts { cut == first }
+}
+
+// No file is a cut of one that's before it.
+pub spec fn Cuts.are_distinct(self, files: [Size]) -> Bool {
+  every second in files {
+    every first in files { first >= second or not @has(first, second) }
+  }
+}
+
 // Takes the pairs of files that are cuts of one episode.
 pub fn Cuts.new(file_count: Size, pairs: [Pair]) -> Cuts {
+  claim every pair in pairs { result.has(pair.first, pair.second) }
+
   var by_file = List.filled(file_count, List<Size>())
   for pair in pairs {
     by_file[pair.first].push(pair.second)

@@ -4,15 +4,44 @@ import ./cuts { Cuts }
 import ./markers
 import ./themes { Skip }
 
+spec fn outranks(rival: Skip, skip: Skip) -> Bool {
+  (theirs, ours) = (rival.marker, skip.marker)
+  theirs.kind == :intro
+    and rival.theme != skip.theme
+    and (theirs.others.size > ours.others.size
+      or (theirs.others.size == ours.others.size
+        and theirs.span.end - theirs.span.start > ours.span.end - ours.span.start))
+}
+
 // Takes each episode's markers, and judges them all before any is left out.
 pub fn leave_out(season: [List<Skip>], cuts: Cuts) -> List<List<Skip>> {
   claim result.size == season.size
   claim every file, kept in result {
     every skip in kept { season[file].has(skip) }
-      and every skip in season[file] { skip.marker.kind == :intro or kept.has(skip) }
       and if markers.are_apart(themes.markers_of(season[file])) {
         markers.are_apart(themes.markers_of(kept))
       }
+  }
+
+  // Credits keep their markers, and so does a replay in a file with no other cuts.
+  claim every file, skips in season {
+    every skip in skips {
+      if skip.marker.kind == :credits
+          or (cuts.of(file).is_empty() and any other in skip.marker.others { other < file }) {
+        result[file].has(skip)
+      }
+    }
+  }
+
+  // No intro is skipped where it first plays, if more than half of its episodes outrank it.
+  claim every file, kept in result {
+    every skip in kept {
+      others = skip.marker.others
+      if skip.marker.kind == :intro and every other in others { other > file } {
+        2 * (others + [file]).count(it => season[it].any(rival => outranks(rival, skip)))
+          <= others.size + 1
+      }
+    }
   }
 
   List.filled_by(season.size, file => {

@@ -52,6 +52,7 @@ pub fn choose_all(matches: [List<Match>], cuts: Cuts, rules: Rules) -> List<List
   claim every index, own in result {
     are_apart(own) and every marker in own {
       is_supported(marker, matches[index], rules.min_episodes)
+        and cuts.are_distinct(marker.others)
         and marker.span.end - marker.span.start >= rules.min_ticks
     }
   }
@@ -80,6 +81,7 @@ fn Marker.times_chosen(self, matches: [Match], chosen: [List<Marker>], cuts: Cut
 fn choose(matches: [Match], episode_count: Size, cuts: Cuts, rules: Rules) -> List<Marker> {
   claim every marker in result { is_supported(marker, matches, rules.min_episodes) }
   claim every marker in result { marker.span.end - marker.span.start >= rules.min_ticks }
+  claim every marker in result { cuts.are_distinct(marker.others) }
   claim are_apart(result)
   claim if matches.is_empty() { result.is_empty() }
 
@@ -124,6 +126,7 @@ fn with_evidence(
 ) -> Marker {
   claim result.span == candidate.span
   claim is_supported(result, matches, result.others.size + 1)
+  claim cuts.are_distinct(result.others)
 
   (kind, span) = (candidate.kind, candidate.span)
   var others = List<Size>()

@@ -59,9 +59,25 @@ pub spec fn keeps_rules(prints: [List<Fingerprint>], episodes: [Episode], rules:
   }
 }
 
+spec fn counts_toward(file: Int, index: Int, marker: Marker) -> Bool {
+  file == index or any other in marker.others { other == file }
+}
+
 // Takes each episode's fingerprints, in the order of the season.
 pub fn analyze(prints: [List<Fingerprint>], rules: Rules) -> List<Episode> {
   claim keeps_rules(prints, result, rules)
+
+  // Two cuts of one episode never both count toward a marker.
+  claim every pair in compare_all(prints) {
+    if pair.are_cuts(prints) {
+      every index, episode in result {
+        every skip in episode.skips {
+          not counts_toward(pair.first, index, skip.marker)
+            or not counts_toward(pair.second, index, skip.marker)
+        }
+      }
+    }
+  }
 
   // Each episode gets just the markers that were chosen for it, apart from first plays, and every
   // copy is reported.
@@ -81,6 +97,16 @@ pub fn analyze(prints: [List<Fingerprint>], rules: Rules) -> List<Episode> {
   kept = first_plays.leave_out(skips, cuts)
   prove every index, own in kept {
     every skip in own { chosen[index].has(skip.marker) }
+  }
+
+  prove every index, own in kept {
+    every skip in own {
+      cuts.are_distinct(skip.marker.others)
+        and originals[index] is none
+        and every other in skip.marker.others {
+          originals[other] is none and not cuts.has(min(index, other), max(index, other))
+        }
+    }
   }
 
   List.filled_by(prints.size, index => Episode {
@@ -111,6 +137,21 @@ fn compare(prints: [List<Fingerprint>]) -> Comparison {
     }
   }
 
+  // No two cuts are missed, unless one is a copy, and none has a match with another.
+  claim every pair in compare_all(prints) {
+    if pair.are_cuts(prints)
+        and result.originals[pair.first] is none
+        and result.originals[pair.second] is none {
+      result.cuts.has(pair.first, pair.second)
+    }
+  }
+
+  claim every index, own in result.found {
+    every it in own {
+      not result.cuts.has(min(index, it.other), max(index, it.other))
+    }
+  }
+
   lengths: List<Size> = prints.map(moments => moments.size)
   var pairs = compare_all(prints)
 
@@ -120,7 +161,7 @@ fn compare(prints: [List<Fingerprint>]) -> Comparison {
 
   // So would most of one, between two cuts of it.
   cuts = Cuts(prints.size, parallel.filter(pairs, pair => pair.are_cuts(prints)))
-  pairs.retain(pair => not cuts.of(pair.first).has(pair.second))
+  pairs.retain(pair => not cuts.of(pair.second).has(pair.first))
 
   prove every pair in pairs {
     every it in pair.shared {

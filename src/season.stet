@@ -160,7 +160,8 @@ fn compare(prints: [List<Fingerprint>]) -> Comparison {
   pairs.retain(pair => originals[pair.first] is none and originals[pair.second] is none)
 
   // So would most of one, between two cuts of it.
-  cuts = Cuts(prints.size, parallel.filter(pairs, pair => pair.are_cuts(prints)))
+  judged = parallel.map(pairs, pair => if pair.are_cuts(prints) { some(pair) } else { none })
+  cuts = Cuts(prints.size, judged.filter_map(pair => pair))
   pairs.retain(pair => not cuts.of(pair.second).has(pair.first))
 
   prove every pair in pairs {

@@ -4,7 +4,7 @@
 None.
 
 ## Rules that must always hold
-README.md gives the known exceptions to rules 1 and 2, under "Where sound alone can't tell".
+README.md gives the known exceptions to rules 1 and 2, and the limits of 6 and 7, under "Where sound alone can't tell".
 
 1. The skip button never skips story: a marker stays inside the stretch that matched.
 2. A marker is written only for material that's in at least the set number of episodes, so a one-time recap never gets one.

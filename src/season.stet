@@ -59,8 +59,10 @@ pub spec fn keeps_rules(prints: [List<Fingerprint>], episodes: [Episode], rules:
   }
 }
 
-spec fn counts_toward(file: Int, index: Int, marker: Marker) -> Bool {
-  file == index or any other in marker.others { other == file }
+// Each of the two files is the marker's own, or one that it lists.
+spec fn counts_both(pair: Pair, index: Int, marker: Marker) -> Bool {
+  (pair.first == index or marker.others.has(pair.first))
+    and (pair.second == index or marker.others.has(pair.second))
 }
 
 // Takes each episode's fingerprints, in the order of the season.
@@ -71,10 +73,7 @@ pub fn analyze(prints: [List<Fingerprint>], rules: Rules) -> List<Episode> {
   claim every pair in compare_all(prints) {
     if pair.are_cuts(prints) {
       every index, episode in result {
-        every skip in episode.skips {
-          not counts_toward(pair.first, index, skip.marker)
-            or not counts_toward(pair.second, index, skip.marker)
-        }
+        every skip in episode.skips { not counts_both(pair, index, skip.marker) }
       }
     }
   }
@@ -90,6 +89,16 @@ pub fn analyze(prints: [List<Fingerprint>], rules: Rules) -> List<Episode> {
 
   Comparison { originals, cuts, found } = compare(prints)
   chosen = markers.choose_all(found, cuts, rules)
+  prove every pair in compare_all(prints) {
+    every index, own in chosen {
+      every marker in own {
+        if pair.are_cuts(prints) { not counts_both(pair, index, marker) }
+      }
+    }
+  } by {
+    cuts_count_once(pair, index, marker, found[index], originals, cuts, rules)
+  }
+
   skips = themes.identify(chosen, found)
   changes = Kind.all.flat_map(kind => themes.find_changes(skips, kind, cuts))
 
@@ -101,11 +110,18 @@ pub fn analyze(prints: [List<Fingerprint>], rules: Rules) -> List<Episode> {
 
   prove every index, own in kept {
     every skip in own {
-      cuts.are_distinct(skip.marker.others)
-        and originals[index] is none
-        and every other in skip.marker.others {
-          originals[other] is none and not cuts.has(min(index, other), max(index, other))
-        }
+      markers.is_supported(skip.marker, found[index], rules.min_episodes)
+    }
+  }
+
+  prove every index, own in kept {
+    every skip in own {
+      originals[index] is none and every other in skip.marker.others {
+        other != index
+          and other < prints.size
+          and originals[other] is none
+          and is_heard_in(prints[index], skip.marker.span, prints[other])
+      }
     }
   }
 
@@ -115,6 +131,33 @@ pub fn analyze(prints: [List<Fingerprint>], rules: Rules) -> List<Episode> {
     recaps: recaps.find(index, prints[index].size, found[index], chosen, cuts, rules),
     changes: changes.filter(change => change.episode == index),
   })
+}
+
+// A marker only lists files that it has a match with, and those are neither copies nor its own
+// cuts.
+proof fn cuts_count_once(
+  pair: Pair,
+  index: Int,
+  marker: Marker,
+  found: [Match],
+  originals: [Size?],
+  cuts: Cuts,
+  rules: Rules,
+) {
+  require markers.is_supported(marker, found, rules.min_episodes), cuts.are_distinct(marker.others)
+  require 0 <= index < originals.size, pair.second < originals.size
+  require every it in found {
+    it.other < originals.size
+      and originals[index] is none
+      and originals[it.other] is none
+      and not cuts.has(min(index, it.other), max(index, it.other))
+  }
+
+  require if originals[pair.first] is none and originals[pair.second] is none {
+    cuts.has(pair.first, pair.second)
+  }
+
+  claim not counts_both(pair, index, marker)
 }
 
 // For each episode, the first one that it's a copy of, its other cuts, and its matches

@@ -4,7 +4,7 @@
 None.
 
 ## Rules that must always hold
-README.md gives the known exceptions to rules 1 and 2, and the limits of 6 and 7, under "Where sound alone can't tell".
+README.md gives the known exceptions to rules 1 and 2, and the limits of 6 and 7, under "Where sound alone can't tell". It says when a skip file is the program's own under "Skip files".
 
 1. The skip button never skips story: a marker stays inside the stretch that matched.
 2. A marker is written only for material that's in at least the set number of episodes, so a one-time recap never gets one.
@@ -13,6 +13,9 @@ README.md gives the known exceptions to rules 1 and 2, and the limits of 6 and 7
 5. The fast comparison gives exactly the bit distances that a plain one does, and finds every position that a plain one calls close.
 6. A replayed scene is never skipped as an intro where it first plays, if the theme beside it outranks it.
 7. Two cuts of one episode never both count toward a marker.
+8. A file that the user made or edited is never changed or removed, unless it became the program's own.
+9. A skip file that's written skips exactly its own episode's reported markers, and nothing else.
+10. If a run is killed, every skip file is whole, old or new, and running it again finishes the job.
 
 ## Other rules
 - An intro starts in the first two fifths of an episode, and credits end in the last quarter. Sound that does both or neither is never marked.
@@ -35,3 +38,11 @@ README.md gives the known exceptions to rules 1 and 2, and the limits of 6 and 7
 - Of two credits markers that are equally long, the first says where previews begin. A preview in one cut is no recap's source in a later cut either.
 - One bad file stops the run, and nothing is reported. A file is bad if it's empty, is a pipe that was already named, ends partway through a sample, or begins like a WAV, AIFF, FLAC, Ogg, Matroska, MP4, AU or CAF file, or an MP3 with an ID3 tag.
 - With fewer files than `--min-episodes`, there are no markers, and a warning says why.
+- A name is taken as it's written, spaces and all, and needn't be UTF-8. A byte order mark before the first is dropped. The names can't come from an episode's pipe.
+- A link is kept even if it leads to the right bytes. An edit that's undone, byte for byte, leaves the file the program's own.
+- Once a run has removed a skip file, or found it gone from an episode with no markers, a file that's put back there is the user's.
+- A skip folder that's really a file counts as not existing. If it's a folder that can't be opened, each of its skip files fails.
+- A name that the disk can't hold, such as one that's too long, is a failure only if its episode has markers.
+- A skip file isn't written unless the program can first note that it's its own. If only the note after an action fails, the action is still reported, the hidden file is named on standard error, and the exit code is 3.
+- Skip files are done before the report is printed, so they're done even if the report is lost.
+- A dry run foresees a folder that can't be written, and exits as the run would. It can't foresee a full or failing disk.

@@ -337,3 +337,32 @@ test "an MP3 is refused, and not read as raw audio" with scenarios {
     }
   })
 }
+
+test "--names replaces the episodes' names, in the text and the JSON" with scenarios {
+  with_tool(() => {
+    write_file("list", "tv/a.mkv\r\n\r\nb\tc")
+    expect run_command("{mono} --min-episodes 2 --names list tiny tiny") == CommandResult {
+      stdout: "Episode 1: tv/a.mkv\n  no markers\nEpisode 2: b\u{fffd}c\n  no markers\n",
+    }
+
+    json = run_command("{mono} --json --names list tiny tiny").stdout
+    expect json.contains(`"number":1,"file":"tv/a.mkv"`)
+    expect json.contains(`"number":2,"file":"b\tc"`)
+  })
+}
+
+test "names that don't suit the episodes stop the run" with scenarios {
+  (contents, problem) = each(
+    (none, "no such file or folder"),
+    (some("\n"), "it has 0 names for 2 episodes"),
+    (some("a\n"), "it has 1 name for 2 episodes"),
+    (some("a\nb\nc\n"), "it has 3 names for 2 episodes"),
+    (some("a\ntv/\r\n"), `"tv/" ends in a slash`),
+  )
+
+  with_tool(() => {
+    if contents is some(text) { write_file("list", text) }
+    expect run_command("{mono} --names list tiny tiny")
+      == CommandResult { exit_code: 2, stderr: "intro-finder: --names: \"list\": {problem}\n" }
+  })
+}

@@ -41,6 +41,12 @@ for first in /dev/stdin /dev/fd/0 link; do
 done
 cat 1 | { cat 2 | expect_exit 0 "$PROGRAM" --rate 8000 --channels 1 /dev/fd/3 /dev/stdin 3 3; } 3<&0
 
+# The names may come from a pipe, if it isn't an episode's.
+printf 'a\nb\n' | expect_exit 0 "$PROGRAM" --rate 8000 --channels 1 --names /dev/stdin 1 2
+expect_text out 'Episode 2: b'
+printf 'a\nb\n' | expect_exit 2 "$PROGRAM" --rate 8000 --channels 1 --names /dev/stdin 1 link
+expect_text err 'the same pipe as an episode'
+
 # A full disk mustn't pass for a complete list of markers.
 if [ -e /dev/full ]; then
   expect_exit 3 sh -c '"$PROGRAM" --rate 8000 --channels 1 1 2 3 > /dev/full'

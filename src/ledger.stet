@@ -47,9 +47,13 @@ pub fn Ledger.read(folder: io.Folder) -> Ledger {
 
 pub fn Ledger.stamp_of(self, name: Str) -> Stamp? { @own.get(name) }
 
+pub fn Ledger.has_saved(self, name: Str, stamp: Stamp?) -> Bool {
+  @is_saved and stamp == @stamp_of(name)
+}
+
 // With no stamp, the program has nothing at that name. This also clears up after a killed run.
 pub fn Ledger.record(edit self, folder: io.Folder, name: Str, stamp: Stamp?) {
-  if stamp != @stamp_of(name) {
+  if not @has_saved(name, stamp) {
     if stamp is some(it) { @own[name] = it } else { @own.swap_remove(name) }
     @is_saved = false
   }

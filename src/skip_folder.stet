@@ -1,0 +1,108 @@
+// Brings a skip file up to date, unless what's there is somebody else's.
+import io
+import unix { FileInfo }
+import ./ledger { Ledger, Stamp, draft_name }
+import ./skip_files { SkipFile }
+
+pub type Action = wrote | unchanged | updated | removed | kept
+
+pub data Outcome {
+  name: Text,
+  action: Action?,
+  problem: Text?,  // Any action was still done, and only the ledger couldn't be saved.
+}
+
+// What has a skip file's name. It's `right` if it has the right bytes, whoever made it.
+type Found = missing | right | own | other
+
+table choose(found: Found, has_markers: Bool) -> Action? {
+  :missing | true  => :wrote
+  :missing | false => none
+  :right   | _     => :unchanged
+  :own     | true  => :updated
+  :own     | false => :removed
+  :other   | _     => :kept
+}
+
+pub fn update(path: Path, file: SkipFile) -> Outcome {
+  try_update(path, file) catch e { failure(file, e) }
+}
+
+// Says what `update` would do.
+pub fn preview(path: Path, file: SkipFile) -> Outcome {
+  try_preview(path, file) catch e { failure(file, e) }
+}
+
+fn failure(file: SkipFile, error: io.Error) -> Outcome {
+  Outcome { name: file.name, action: none, problem: "\"{file.name}\" wasn't done: {error}" }
+}
+
+fn unrecorded(file: SkipFile, action: Action?, error: io.Error) -> Outcome {
+  Outcome { name: file.name, action, problem: "can't remember which files are its own: {error}" }
+}
+
+fn try_update(path: Path, file: SkipFile) -> Outcome {
+  folder = io.Folder.open_to_edit(path)
+  _lock = folder.lock()  // Another season's run may share the ledger.
+  var book = Ledger.read(folder)
+
+  var found = look(folder, file, book.stamp_of(file.name))
+  if found is :missing | :own and file.contents is some(contents) {
+    book.draft(folder, file.name, contents)
+
+    // That waited for the disk, and the user may have saved an edit meanwhile.
+    found = look(folder, file, book.stamp_of(file.name))
+  }
+
+  action = choose(found, file.contents is not none)
+  match action {
+    some(:wrote) => folder.rename_new(draft_name, file.name)
+    some(:updated) => folder.rename(draft_name, file.name)
+    some(:removed) => folder.remove(file.name)
+    some(:unchanged) | some(:kept) | none => {}
+  }
+
+  book.record(folder, file.name, stamp_after(action, file, book)) catch e {
+    return unrecorded(file, action, e)
+  }
+
+  Outcome { name: file.name, action, problem: none }
+}
+
+fn try_preview(path: Path, file: SkipFile) -> Outcome {
+  folder = io.Folder.open_to_read(path)
+  _lock = folder.lock(shared: true)
+  book = Ledger.read(folder)
+
+  action = choose(look(folder, file, book.stamp_of(file.name)), file.contents is not none)
+  if FileInfo.check_access(path, :write) is :failed(reason) {
+    if action is some(:wrote | :updated | :removed) { fail io.error(path, reason) }
+    if not book.has_saved(file.name, stamp_after(action, file, book)) {
+      return unrecorded(file, action, io.error(path, reason))
+    }
+  }
+
+  Outcome { name: file.name, action, problem: none }
+}
+
+// A kept file keeps its stamp, so it's the program's own again if the edit is undone.
+fn stamp_after(action: Action?, file: SkipFile, book: Ledger) -> Stamp? {
+  if action == :kept { return book.stamp_of(file.name) }
+  file.contents.map(contents => Stamp(file.name, contents))
+}
+
+fn look(folder: io.Folder, file: SkipFile, last_put: Stamp?) -> Found {
+  // Anything longer is somebody else's, and may be as big as a video.
+  max_bytes = max(file.contents?.size else 0, last_put?.size else 0)
+  contents = folder.read(file.name, max_bytes) catch e {
+    return match e.reason {
+      :missing => :missing
+      :invalid if file.contents is none => :missing  // The disk can't hold such a name.
+      :link | :is_folder | :not_file | :too_large => :other
+      else => fail e
+    }
+  }
+
+  if file.contents is some(right) and contents == right.bytes { return :right }
+  if last_put == Stamp(file.name, contents) { :own } else { :other }
+}

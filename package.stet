@@ -1,8 +1,12 @@
 stet 55 sha384:26ddffcae810c9e652173bd82c143449b901fbec22662ef3d37be99e9c436ea6b13803723d2f2c6d0cbd96cded67af8a
 
 // All that this program may access. If its code needs more, stet check says what to add.
+// It only edits the folders of --edl and --chapters. But if just those were listed, an episode or a
+// folder that's a link inside one of them would be denied.
 limits src/main.stet
-  may read args
+  may edit args
+  only src/ledger, src/skip_folder may use files except files.read
 
 limits slow/make_load.stet
   may edit args
+  only slow/make_load may use files except files.read

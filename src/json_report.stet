@@ -3,6 +3,7 @@ import json { Json }
 import ./fingerprint { tick_ms }
 import ./matches { Kind }
 import ./season
+import ./skip_folder { Action, Outcome }
 import ./themes { Skip }
 
 data Report is Json { episodes: List<Episode> }
@@ -14,11 +15,13 @@ data Episode {
   markers: List<Marker>,
   recaps: List<Recap>,
   theme_changes: List<Change>,
+  skip_files: List<SkipFile>?,
 }
 
 data Marker { kind: Kind, start_ms: Int, end_ms: Int, theme: Int, also_in: List<Int> }
 data Recap { start_ms: Int, end_ms: Int, sources: List<Int> }
 data Change { kind: Kind, from: Int, to: Int }
+data SkipFile { name: Text, action: Action }
 
 spec fn is_marker_for(marker: Marker, skip: Skip) -> Bool {
   marker.kind == skip.marker.kind
@@ -47,15 +50,32 @@ pub spec fn lists_markers(output: [u8], names: [Text], episodes: [season.Episode
   }
 }
 
-pub fn encode(names: [Text], episodes: [season.Episode]) -> Text {
+// It takes each episode's outcomes too, if skip files were asked for.
+pub fn encode(
+  names: [Text],
+  episodes: [season.Episode],
+  outcomes: List<List<Outcome>>? = none,
+) -> Text {
   require names.size == episodes.size
   claim lists_markers(result, names, episodes)
 
-  described = List.filled_by(episodes.size, index => describe(index, names[index], episodes[index]))
+  described = List.filled_by(episodes.size, index => {
+    describe(index, names[index], episodes[index], outcomes.map(all => actions(all[index])))
+  })
+
   "{json.encode(Report { episodes: described })}\n"
 }
 
-fn describe(index: Size, name: Str, episode: season.Episode) -> Episode {
+fn actions(outcomes: [Outcome]) -> List<SkipFile> {
+  outcomes.filter_map(outcome => SkipFile { name: outcome.name, action: try outcome.action })
+}
+
+fn describe(
+  index: Size,
+  name: Str,
+  episode: season.Episode,
+  take skip_files: List<SkipFile>?,
+) -> Episode {
   claim is_entry_for(result, index, name, episode)
 
   Episode {
@@ -75,5 +95,6 @@ fn describe(index: Size, name: Str, episode: season.Episode) -> Episode {
       sources: recap.sources.map(source => source + 1),
     }),
     theme_changes: episode.changes.map(it => Change { kind: it.kind, from: it.from, to: it.to }),
+    skip_files,
   }
 }

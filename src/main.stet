@@ -10,7 +10,9 @@ import ./markers
 import ./names as name_list
 import ./recording
 import ./report
-import ./season
+import ./season { Episode }
+import ./skip_files { SkipFile }
+import ./skip_folder { Outcome }
 
 // Finds the intros and credits that recur in a season, and prints skip markers for them. Give it
 // each episode in order, as raw signed 16-bit little-endian audio.
@@ -22,16 +24,31 @@ data Options {
   min_seconds: Seconds = 10,              // only write markers that are this long
   json: Bool,                             // print JSON instead of text
   names: cli.File?,                       // name the episodes from this list, one to a line
+  edl: cli.File?,                         // write each episode's NAME.edl in this folder
+  chapters: cli.File?,                    // write each episode's NAME.chapters.txt in this folder
+  dry_run: Bool,                          // print what the run would, and change nothing
 }
 
 Options is cli.Cli {
   episodes as "EPISODE"
   rate as "--rate HZ"
   names as "--names FILE"
+  edl as "--edl FOLDER"
+  chapters as "--chapters FOLDER"
 }
 
 type Files = List<cli.File> where it.size > 0
 type Seconds = Int where 1 <= it <= 86_400
+
+data Target { format: skip_files.Format, folder: cli.File }
+
+// The formats that were asked for, in the order that they're reported
+fn Options.targets(self) -> List<Target> {
+  var targets = List<Target>()
+  if @edl is some(folder) { targets.push(Target { format: :edl, folder }) }
+  if @chapters is some(folder) { targets.push(Target { format: :chapters, folder }) }
+  targets
+}
 
 fn Options.rules(self) -> markers.Rules {
   claim result.min_episodes == @min_episodes
@@ -134,6 +151,38 @@ fn episode_names(options: Options) -> List<Text> {
   read_names(list, options.episodes) catch e { fail BadInput { message: "--names: {e.message}" } }
 }
 
+fn check_folder(target: Target) {
+  option = "--{target.format.name}"
+  path = target.folder.path()
+  found = io.stat(path) catch e { fail BadInput { message: "{option}: {e}" } }
+  stat = found else fail BadInput { message: "{option}: {io.error(path, :missing)}" }
+  if stat.kind != :folder {
+    fail BadInput { message: "{option}: {io.error(path, :not_folder)}" }
+  }
+}
+
+// This comes before any audio is read, which may take minutes through a pipe.
+fn check_targets(options: Options, names: [Text]) {
+  targets = options.targets()
+  if targets.is_empty() { return }
+
+  for target in targets { check_folder(target) }
+
+  if options.names is none {
+    for file in options.episodes {
+      if pipe_of(file) is not none {
+        fail BadInput { message: "\"{file.text()}\": it's a pipe, so skip files need --names" }
+      }
+    }
+  }
+
+  if skip_files.find_clash(names) is some((first, second)) {
+    fail BadInput {
+      message: "\"{names[first]}\" and \"{names[second]}\" would have the same skip files",
+    }
+  }
+}
+
 fn refuse(input: BadInput) -> u8 {
   io.report(2, "intro-finder: {system.unquoted_line(input.message)}")
 }
@@ -158,6 +207,7 @@ fn main() -> u8 {
 
   options = cli.read<Options>("intro-finder") catch e { return cli.report(e) }
   names = episode_names(options) catch e { return refuse(e) }
+  check_targets(options, names) catch e { return refuse(e) }
   format = audio.Format { rate: options.rate, channels: options.channels }
   prints = read_episodes(options.episodes, format) catch e { return refuse(e) }
 
@@ -167,14 +217,38 @@ fn main() -> u8 {
     )
   }
 
-  print_markers(options, names, prints) catch e {
+  is_complete = print_markers(options, names, prints) catch e {
     return io.report(3, "intro-finder: the output is incomplete: {e}")
   }
 
-  0
+  if is_complete { 0 } else { 3 }
 }
 
-fn print_markers(options: Options, names: [Text], prints: [List<Fingerprint>]) fails io.Error {
+// Returns each episode's outcomes, or none if no skip files were asked for.
+fn update_skip_files(options: Options, names: [Text], episodes: [Episode]) -> List<List<Outcome>>? {
+  targets = options.targets()
+  if targets.is_empty() { return none }
+
+  List.filled_by(episodes.size, index => targets.map(target => {
+    file = SkipFile(target.format, names[index], episodes[index].skips)
+    update_skip_file(target.folder, file, options.dry_run)
+  }))
+}
+
+fn update_skip_file(folder: cli.File, file: SkipFile, is_dry_run: Bool) -> Outcome {
+  outcome = if is_dry_run {
+    skip_folder.preview(folder.path(), file)
+  } else {
+    skip_folder.update(folder.path(), file)
+  }
+
+  if outcome.problem is some(problem) { Log.line("intro-finder: {system.unquoted_line(problem)}") }
+  outcome
+}
+
+// Returns false if a skip file had a problem.
+fn print_markers(options: Options, names: [Text], prints: [List<Fingerprint>]) -> Bool
+    fails io.Error {
   // What's printed is the season's markers, and they keep the rules that the user set.
   claim if succeeds {
     episodes = season.analyze(prints, options.rules())
@@ -183,16 +257,22 @@ fn print_markers(options: Options, names: [Text], prints: [List<Fingerprint>]) f
       and if options.json {
         json_report.lists_markers(output, names, episodes)
       } else {
-        report.lists_markers(output, names, episodes)
+        any update_skip_files(_, _, _) returned outcomes {
+          actions = report.action_lines(outcomes)
+          output.ends_with(actions)
+            and report.lists_markers(output[..output.size - actions.size], names, episodes)
+        }
       }
   }
 
   episodes = season.analyze(prints, options.rules())
+  outcomes = update_skip_files(options, names, episodes)
   output = if options.json {
-    json_report.encode(names, episodes)
+    json_report.encode(names, episodes, outcomes)
   } else {
-    report.as_text(names, episodes)
+    report.as_text(names, episodes) + report.action_lines(outcomes)
   }
 
   io.with_stdout(add => add(output))
+  (outcomes else []).all(own => own.all(outcome => outcome.problem is none))
 }

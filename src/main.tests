@@ -1,6 +1,8 @@
 // These tests run the real main on a simulated machine.
 import random
-import server/scenarios { CommandResult, run_command, start_command, write_file }
+import server/scenarios {
+  CommandResult, main_host, read_file, run_command, start_command, write_file,
+}
 import ./sounds { music, silence, speech }
 
 const mono = "--rate 8000 --channels 1"
@@ -364,5 +366,224 @@ test "names that don't suit the episodes stop the run" with scenarios {
     if contents is some(text) { write_file("list", text) }
     expect run_command("{mono} --names list tiny tiny")
       == CommandResult { exit_code: 2, stderr: "intro-finder: --names: \"list\": {problem}\n" }
+  })
+}
+
+// The rest are about skip files. e1 to e3 have an intro and credits, and e2 recaps e1.
+fn with_show(scene: fn()) {
+  (theme, credits, recap) = (noise(1, 84), noise(2, 54), noise(3, 56))
+  with_tool(() => {
+    write_file("e1.raw", with_pauses([
+      noise(4, 4),
+      theme,
+      noise(5, 60),
+      recap,
+      noise(6, 30),
+      credits,
+      noise(7, 32),
+    ]))
+    write_file("e2.raw", with_pauses([recap, theme, noise(8, 130), credits, noise(9, 8)]))
+    write_file("e3.raw", with_pauses([noise(10, 10), theme, noise(11, 100), credits, noise(12, 8)]))
+    write_file("e4.raw", noise(13, 60))
+    write_file("names", List.filled_by(4, n => "tv/Show.E0{n + 1}.mkv\r\n").join("") + "\r\n")
+    write_file("tv/Show.E01.mkv", "video")
+    scene()
+  })
+}
+
+const show = "e1.raw e2.raw e3.raw e4.raw"
+const both = "--names names --edl tv --chapters tv"
+
+// Every file's name and contents
+fn disk() -> Map<Text, List<u8>> { main_host().edit_disk(disk => copy disk.files) }
+
+const second_chapters = """
+  CHAPTER01=00:00:00.000
+  CHAPTER01NAME=Story
+  CHAPTER02=00:00:04.608
+  CHAPTER02NAME=Intro
+  CHAPTER03=00:00:09.472
+  CHAPTER03NAME=Story
+  CHAPTER04=00:00:19.840
+  CHAPTER04NAME=Credits
+  CHAPTER05=00:00:22.784
+  CHAPTER05NAME=Story
+
+  """
+
+test "skip files follow the markers from run to run, and edits are kept" with scenarios {
+  with_show(() => {
+    write_file("tv/Show.E01.edl", "1.280\t6.144\t3\n19.072\t22.016\t3\n")
+    write_file("tv/Show.E02.chapters.txt", second_chapters)
+    write_file("tv/Show.E03.edl", "1.000\t6.000\t3\n")
+    expect run_command("{mono} --min-seconds 2 {both} {show}") == CommandResult {
+      stdout: """
+        Episode 1: tv/Show.E01.mkv
+          intro    0:01.280 to  0:06.144  theme 1, in 3 episodes
+          credits  0:19.072 to  0:22.016  theme 1, in 3 episodes
+        Episode 2: tv/Show.E02.mkv
+          recap    0:00.896 to  0:03.328  from episode 1, not skipped
+          intro    0:04.608 to  0:09.472  theme 1, in 3 episodes
+          credits  0:19.840 to  0:22.784  theme 1, in 3 episodes
+        Episode 3: tv/Show.E03.mkv
+          intro    0:01.664 to  0:06.528  theme 1, in 3 episodes
+          credits  0:14.976 to  0:17.920  theme 1, in 3 episodes
+        Episode 4: tv/Show.E04.mkv
+          no markers
+        unchanged Show.E01.edl
+        wrote Show.E01.chapters.txt
+        wrote Show.E02.edl
+        unchanged Show.E02.chapters.txt
+        kept Show.E03.edl
+        wrote Show.E03.chapters.txt
+
+        """,
+    }
+
+    expect read_file("tv/Show.E02.edl") == "4.608\t9.472\t3\n19.840\t22.784\t3\n"
+
+    before = disk()
+    expect run_command("{mono} --min-seconds 2 --min-episodes 4 {both} --dry-run {show}")
+      == CommandResult {
+        stdout: """
+          Episode 1: tv/Show.E01.mkv
+            no markers
+          Episode 2: tv/Show.E02.mkv
+            recap    0:00.896 to  0:03.328  from episode 1, not skipped
+            no markers
+          Episode 3: tv/Show.E03.mkv
+            no markers
+          Episode 4: tv/Show.E04.mkv
+            no markers
+          removed Show.E01.edl
+          removed Show.E01.chapters.txt
+          removed Show.E02.edl
+          removed Show.E02.chapters.txt
+          kept Show.E03.edl
+          removed Show.E03.chapters.txt
+
+          """,
+      }
+
+    expect disk() == before
+
+    edited = (read_file("tv/Show.E01.chapters.txt") else "").replace("Intro", "Titles")
+    write_file("tv/Show.E01.chapters.txt", edited)
+    expect run_command("{mono} --min-seconds 4 {both} {show}") == CommandResult {
+      stdout: """
+        Episode 1: tv/Show.E01.mkv
+          intro    0:01.280 to  0:06.144  theme 1, in 3 episodes
+        Episode 2: tv/Show.E02.mkv
+          recap    0:00.896 to  0:03.328  from episode 1, not skipped
+          intro    0:04.608 to  0:09.472  theme 1, in 3 episodes
+        Episode 3: tv/Show.E03.mkv
+          intro    0:01.664 to  0:06.528  theme 1, in 3 episodes
+        Episode 4: tv/Show.E04.mkv
+          no markers
+        updated Show.E01.edl
+        kept Show.E01.chapters.txt
+        updated Show.E02.edl
+        updated Show.E02.chapters.txt
+        kept Show.E03.edl
+        updated Show.E03.chapters.txt
+
+        """,
+    }
+
+    expect read_file("tv/Show.E02.edl") == "4.608\t9.472\t3\n"
+
+    expect run_command(
+      "{mono} --min-seconds 2 --min-episodes 4 --names names --edl tv --json {show}"
+    )
+      == CommandResult {
+        stdout: `{"episodes":[`
+          + `{"number":1,"file":"tv/Show.E01.mkv","markers":[],"recaps":[],"theme_changes":[],`
+          + `"skip_files":[{"name":"Show.E01.edl","action":"removed"}]},`
+          + `{"number":2,"file":"tv/Show.E02.mkv","markers":[],`
+          + `"recaps":[{"start_ms":896,"end_ms":3328,"sources":[1]}],"theme_changes":[],`
+          + `"skip_files":[{"name":"Show.E02.edl","action":"removed"}]},`
+          + `{"number":3,"file":"tv/Show.E03.mkv","markers":[],"recaps":[],"theme_changes":[],`
+          + `"skip_files":[{"name":"Show.E03.edl","action":"kept"}]},`
+          + `{"number":4,"file":"tv/Show.E04.mkv","markers":[],"recaps":[],"theme_changes":[],`
+          + `"skip_files":[]}]}`
+          + "\n",
+      }
+
+    expect read_file("tv/Show.E01.edl") is none and read_file("tv/Show.E02.edl") is none
+    expect read_file("tv/Show.E03.edl") == "1.000\t6.000\t3\n"
+    expect read_file("tv/Show.E01.chapters.txt") == edited
+    expect read_file("tv/Show.E02.chapters.txt") is not none
+  })
+}
+
+test "without --names, skip files are named for the audio, and a copy gets none" with scenarios {
+  with_show(() => {
+    write_file("again.raw", read_file("e1.raw") else "")
+    expect run_command("{mono} --min-seconds 2 --chapters tv e1.raw ./e2.raw e3.raw again.raw")
+      == CommandResult {
+        stdout: """
+          Episode 1: e1.raw
+            intro    0:01.280 to  0:06.144  theme 1, in 3 episodes
+            credits  0:19.072 to  0:22.016  theme 1, in 3 episodes
+          Episode 2: ./e2.raw
+            recap    0:00.896 to  0:03.328  from episode 1, not skipped
+            intro    0:04.608 to  0:09.472  theme 1, in 3 episodes
+            credits  0:19.840 to  0:22.784  theme 1, in 3 episodes
+          Episode 3: e3.raw
+            intro    0:01.664 to  0:06.528  theme 1, in 3 episodes
+            credits  0:14.976 to  0:17.920  theme 1, in 3 episodes
+          Episode 4: again.raw
+            a copy of episode 1, so it isn't counted
+            no markers
+          wrote e1.chapters.txt
+          wrote e2.chapters.txt
+          wrote e3.chapters.txt
+
+          """,
+      }
+
+    expect read_file("tv/e2.chapters.txt") == second_chapters
+  })
+}
+
+test "a run that's refused changes nothing" with scenarios {
+  (arguments, problem) = each(
+    (
+      "--names twins --edl tv {show}",
+      `"a/pilot.E01.mkv" and "d/pilot.e01.mp4" would have the same skip files`,
+    ),
+    ("--chapters tv {show} ./e4.raw", `"e4.raw" and "./e4.raw" would have the same skip files`),
+    (
+      "--names names --edl tv e1.raw e2.raw e3.raw",
+      `--names: "names": it has 4 names for 3 episodes`,
+    ),
+    ("--edl tv --chapters nowhere {show}", `--chapters: "nowhere": no such file or folder`),
+    ("--edl names --chapters tv {show}", `--edl: "names": it isn't a folder`),
+    ("--edl tv {show} missing", `"missing": no such file or folder`),
+  )
+
+  with_show(() => {
+    write_file("twins", "a/pilot.E01.mkv\nb.mkv\nc.mkv\nd/pilot.e01.mp4\n")
+    before = disk()
+    expect run_command("{mono} --min-seconds 2 {arguments}")
+      == CommandResult { exit_code: 2, stderr: "intro-finder: {problem}\n" }
+    expect disk() == before
+  })
+}
+
+test "a skip file that can't be written is named, and the rest are done" with scenarios {
+  option = each("--dry-run", "")
+  long = "x".repeat(250)  // This only leaves room for ".edl".
+  with_show(() => {
+    write_file("names", "{long}\nb\tb\nc\nd\n")
+    result = run_command("{mono} --min-seconds 2 {both} {option} {show}")
+    expect result.exit_code == 3
+    expect result.stderr.lines() is [line] and line.contains("{long}.chapters.txt")
+    expect result.stdout.ends_with(
+      "  no markers\nwrote {long}.edl\nwrote b\u{fffd}b.edl\nwrote b\u{fffd}b.chapters.txt\n"
+        + "wrote c.edl\nwrote c.chapters.txt\n"
+    )
+
+    expect (read_file("tv/b\tb.edl") is none) == (option == "--dry-run")
   })
 }

@@ -4,6 +4,7 @@ import ./fingerprint { tick_ms }
 import ./markers { Marker }
 import ./recaps { Recap }
 import ./season { Episode }
+import ./skip_folder { Outcome }
 import ./span { Span }
 import ./themes { Change, Skip }
 
@@ -74,6 +75,22 @@ pub fn as_text(names: [Text], episodes: [Episode]) -> Text {
     text.add(top)
     text.add(marker_rows(episode.skips))
     spec headings = headings + [top.bytes]
+  }
+
+  text
+}
+
+// These lines follow the report. It takes each episode's outcomes, if skip files were asked for.
+pub fn action_lines(outcomes: List<List<Outcome>>?) -> Text {
+  claim if outcomes is none { result.is_empty() }
+
+  by_episode = outcomes else return ""
+  var text = ""
+  for own in by_episode {
+    for outcome in own {
+      action = outcome.action else continue
+      text.add("{action.name} {printf.replace_control_chars(outcome.name)}\n")
+    }
   }
 
   text

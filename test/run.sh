@@ -47,6 +47,20 @@ expect_text out 'Episode 2: b'
 printf 'a\nb\n' | expect_exit 2 "$PROGRAM" --rate 8000 --channels 1 --names /dev/stdin 1 link
 expect_text err 'the same pipe as an episode'
 
+# A pipe has no name for its skip files. It's refused unread, so this one needs no writer.
+mkdir tv elsewhere
+mkfifo fifo
+expect_exit 2 "$PROGRAM" --rate 8000 --channels 1 --edl tv 1 fifo
+expect_text err '"fifo": it'"'"'s a pipe, so skip files need --names'
+echo a | { cat 1 | expect_exit 0 "$PROGRAM" --rate 8000 --channels 1 --edl tv --names /dev/fd/3 /dev/stdin; } 3<&0
+
+# An episode, or the other folder, may be a link inside a folder of skip files.
+ln -s ../1 tv/linked.raw
+ln -s ../elsewhere tv/chapters
+echo mine > elsewhere/linked.chapters.txt
+expect_exit 0 "$PROGRAM" --rate 8000 --channels 1 --edl tv --chapters tv/chapters tv/linked.raw
+expect_text out 'kept linked.chapters.txt'
+
 # A full disk mustn't pass for a complete list of markers.
 if [ -e /dev/full ]; then
   expect_exit 3 sh -c '"$PROGRAM" --rate 8000 --channels 1 1 2 3 > /dev/full'

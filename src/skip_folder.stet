@@ -55,12 +55,16 @@ fn try_update(path: Path, file: SkipFile) -> Outcome {
   }
 
   action = choose(found, file.contents is not none)
+
+  // Nothing may wait for the disk between the look and the change, so the sync comes after.
   match action {
-    some(:wrote) => folder.rename_new(draft_name, file.name)
-    some(:updated) => folder.rename(draft_name, file.name)
-    some(:removed) => folder.remove(file.name)
+    some(:wrote) => folder.rename_new(draft_name, file.name, durable: false)
+    some(:updated) => folder.rename(draft_name, file.name, durable: false)
+    some(:removed) => folder.remove(file.name, durable: false)
     some(:unchanged) | some(:kept) | none => {}
   }
+
+  folder.sync()  // Even with no change, since a killed run may have left one unsynced.
 
   book.record(folder, file.name, stamp_after(action, file, book)) catch e {
     return unrecorded(file, action, e)

@@ -75,8 +75,8 @@ test "a file that's unchanged isn't touched, and becomes the program's own" {
   before = io.stat("tv/a.edl")
   expect run("1") == done(:unchanged) and io.stat("tv/a.edl") == before
 
-  changes = Fs.changes_tried
-  expect run("1") == done(:unchanged) and Fs.changes_tried == changes
+  listing = io.list("tv")  // The ledger isn't saved again either.
+  expect run("1") == done(:unchanged) and io.list("tv") == listing
   expect run("2") == done(:updated)
 }
 

@@ -12,6 +12,8 @@ import sha256
 const ledger_name = ".intro-finder.json"
 pub const draft_name = ".intro-finder.draft"
 
+pub spec fn is_hidden_file(name: Str) -> Bool { name == ledger_name or name == draft_name }
+
 // The digest covers the file's name too, so that damage can't move a stamp to another file.
 pub data Stamp { size: Size, digest: [u8; 32] }
 
@@ -53,6 +55,8 @@ pub fn Ledger.has_saved(self, name: Str, stamp: Stamp?) -> Bool {
 
 // With no stamp, the program has nothing at that name. This also clears up after a killed run.
 pub fn Ledger.record(edit self, folder: io.Folder, name: Str, stamp: Stamp?) {
+  claim never uses files except [files.read, io.Folder.remove, save]
+
   if not @has_saved(name, stamp) {
     if stamp is some(it) { @own[name] = it } else { @own.swap_remove(name) }
     @is_saved = false
@@ -63,6 +67,10 @@ pub fn Ledger.record(edit self, folder: io.Folder, name: Str, stamp: Stamp?) {
 
 // Writes the draft. Renaming that to `name` then makes it the program's own in the same step.
 pub fn Ledger.draft(edit self, folder: io.Folder, name: Str, contents: [u8]) {
+  claim never uses files except [files.read, io.Folder.remove, io.Folder.stage, save]
+  claim before io.Folder.stage(_, _, data, at, _, _, _) { at == draft_name and data == contents }
+  claim if succeeds { io.Folder.stage returned _ }
+
   @settle(folder)
   folder.stage(name, contents, at: draft_name)
   @is_saved = false
@@ -81,6 +89,14 @@ fn Ledger.settle(edit self, folder: io.Folder) {
 
 // This replaces even a damaged ledger that's read-only, or isn't a file.
 fn save(folder: io.Folder, saved: Saved) {
+  claim never uses files except [
+    files.read,
+    io.Folder.remove,
+    file_changes.save_many,
+    file_changes.SaveBatch.stage,
+  ]
+  claim before file_changes.SaveBatch.stage(_, _, name, _, _) { name == ledger_name }
+
   if folder.stat(ledger_name) is some(stat) and stat.kind != :file { folder.remove(ledger_name) }
 
   options = file_changes.SaveOptions { mode: 0o666, overwrite: :any_file }

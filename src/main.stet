@@ -191,6 +191,17 @@ fn main() -> u8 {
   claim never uses Stdout except [cli.read, cli.report, print_markers]
   claim print_markers.calls.size <= 1
 
+  // Nothing is changed but skip files and their ledger, and only once all the input is accepted.
+  claim never uses files except [files.read, skip_folder.update, skip_folder.preview]
+  claim never uses skip_folder.update except [update_skip_file]
+  claim never uses update_skip_file except [update_skip_files]
+  claim never uses update_skip_files except [print_markers]
+  claim before print_markers(given, called_as, _) {
+    any check_targets(checked, listed) returned _ {
+      identical(checked, given) and listed == called_as
+    }
+  }
+
   // The markers are made by the user's options, from the user's files.
   claim before print_markers(given, called_as, moments) {
     (any cli.read<Options>(_, _, _, _, _) returned read { identical(given, read) })
@@ -226,6 +237,17 @@ fn main() -> u8 {
 
 // Returns each episode's outcomes, or none if no skip files were asked for.
 fn update_skip_files(options: Options, names: [Text], episodes: [Episode]) -> List<List<Outcome>>? {
+  require names.size == episodes.size
+
+  // Each file is made from one episode's name and its own markers, for its format's folder.
+  claim before update_skip_file(folder, file, is_dry_run) {
+    is_dry_run == options.dry_run and any target in options.targets() {
+      identical(folder, target.folder) and any index in 0..episodes.size {
+        file == SkipFile(target.format, names[index], episodes[index].skips)
+      }
+    }
+  }
+
   targets = options.targets()
   if targets.is_empty() { return none }
 
@@ -236,6 +258,10 @@ fn update_skip_files(options: Options, names: [Text], episodes: [Episode]) -> Li
 }
 
 fn update_skip_file(folder: cli.File, file: SkipFile, is_dry_run: Bool) -> Outcome {
+  claim before skip_folder.update(path, given) {
+    not is_dry_run and path == folder.path() and given == file
+  }
+
   outcome = if is_dry_run {
     skip_folder.preview(folder.path(), file)
   } else {
@@ -263,6 +289,13 @@ fn print_markers(options: Options, names: [Text], prints: [List<Fingerprint>]) -
             and report.lists_markers(output[..output.size - actions.size], names, episodes)
         }
       }
+  }
+
+  // The skip files are made from those same markers.
+  claim before update_skip_files(given, called_as, found) {
+    identical(given, options)
+      and called_as == names
+      and found == season.analyze(prints, options.rules())
   }
 
   episodes = season.analyze(prints, options.rules())

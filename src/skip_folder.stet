@@ -30,6 +30,8 @@ pub fn update(path: Path, file: SkipFile) -> Outcome {
 
 // Says what `update` would do.
 pub fn preview(path: Path, file: SkipFile) -> Outcome {
+  claim never uses files except [files.read, io.Folder.lock]
+
   try_preview(path, file) catch e { failure(file, e) }
 }
 
@@ -41,7 +43,39 @@ fn unrecorded(file: SkipFile, action: Action?, error: io.Error) -> Outcome {
   Outcome { name: file.name, action, problem: "can't remember which files are its own: {error}" }
 }
 
+spec fn is_draft_of(file: SkipFile, from: Str, to: Str) -> Bool {
+  from == draft_name
+    and to == file.name
+    and last Ledger.draft(_, _, _, drafted) returned _
+    and file.contents is some(right)
+    and drafted == right.bytes
+}
+
 fn try_update(path: Path, file: SkipFile) -> Outcome {
+  claim never uses files except [
+    files.read,
+    io.Folder.open_to_edit,
+    io.Folder.lock,
+    io.Folder.sync,
+    io.Folder.rename_new,
+    io.Folder.rename,
+    io.Folder.remove,
+    Ledger.draft,
+    Ledger.record,
+  ]
+
+  // Only this file is replaced or removed, and only if it was the program's own at the last look.
+  claim before look(_, asked, _) { asked == file }
+  claim before io.Folder.rename(_, _, _, _, _) { last look returned :own }
+  claim before io.Folder.remove(_, name, _) {
+    ledger.is_hidden_file(name)
+      or (name == file.name and file.contents is none and last look returned :own)
+  }
+
+  // It only ever gets a finished draft of the right contents.
+  claim before io.Folder.rename(_, from, to, _, _) { is_draft_of(file, from, to) }
+  claim before io.Folder.rename_new(_, from, to, _, _) { is_draft_of(file, from, to) }
+
   folder = io.Folder.open_to_edit(path)
   _lock = folder.lock()  // Another season's run may share the ledger.
   var book = Ledger.read(folder)
@@ -96,6 +130,12 @@ fn stamp_after(action: Action?, file: SkipFile, book: Ledger) -> Stamp? {
 }
 
 fn look(folder: io.Folder, file: SkipFile, last_put: Stamp?) -> Found {
+  claim if succeeds and result == :own {
+    any io.Folder.read(_, name, _) returned bytes {
+      name == file.name and last_put == Stamp(name, bytes)
+    }
+  }
+
   // Anything longer is somebody else's, and may be as big as a video.
   max_bytes = max(file.contents?.size else 0, last_put?.size else 0)
   contents = folder.read(file.name, max_bytes) catch e {

@@ -4,7 +4,7 @@
 None.
 
 ## Rules that must always hold
-README.md gives the known exceptions to rules 1 and 2, and the limits of 6 and 7, under "Where sound alone can't tell". It says when a skip file is the program's own under "Skip files".
+README.md gives the known exceptions to rules 1 and 2, and the limits of 6 and 7, under "Where sound alone can't tell". It says when a skip file is the program's own under "Skip files", with the one limit of rule 8.
 
 1. The skip button never skips story: a marker stays inside the stretch that matched.
 2. A marker is written only for material that's in at least the set number of episodes, so a one-time recap never gets one.
@@ -41,7 +41,8 @@ README.md gives the known exceptions to rules 1 and 2, and the limits of 6 and 7
 - A name is taken as it's written, spaces and all, and needn't be UTF-8. A byte order mark before the first is dropped. The names can't come from an episode's pipe.
 - A link is kept even if it leads to the right bytes. An edit that's undone, byte for byte, leaves the file the program's own.
 - Once a run has removed a skip file, or found it gone from an episode with no markers, a file that's put back there is the user's.
-- A skip folder that's really a file counts as not existing. If it's a folder that can't be opened, each of its skip files fails.
+- A skip folder that's really a file counts as not existing. If it's a folder that can't be opened or locked, each of its skip files fails.
+- A hidden file that the user may not read counts as damaged.
 - A name that the disk can't hold, such as one that's too long, is a failure only if its episode has markers.
 - A skip file isn't written unless the program can first note that it's its own. If only the note after an action fails, the action is still reported, the hidden file is named on standard error, and the exit code is 3.
 - Skip files are done before the report is printed, so they're done even if the report is lost.

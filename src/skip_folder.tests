@@ -119,3 +119,23 @@ test "a file that can't be remembered is still unchanged" {
   file_details.chmod("tv", 0o500)
   expect run("1") is Outcome { action: some(:unchanged), problem: some(_), .. }
 }
+
+test "it works on a share or a USB disk that lacks some features" {
+  match each("folder syncs", "links and new renames", "modes") {
+    "folder syncs" => Fs.can_sync_folders = false
+    "links and new renames" => {
+      Fs.supports_links = false
+      Fs.supports_new_renames = false
+    }
+    else => Fs.fixed_mode = 0o777
+  }
+
+  expect run("1") == done(:wrote) and run("1") == done(:unchanged)
+  expect run("2") == done(:updated) and run(none) == done(:removed)
+}
+
+test "nothing is written where runs can't take turns, since they could swap drafts" {
+  Fs.has_flock = false
+  expect run("1") is Outcome { action: none, problem: some(_), .. }
+  expect io.list_names("tv") == ["video"]
+}

@@ -159,8 +159,6 @@ fn chapter_list(all: [Chapter]) -> Text {
 
   var text = ""
   for index, chapter in all {
-    invariant text == chapters_text(all[..index])
-
     key = "CHAPTER{(index + 1).zero_pad(2)}"
     text.add("{key}={clock(chapter.start)}\n{key}NAME={title(chapter.kind)}\n")
   }

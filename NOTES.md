@@ -1,7 +1,7 @@
 # Notes
 
 ## Open questions
-None.
+- Should `--prune` ever remove a leftover that isn't the program's own? Its ticket says to remove the leftovers, but rule 8 protects a file that the user made or edited, and the ticket doesn't lift that. So such a leftover stays, is listed as `kept`, and is no error. That includes every leftover that the hidden file has forgotten.
 
 ## Rules that must always hold
 README.md gives the known exceptions to rules 1 and 2, and the limits of 6 and 7, under "Where sound alone can't tell". It says when a skip file is the program's own under "Skip files", with the one limit of rule 8.
@@ -16,6 +16,8 @@ README.md gives the known exceptions to rules 1 and 2, and the limits of 6 and 7
 8. A file that the user made or edited is never changed or removed, unless it became the program's own.
 9. A skip file that's written skips exactly its own episode's reported markers, and nothing else.
 10. If a run is killed, every skip file is whole, old or new, and running it again finishes the job.
+11. Pruning never touches a file that belongs to one of the run's episodes, a video or subtitle file, or a format that wasn't asked for.
+12. With or without `--prune`, the episodes get the same markers and skip files.
 
 ## Other rules
 - An intro starts in the first two fifths of an episode, and credits end in the last quarter. Sound that does both or neither is never marked.
@@ -40,10 +42,14 @@ README.md gives the known exceptions to rules 1 and 2, and the limits of 6 and 7
 - With fewer files than `--min-episodes`, there are no markers, and a warning says why.
 - A name is taken as it's written, spaces and all, and needn't be UTF-8. A byte order mark before the first is dropped. The names can't come from an episode's pipe.
 - A link is kept even if it leads to the right bytes. An edit that's undone, byte for byte, leaves the file the program's own.
-- Once a run has removed a skip file, or found it gone from an episode with no markers, a file that's put back there is the user's.
+- Once a run has removed a skip file, or found it gone from an episode with no markers or while pruning, a file that's put back there is the user's.
 - A skip folder that's really a file counts as not existing. If it's a folder that can't be opened or locked, each of its skip files fails.
 - A hidden file that the user may not read counts as damaged.
 - A name that the disk can't hold, such as one that's too long, is a failure only if its episode has markers.
 - A skip file isn't written unless the program can first note that it's its own. If only the note after an action fails, the action is still reported, the hidden file is named on standard error, and the exit code is 3.
 - Skip files are done before the report is printed, so they're done even if the report is lost.
 - A dry run foresees a folder that can't be written, and exits as the run would. It can't foresee a full or failing disk.
+- A folder is never a leftover, whatever its name. A link or a pipe can be one, and is kept. So is a file that the program has no record of, even if it can't be read.
+- A file also belongs to an episode if that episode's skip file name leads to it, through a link or on a disk that ignores more than ASCII case. Otherwise pruning would break rule 12.
+- On a disk that ignores case, a leftover may have been the program's own under several spellings. It's removed only if it holds what was last put there under each.
+- A folder that can't be listed or locked for pruning is named on standard error, and the exit code is 3.

@@ -5,7 +5,7 @@ stet 55 sha384:26ddffcae810c9e652173bd82c143449b901fbec22662ef3d37be99e9c436ea6b
 // folder that's a link inside one of them would be denied.
 limits src/main.stet
   may edit args
-  only src/ledger, src/skip_folder may use files except files.read
+  only src/ledger, src/leftovers, src/skip_folder may use files except files.read
 
 limits slow/make_load.stet
   may edit args

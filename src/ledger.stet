@@ -65,6 +65,19 @@ pub fn Ledger.record(edit self, folder: io.Folder, name: Str, stamp: Stamp?) {
   @settle(folder)
 }
 
+pub fn Ledger.names(self) -> List<Text> { @own.keys() }
+
+// This is `record` with no stamp, for many names in one save.
+pub fn Ledger.forget(edit self, folder: io.Folder, names: [Text]) {
+  claim never uses files except [files.read, io.Folder.remove, save]
+
+  for name in names {
+    if @own.swap_remove(name) is not none { @is_saved = false }
+  }
+
+  @settle(folder)
+}
+
 // Writes the draft. Renaming that to `name` then makes it the program's own in the same step.
 pub fn Ledger.draft(edit self, folder: io.Folder, name: Str, contents: [u8]) {
   claim never uses files except [files.read, io.Folder.remove, io.Folder.stage, save]

@@ -30,7 +30,7 @@ pub fn SkipFile.new(format: Format, episode_name: Str, skips: [Skip]) -> SkipFil
     skips_exactly(text, format, skips)
   }
 
-  name = "{stem(episode_name)}{format.suffix}"
+  name = file_name(format, episode_name)
   if skips.is_empty() { return SkipFile { name, contents: none } }
 
   contents = match format {
@@ -39,6 +39,10 @@ pub fn SkipFile.new(format: Format, episode_name: Str, skips: [Skip]) -> SkipFil
   }
 
   SkipFile { name, contents }
+}
+
+pub fn file_name(format: Format, episode_name: Str) -> Text {
+  "{stem(episode_name)}{format.suffix}"
 }
 
 // The name without its folders or its last extension

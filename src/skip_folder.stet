@@ -25,22 +25,22 @@ table choose(found: Found, has_markers: Bool) -> Action? {
 }
 
 pub fn update(path: Path, file: SkipFile) -> Outcome {
-  try_update(path, file) catch e { failure(file, e) }
+  try_update(path, file) catch e { failure(file.name, e) }
 }
 
 // Says what `update` would do.
 pub fn preview(path: Path, file: SkipFile) -> Outcome {
   claim never uses files except [files.read, io.Folder.lock]
 
-  try_preview(path, file) catch e { failure(file, e) }
+  try_preview(path, file) catch e { failure(file.name, e) }
 }
 
-fn failure(file: SkipFile, error: io.Error) -> Outcome {
-  Outcome { name: file.name, action: none, problem: "\"{file.name}\" wasn't done: {error}" }
+pub fn failure(name: Str, error: io.Error) -> Outcome {
+  Outcome { name, action: none, problem: "\"{name}\" wasn't done: {error}" }
 }
 
-fn unrecorded(file: SkipFile, action: Action?, error: io.Error) -> Outcome {
-  Outcome { name: file.name, action, problem: "can't remember which files are its own: {error}" }
+pub fn unrecorded(name: Str, action: Action?, error: io.Error) -> Outcome {
+  Outcome { name, action, problem: "can't remember which files are its own: {error}" }
 }
 
 spec fn is_draft_of(file: SkipFile, from: Str, to: Str) -> Bool {
@@ -101,7 +101,7 @@ fn try_update(path: Path, file: SkipFile) -> Outcome {
   folder.sync()  // Even with no change, since a killed run may have left one unsynced.
 
   book.record(folder, file.name, stamp_after(action, file, book)) catch e {
-    return unrecorded(file, action, e)
+    return unrecorded(file.name, action, e)
   }
 
   Outcome { name: file.name, action, problem: none }
@@ -116,7 +116,7 @@ fn try_preview(path: Path, file: SkipFile) -> Outcome {
   if FileInfo.check_access(path, :write) is :failed(reason) {
     if action is some(:wrote | :updated | :removed) { fail io.error(path, reason) }
     if not book.has_saved(file.name, stamp_after(action, file, book)) {
-      return unrecorded(file, action, io.error(path, reason))
+      return unrecorded(file.name, action, io.error(path, reason))
     }
   }
 

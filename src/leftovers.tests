@@ -1,0 +1,158 @@
+import file_details
+import system { FakeDisk }
+import ./skip_files { SkipFile }
+
+with Fs, Disk, FileInfo, FileControl = disk_with_folder()
+
+fn disk_with_folder() -> FakeDisk {
+  var disk = FakeDisk.new()
+  disk.files["tv/old.mkv"] = []
+  disk
+}
+
+fn put(name: Str, contents: Str = "1") {
+  expect skip_folder.update("tv", SkipFile { name, contents: "{contents}" }).problem is none
+}
+
+fn line(outcome: Outcome) -> Text {
+  verb = if outcome.action is some(action) { action.name } else { "failed" }
+  expect (outcome.action is none) == (outcome.problem is not none)
+  "{verb} {outcome.name}"
+}
+
+// Each run follows a dry run, which has to say the same and change nothing.
+fn run(episode_names: [Text], format: Format = :edl) -> List<Text> {
+  changes = Fs.changes_tried
+  previewed = prune("tv", format, episode_names, true).map(it => line(it))
+  expect Fs.changes_tried == changes
+
+  lines = prune("tv", format, episode_names, false).map(it => line(it))
+  expect previewed == lines
+  lines
+}
+
+test "only a file with the format's exact ending, and no episode's name, is a leftover" {
+  spared = ["A.edl", "a.edl", "old.EDL", "old.edl.bak", "old.srt", "oldedl", "old.chapters.txt"]
+  for name in spared { put(name) }
+  for name in ["old.edl", "a.1.edl", ".edl", "É.edl"] { put(name) }
+  io.make_folders("tv/empty.edl")
+  io.make_folders("tv/sub")
+  put("sub/old.edl")
+
+  expect run(["tv/a.mkv", "é.mkv"])
+    == ["removed .edl", "removed a.1.edl", "removed old.edl", "removed É.edl"]
+  expect io.list_names("tv")
+    == (
+      spared.map(name => copy name) + [".intro-finder.json", "empty.edl", "old.mkv", "sub"]
+    ).sorted()
+  expect io.exists("tv/sub/old.edl")
+  expect run(["a.mkv"], :chapters) == ["removed old.chapters.txt"]
+}
+
+test "a leftover that isn't the program's own is kept" {
+  put("old.edl")
+  io.rename("tv/old.edl", "tv/moved")
+  match each("edited", "longer", "empty", "link", "broken link", "pipe", "forgotten") {
+    "edited" => io.save("tv/old.edl", "2")
+    "longer" => io.save("tv/old.edl", "11")
+    "empty" => io.save("tv/old.edl", "")
+    "link" => file_details.make_symlink("moved", "tv/old.edl")
+    "broken link" => file_details.make_symlink("nowhere", "tv/old.edl")
+    "pipe" => file_details.make_pipe("tv/old.edl", 0o666)
+    else => {
+      io.save("tv/old.edl", "1")
+      io.save("tv/.intro-finder.json", "damaged")
+      file_details.chmod("tv/old.edl", each(0o600, 0))
+    }
+  }
+
+  before = io.list("tv")
+  expect run(["new"]) == ["kept old.edl"] and io.list("tv") == before
+}
+
+table Name | episode: Str | file: Str {
+  old      | "a.mkv"      | "a.edl"
+  upper    | "A.mkv"      | "A.edl"
+  new      | "b.mkv"      | "b.edl"
+}
+
+type Step = write(Name) | make_by_hand(Name, Bool) | delete(Name) | lose_ledger | prune_for(Name)
+
+test "writes, edits and prunes in any order remove just the program's own" (steps: List<Step>) {
+  var there = Map<Text, Text>(), remembered = Set<Text>()
+  for step in steps {
+    match step {
+      :write(name) => {
+        put(name.file)
+        if there.get_or_insert(name.file, "1") == "1" { remembered.add(name.file) }
+      }
+      :make_by_hand(name, is_same) => {
+        there[name.file] = if is_same { "1" } else { "2" }
+        io.save("tv/{name.file}", there[name.file])
+      }
+      :delete(name) => {
+        io.remove("tv/{name.file}")
+        there.swap_remove(name.file)
+      }
+      :lose_ledger => {
+        io.remove("tv/.intro-finder.json")
+        remembered = Set()
+      }
+      :prune_for(name) => {
+        var expected = List<Text>()
+        others: List<Text> = if name == :new { ["A.edl", "a.edl"] } else { ["b.edl"] }
+        for file in others {
+          if there.get(file) == "1" and remembered.has(file) {
+            there.swap_remove(file)
+            expected.push("removed {file}")
+          }
+
+          if there.has(file) { expected.push("kept {file}") } else { remembered.swap_remove(file) }
+        }
+
+        expect run([name.episode]) == expected
+      }
+    }
+
+    for name in Name.all {
+      expect io.exists("tv/{name.file}") == there.has(name.file)
+      if there.get(name.file) is some(text) { expect io.read_text("tv/{name.file}") == text }
+    }
+  }
+}
+
+test "a leftover that can't be read or removed has no action, and stays the program's own" {
+  for name in ["a.edl", "b.edl"] { put(name) }
+  io.save("tv/c.edl", "mine")
+
+  file_details.chmod("tv", 0o500)
+  expect run([]) == ["failed a.edl", "failed b.edl", "kept c.edl"]
+
+  file_details.chmod("tv", 0o700)
+  file_details.chmod("tv/a.edl", 0)
+  expect run([]) == ["failed a.edl", "removed b.edl", "kept c.edl"]
+
+  file_details.chmod("tv/a.edl", 0o400)
+  expect run([]) == ["removed a.edl", "kept c.edl"]
+}
+
+test "a folder that can't be listed or locked is named, and nothing is removed" {
+  put("old.edl")
+  if each(true, false) { file_details.chmod("tv", 0o300) } else { Fs.has_flock = false }
+
+  expect prune("tv", :edl, [], each(true, false))
+      is [Outcome { action: none, problem: some(problem), .. }]
+    and problem.starts_with(`--edl wasn't pruned: "tv"`)
+  expect io.exists("tv/old.edl")
+}
+
+test "a removal is still reported if the ledger can't be saved, and a rerun saves it" {
+  for name in ["old.edl", "new.edl"] { put(name) }
+  Fs.max_file_size = 1
+  expect prune("tv", :edl, ["new"], false).map(it => line(it)) == ["removed old.edl", "failed "]
+
+  Fs.max_file_size = 1 << 30
+  expect run(["new"]).is_empty()
+  io.save("tv/old.edl", "1")
+  expect run(["new"]) == ["kept old.edl"]
+}

@@ -6,7 +6,7 @@ import ./season
 import ./skip_folder { Action, Outcome }
 import ./themes { Skip }
 
-data Report is Json { episodes: List<Episode> }
+data Report is Json { episodes: List<Episode>, leftovers: List<SkipFile>? }
 
 data Episode {
   number: Int,
@@ -50,11 +50,13 @@ pub spec fn lists_markers(output: [u8], names: [Text], episodes: [season.Episode
   }
 }
 
-// It takes each episode's outcomes too, if skip files were asked for.
+// It takes each episode's outcomes too, if skip files were asked for, and the leftovers', if
+// pruning was.
 pub fn encode(
   names: [Text],
   episodes: [season.Episode],
   outcomes: List<List<Outcome>>? = none,
+  leftovers: List<Outcome>? = none,
 ) -> Text {
   require names.size == episodes.size
   claim lists_markers(result, names, episodes)
@@ -63,7 +65,8 @@ pub fn encode(
     describe(index, names[index], episodes[index], outcomes.map(all => actions(all[index])))
   })
 
-  "{json.encode(Report { episodes: described })}\n"
+  report = Report { episodes: described, leftovers: leftovers.map(all => actions(all)) }
+  "{json.encode(report)}\n"
 }
 
 fn actions(outcomes: [Outcome]) -> List<SkipFile> {

@@ -23,7 +23,7 @@ fn try_prune(path: Path, format: Format, episode_names: [Text], is_dry_run: Bool
   remembered = book.names().filter(name => is_leftover(name, format, in_use))
 
   // A killed run may have removed these, and a file that's put back is the user's.
-  var gone = remembered.filter(name => stat_of(folder, name) is none)
+  var gone = remembered.filter(name => not listed.has(name) and stat_of(folder, name) is none)
   var outcomes = List<Outcome>()
   for name in listed {
     action = choose(folder, name, book) catch e {

@@ -6,6 +6,7 @@ import system
 import ./audio
 import ./fingerprint { Fingerprint, tick_ms }
 import ./json_report
+import ./leftovers
 import ./markers
 import ./names as name_list
 import ./recording
@@ -26,8 +27,9 @@ data Options {
   names: cli.File?,                       // name the episodes from this list, one to a line
   edl: cli.File?,                         // write each episode's NAME.edl in this folder
   chapters: cli.File?,                    // write each episode's NAME.chapters.txt in this folder
+  prune: Bool,                            // then remove other episodes' skip files there
   dry_run: Bool,                          // print what the run would, and change nothing
-}
+} where not prune or edl is not none or chapters is not none, "--prune needs --edl or --chapters"
 
 Options is cli.Cli {
   episodes as "EPISODE"
@@ -192,10 +194,17 @@ fn main() -> u8 {
   claim print_markers.calls.size <= 1
 
   // Nothing is changed but skip files and their ledger, and only once all the input is accepted.
-  claim never uses files except [files.read, skip_folder.update, skip_folder.preview]
+  claim never uses files except [
+    files.read,
+    skip_folder.update,
+    skip_folder.preview,
+    leftovers.prune,
+  ]
   claim never uses skip_folder.update except [update_skip_file]
   claim never uses update_skip_file except [update_skip_files]
   claim never uses update_skip_files except [print_markers]
+  claim never uses leftovers.prune except [prune_folders]
+  claim never uses prune_folders except [print_markers]
   claim before print_markers(given, called_as, _) {
     any check_targets(checked, listed) returned _ {
       identical(checked, given) and listed == called_as
@@ -268,11 +277,29 @@ fn update_skip_file(folder: cli.File, file: SkipFile, is_dry_run: Bool) -> Outco
     skip_folder.update(folder.path(), file)
   }
 
-  if outcome.problem is some(problem) { Log.line("intro-finder: {system.unquoted_line(problem)}") }
+  log_problem(outcome)
   outcome
 }
 
-// Returns false if a skip file had a problem.
+// Returns the leftovers' outcomes in the order that they're reported, or none without --prune.
+fn prune_folders(options: Options, names: [Text]) -> List<Outcome>? {
+  if not options.prune { return none }
+
+  outcomes = options.targets()
+    .flat_map(
+      target => leftovers.prune(target.folder.path(), target.format, names, options.dry_run)
+    )
+    .sorted_by(outcome => system.raw_name_bytes(outcome.name))
+  for outcome in outcomes { log_problem(outcome) }
+
+  outcomes
+}
+
+fn log_problem(outcome: Outcome) {
+  if outcome.problem is some(problem) { Log.line("intro-finder: {system.unquoted_line(problem)}") }
+}
+
+// Returns false if a skip file or a leftover had a problem.
 fn print_markers(options: Options, names: [Text], prints: [List<Fingerprint>]) -> Bool
     fails io.Error {
   // What's printed is the season's markers, and they keep the rules that the user set.
@@ -284,9 +311,11 @@ fn print_markers(options: Options, names: [Text], prints: [List<Fingerprint>]) -
         json_report.lists_markers(output, names, episodes)
       } else {
         any update_skip_files(_, _, _) returned outcomes {
-          actions = report.action_lines(outcomes)
-          output.ends_with(actions)
-            and report.lists_markers(output[..output.size - actions.size], names, episodes)
+          any prune_folders(_, _) returned pruned {
+            actions = report.action_lines(outcomes, pruned)
+            output.ends_with(actions)
+              and report.lists_markers(output[..output.size - actions.size], names, episodes)
+          }
         }
       }
   }
@@ -300,12 +329,14 @@ fn print_markers(options: Options, names: [Text], prints: [List<Fingerprint>]) -
 
   episodes = season.analyze(prints, options.rules())
   outcomes = update_skip_files(options, names, episodes)
+  pruned = prune_folders(options, names)
   output = if options.json {
-    json_report.encode(names, episodes, outcomes)
+    json_report.encode(names, episodes, outcomes, pruned)
   } else {
-    report.as_text(names, episodes) + report.action_lines(outcomes)
+    report.as_text(names, episodes) + report.action_lines(outcomes, pruned)
   }
 
   io.with_stdout(add => add(output))
   (outcomes else []).all(own => own.all(outcome => outcome.problem is none))
+    and (pruned else []).all(outcome => outcome.problem is none)
 }

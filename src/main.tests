@@ -1,5 +1,6 @@
 // These tests run the real main on a simulated machine.
 import random
+import system
 import server/scenarios {
   CommandResult, main_host, read_file, run_command, start_command, write_file,
 }
@@ -158,6 +159,7 @@ test "a bad command line is refused" with scenarios {
     ("--rate 8000 --channels 0 tiny", "--channels"),
     ("--rate 8000 --channels 1 --min-episodes 1 tiny", "--min-episodes"),
     ("--rate 8000 --channels 1 --min-seconds 0 tiny", "--min-seconds"),
+    ("--rate 8000 --channels 1 --prune tiny", "--prune"),
   )
 
   with_tool(() => {
@@ -585,5 +587,193 @@ test "a skip file that can't be written is named, and the rest are done" with sc
     )
 
     expect (read_file("tv/b\tb.edl") is none) == (option == "--dry-run")
+  })
+}
+
+// The rest are about pruning. These make the reports of the show's first four episodes.
+fn show_text(videos: [Str]) -> Text {
+  """
+    Episode 1: tv/{videos[0]}.mkv
+      intro    0:01.280 to  0:06.144  theme 1, in 3 episodes
+      credits  0:19.072 to  0:22.016  theme 1, in 3 episodes
+    Episode 2: tv/{videos[1]}.mkv
+      recap    0:00.896 to  0:03.328  from episode 1, not skipped
+      intro    0:04.608 to  0:09.472  theme 1, in 3 episodes
+      credits  0:19.840 to  0:22.784  theme 1, in 3 episodes
+    Episode 3: tv/{videos[2]}.mkv
+      intro    0:01.664 to  0:06.528  theme 1, in 3 episodes
+      credits  0:14.976 to  0:17.920  theme 1, in 3 episodes
+    Episode 4: tv/{videos[3]}.mkv
+      no markers
+
+    """
+}
+
+fn unchanged_json(videos: [Str], endings: [Str], listed: Str) -> Text {
+  files = videos.map(video => {
+    endings.map(ending => "\{\"name\":\"{video}{ending}\",\"action\":\"unchanged\"}").join(",")
+  })
+
+  `{"episodes":[{"number":1,"file":"tv/`
+    + videos[0]
+    + `.mkv","markers":[`
+    + `{"kind":"intro","start_ms":1280,"end_ms":6144,"theme":1,"also_in":[2,3]},`
+    + `{"kind":"credits","start_ms":19072,"end_ms":22016,"theme":1,"also_in":[2,3]}],`
+    + `"recaps":[],"theme_changes":[],"skip_files":[`
+    + files[0]
+    + "]},"
+    + `{"number":2,"file":"tv/`
+    + videos[1]
+    + `.mkv","markers":[`
+    + `{"kind":"intro","start_ms":4608,"end_ms":9472,"theme":1,"also_in":[1,3]},`
+    + `{"kind":"credits","start_ms":19840,"end_ms":22784,"theme":1,"also_in":[1,3]}],`
+    + `"recaps":[{"start_ms":896,"end_ms":3328,"sources":[1]}],`
+    + `"theme_changes":[],"skip_files":[`
+    + files[1]
+    + "]},"
+    + `{"number":3,"file":"tv/`
+    + videos[2]
+    + `.mkv","markers":[`
+    + `{"kind":"intro","start_ms":1664,"end_ms":6528,"theme":1,"also_in":[1,2]},`
+    + `{"kind":"credits","start_ms":14976,"end_ms":17920,"theme":1,"also_in":[1,2]}],`
+    + `"recaps":[],"theme_changes":[],"skip_files":[`
+    + files[2]
+    + "]},"
+    + `{"number":4,"file":"tv/`
+    + videos[3]
+    + `.mkv","markers":[],`
+    + `"recaps":[],"theme_changes":[],"skip_files":[]}],"leftovers":[`
+    + listed
+    + "]}\n"
+}
+
+fn both_lines(action: Str, videos: [Str]) -> Text {
+  videos.map(video => "{action} {video}.edl\n{action} {video}.chapters.txt\n").join("")
+}
+
+fn run_as(videos: [Str], options: Str, episodes: Str = show) -> CommandResult {
+  write_file("names", videos.map(video => "tv/{video}.mkv\n").join(""))
+  run_command("{mono} --min-seconds 2 --names names {options} {episodes}")
+}
+
+const folders = "--edl tv --chapters tv"
+
+test "--prune clears away the skip files of videos that were renamed" with scenarios {
+  set_time_limit(120s)
+  first: [Str] = ["Show.E01", "Show.E02.TBA", "Show.E03.TBA", "Show.E04"]
+  titled: [Str] = ["Show.E01", "Show.E02.Fog", "Show.E03.Rain", "Show.E04"]
+  again: [Str] = ["show.e01", "Show.E02.Fog", "Show.E03.Storm", "Show.E04"]
+  others = ["Show.E02.TBA.mkv", "Show.E02.TBA.srt", "notes.txt", "Show.E02.TBA.edl.bak"]
+  with_show(() => {
+    for name in others { write_file("tv/{name}", name) }
+    expect run_as(first, "{folders} --prune")
+      == CommandResult { stdout: show_text(first) + both_lines("wrote", first[..3]) }
+
+    retitled =
+      show_text(titled) + both_lines("unchanged", titled[..1]) + both_lines("wrote", titled[1..3])
+    expect run_as(titled, "{folders} --prune --dry-run") == CommandResult {
+      stdout: retitled
+        + "removed Show.E02.TBA.chapters.txt\nremoved Show.E02.TBA.edl\n"
+        + "removed Show.E03.TBA.chapters.txt\nremoved Show.E03.TBA.edl\n",
+    }
+
+    expect run_as(titled, folders) == CommandResult { stdout: retitled }
+    expect run_as(titled, "--edl tv --prune --json") == CommandResult {
+      stdout: unchanged_json(
+        titled,
+        [".edl"],
+        `{"name":"Show.E02.TBA.edl","action":"removed"},`
+          + `{"name":"Show.E03.TBA.edl","action":"removed"}`,
+      ),
+    }
+
+    refused = run_as(titled, "--prune")
+    expect refused.exit_code == 2 and refused.stdout == "" and refused.stderr.contains("--prune")
+
+    expect run_as(again, "{folders} --prune") == CommandResult {
+      stdout: show_text(again)
+        + both_lines("wrote", again[..1])
+        + both_lines("unchanged", again[1..2])
+        + both_lines("wrote", again[2..3])
+        + "removed Show.E02.TBA.chapters.txt\nremoved Show.E03.Rain.chapters.txt\n"
+        + "removed Show.E03.Rain.edl\nremoved Show.E03.TBA.chapters.txt\n",
+    }
+
+    expect run_as(again, "{folders} --prune --json")
+      == CommandResult { stdout: unchanged_json(again, [".edl", ".chapters.txt"], "") }
+
+    short = run_as(["Show.E01", "Show.E03.Storm"], "--chapters tv --prune", "e1.raw e3.raw")
+    expect short.exit_code == 0 and short.stdout == """
+      Episode 1: tv/Show.E01.mkv
+        no markers
+      Episode 2: tv/Show.E03.Storm.mkv
+        no markers
+      removed Show.E01.chapters.txt
+      removed Show.E03.Storm.chapters.txt
+      removed Show.E02.Fog.chapters.txt
+
+      """
+
+    for name in others { expect read_file("tv/{name}") == name }
+    for name in ["show.e01.chapters.txt", "Show.E01.edl", "Show.E02.Fog.edl"] {
+      expect read_file("tv/{name}") is not none
+    }
+  })
+}
+
+test "a refused or dry run prunes nothing, and an edited leftover is kept" with scenarios {
+  with_show(() => {
+    expect run_command("{mono} --min-seconds 2 {both} {show}").exit_code == 0
+    write_file("tv/Show.E02.edl", "4.000\t9.472\t3\n")
+    before = disk()
+    for arguments in [
+      "tiny missing",
+      "tiny ./tiny",
+      "--chapters nowhere tiny",
+      "--names names tiny",
+    ] {
+      expect run_command("{mono} --prune --edl tv {arguments}").exit_code == 2
+    }
+
+    expect run_command("{mono} --prune --edl tv --dry-run --json tiny").stdout.ends_with(
+      `"leftovers":[{"name":"Show.E01.edl","action":"removed"},`
+        + `{"name":"Show.E02.edl","action":"kept"},{"name":"Show.E03.edl","action":"removed"}]}`
+        + "\n"
+    )
+    expect disk() == before
+
+    result = run_command("{mono} --prune --edl tv tiny")
+    expect result.exit_code == 0
+      and result.stdout
+        == "Episode 1: tiny\n  no markers\n"
+          + "removed Show.E01.edl\nkept Show.E02.edl\nremoved Show.E03.edl\n"
+    expect read_file("tv/Show.E02.edl") == "4.000\t9.472\t3\n"
+  })
+}
+
+test "leftovers are sorted by their bytes, across both folders" with scenarios {
+  not_utf8 = system.decode_file_name([0x80])
+  with_tool(() => {
+    for name in ["é", "a\nb", "Z", not_utf8] { write_file("one/{name}.edl", "") }
+    for name in ["two/b.chapters.txt", "two/c.edl", "one/d.chapters.txt"] { write_file(name, "") }
+    expect run_command("{mono} --prune --edl one --chapters two tiny").stdout.lines()[2..] == [
+      "kept Z.edl",
+      "kept a\u{fffd}b.edl",
+      "kept b.chapters.txt",
+      "kept \u{fffd}.edl",
+      "kept é.edl",
+    ]
+  })
+}
+
+test "a leftover that can't be removed is named, and the rest are done" with scenarios {
+  option = each("--dry-run", "")
+  with_show(() => {
+    expect run_command("{mono} --min-seconds 2 --names names --edl tv {show}").exit_code == 0
+    main_host().edit_disk(disk => disk.denied.push("tv/Show.E02.edl"))
+    result = run_command("{mono} --min-episodes 2 --prune --edl tv {option} tiny e4.raw")
+    expect result.exit_code == 3
+    expect result.stderr.lines() is [line] and line.contains("Show.E02.edl")
+    expect result.stdout.ends_with("  no markers\nremoved Show.E01.edl\nremoved Show.E03.edl\n")
   })
 }

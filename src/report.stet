@@ -80,17 +80,23 @@ pub fn as_text(names: [Text], episodes: [Episode]) -> Text {
   text
 }
 
-// These lines follow the report. It takes each episode's outcomes, if skip files were asked for.
-pub fn action_lines(outcomes: List<List<Outcome>>?) -> Text {
+// These lines follow the report. It takes each episode's outcomes, if skip files were asked for,
+// and the leftovers', if pruning was.
+pub fn action_lines(outcomes: List<List<Outcome>>?, leftovers: List<Outcome>?) -> Text {
   claim if outcomes is none { result.is_empty() }
 
   by_episode = outcomes else return ""
   var text = ""
-  for own in by_episode {
-    for outcome in own {
-      action = outcome.action else continue
-      text.add("{action.name} {printf.replace_control_chars(outcome.name)}\n")
-    }
+  for own in by_episode { text.add(lines_for(own)) }
+
+  text + lines_for(leftovers else [])
+}
+
+fn lines_for(outcomes: [Outcome]) -> Text {
+  var text = ""
+  for outcome in outcomes {
+    action = outcome.action else continue
+    text.add("{action.name} {printf.replace_control_chars(outcome.name)}\n")
   }
 
   text

@@ -19,14 +19,22 @@ fn try_prune(path: Path, format: Format, episode_names: [Text], is_dry_run: Bool
   var book = Ledger.read(folder)
 
   in_use = episode_names.map(name => skip_files.file_name(format, name))
-  listed = folder.list_names().filter(name => is_leftover(name, format, in_use))
-  remembered = book.names().filter(name => is_leftover(name, format, in_use))
+  listed = Set.of(folder.list_names())
+  reached = in_use.filter_map(name => file_behind(path, folder, name, listed))
 
-  // A killed run may have removed these, and a file that's put back is the user's.
-  var gone = remembered.filter(name => not listed.has(name) and stat_of(folder, name) is none)
+  // A remembered file that isn't listed may be there under another spelling. If not, a killed run
+  // may have removed it, and a file that's put back is the user's.
+  var respelled = List<Text>(), gone = List<Text>()
+  for name in book.names() {
+    if listed.has(name) or not is_leftover(name, format, in_use) { continue }
+    if stat_of(folder, name) is none { gone.push(name) } else { respelled.push(name) }
+  }
+
   var outcomes = List<Outcome>()
   for name in listed {
-    action = choose(folder, name, book) catch e {
+    if not is_leftover(name, format, in_use) { continue }
+    spellings = [name] + respelled.filter(other => other.equals_no_case_ascii(name))
+    action = choose(folder, name, stamps_of(book, spellings), reached) catch e {
       outcomes.push(failure(name, e))
       continue
     }
@@ -41,7 +49,7 @@ fn try_prune(path: Path, format: Format, episode_names: [Text], is_dry_run: Bool
         continue
       }
 
-      gone.push(name)
+      gone.append(spellings)
     }
 
     if action is not none { outcomes.push(Outcome { name, action, problem: none }) }
@@ -65,13 +73,31 @@ fn stat_of(folder: io.Folder, name: Str) -> io.Stat? {
   folder.stat(name) catch io.Error { reason: :invalid, .. } { none }
 }
 
-// A folder is no leftover, so it has no action.
-fn choose(folder: io.Folder, name: Str, book: Ledger) -> Action? {
-  stat = try folder.stat(name)
-  if stat.kind == :folder { return none }
+// Finds the file of another name that an episode's skip file name leads to. That takes a link, or
+// a disk that ignores case or accents.
+fn file_behind(path: Path, folder: io.Folder, name: Str, listed: Set<Text>) -> io.Stat? {
+  stat = try stat_of(folder, name)
+  if stat.kind != :link {
+    return if listed.has(name) { none } else { stat }
+  }
 
-  last_put = book.stamp_of(name) else return :kept
-  contents = folder.read(name, last_put.size) catch e {
+  // A link may lead out of the folder, or round in a loop.
+  io.stat("{path}/{name}") catch io.Error { reason: :denied | :invalid, .. } { none }
+}
+
+data LastPut { name: Text, stamp: Stamp }
+
+fn stamps_of(book: Ledger, names: [Text]) -> List<LastPut> {
+  names.filter_map(name => LastPut { name, stamp: try book.stamp_of(name) })
+}
+
+// A folder is no leftover, and nor is a file that an episode reaches, so they have no action.
+fn choose(folder: io.Folder, name: Str, last_puts: [LastPut], reached: [io.Stat]) -> Action? {
+  stat = try folder.stat(name)
+  if stat.kind == :folder or reached.any(other => other.is_same_file(stat)) { return none }
+
+  first = last_puts.first() else return :kept
+  contents = folder.read(name, first.stamp.size) catch e {
     return match e.reason {
       :missing | :is_folder => none
       :link | :not_file | :too_large => :kept
@@ -79,7 +105,8 @@ fn choose(folder: io.Folder, name: Str, book: Ledger) -> Action? {
     }
   }
 
-  if last_put == Stamp(name, contents) { :removed } else { :kept }
+  // The ledger doesn't say which spelling was written last, so the file has to match them all.
+  if last_puts.all(put => put.stamp == Stamp(put.name, contents)) { :removed } else { :kept }
 }
 
 fn check_writable(path: Path) {

@@ -156,3 +156,44 @@ test "a removal is still reported if the ledger can't be saved, and a rerun save
   io.save("tv/old.edl", "1")
   expect run(["new"]) == ["kept old.edl"]
 }
+
+test "an episode's file is spared under any spelling that the disk takes for its name" {
+  Fs.ignores_case = true
+  (before, after) = each(("Show", "sHOW"), ("été", "Été"), ("\u{e9}", "e\u{301}"))
+  for name in [before, after, "old"] { put("{name}.edl") }
+
+  expect run(["{after}.mkv"]) == ["removed old.edl"]
+  expect skip_folder.update("tv", SkipFile { name: "{after}.edl", contents: "2" }).action
+    == :updated
+}
+
+test "a file that an episode's link leads to is spared, but a second name for its own isn't" {
+  for name in ["a.edl", "b.edl"] { put(name) }
+  file_details.make_symlink("a.edl", "tv/soft.edl")
+  file_details.make_hard_link("tv/b.edl", "tv/hard.edl")
+  file_details.make_symlink("loop.edl", "tv/loop.edl")
+  file_details.make_symlink("nowhere", "tv/broken.edl")
+
+  expect run(["soft", "hard", "loop", "broken", "x".repeat(256)]) == ["removed b.edl"]
+  expect io.read_text("tv/soft.edl") == "1" and io.read_text("tv/hard.edl") == "1"
+}
+
+test "a leftover is the program's own under another spelling, only if the disk ignores case" {
+  ignores_case = each(true, false)
+  Fs.ignores_case = ignores_case
+  put("old.edl")
+  io.remove("tv/old.edl")
+  io.save("tv/Old.edl", "1")
+  expect run([]) == [if ignores_case { "removed Old.edl" } else { "kept Old.edl" }]
+
+  io.save("tv/old.edl", "1")  // Either way, that spelling has been forgotten.
+  expect run([]).last() == "kept old.edl"
+}
+
+test "going back by hand to what an earlier spelling held is an edit" {
+  Fs.ignores_case = true
+  for name in ["Old.edl", "old.edl"] { put(name) }
+  put("old.edl", "2")
+  io.save("tv/old.edl", "1")
+  expect run([]).map(text => text.lower_ascii()) == ["kept old.edl"]
+}

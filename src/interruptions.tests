@@ -1,9 +1,10 @@
-// Kills, other runs and edits in the middle of a skip file's update. These tests try every file
+// Kills, other runs and edits in the middle of an update or a prune. These tests try every file
 // operation, so they run a small command that has no audio to compare.
 import sim
 import server/scenarios {
   check_all_or_nothing, check_concurrent, read_file, run_command, write_file,
 }
+import ./leftovers
 import ./skip_files { SkipFile }
 import ./skip_folder
 
@@ -95,5 +96,74 @@ test "an edit during a run is kept, up to the instant of the change" with scenar
     }
 
     expect lost == gaps
+  })
+}
+
+// This adds `prune EPISODE...` to the commands above.
+fn with_prune() -> u8 {
+  args = Env.args().map(arg => "{arg}")
+  if args.first() != "prune" { return one_file() }
+
+  outcomes = leftovers.prune("tv", :edl, args[1..], false)
+  for outcome in outcomes {
+    if outcome.action is some(action) { Console.print("{action.name} {outcome.name}") }
+  }
+
+  if outcomes.all(outcome => outcome.problem is none) { 0 } else { 3 }
+}
+
+const edls: [Str] = ["a.edl", "b.edl", "c.edl"]
+
+// Those three are the program's own, and "mine.edl" is the user's.
+fn with_edls(scene: fn()) {
+  scenarios.run(with_prune, autostart: false, files: [("tv/mine.edl", "old")], () => {
+    for name in edls { expect run_command("update {name} old").stdout == "wrote\n" }
+    scene()
+  })
+}
+
+test "whatever fails, a leftover is gone or still owned, and a rerun finishes" with scenarios {
+  set_time_limit(120s)
+  with_edls(() => check_all_or_nothing("prune a b", reads: probes(["a.edl", "c.edl", "mine.edl"])))
+}
+
+test "a prune and another run at once act as if one ran after the other" with scenarios {
+  set_time_limit(120s)
+  other = each("update b.edl new", "update a.edl new", "update fresh.edl new", "prune b")
+  (first, second) = each(("prune a", other), (other, "prune a"))
+  with_edls(() => check_concurrent(first, second, reads: probes(["a.edl", "b.edl", "fresh.edl"])))
+}
+
+test "after a killed prune, a rerun removes and forgets every leftover" with scenarios {
+  operation = each(1..=operations)
+  with_edls(() => {
+    was_killed = interrupt("prune a", operation, process => sim.kill(process))
+    if operation == operations { expect not was_killed }
+
+    expect run_command("prune a").exit_code == 0
+    for name in edls[1..] {
+      expect read_file("tv/{name}") is none
+      write_file("tv/{name}", "old")
+    }
+
+    expect run_command("prune").stdout == "removed a.edl\nkept b.edl\nkept c.edl\nkept mine.edl\n"
+  })
+}
+
+test "an edit during a prune is kept, up to the instant of the removal" with scenarios {
+  with_edls(() => {
+    var lost = 0
+    for operation in 1..=operations {
+      for name in edls[1..] {
+        scenarios.remove_file("tv/{name}")
+        expect run_command("update {name} old").stdout == "wrote\n"
+      }
+
+      was_edited = interrupt("prune a", operation, _ => write_file("tv/c.edl", "odd"))
+      if was_edited and read_file("tv/c.edl") != "odd" { lost += 1 }
+      if operation == operations { expect not was_edited }
+    }
+
+    expect lost == 1
   })
 }

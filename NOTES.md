@@ -50,6 +50,6 @@ README.md gives the known exceptions to rules 1 and 2, and the limits of 6 and 7
 - Skip files are done before the report is printed, so they're done even if the report is lost.
 - A dry run foresees a folder that can't be written, and exits as the run would. It can't foresee a full or failing disk.
 - A folder is never a leftover, whatever its name. A link or a pipe can be one, and is kept. So is a file that the program has no record of, even if it can't be read.
-- A file also belongs to an episode if that episode's skip file name leads to it, through a link or on a disk that ignores more than ASCII case. Otherwise pruning would break rule 12.
+- For the sake of rule 12, a file also belongs to an episode if the disk takes that episode's skip file name for it, as one that ignores accents may. And a leftover is kept if an episode's skip file is a link to a file of that name, in any folder or ASCII case.
 - On a disk that ignores case, a leftover may have been the program's own under several spellings. It's removed only if it holds what was last put there under each.
 - A folder that can't be listed or locked for pruning is named on standard error, and the exit code is 3.

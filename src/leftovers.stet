@@ -1,5 +1,7 @@
 // Removes the skip files that belong to no episode, unless they're somebody else's.
+import file_details
 import io
+import system
 import unix { FileInfo }
 import ./ledger { Ledger, Stamp }
 import ./skip_files { Format }
@@ -20,7 +22,10 @@ fn try_prune(path: Path, format: Format, episode_names: [Text], is_dry_run: Bool
 
   in_use = episode_names.map(name => skip_files.file_name(format, name))
   listed = Set.of(folder.list_names())
-  reached = in_use.filter_map(name => file_behind(path, folder, name, listed))
+
+  // An episode may use a file of another name, through a link or on a disk that ignores accents.
+  linked = in_use.flat_map(name => link_targets(folder, name))
+  reached = in_use.filter(name => not listed.has(name)).filter_map(name => stat_of(folder, name))
 
   // A remembered file that isn't listed may be there under another spelling. If not, a killed run
   // may have removed it, and a file that's put back is the user's.
@@ -34,22 +39,17 @@ fn try_prune(path: Path, format: Format, episode_names: [Text], is_dry_run: Bool
   for name in listed {
     if not is_leftover(name, format, in_use) { continue }
     spellings = [name] + respelled.filter(other => other.equals_no_case_ascii(name))
-    action = choose(folder, name, stamps_of(book, spellings), reached) catch e {
-      outcomes.push(failure(name, e))
-      continue
-    }
-
-    if action == :removed {
-      (if is_dry_run {
-        check_writable(path)
-      } else {
-        folder.remove(name, durable: false)
-      }) catch e {
-        outcomes.push(failure(name, e))
-        continue
+    action = {
+      chosen = choose(folder, name, stamps_of(book, spellings), reached, linked)
+      if chosen == :removed {
+        if is_dry_run { check_writable(path) } else { folder.remove(name, durable: false) }
+        gone.append(spellings)
       }
 
-      gone.append(spellings)
+      chosen
+    } catch e {
+      outcomes.push(failure(name, e))
+      continue
     }
 
     if action is not none { outcomes.push(Outcome { name, action, problem: none }) }
@@ -73,16 +73,18 @@ fn stat_of(folder: io.Folder, name: Str) -> io.Stat? {
   folder.stat(name) catch io.Error { reason: :invalid, .. } { none }
 }
 
-// Finds the file of another name that an episode's skip file name leads to. That takes a link, or
-// a disk that ignores case or accents.
-fn file_behind(path: Path, folder: io.Folder, name: Str, listed: Set<Text>) -> io.Stat? {
-  stat = try stat_of(folder, name)
-  if stat.kind != :link {
-    return if listed.has(name) { none } else { stat }
+// The names that a link leads to, one after another. Their folders are left off, since looking
+// outside this one isn't allowed.
+fn link_targets(folder: io.Folder, name: Str) -> List<Text> {
+  var targets = List<Text>(), at: Text = name
+  while stat_of(folder, at)?.kind == :link {
+    target = system.decode_file_name(file_details.link_target_in(folder, at))
+    at = target.cut_last('/').1 else target
+    if targets.has(at) { break }
+    targets.push(at)
   }
 
-  // A link may lead out of the folder, or round in a loop.
-  io.stat("{path}/{name}") catch io.Error { reason: :denied | :invalid, .. } { none }
+  targets
 }
 
 data LastPut { name: Text, stamp: Stamp }
@@ -91,10 +93,17 @@ fn stamps_of(book: Ledger, names: [Text]) -> List<LastPut> {
   names.filter_map(name => LastPut { name, stamp: try book.stamp_of(name) })
 }
 
-// A folder is no leftover, and nor is a file that an episode reaches, so they have no action.
-fn choose(folder: io.Folder, name: Str, last_puts: [LastPut], reached: [io.Stat]) -> Action? {
+// A folder is no leftover, and nor is an episode's file under another spelling.
+fn choose(
+  folder: io.Folder,
+  name: Str,
+  last_puts: [LastPut],
+  reached: [io.Stat],
+  linked: [Text],
+) -> Action? {
   stat = try folder.stat(name)
   if stat.kind == :folder or reached.any(other => other.is_same_file(stat)) { return none }
+  if linked.any(target => name.equals_no_case_ascii(target)) { return :kept }
 
   first = last_puts.first() else return :kept
   contents = folder.read(name, first.stamp.size) catch e {

@@ -167,14 +167,15 @@ test "an episode's file is spared under any spelling that the disk takes for its
     == :updated
 }
 
-test "a file that an episode's link leads to is spared, but a second name for its own isn't" {
+test "a file that an episode's link leads to is kept, but a second name for its own isn't" {
   for name in ["a.edl", "b.edl"] { put(name) }
-  file_details.make_symlink("a.edl", "tv/soft.edl")
+  file_details.make_symlink("a.edl", "tv/between")
+  file_details.make_symlink(each<Path>("a.edl", "../tv/a.edl", "between"), "tv/soft.edl")
   file_details.make_hard_link("tv/b.edl", "tv/hard.edl")
   file_details.make_symlink("loop.edl", "tv/loop.edl")
   file_details.make_symlink("nowhere", "tv/broken.edl")
 
-  expect run(["soft", "hard", "loop", "broken", "x".repeat(256)]) == ["removed b.edl"]
+  expect run(["soft", "hard", "loop", "broken", "x".repeat(256)]) == ["kept a.edl", "removed b.edl"]
   expect io.read_text("tv/soft.edl") == "1" and io.read_text("tv/hard.edl") == "1"
 }
 

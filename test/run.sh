@@ -61,6 +61,15 @@ echo mine > elsewhere/linked.chapters.txt
 expect_exit 0 "$PROGRAM" --rate 8000 --channels 1 --edl tv --chapters tv/chapters tv/linked.raw
 expect_text out 'kept linked.chapters.txt'
 
+# Pruning says nothing about where an episode's link leads, and doesn't wait on a pipe.
+ln -s ../elsewhere/linked.chapters.txt tv/1.edl
+mkfifo tv/pipe.edl
+printf 'Episode %s: %s\n  no markers\n' 1 1 2 2 3 3 > expected
+printf 'kept %s\n' 1.edl pipe.edl >> expected
+expect_exit 0 "$PROGRAM" --rate 8000 --channels 1 --edl tv --prune 1 2 3
+diff expected out
+diff /dev/null err
+
 # A full disk mustn't pass for a complete list of markers.
 if [ -e /dev/full ]; then
   expect_exit 3 sh -c '"$PROGRAM" --rate 8000 --channels 1 1 2 3 > /dev/full'

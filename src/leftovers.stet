@@ -10,12 +10,45 @@ import ./skip_folder { Action, Outcome, failure, unrecorded }
 // Returns each leftover's outcome. A problem with the folder or its ledger has one too, with no
 // name.
 pub fn prune(path: Path, format: Format, episode_names: [Text], is_dry_run: Bool) -> List<Outcome> {
+  claim never uses files except [try_prune]
+  claim before try_prune(at, asked, names, is_dry) {
+    at == path and asked == format and names == episode_names and is_dry == is_dry_run
+  }
+
   try_prune(path, format, episode_names, is_dry_run) catch e {
     [Outcome { name: "", action: none, problem: "--{format.name} wasn't pruned: {e}" }]
   }
 }
 
 fn try_prune(path: Path, format: Format, episode_names: [Text], is_dry_run: Bool) -> List<Outcome> {
+  claim never uses files except [
+    files.read,
+    io.Folder.open_to_edit,
+    io.Folder.lock,
+    io.Folder.sync,
+    io.Folder.remove,
+    Ledger.forget,
+  ]
+  claim before io.Folder.open_to_edit(at) { at == path }
+  claim if is_dry_run { io.Folder.remove never called and Ledger.forget never called }
+
+  // What's removed has this format's ending, is no episode's, and was the program's own at the last
+  // look.
+  claim before io.Folder.remove(_, name, _) {
+    ledger.is_hidden_file(name)
+      or (name.ends_with(if format == :edl { ".edl" } else { ".chapters.txt" })
+        and (every episode in episode_names {
+          not name.equals_no_case_ascii(skip_files.file_name(format, episode))
+        })
+        and last choose(_, name, _, _, _) returned some(:removed))
+  }
+
+  // So no video or subtitle file is lost, and nothing of the other format.
+  claim before io.Folder.remove(_, name, _) {
+    not (name.ends_with(".mkv") or name.ends_with(".mp4") or name.ends_with(".srt"))
+      and not name.ends_with(if format == :edl { ".chapters.txt" } else { ".edl" })
+  }
+
   folder = if is_dry_run { io.Folder.open_to_read(path) } else { io.Folder.open_to_edit(path) }
   _lock = folder.lock(shared: is_dry_run)  // Another season's run may share the ledger.
   var book = Ledger.read(folder)
@@ -101,6 +134,12 @@ fn choose(
   reached: [io.Stat],
   linked: [Text],
 ) -> Action? {
+  claim if succeeds and result == :removed {
+    last_puts.size > 0 and any io.Folder.read(_, asked, _) returned bytes {
+      asked == name and every put in last_puts { put.stamp == Stamp(put.name, bytes) }
+    }
+  }
+
   stat = try folder.stat(name)
   if stat.kind == :folder or reached.any(other => other.is_same_file(stat)) { return none }
   if linked.any(target => name.equals_no_case_ascii(target)) { return :kept }

@@ -283,6 +283,17 @@ fn update_skip_file(folder: cli.File, file: SkipFile, is_dry_run: Bool) -> Outco
 
 // Returns the leftovers' outcomes in the order that they're reported, or none without --prune.
 fn prune_folders(options: Options, names: [Text]) -> List<Outcome>? {
+  claim (result is none) == not options.prune
+
+  // Each folder is pruned of just its own format, and for all of the episodes.
+  claim before leftovers.prune(path, format, spared, is_dry_run) {
+    options.prune
+      and spared == names
+      and is_dry_run == options.dry_run
+      and (if format == :edl { options.edl } else { options.chapters }) is some(folder)
+      and path == folder.path()
+  }
+
   if not options.prune { return none }
 
   outcomes = options.targets()
@@ -325,6 +336,11 @@ fn print_markers(options: Options, names: [Text], prints: [List<Fingerprint>]) -
     identical(given, options)
       and called_as == names
       and found == season.analyze(prints, options.rules())
+  }
+
+  // Pruning comes once they're done, and spares the same episodes.
+  claim before prune_folders(given, called_as) {
+    identical(given, options) and called_as == names and update_skip_files returned _
   }
 
   episodes = season.analyze(prints, options.rules())

@@ -25,6 +25,7 @@ pub spec fn skips_exactly(text: [u8], format: Format, skips: [Skip]) -> Bool {
 }
 
 pub fn SkipFile.new(format: Format, episode_name: Str, skips: [Skip]) -> SkipFile {
+  claim result.name == file_name(format, episode_name)
   claim (result.contents is none) == skips.is_empty()
   claim if markers.are_apart(themes.markers_of(skips)) and result.contents is some(text) {
     skips_exactly(text, format, skips)

@@ -371,6 +371,96 @@ test "names that don't suit the episodes stop the run" with scenarios {
   })
 }
 
+fn quiet(ticks: Size) -> List<u8> { copy "m^".repeat(512 * ticks).bytes }
+
+// Each episode is these parts, with nothing between them. Its file is named for its number.
+fn expect_season(min_seconds: Int, episodes: [List<List<u8>>], stdout: Str) {
+  with_tool(() => {
+    for index, parts in episodes { write_file("{index + 1}", parts.join([])) }
+    names = List.filled_by(episodes.size, index => "{index + 1}").join(" ")
+    expect run_command("{mono} --min-seconds {min_seconds} {names}") == CommandResult { stdout }
+  })
+}
+
+fn main_theme() -> List<u8> { noise(1, 110) }
+
+fn replayed() -> List<u8> { noise(2, 70) }
+
+// The nth episode that has just the theme
+fn plain(n: Int) -> List<List<u8>> { [noise(10 + n, 6 + 4 * n), main_theme(), noise(20 + n, 52)] }
+
+// The nth episode that cuts from the replayed scene to the theme
+fn replay(n: Int) -> List<List<u8>> {
+  [replayed(), main_theme(), noise(30 + n, 58 + 2 * n), quiet(10)]
+}
+
+test "a scene isn't skipped where it first plays, if its replays run into the theme"
+    with scenarios {
+  first: List<List<u8>> = [
+    noise(3, 8),
+    main_theme(),
+    noise(4, 14),
+    replayed(),
+    noise(5, 60),
+    quiet(115),
+  ]
+  expect_season(2, [first, replay(1), replay(2), replay(3), plain(1), plain(2)], """
+    Episode 1: 1
+      intro    0:01.344 to  0:06.720  theme 1, in 6 episodes
+    Episode 2: 2
+      intro    0:00.896 to  0:10.752  theme 1, in 3 episodes
+    Episode 3: 3
+      intro    0:00.896 to  0:10.688  theme 1, in 3 episodes
+    Episode 4: 4
+      intro    0:00.896 to  0:10.688  theme 1, in 3 episodes
+    Episode 5: 5
+      intro    0:01.472 to  0:06.848  theme 1, in 6 episodes
+    Episode 6: 6
+      intro    0:01.728 to  0:07.104  theme 1, in 6 episodes
+
+    """)
+}
+
+fn joined() -> List<List<u8>> {
+  [noise(3, 12), replayed(), main_theme(), noise(4, 70), quiet(10)]
+}
+
+test "just the theme is marked where a scene first plays right before it" with scenarios {
+  expect_season(2, [joined(), replay(1), replay(2), plain(1), plain(2), plain(3)], """
+    Episode 1: 1
+      intro    0:06.080 to  0:11.456  theme 1, in 6 episodes
+    Episode 2: 2
+      intro    0:00.896 to  0:10.752  theme 1, in 3 episodes
+    Episode 3: 3
+      intro    0:00.896 to  0:10.752  theme 1, in 3 episodes
+    Episode 4: 4
+      intro    0:01.472 to  0:06.848  theme 1, in 6 episodes
+    Episode 5: 5
+      intro    0:01.728 to  0:07.104  theme 1, in 6 episodes
+    Episode 6: 6
+      intro    0:01.984 to  0:07.360  theme 1, in 6 episodes
+
+    """)
+}
+
+test "a scene that first plays before the theme is protected in midseason too" with scenarios {
+  expect_season(2, [plain(1), plain(2), plain(3), joined(), replay(1), replay(2)], """
+    Episode 1: 1
+      intro    0:01.472 to  0:06.848  theme 1, in 6 episodes
+    Episode 2: 2
+      intro    0:01.728 to  0:07.104  theme 1, in 6 episodes
+    Episode 3: 3
+      intro    0:01.984 to  0:07.360  theme 1, in 6 episodes
+    Episode 4: 4
+      intro    0:06.080 to  0:11.456  theme 1, in 6 episodes
+    Episode 5: 5
+      intro    0:00.896 to  0:10.752  theme 1, in 3 episodes
+    Episode 6: 6
+      intro    0:00.896 to  0:10.752  theme 1, in 3 episodes
+
+    """)
+}
+
 // The rest are about skip files. e1 to e3 have an intro and credits, and e2 recaps e1.
 fn with_show(scene: fn()) {
   (theme, credits, recap) = (noise(1, 84), noise(2, 54), noise(3, 56))

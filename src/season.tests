@@ -497,6 +497,81 @@ test "a replay is still skipped if a double episode that has its source comes fi
   expect episodes.map(it => it.skips.size) == [1, 1, 2, 2, 2]
 }
 
+// Where an episode has the scene, going by the theme's place
+table Placing | is_first: Bool | gap: Size {
+  just_before | true           | 0
+  just_after  | false          | 0
+  well_before | true           | 60
+  well_after  | false          | 60
+}
+
+data Layout { scene: Span?, theme: Span? }
+
+fn layout(placing: Placing?, scene_size: Size) -> Layout {
+  scene = placing.map(it => {
+    start = if it.is_first { 300 - it.gap - scene_size } else { 500 + it.gap }
+    Span { start, end: start + scene_size }
+  })
+
+  Layout { scene, theme: Span { start: 300, end: 500 } }
+}
+
+fn Layout.parts(self) -> List<Part> {
+  var parts = List<Part>()
+  if @theme is some(span) { parts.push(theme(1, span.start)) }
+  if @scene is some(span) {
+    parts.push(Part { at: span.start, moments: material(-2, span.size()) })
+  }
+
+  parts
+}
+
+fn skipped_ticks(episode: Episode, span: Span) -> Int {
+  marked(episode).sum(it => max(min(it.2, span.end) - max(it.1, span.start), 0))
+}
+
+// All but its edges, which a match leaves out
+fn is_skipped(episode: Episode, span: Span) -> Bool {
+  skipped_ticks(episode, span) >= span.size() - 18
+}
+
+test "a scene plays once and its replays are skipped, however it's joined to a commoner theme" (
+  drawn: [Placing?; 4],
+  is_in_four: Bool,
+  is_scene_longer: Bool,
+  has_theme_at_first: Bool,
+  is_midseason: Bool,
+) {
+  size = if is_scene_longer { 230 } else { 150 }
+  mostly = each(Placing.all)
+  var layouts = drawn[..3 + Int(is_in_four)].map(it => layout(it else mostly, size))
+  if not has_theme_at_first { layouts[0].theme = none }
+
+  plain = List.filled(2, layout(none, size))
+  first = if is_midseason { plain.size } else { 0 }
+  layouts = if is_midseason { plain + layouts } else { layouts + plain }
+
+  for i, episode in analyze(season_of(layouts.map(it => it.parts())), usual) {
+    if layouts[i].theme is some(span) { expect is_skipped(episode, span) }
+    if layouts[i].scene is some(span) {
+      expect if i == first { skipped_ticks(episode, span) == 0 } else { is_skipped(episode, span) }
+    }
+  }
+}
+
+test "a scene plays once beside a longer theme that's in as many, if any episode has them apart" (
+  drawn: [Placing; 4],
+) {
+  if drawn.all(it => it == drawn[0] and it.gap == 0) { return }
+
+  layouts = drawn.map(it => layout(it, 150))
+  for i, episode in analyze(season_of(layouts.map(it => it.parts())), usual) {
+    Layout { scene: some(scene), theme: some(tune) } = layouts[i] else panic("it has both")
+    expect is_skipped(episode, tune)
+    expect if i == 0 { skipped_ticks(episode, scene) == 0 } else { is_skipped(episode, scene) }
+  }
+}
+
 // Every stretch of the loop matches every other at each beat, which makes 400,000 matches in all.
 // So this runs out of steps if any stage's work grows with the square of their number.
 test "a loop between lines of dialogue doesn't stall any stage, marked or not" {

@@ -11,7 +11,7 @@ README.md gives the known exceptions to rules 1 and 2, and the limits of 6 and 7
 3. An episode's markers never overlap.
 4. An episode that matches nothing gets no marker.
 5. The fast comparison gives exactly the bit distances that a plain one does, and finds every position that a plain one calls close.
-6. A replayed scene is never skipped as an intro where it first plays, if the theme beside it outranks it.
+6. A scene that the theme outranks is never skipped as an intro where it first plays, whatever either is joined to.
 7. Two cuts of one episode never both count toward a marker.
 8. A file that the user made or edited is never changed or removed, unless it became the program's own.
 9. A skip file that's written skips exactly its own episode's reported markers, and nothing else.
@@ -33,6 +33,9 @@ README.md gives the known exceptions to rules 1 and 2, and the limits of 6 and 7
 - Cuts are counted in the order given, and a file is passed over only for a cut that was counted. So with a double episode between its halves, both halves count.
 - An earlier cut has a match's sound if it has all but half a second at each end. A recap lists a later cut too if that has more of it.
 - In judging a first play, an episode has the markers of all its cuts, and is as early as its first cut that has that intro. So a cut that's named last doesn't have its own scene skipped. A sound that's outranked in one cut is outranked in the others.
+- Only an intro's match makes an episode the earlier one to have a sound, since a match near its end may be a preview.
+- What's left of a marker where part of it first plays keeps the whole marker's theme number.
+- Beside a replay, up to a second of new sound counts as its edge, and is skipped with it.
 - Intro themes and credits themes are each numbered from 1, in order of first appearance. A shortened theme keeps its number.
 - A theme change is reported at the first episode that has a marker for another theme and none for the current one. So a new theme that's in too few episodes for a marker isn't reported. A logo that usually comes with a longer theme counts as neither.
 - A recap is sound from an earlier episode's story that starts in the first 5 minutes and the first two fifths, and doesn't open enough episodes to count as recurring. Clips up to 10 seconds apart are one recap, unless a marker is between them.

@@ -1,8 +1,21 @@
 // Sound alone can't tell a scene that's replayed from a second theme. So whichever might be a scene
 // is left to play the first time.
 import ./cuts { Cuts }
-import ./markers
+import ./fingerprint { Fingerprint, blank }
+import ./markers { Marker, Rules }
+import ./matches { Match, max_drift, max_edge, seam }
+import ./ranks { Ranked }
+import ./span { Span, merged }
 import ./themes { Skip }
+
+// All that a first play is judged by. Each list has an item for each file.
+type Season {
+  chosen: [List<Ranked>],
+  matches: [List<Match>],
+  prints: [List<Fingerprint>],
+  cuts: read Cuts,
+  rules: Rules,
+}
 
 spec fn outranks(rival: Skip, skip: Skip) -> Bool {
   (theirs, ours) = (rival.marker, skip.marker)
@@ -13,75 +26,137 @@ spec fn outranks(rival: Skip, skip: Skip) -> Bool {
         and theirs.span.end - theirs.span.start > ours.span.end - ours.span.start))
 }
 
-// Takes each episode's markers, and judges them all before any is left out.
-pub fn leave_out(season: [List<Skip>], cuts: Cuts) -> List<List<Skip>> {
-  claim result.size == season.size
-  claim every file, kept in result {
-    every skip in kept { season[file].has(skip) }
-      and if markers.are_apart(themes.markers_of(season[file])) {
-        markers.are_apart(themes.markers_of(kept))
-      }
-  }
+// Takes each file's markers, matches and fingerprints, and returns what's skipped.
+pub fn leave_out(
+  skips: [List<Skip>],
+  matches: [List<Match>],
+  prints: [List<Fingerprint>],
+  cuts: Cuts,
+  rules: Rules,
+) -> List<List<Skip>> {
+  claim result.size == skips.size
 
+  chosen = List.filled_by(skips.size, file => {
+    skips[file].map(skip => Ranked(skip, matches[file], skips.size, cuts, rules))
+  })
+
+  season = Season { chosen, matches, prints, cuts, rules }
+  List.filled_by(skips.size, file => season.skips_of(file))
+}
+
+// Returns what's skipped of a file's markers. Each is judged by all that were chosen, including any
+// that are left out.
+fn Season.skips_of(self, file: Size) -> List<Skip> {
   // Credits keep their markers, and so does a replay in a file with no other cuts.
-  claim every file, skips in season {
-    every skip in skips {
-      if skip.marker.kind == :credits
-          or (cuts.of(file).is_empty() and any other in skip.marker.others { other < file }) {
-        result[file].has(skip)
-      }
+  claim every whole in @chosen[file] {
+    marker = whole.skip.marker
+    if marker.kind == :credits
+        or (@cuts.of(file).is_empty() and any other in marker.others { other < file }) {
+      result.has(whole.skip)
     }
   }
 
   // No intro is skipped where it first plays, if more than half of its episodes outrank it.
-  claim every file, kept in result {
-    every skip in kept {
-      others = skip.marker.others
-      if skip.marker.kind == :intro and every other in others { other > file } {
-        2 * (others + [file]).count(it => season[it].any(rival => outranks(rival, skip)))
-          <= others.size + 1
-      }
+  claim every skip in result {
+    others = skip.marker.others
+    if skip.marker.kind == :intro and every other in others { other > file } {
+      2 * (others + [file]).count(it => @chosen[it].any(rival => outranks(rival.skip, skip)))
+        <= others.size + 1
     }
   }
 
-  List.filled_by(season.size, file => {
-    season[file].filter(skip => not is_first_play(skip, file, season, cuts))
-  })
+  @chosen[file].flat_map(whole => @skipped_parts(whole, file))
 }
 
-fn is_first_play(skip: Skip, file: Size, season: [List<Skip>], cuts: Cuts) -> Bool {
-  if skip.marker.kind != :intro or is_replay(skip, file, season, cuts) { return false }
+fn Season.skipped_parts(self, whole: Ranked, file: Size) -> List<Skip> {
+  if whole.skip.marker.kind != :intro or @is_replay(whole.skip, file) { return [whole.skip] }
 
-  // A double episode can make the counts differ between cuts, so any of them may decide.
-  is_outranked(skip, file, season, cuts) or cuts.of(file).any(cut => {
-    season[cut].any(it => is_same_theme(it, skip) and is_outranked(it, cut, season, cuts))
-  })
+  @without_joined(whole, file)
+    .map(marker => Skip { ..whole.skip, marker })
+    .filter(part => @is_replay(part, file) or not @is_outranked_in_a_cut(part, file))
+}
+
+// Leaves out what first plays here, if it's joined to commoner sound. The rest of the marker is its
+// core, and whatever it replays.
+fn Season.without_joined(self, whole: Ranked, file: Size) -> List<Marker> {
+  marker = whole.skip.marker
+  core = whole.core.filter(piece => not @is_joined_to_better(piece, whole, file))
+  replayed = @matches[file]
+    .filter(it => it.kind == :intro and @is_earlier(it.other, file, whole.skip))
+    .filter_map(it => it.here.overlap(marker.span))
+  if replayed.is_empty() { return core }
+
+  parts = merged(replayed + core.map(it => it.span), gap => @is_only_edges(gap, file))
+  if parts is [only] and matches.is_nearly_all(only, marker.span) { return [marker] }
+
+  marker.narrowed_to(parts, @matches[file], @chosen.size, @cuts, @rules)
+}
+
+// This gap between two matches is just what they leave out of their own sound, and any pause.
+fn Season.is_only_edges(self, gap: Span, file: Size) -> Bool {
+  @prints[file][gap.start..gap.end].count(moment => moment != blank) <= seam + max_edge
+}
+
+// Some episode has this piece joined to other sound that outranks it.
+fn Season.is_joined_to_better(self, piece: Marker, whole: Ranked, file: Size) -> Bool {
+  var places = piece.places(@matches[file])
+  places[file] = [piece.span]
+
+  places.any((other, spans) => @chosen[other].any(rival => {
+    theirs = rival.skip.marker
+    if theirs.kind != :intro or rival.rank() <= whole.rank() { return false }
+    if spans.any(span => rival.core.any(it => it.span.overlaps(span))) { return false }
+    if spans.any(span => theirs.span.overlaps(span)) { return true }
+
+    // Different sounds only get one number by being joined, perhaps through a third.
+    rival.episodes > whole.episodes
+      and (rival.skip.theme == whole.skip.theme
+        or spans.any(span => @is_direct_cut(span, theirs.span, other)))
+  }))
+}
+
+// One sound follows the other in this file, with no pause or other sound between.
+fn Season.is_direct_cut(self, a: Span, b: Span, file: Size) -> Bool {
+  between = @prints[file][min(a.end, b.end)..max(a.start, b.start)]
+  between.size <= seam + max_drift and not between.has(blank)
+}
+
+fn Season.is_replay(self, skip: Skip, file: Size) -> Bool {
+  skip.marker.others.any(other => @is_earlier(other, file, skip))
 }
 
 // A cut may be named after the episodes that follow its own, and doesn't replay those.
-fn is_replay(skip: Skip, file: Size, season: [List<Skip>], cuts: Cuts) -> Bool {
-  place = first_cut_with(skip, file, season, cuts)
-  skip.marker.others.any(it => it < file and first_cut_with(skip, it, season, cuts) <= place)
+fn Season.is_earlier(self, other: Size, file: Size, skip: Skip) -> Bool {
+  other < file and @first_cut_with(skip, other) <= @first_cut_with(skip, file)
 }
 
 // The earliest of a file and those of its cuts that have a marker for this theme
-fn first_cut_with(skip: Skip, file: Size, season: [List<Skip>], cuts: Cuts) -> Size {
-  marked = cuts.of(file).filter(cut => season[cut].any(it => is_same_theme(it, skip)))
+fn Season.first_cut_with(self, skip: Skip, file: Size) -> Size {
+  marked = @cuts.of(file).filter(cut => @chosen[cut].any(it => is_same_theme(it.skip, skip)))
   min(file, marked.min() else file)
 }
 
+// A double episode can make the counts differ between cuts, so any of them may decide.
+fn Season.is_outranked_in_a_cut(self, skip: Skip, file: Size) -> Bool {
+  @is_outranked(skip, file) or @cuts.of(file).any(cut => {
+    @chosen[cut].any(it => is_same_theme(it.skip, skip) and @is_outranked(it.skip, cut))
+  })
+}
+
 // More than half of the marker's episodes have an intro that outranks it, in one of their cuts.
-fn is_outranked(skip: Skip, file: Size, season: [List<Skip>], cuts: Cuts) -> Bool {
+fn Season.is_outranked(self, skip: Skip, file: Size) -> Bool {
   episodes = skip.marker.others + [file]
   with_rival = episodes.count(it => {
-    has_rival(skip, season[it]) or cuts.of(it).any(cut => has_rival(skip, season[cut]))
+    has_rival(skip, @chosen[it]) or @cuts.of(it).any(cut => has_rival(skip, @chosen[cut]))
   })
 
   2 * with_rival > episodes.size
 }
 
-fn has_rival(skip: Skip, skips: [Skip]) -> Bool {
-  skips.any(it => it.marker.kind == :intro and it.theme != skip.theme and rank(it) > rank(skip))
+fn has_rival(skip: Skip, chosen: [Ranked]) -> Bool {
+  chosen.any(it => {
+    it.skip.marker.kind == :intro and it.skip.theme != skip.theme and rank(it.skip) > rank(skip)
+  })
 }
 
 fn rank(skip: Skip) -> (Size, Size) { (skip.marker.others.size, skip.marker.span.size()) }

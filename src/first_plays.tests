@@ -1,9 +1,15 @@
-import ./markers { Marker }
-import ./span { Span }
-
 fn intro(theme: Int, size: Size, others: List<Size>) -> Skip {
   span = Span { start: 1000 * theme, end: 1000 * theme + size }
   Skip { marker: Marker { kind: :intro, span, others }, theme }
+}
+
+// With no matches, nothing is joined.
+fn skipped_at_first(season: [List<Skip>]) -> List<Skip> {
+  (matches, prints) = (season.map(_ => List<Match>()), season.map(_ => List.filled(4000, blank)))
+  leave_out(season, matches, prints, Cuts(season.size, []), Rules {
+    min_episodes: 3,
+    min_ticks: 50,
+  })[0]
 }
 
 // Episode 0 has a scene that 1, 2 and 3 replay. This many of those have the rival too.
@@ -11,7 +17,7 @@ fn is_skipped(rival: Skip, rivals: Size = 3) -> Bool {
   var season = List.filled(9, List<Skip>())
   season[0].push(intro(1, 100, [1, 2, 3]))
   for episode in 1..=rivals { season[episode].push(rival) }
-  not leave_out(season, Cuts(9, []))[0].is_empty()
+  not skipped_at_first(season).is_empty()
 }
 
 test "a theme outranks one that's in fewer episodes, or in as many and shorter" {
@@ -31,5 +37,5 @@ test "it takes an intro of another theme, in more than half of the episodes" {
 test "a marker that's left out still outranks others" {
   (scene, logo, theme) = (intro(1, 100, [1, 2]), intro(2, 200, [1, 3]), intro(3, 300, [2, 4]))
   season: List<List<Skip>> = [[scene, logo], [intro(2, 200, [0, 3]), theme], [], [theme], []]
-  expect leave_out(season, Cuts(5, []))[0].is_empty()
+  expect skipped_at_first(season).is_empty()
 }

@@ -65,16 +65,24 @@ pub fn choose_all(matches: [List<Match>], cuts: Cuts, rules: Rules) -> List<List
 
 // How many episodes have a marker on this sound, counting its own
 fn Marker.times_chosen(self, matches: [Match], chosen: [List<Marker>], cuts: Cuts) -> Int {
-  var others = Set<Size>()
-  for found in matches {
-    if found.kind != @kind or not found.here.contains(@span) { continue }
-
-    shift = found.there.start - found.here.start
-    there = Span { start: @span.start + shift, end: @span.end + shift }
-    if chosen[found.other].any(it => it.span.overlaps(there)) { others.add(found.other) }
+  var others = List<Size>()
+  for other, places in @places(matches) {
+    if places.any(there => chosen[other].any(it => it.span.overlaps(there))) { others.push(other) }
   }
 
-  cuts.count(others.keys().sorted()) + 1
+  cuts.count(others.sorted()) + 1
+}
+
+// Where each other file has all of this sound
+pub fn Marker.places(self, matches: [Match]) -> Map<Size, List<Span>> {
+  var places = Map<Size, List<Span>>()
+  for found in matches {
+    if found.kind == @kind and found.here.contains(@span) {
+      places.get_or_insert(found.other, []).push(found.place_of(@span))
+    }
+  }
+
+  places
 }
 
 // Returns an episode's markers in order of time. Where two would overlap, the longer one wins.
@@ -86,6 +94,57 @@ fn choose(matches: [Match], episode_count: Size, cuts: Cuts, rules: Rules) -> Li
   claim if matches.is_empty() { result.is_empty() }
 
   candidates = Kind.all.flat_map(kind => propose(kind, matches, episode_count, cuts, rules))
+  fit(candidates, matches, episode_count, cuts, rules)
+}
+
+// Returns markers for the parts of this one that the most episodes have. That's all of it, unless
+// a part that's long enough for a marker is in more.
+pub fn Marker.commonest_parts(
+  self,
+  matches: [Match],
+  episode_count: Size,
+  cuts: Cuts,
+  rules: Rules,
+) -> List<Marker> {
+  candidates = candidates_within(@span, @kind, matches, episode_count, cuts, rules)
+  most = candidates.map(it => it.episodes).max() else return [self]
+  if most <= @others.size + 1 { return [self] }
+
+  fit(candidates.filter(it => it.episodes == most), matches, episode_count, cuts, rules)
+}
+
+// Returns a marker, with its own count, for each of these parts of this one that's long enough.
+pub fn Marker.narrowed_to(
+  self,
+  parts: [Span],
+  matches: [Match],
+  episode_count: Size,
+  cuts: Cuts,
+  rules: Rules,
+) -> List<Marker> {
+  candidates = parts.map(span => {
+    Candidate { kind: @kind, span, episodes: @others.size + 1 }.tightened(
+      candidates_within(span, @kind, matches, episode_count, cuts, rules)
+    )
+  })
+
+  fit(candidates, matches, episode_count, cuts, rules)
+}
+
+// Every marker is made here, which checks its count and its length, and that it overlaps no longer
+// one.
+fn fit(
+  candidates: [Candidate],
+  matches: [Match],
+  episode_count: Size,
+  cuts: Cuts,
+  rules: Rules,
+) -> List<Marker> {
+  claim every marker in result { is_supported(marker, matches, rules.min_episodes) }
+  claim every marker in result { marker.span.end - marker.span.start >= rules.min_ticks }
+  claim every marker in result { cuts.are_distinct(marker.others) }
+  claim are_apart(result)
+  claim if candidates.is_empty() { result.is_empty() }
 
   var markers = List<Marker>()
   for candidate in candidates.sorted_by(it => (-it.span.size(), it.span.start)) {
@@ -189,6 +248,17 @@ fn Candidate.tightened(self, by_start: [Candidate]) -> Candidate {
   }
 
   best
+}
+
+fn candidates_within(
+  span: Span,
+  kind: Kind,
+  matches: [Match],
+  episode_count: Size,
+  cuts: Cuts,
+  rules: Rules,
+) -> List<Candidate> {
+  all_candidates(kind, matches.filter_map(it => it.within(span)), episode_count, cuts, rules)
 }
 
 // From the start of each match, finds how far 1, 2, 3 or more of the other episodes all go on.

@@ -1,6 +1,6 @@
 // What one episode has in common with the others, and where in the episodes that is.
 import ./distance { max_bits }
-import ./fingerprint { Fingerprint, blank }
+import ./fingerprint { Fingerprint, blank, tick_ms }
 import ./runs { Shared }
 import ./span { Span }
 
@@ -16,6 +16,29 @@ pub data Match {
 
 // Matches of the same sound have edges that differ by a few ticks.
 pub const max_drift = 8
+
+// A pause beside a sound can move an edge by more than that, but not by more than this second.
+pub const max_edge = 1000 / tick_ms
+
+// Matches stop short of their sound's ends, so a cut from one sound to another leaves this gap.
+pub const seam = 28
+
+// Where the other episode has this part of the match
+pub fn Match.place_of(self, part: Span) -> Span {
+  shift = @there.start - @here.start
+  Span { start: part.start + shift, end: part.end + shift }
+}
+
+// The part of this match that's in a span of its own episode
+pub fn Match.within(self, span: Span) -> Match? {
+  here = try @here.overlap(span)
+  Match { ..self, here, there: @place_of(here) }
+}
+
+// The inner span is all of the outer one, but for its edges.
+pub fn is_nearly_all(inner: Span, outer: Span) -> Bool {
+  0 <= inner.start - outer.start <= max_edge and 0 <= outer.end - inner.end <= max_edge
+}
 
 pub fn is_in_opening(span: Span, episode_ticks: Size) -> Bool { 5 * span.start < 2 * episode_ticks }
 

@@ -83,7 +83,8 @@ pub fn analyze(prints: [List<Fingerprint>], rules: Rules) -> List<Episode> {
   claim every index, episode in result {
     matched = compare(prints).found
     numbered = themes.identify(markers.choose_all(matched, compare(prints).cuts, rules), matched)
-    episode.skips == first_plays.leave_out(numbered, compare(prints).cuts)[index]
+    episode.skips
+        == first_plays.leave_out(numbered, matched, prints, compare(prints).cuts, rules)[index]
       and episode.copy_of == compare(prints).originals[index]
   }
 
@@ -103,7 +104,7 @@ pub fn analyze(prints: [List<Fingerprint>], rules: Rules) -> List<Episode> {
   changes = Kind.all.flat_map(kind => themes.find_changes(skips, kind, cuts))
 
   // This comes last, since the rest of the report goes by all the markers that were chosen.
-  kept = first_plays.leave_out(skips, cuts)
+  kept = first_plays.leave_out(skips, found, prints, cuts, rules)
   prove every index, own in kept {
     every skip in own { chosen[index].has(skip.marker) }
   }

@@ -152,7 +152,9 @@ test "a theme keeps its number when its shortened cuts come first" {
     [Part { at: 0, moments: full[250..] }],
   ]
   episodes = analyze(season_of(plans + List.filled(3, [Part { at: 0, moments: full }])), usual)
-  expect themes_of(episodes) == [[1], [1], [1], [1], [1]]
+
+  // The shorter cut could be a scene, and so could the middle, so each of those plays once.
+  expect themes_of(episodes) == [[], [1], [1, 1], [1], [1]]
   expect changes_of(episodes).is_empty()
 }
 
@@ -175,8 +177,18 @@ test "one theme has one number, however each episode cuts it" (cuts: [Cut; 3]) {
   })
 
   episodes = analyze(season_of(plans + List.filled(3, [whole])), usual)
-  expect themes_of(episodes).all(own => not own.is_empty() and own.all(theme => theme == 1))
+  expect themes_of(episodes).all(own => own.all(theme => theme == 1))
   expect changes_of(episodes).is_empty()
+
+  // One end could be a scene, so it may play once, unless it's in more episodes than the other.
+  for i, episode in episodes {
+    if not episode.skips.is_empty() { continue }
+
+    expect i < cuts.size and cuts[i] is :head | :tail
+    other_end: Cut = if cuts[i] == :head { :tail } else { :head }
+    expect cuts[..i].all(cut => cut == other_end)
+    expect cuts.count(cut => cut == other_end) >= cuts.count(cut => cut == cuts[i])
+  }
 }
 
 fn clip(source: Int, from: Size, size: Size, at: Size) -> Part {

@@ -1,0 +1,44 @@
+// How widely a marker's sound recurs. A marker may join a theme to a scene or a jingle that fewer
+// episodes have, so its own count doesn't say.
+import ./cuts { Cuts }
+import ./markers { Marker, Rules }
+import ./matches { Match, max_drift }
+import ./themes { Skip }
+
+pub data Ranked {
+  skip: Skip,
+  core: List<Marker>,  // The marker's commonest sound, which may be in several pieces
+  episodes: Int,       // How many episodes have that, counting this one
+  ticks: Int,          // How long that is
+}
+
+// Takes the matches of the marker's own episode.
+pub fn Ranked.new(
+  skip: Skip,
+  matches: [Match],
+  episode_count: Size,
+  cuts: Cuts,
+  rules: Rules,
+) -> Ranked {
+  claim result.skip == skip
+
+  parts = skip.marker.commonest_parts(matches, episode_count, cuts, rules)
+  longest = parts.max_by(it => it.span.size()) else skip.marker
+  core = parts.filter(it => it == longest or are_one_sound(it, longest, matches))
+  Ranked { skip, core, episodes: longest.others.size + 1, ticks: core.sum(it => it.span.size()) }
+}
+
+pub fn Ranked.rank(self) -> (Int, Int) { (@episodes, @ticks) }
+
+// A theme that's talked over, or has a part cut out, is left with pieces that the same episodes
+// have, in the same order and no further apart. Any other part could be a scene.
+fn are_one_sound(a: Marker, b: Marker, matches: [Match]) -> Bool {
+  (first, second) = if a.span.start < b.span.start { (a, b) } else { (b, a) }
+  (firsts, seconds) = (first.places(matches), second.places(matches))
+  gap = second.span.start - first.span.end
+  a.others == b.others and a.others.all(other => {
+    firsts[other].any(before => {
+      seconds[other].any(after => 0 <= after.start - before.end <= gap + max_drift)
+    })
+  })
+}

@@ -461,6 +461,70 @@ test "a scene that first plays before the theme is protected in midseason too" w
     """)
 }
 
+// The nth episode that replays the scene well before its theme, and goes on with these parts
+fn replay_then(n: Int, parts: List<List<u8>>) -> List<List<u8>> {
+  [replayed(), noise(40 + n, 10 + 4 * n)] + parts
+}
+
+// Three episodes that have nothing beside the theme. The first of them replays the scene.
+fn bare_three() -> List<List<List<u8>>> {
+  [[replayed(), noise(6, 16), main_theme(), noise(7, 75), quiet(20)], plain(1), plain(2)]
+}
+
+test "the theme outranks a scene, though some episodes have a jingle after it" with scenarios {
+  jingle = noise(8, 84)
+  first: List<List<u8>> = [noise(3, 8), main_theme(), jingle, replayed(), noise(4, 80), quiet(200)]
+  replays = [1, 2].map(n => replay_then(n, [
+    main_theme(),
+    jingle[..1024 * 70],
+    noise(30 + n, 90),
+    quiet(20),
+  ]))
+  expect_season(2, [first] + replays + bare_three(), """
+    Episode 1: 1
+      intro    0:01.344 to  0:06.784  theme 1, in 6 episodes
+    Episode 2: 2
+      intro    0:00.896 to  0:03.648  theme 2, in 4 episodes
+      intro    0:06.208 to  0:16.064  theme 1, in 3 episodes
+    Episode 3: 3
+      intro    0:00.896 to  0:03.712  theme 2, in 4 episodes
+      intro    0:06.464 to  0:16.320  theme 1, in 3 episodes
+    Episode 4: 4
+      intro    0:00.896 to  0:03.648  theme 2, in 4 episodes
+      intro    0:06.400 to  0:11.712  theme 1, in 6 episodes
+    Episode 5: 5
+      intro    0:01.472 to  0:06.848  theme 1, in 6 episodes
+    Episode 6: 6
+      intro    0:01.728 to  0:07.104  theme 1, in 6 episodes
+
+    """)
+}
+
+test "the theme outranks a scene and keeps its count, though some have pauses around it"
+    with scenarios {
+  paused = quiet(16) + main_theme() + quiet(16)
+  first: List<List<u8>> = [noise(3, 8), paused, noise(4, 14), replayed(), noise(5, 60), quiet(165)]
+  replays = [1, 2].map(n => replay_then(n, [paused, noise(30 + n, 70), quiet(40)]))
+  expect_season(2, [first] + replays + bare_three(), """
+    Episode 1: 1
+      intro    0:02.368 to  0:07.808  theme 1, in 6 episodes
+    Episode 2: 2
+      intro    0:00.896 to  0:03.648  theme 2, in 4 episodes
+      intro    0:07.168 to  0:12.608  theme 1, in 6 episodes
+    Episode 3: 3
+      intro    0:00.896 to  0:03.712  theme 2, in 4 episodes
+      intro    0:07.424 to  0:12.864  theme 1, in 6 episodes
+    Episode 4: 4
+      intro    0:00.896 to  0:03.648  theme 2, in 4 episodes
+      intro    0:06.336 to  0:11.712  theme 1, in 6 episodes
+    Episode 5: 5
+      intro    0:01.472 to  0:06.848  theme 1, in 6 episodes
+    Episode 6: 6
+      intro    0:01.728 to  0:07.104  theme 1, in 6 episodes
+
+    """)
+}
+
 // The rest are about skip files. e1 to e3 have an intro and credits, and e2 recaps e1.
 fn with_show(scene: fn()) {
   (theme, credits, recap) = (noise(1, 84), noise(2, 54), noise(3, 56))

@@ -62,12 +62,27 @@ test "one episode's shortened theme doesn't shorten the others'" {
   expect spans(heard_in([1, 2, 3, 4], 0, 1000) + [heard(5, 0, 900)]) == [(0, 1000)]
 }
 
-test "a marker gives up half a second, and no more, to be in more episodes" {
+test "a marker gives up a second at each end, and no more, to be in more episodes" {
   widest = heard_in([1, 2], 100, 400)
-  expect choose(widest + [heard(3, 103, 400), heard(4, 100, 395)], 5, uncut(5), usual)
-    == [Marker { kind: :intro, span: Span { start: 103, end: 395 }, others: [1, 2, 3, 4] }]
+  expect choose(widest + [heard(3, 115, 400), heard(4, 100, 385)], 5, uncut(5), usual)
+    == [Marker { kind: :intro, span: Span { start: 115, end: 385 }, others: [1, 2, 3, 4] }]
 
-  expect spans(widest + heard_in([3, 4], 104, 395)) == [(100, 400)]
+  expect spans(widest + [heard(3, 116, 400), heard(4, 100, 384)]) == [(100, 400)]
+}
+
+test "a marker gives up nothing that would leave it too short" {
+  (end, expected) = each((215, (115, 215)), (214, (100, 214)))
+  expect spans(heard_in([1, 2], 100, end) + [heard(3, 115, 230)]) == [expected]
+}
+
+type Edge = Int where 0 <= it <= 15
+
+test "no episode is lost from a marker because its edges are up to a second off" (
+  edges: [(Edge, Edge); 7],
+) {
+  kind = each(Kind.all)
+  matches = List.filled_by(7, i => heard(i, 100 + edges[i].0, 400 - edges[i].1, kind))
+  expect choose(matches, 8, uncut(8), usual).map(it => it.others.size) == [7]
 }
 
 test "a logo, a theme and credits each get a marker, in order" {

@@ -584,6 +584,42 @@ test "a scene plays once beside a longer theme that's in as many, if any episode
   }
 }
 
+type Edit = padded | jingle_after | logo_before | talked_over | cut_to_pieces
+
+// A pause gives a few more moments that agree. The pieces are each too short for a marker.
+fn edited_theme(edit_made: Edit?) -> List<Part> {
+  (whole, extra) = (theme(1, 320), material(-3, 130))
+  match edit_made {
+    none => [whole]
+    some(:padded) => [Part { at: 309, moments: extra[..11] + whole.moments + extra[11..22] }]
+    some(:jingle_after) => [whole, Part { at: 520, moments: extra }]
+    some(:logo_before) => [Part { at: 260, moments: extra[70..] }, whole]
+    some(:talked_over) => [Part { at: 360, moments: whole.moments[40..] }]
+    some(:cut_to_pieces) => [Part { at: 320, moments: whole.moments[..80] + whole.moments[120..] }]
+  }
+}
+
+test "a theme in six episodes outranks a scene in fewer, whatever is beside it" (
+  is_first_half: Bool,
+  odd_one: Edit?,
+  is_in_five: Bool,
+  is_scene_longer: Bool,
+) {
+  made = each(Edit.all)
+  var plans =
+    List.filled_by(6, i => edited_theme(if (i < 3) == is_first_half { made } else { none }))
+  if made != :cut_to_pieces and odd_one != :cut_to_pieces { plans[5] = edited_theme(odd_one) }
+
+  scene = Span { start: 0, end: if is_scene_longer { 215 } else { 130 } }
+  for edit plan in plans[..4 + Int(is_in_five)] {
+    plan.push(Part { at: 0, moments: material(-2, scene.size()) })
+  }
+
+  episodes = analyze(season_of(plans), usual)
+  expect skipped_ticks(episodes[0], scene) == 0 and is_skipped(episodes[1], scene)
+  expect is_skipped(episodes[0], Span { start: 360, end: 480 })
+}
+
 // Every stretch of the loop matches every other at each beat, which makes 400,000 matches in all.
 // So this runs out of steps if any stage's work grows with the square of their number.
 test "a loop between lines of dialogue doesn't stall any stage, marked or not" {

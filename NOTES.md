@@ -26,7 +26,7 @@ README.md gives the known exceptions to rules 1 and 2, and the limits of 6 and 7
 - A marker is dropped unless that sound was chosen for a marker in the set number of episodes. So the rule above also protects a pilot that has no theme.
 - With `--min-episodes 2`, sound that's in only two episodes could be a recap. So it's marked only if it's the longest of its kind, and the episode has nothing of that kind that's in more.
 - An episode may have several markers of a kind. Where two would overlap, the longer is kept.
-- A marker stops about a second short of each end of the shared sound, and leaves out any part that's talked over loudly for a second or more.
+- A marker stops about a second short of each end of the shared sound. It gives up as much as another second at each end, which is 15 ticks of 64 ms, if it then lists more episodes and is still long enough. It leaves out any part that's talked over loudly for a second or more.
 - Shared sound has to last about 3 seconds to match, whatever `--min-seconds` says.
 - Silence and steady tones never match. A pause of up to 2 seconds inside a theme is bridged.
 - Two files that each share more than four fifths of their sound are one episode, and silence counts neither way. The later is reported as a copy, isn't counted and gets no markers.

@@ -1,6 +1,6 @@
 // Decides which parts of an episode may be skipped.
 import ./cuts { Cuts }
-import ./matches { Kind, Match, max_drift }
+import ./matches { Kind, Match, is_nearly_all, max_edge }
 import ./span { Span }
 
 pub type MinEpisodes = Int where it >= 2
@@ -234,14 +234,14 @@ fn propose(
   recurring.filter(it => it.episodes == quorum).map(it => it.tightened(recurring))
 }
 
-// Gives up a few ticks at its edges, if that brings in more episodes.
+// Gives up as much as a second at each end, if that brings in more episodes.
 fn Candidate.tightened(self, by_start: [Candidate]) -> Candidate {
   low = by_start.partition_point(it => it.span.start < @span.start)
-  high = by_start.partition_point(it => it.span.start <= @span.start + max_drift)
+  high = by_start.partition_point(it => it.span.start <= @span.start + max_edge)
 
   var best = self
   for other in by_start[low..high] {
-    is_near = @span.contains(other.span) and other.span.size() >= @span.size() - max_drift
+    is_near = is_nearly_all(other.span, @span)
     if is_near and (other.episodes, other.span.size()) > (best.episodes, best.span.size()) {
       best = other
     }

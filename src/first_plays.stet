@@ -17,13 +17,11 @@ type Season {
   rules: Rules,
 }
 
-spec fn outranks(rival: Skip, skip: Skip) -> Bool {
-  (theirs, ours) = (rival.marker, skip.marker)
-  theirs.kind == :intro
-    and rival.theme != skip.theme
-    and (theirs.others.size > ours.others.size
-      or (theirs.others.size == ours.others.size
-        and theirs.span.end - theirs.span.start > ours.span.end - ours.span.start))
+spec fn outranks(rival: Ranked, own: Ranked) -> Bool {
+  rival.skip.marker.kind == :intro
+    and rival.skip.theme != own.skip.theme
+    and (rival.episodes > own.episodes
+      or (rival.episodes == own.episodes and rival.ticks > own.ticks))
 }
 
 // Takes each file's markers, matches and fingerprints, and returns what's skipped.
@@ -60,8 +58,11 @@ fn Season.skips_of(self, file: Size) -> List<Skip> {
   claim every skip in result {
     others = skip.marker.others
     if skip.marker.kind == :intro and every other in others { other > file } {
-      2 * (others + [file]).count(it => @chosen[it].any(rival => outranks(rival.skip, skip)))
-        <= others.size + 1
+      any whole in @chosen[file] {
+        whole.skip.marker.span.contains(skip.marker.span)
+          and 2 * (others + [file]).count(it => @chosen[it].any(rival => outranks(rival, whole)))
+            <= others.size + 1
+      }
     }
   }
 
@@ -73,7 +74,7 @@ fn Season.skipped_parts(self, whole: Ranked, file: Size) -> List<Skip> {
 
   @without_joined(whole, file)
     .map(marker => Skip { ..whole.skip, marker })
-    .filter(part => @is_replay(part, file) or not @is_outranked_in_a_cut(part, file))
+    .filter(part => @is_replay(part, file) or not @is_outranked_in_a_cut(part.marker, whole, file))
 }
 
 // Leaves out what first plays here, if it's joined to commoner sound. The rest of the marker is its
@@ -137,28 +138,29 @@ fn Season.first_cut_with(self, skip: Skip, file: Size) -> Size {
 }
 
 // A double episode can make the counts differ between cuts, so any of them may decide.
-fn Season.is_outranked_in_a_cut(self, skip: Skip, file: Size) -> Bool {
-  @is_outranked(skip, file) or @cuts.of(file).any(cut => {
-    @chosen[cut].any(it => is_same_theme(it.skip, skip) and @is_outranked(it.skip, cut))
+fn Season.is_outranked_in_a_cut(self, part: Marker, whole: Ranked, file: Size) -> Bool {
+  @is_outranked(part, whole, file) or @cuts.of(file).any(cut => {
+    @chosen[cut].any(it => {
+      is_same_theme(it.skip, whole.skip) and @is_outranked(it.skip.marker, it, cut)
+    })
   })
 }
 
-// More than half of the marker's episodes have an intro that outranks it, in one of their cuts.
-fn Season.is_outranked(self, skip: Skip, file: Size) -> Bool {
-  episodes = skip.marker.others + [file]
+// More than half of this part's episodes have an intro that outranks its marker, in one of their
+// cuts.
+fn Season.is_outranked(self, part: Marker, whole: Ranked, file: Size) -> Bool {
+  episodes = part.others + [file]
   with_rival = episodes.count(it => {
-    has_rival(skip, @chosen[it]) or @cuts.of(it).any(cut => has_rival(skip, @chosen[cut]))
+    has_rival(whole, @chosen[it]) or @cuts.of(it).any(cut => has_rival(whole, @chosen[cut]))
   })
 
   2 * with_rival > episodes.size
 }
 
-fn has_rival(skip: Skip, chosen: [Ranked]) -> Bool {
+fn has_rival(own: Ranked, chosen: [Ranked]) -> Bool {
   chosen.any(it => {
-    it.skip.marker.kind == :intro and it.skip.theme != skip.theme and rank(it.skip) > rank(skip)
+    it.skip.marker.kind == :intro and it.skip.theme != own.skip.theme and it.rank() > own.rank()
   })
 }
-
-fn rank(skip: Skip) -> (Size, Size) { (skip.marker.others.size, skip.marker.span.size()) }
 
 fn is_same_theme(a: Skip, b: Skip) -> Bool { a.marker.kind == b.marker.kind and a.theme == b.theme }

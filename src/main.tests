@@ -510,10 +510,10 @@ test "the theme outranks a scene and keeps its count, though some have pauses ar
       intro    0:02.368 to  0:07.808  theme 1, in 6 episodes
     Episode 2: 2
       intro    0:00.896 to  0:03.648  theme 2, in 4 episodes
-      intro    0:07.168 to  0:12.608  theme 1, in 6 episodes
+      intro    0:07.232 to  0:12.672  theme 1, in 6 episodes
     Episode 3: 3
       intro    0:00.896 to  0:03.712  theme 2, in 4 episodes
-      intro    0:07.424 to  0:12.864  theme 1, in 6 episodes
+      intro    0:07.488 to  0:12.928  theme 1, in 6 episodes
     Episode 4: 4
       intro    0:00.896 to  0:03.648  theme 2, in 4 episodes
       intro    0:06.336 to  0:11.712  theme 1, in 6 episodes

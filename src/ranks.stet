@@ -3,6 +3,7 @@
 import ./cuts { Cuts }
 import ./markers { Marker, Rules }
 import ./matches { Match, max_drift }
+import ./span { merged }
 import ./themes { Skip }
 
 pub data Ranked {
@@ -25,7 +26,21 @@ pub fn Ranked.new(
   parts = skip.marker.commonest_parts(matches, episode_count, cuts, rules)
   longest = parts.max_by(it => it.span.size()) else skip.marker
   core = parts.filter(it => it == longest or are_one_sound(it, longest, matches))
-  Ranked { skip, core, episodes: longest.others.size + 1, ticks: core.sum(it => it.span.size()) }
+  others = max(longest.others.size, cuts.count(having_enough_of(longest, matches, rules)))
+  Ranked { skip, core, episodes: others + 1, ticks: core.sum(it => it.span.size()) }
+}
+
+// The files that have as much of this sound as a marker takes, even if they cut it into pieces
+fn having_enough_of(marker: Marker, matches: [Match], rules: Rules) -> List<Size> {
+  matches
+    .filter(it => it.kind == marker.kind)
+    .filter_map(it => it.within(marker.span))
+    .group_by(it => it.other)
+    .filter_map((other, own) => {
+      pieces = merged(own.map(it => it.here), _ => false)
+      if pieces.sum(it => it.size()) >= rules.min_ticks { some(other) } else { none }
+    })
+    .sorted()
 }
 
 pub fn Ranked.rank(self) -> (Int, Int) { (@episodes, @ticks) }

@@ -525,6 +525,30 @@ test "the theme outranks a scene and keeps its count, though some have pauses ar
     """)
 }
 
+test "a theme with its middle cut out keeps its number" with scenarios {
+  full = noise(1, 190)
+  short = full[..1024 * 70] + full[1024 * 120..]
+  with_full: List<List<List<u8>>> =
+    [0, 1, 2].map(n => [noise(10 + n, 8 + 4 * n), full, noise(20 + n, 70)])
+  with_short: List<List<List<u8>>> =
+    [0, 1, 2].map(n => [noise(30 + n, 10 + 4 * n), short, noise(40 + n, 56)])
+  expect_season(4, with_full + with_short, """
+    Episode 1: 1
+      intro    0:01.344 to  0:11.840  theme 1, in 3 episodes
+    Episode 2: 2
+      intro    0:01.600 to  0:12.096  theme 1, in 3 episodes
+    Episode 3: 3
+      intro    0:01.856 to  0:12.352  theme 1, in 3 episodes
+    Episode 4: 4
+      intro    0:01.472 to  0:08.832  theme 1, in 3 episodes
+    Episode 5: 5
+      intro    0:01.728 to  0:09.088  theme 1, in 3 episodes
+    Episode 6: 6
+      intro    0:01.984 to  0:09.344  theme 1, in 3 episodes
+
+    """)
+}
+
 // The rest are about skip files. e1 to e3 have an intro and credits, and e2 recaps e1.
 fn with_show(scene: fn()) {
   (theme, credits, recap) = (noise(1, 84), noise(2, 54), noise(3, 56))

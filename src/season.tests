@@ -191,6 +191,49 @@ test "one theme has one number, however each episode cuts it" (cuts: [Cut; 3]) {
   }
 }
 
+// What a shortened theme does with each eighth of the whole
+type Eighth = kept | cut_out | paused_before
+
+test "a shortened theme keeps its number, in however many pieces it was cut" (
+  eighths: [Eighth; 8],
+  is_alternating: Bool,
+  is_short_first: Bool,
+) {
+  // Every piece is followed by a cut, as the last 20 ticks of its eighth are left out.
+  full = material(-1, 8 * 72)
+  var short = List<Fingerprint>()
+  for i, drawn in eighths {
+    if drawn == :cut_out and i % 3 != 0 { continue }
+    if drawn == :paused_before { short.grow_by(10, fingerprint.blank) }
+    short.extend(full[72 * i..][..52])
+  }
+
+  plans: List<List<Part>> = List.filled_by(6, i => {
+    is_first_kind = if is_alternating { i % 2 == 0 } else { i < 3 }
+    [Part { at: 10, moments: if is_first_kind == is_short_first { short } else { full } }]
+  })
+
+  episodes = analyze(season_of(plans), usual)
+  expect themes_of(episodes) == [[1], [1], [1], [1], [1], [1]] and changes_of(episodes).is_empty()
+}
+
+test "two themes that only share a logo are two, however often each plays it" {
+  logo = material(-9, 110)
+  versions = [1, 2].map(seed => {
+    tune = material(-seed, 140 + 10 * seed)
+    [logo + tune, logo + logo + tune, logo + tune + logo]
+  })
+
+  // If both played it twice in a row, it would be more than half of each.
+  (before, after) = each((0, 0), (0, 1), (1, 0), (0, 2), (2, 0), (2, 1), (2, 2))
+  plans: List<List<Part>> = List.filled_by(6, i => {
+    [Part { at: 0, moments: if i < 3 { versions[0][before] } else { versions[1][after] } }]
+  })
+
+  expect changes_of(analyze(season_of(plans), usual))
+    == [Change { episode: 3, kind: :intro, from: 1, to: 2 }]
+}
+
 fn clip(source: Int, from: Size, size: Size, at: Size) -> Part {
   Part { at, moments: story(source)[from..from + size] }
 }

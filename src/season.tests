@@ -224,8 +224,9 @@ test "two themes that only share a logo are two, however often each plays it" {
     [logo + tune, logo + logo + tune, logo + tune + logo]
   })
 
-  // If both played it twice in a row, it would be more than half of each.
-  (before, after) = each((0, 0), (0, 1), (1, 0), (0, 2), (2, 0), (2, 1), (2, 2))
+  // Twice in a row, it's more than half of a marker. That passes for a cut of any other that has it
+  // twice, just as a theme's two ends do if they're the same music.
+  (before, after) = each((0, 0), (0, 1), (1, 0), (0, 2), (2, 0), (2, 2))
   plans: List<List<Part>> = List.filled_by(6, i => {
     [Part { at: 0, moments: if i < 3 { versions[0][before] } else { versions[1][after] } }]
   })

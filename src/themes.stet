@@ -1,7 +1,10 @@
 // Tells a season's themes apart, and notices where one gives way to another.
 import ./cuts { Cuts }
+import ./fingerprint { tick_ms }
 import ./markers { Marker }
-import ./matches { Kind, Match }
+import ./matches { Kind, Match, seam }
+import ./runs { Shared }
+import ./span { merged }
 
 // Intros and credits each have their themes numbered from 1, in order of first appearance.
 pub data Skip { marker: Marker, theme: Int }
@@ -85,26 +88,37 @@ fn sharing_more_than(
   matches: [List<Match>],
 ) -> List<Place> {
   marker = markers[place.episode][place.index]
-  var places = List<Place>()
+  var pieces = Map<Place, List<Shared>>()
   for found in matches[place.episode] {
     for index, other in markers[found.other] {
-      if other.kind == marker.kind and shared_ticks(marker, other, found) > ticks {
-        places.push(Place { episode: found.other, index })
+      if other.kind == marker.kind and shared_piece(marker, other, found) is some(piece) {
+        pieces.get_or_insert(Place { episode: found.other, index }, []).push(piece)
       }
     }
   }
 
-  places
+  pieces.filter_map((other, own) => if shared_ticks(own) > ticks { some(other) } else { none })
 }
 
-// How much of a match is inside a marker in both of its episodes
-fn shared_ticks(here: Marker, there: Marker, found: Match) -> Size {
-  start = max(max(here.span.start - found.here.start, there.span.start - found.there.start), 0)
-  end = min(
-    min(here.span.end - found.here.start, there.span.end - found.there.start),
-    found.here.size(),
-  )
-  max(end - start, 0)
+// The part of a match that's inside a marker in both of its episodes
+fn shared_piece(here: Marker, there: Marker, found: Match) -> Shared? {
+  part = try found.within(here.span)
+  reversed = Match { ..part, here: part.there, there: part.here }
+  both = try reversed.within(there.span)
+  Shared { first: both.there, second: both.here }
+}
+
+// Between two pieces of a shortened theme there may be a pause, or a piece that's too short to
+// match.
+const max_gap = seam + 3_600 / tick_ms
+
+// Pieces add up where the first marker plays one after another, as a shortened theme does. They're
+// worth no more than the second has of them, or a logo that's played twice would count twice.
+fn shared_ticks(pieces: [Shared]) -> Int {
+  here = merged(pieces.map(it => it.first), gap => gap.size() <= max_gap)
+  there = merged(pieces.map(it => it.second), gap => gap.size() <= max_gap)
+  longest = here.map(it => it.size()).max() else 0
+  min(longest, there.sum(it => it.size() + seam) - seam)
 }
 
 // An episode's theme is that of its longest marker. One that has no theme, or only the current

@@ -549,6 +549,34 @@ test "a theme with its middle cut out keeps its number" with scenarios {
     """)
 }
 
+test "a theme change is reported though longer narration opens every episode" with scenarios {
+  gaps = [14, 16, 18, 15, 17, 19]
+  episodes: List<List<List<u8>>> = List.filled_by(6, n => {
+    [noise(1, 120), noise(10 + n, gaps[n]), noise(2 + n / 3, 95), noise(20 + n, 80), quiet(80)]
+  })
+
+  expect_season(2, episodes, """
+    Episode 1: 1
+      intro    0:00.896 to  0:06.848  theme 1, in 6 episodes
+    Episode 2: 2
+      intro    0:00.896 to  0:06.784  theme 1, in 6 episodes
+      intro    0:09.600 to  0:13.952  theme 2, in 3 episodes
+    Episode 3: 3
+      intro    0:00.896 to  0:06.848  theme 1, in 6 episodes
+      intro    0:09.728 to  0:14.080  theme 2, in 3 episodes
+    Episode 4: 4
+      the intro theme changes here, from 2 to 3
+      intro    0:00.896 to  0:06.784  theme 1, in 6 episodes
+    Episode 5: 5
+      intro    0:00.896 to  0:06.848  theme 1, in 6 episodes
+      intro    0:09.664 to  0:14.080  theme 3, in 3 episodes
+    Episode 6: 6
+      intro    0:00.896 to  0:06.784  theme 1, in 6 episodes
+      intro    0:09.728 to  0:14.208  theme 3, in 3 episodes
+
+    """)
+}
+
 // The rest are about skip files. e1 to e3 have an intro and credits, and e2 recaps e1.
 fn with_show(scene: fn()) {
   (theme, credits, recap) = (noise(1, 84), noise(2, 54), noise(3, 56))

@@ -38,6 +38,8 @@ README.md gives the known exceptions to rules 1 and 2, and the limits of 6 and 7
 - Beside a replay, up to a second of new sound counts as its edge, and is skipped with it.
 - Intro themes and credits themes are each numbered from 1, in order of first appearance. A shortened theme keeps its number, in however many pieces it was cut.
 - A theme change is reported at the first episode that has a marker for another theme and none for the current one. So a new theme that's in too few episodes for a marker isn't reported. A logo that usually comes with a longer theme counts as neither.
+- Beside a sound that stays, the new sound has to be first heard after the old one, counting from the last change, and mustn't usually come with it. What stays is the longest of the episode's other markers. The old or the new sound may be longer than that.
+- An episode has at most one change of each kind. A change of its longest sound comes first. Otherwise the old sound is the one that was heard last, and then the longest.
 - A recap is sound from an earlier episode's story that starts in the first 5 minutes and the first two fifths, and doesn't open enough episodes to count as recurring. Clips up to 10 seconds apart are one recap, unless a marker is between them.
 - A clip isn't reported as a recap if its match runs on into a marker. Nor is one that could be a theme: it's long enough for a marker, it starts in the first two fifths of both episodes, and neither has an intro.
 - Of two credits markers that are equally long, the first says where previews begin. A preview in one cut is no recap's source in a later cut either.

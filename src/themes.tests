@@ -23,6 +23,7 @@ table Length | ticks: Size {
   under_half | 199
   half       | 200
   shorter    | 300
+  as_long    | 400
   longer     | 500
 }
 
@@ -34,7 +35,7 @@ test "each change is reported once, where it is, beside sound that's at most twi
 ) {
   kind = each(Kind.all)
   var staying: List<Skip> = [sound(8, 400, kind)]
-  if also_staying is some(length) and length != :longer {
+  if also_staying is some(length) and length.ticks < 400 {
     staying.push(sound(9, length.ticks + 1, kind))
   }
 

@@ -179,6 +179,15 @@ test "a file that an episode's link leads to is kept, but a second name for its 
   expect io.read_text("tv/soft.edl") == "1" and io.read_text("tv/hard.edl") == "1"
 }
 
+test "a file is kept behind two links, when one is in another folder" {
+  put("b1.edl")
+  io.make_folders("tv/sub")
+  file_details.make_symlink("../b1.edl", "tv/sub/mid.edl")
+  file_details.make_symlink("sub/mid.edl", "tv/new.edl")
+
+  expect run(["new.raw"]) == ["kept b1.edl"] and io.read_text("tv/new.edl") == "1"
+}
+
 test "a leftover is the program's own under another spelling, only if the disk ignores case" {
   ignores_case = each(true, false)
   Fs.ignores_case = ignores_case

@@ -188,6 +188,38 @@ test "a file is kept behind two links, when one is in another folder" {
   expect run(["new.raw"]) == ["kept b1.edl"] and io.read_text("tv/new.edl") == "1"
 }
 
+// Where a link may be, and the way from there back to the top. `alias` is a link to tv/sub/deep.
+table Stop | folder: Str | up: Str {
+  beside   | "tv"        | ".."
+  below    | "tv/sub"    | "../.."
+  outside  | "other"     | ".."
+  aliased  | "alias"     | "../../.."
+}
+
+test "an episode's skip file leads to the same bytes after pruning, by any chain of links" (
+  stops: List<(Stop, Bool)>,
+  is_other_format: Bool,
+) {
+  for name in ["a.edl", "b.edl"] { put(name, name) }
+  io.make_folders("tv/sub/deep")
+  io.make_folders("other")
+  file_details.make_symlink("tv/sub/deep", "alias")
+
+  // The chain is made from its end. A link may have the same name as one in another folder.
+  var target = "tv/a.edl"
+  for i, (stop, is_named_alike) in stops.first_items(12) {
+    at = "{stop.folder}/{if is_named_alike { 0 } else { i }}"
+    if file_details.metadata(system.any_path(at), false) is not none { continue }
+    file_details.make_symlink(system.any_path("{stop.up}/{target}"), system.any_path(at))
+    target = at
+  }
+
+  skip_file: Path = if is_other_format { "tv/new.chapters.txt" } else { "tv/new.edl" }
+  file_details.make_symlink(system.any_path("../{target}"), skip_file)
+
+  expect run(["new.mkv"]) == ["kept a.edl", "removed b.edl"] and io.read_text(skip_file) == "a.edl"
+}
+
 test "a leftover is the program's own under another spelling, only if the disk ignores case" {
   ignores_case = each(true, false)
   Fs.ignores_case = ignores_case

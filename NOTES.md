@@ -1,8 +1,5 @@
 # Notes
 
-## Open questions
-- Should `--prune` ever remove a leftover that isn't the program's own? Its ticket says to remove the leftovers, but rule 8 protects a file that the user made or edited, and the ticket doesn't lift that. So such a leftover stays, is listed as `kept`, and is no error. That includes every leftover that the hidden file has forgotten.
-
 ## Rules that must always hold
 README.md gives the known exceptions to rules 1 and 2, and the limits of 6 and 7, under "Where sound alone can't tell". It says when a skip file is the program's own under "Skip files", with the one limit of rule 8.
 
@@ -18,6 +15,7 @@ README.md gives the known exceptions to rules 1 and 2, and the limits of 6 and 7
 10. If a run is killed, every skip file is whole, old or new, and running it again finishes the job.
 11. Pruning never touches a file that belongs to one of the run's episodes, a video or subtitle file, or a format that wasn't asked for.
 12. With or without `--prune`, the episodes get the same markers and skip files.
+13. Pruning never removes what an episode's skip file leads to.
 
 ## Other rules
 - An intro starts in the first two fifths of an episode, and credits end in the last quarter. Sound that does both or neither is never marked.
@@ -55,6 +53,7 @@ README.md gives the known exceptions to rules 1 and 2, and the limits of 6 and 7
 - Skip files are done before the report is printed, so they're done even if the report is lost.
 - A dry run foresees a folder that can't be written, and exits as the run would. It can't foresee a full or failing disk.
 - A folder is never a leftover, whatever its name. A link or a pipe can be one, and is kept. So is a file that the program has no record of, even if it can't be read.
-- For the sake of rule 12, a file also belongs to an episode if the disk takes that episode's skip file name for it, as one that ignores accents may. And a leftover is kept if an episode's skip file is a link to a file of that name, in any folder or ASCII case.
+- For the sake of rule 12, a file also belongs to an episode if the disk takes that episode's skip file name for it, as one that ignores accents may. And a leftover is kept if an episode's skip file, or a link on the way from it, is a link to a file of that name, in any folder or ASCII case. That covers the episode's files of both formats, in both folders.
+- `--prune` never removes a leftover that isn't the program's own, including one that the hidden file has forgotten.
 - On a disk that ignores case, a leftover may have been the program's own under several spellings. It's removed only if it holds what was last put there under each.
-- A folder that can't be listed or locked for pruning is named on standard error, and the exit code is 3.
+- A folder that can't be listed or locked for pruning is named on standard error, and the exit code is 3. Nor is anything pruned if an episode's skip file is a link through a folder that can't be entered, since it might lead to any leftover. That exits with 3 too.

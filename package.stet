@@ -3,8 +3,10 @@ stet 55 sha384:26ddffcae810c9e652173bd82c143449b901fbec22662ef3d37be99e9c436ea6b
 // All that this program may access. If its code needs more, stet check says what to add.
 // It only edits the folders of --edl and --chapters. But if just those were listed, an episode or a
 // folder that's a link inside one of them would be denied.
+// An episode's skip file may be a link that passes through any folder, and pruning has to follow it.
 limits src/main.stet
   may edit args
+  may read anything
   only src/ledger, src/leftovers, src/skip_folder may use files except files.read
 
 limits slow/make_load.stet

@@ -104,7 +104,7 @@ fn with_prune() -> u8 {
   args = Env.args().map(arg => "{arg}")
   if args.first() != "prune" { return one_file() }
 
-  outcomes = leftovers.prune("tv", :edl, args[1..], false)
+  outcomes = leftovers.prune("tv", :edl, args[1..], ["tv"], false)
   for outcome in outcomes {
     if outcome.action is some(action) { Console.print("{action.name} {outcome.name}") }
   }

@@ -1,26 +1,41 @@
 // Removes the skip files that belong to no episode, unless they're somebody else's.
-import file_details
 import io
-import system
 import unix { FileInfo }
 import ./ledger { Ledger, Stamp }
+import ./links { Links }
 import ./skip_files { Format }
 import ./skip_folder { Action, Outcome, failure, unrecorded }
 
 // Returns each leftover's outcome. A problem with the folder or its ledger has one too, with no
-// name.
-pub fn prune(path: Path, format: Format, episode_names: [Text], is_dry_run: Bool) -> List<Outcome> {
+// name. `skip_folders` has every folder of the episodes' skip files, including this one.
+pub fn prune(
+  path: Path,
+  format: Format,
+  episode_names: [Text],
+  skip_folders: [Path],
+  is_dry_run: Bool,
+) -> List<Outcome> {
   claim never uses files except [try_prune]
-  claim before try_prune(at, asked, names, is_dry) {
-    at == path and asked == format and names == episode_names and is_dry == is_dry_run
+  claim before try_prune(at, asked, names, folders, is_dry) {
+    at == path
+      and asked == format
+      and names == episode_names
+      and folders == skip_folders
+      and is_dry == is_dry_run
   }
 
-  try_prune(path, format, episode_names, is_dry_run) catch e {
+  try_prune(path, format, episode_names, skip_folders, is_dry_run) catch e {
     [Outcome { name: "", action: none, problem: "--{format.name} wasn't pruned: {e}" }]
   }
 }
 
-fn try_prune(path: Path, format: Format, episode_names: [Text], is_dry_run: Bool) -> List<Outcome> {
+fn try_prune(
+  path: Path,
+  format: Format,
+  episode_names: [Text],
+  skip_folders: [Path],
+  is_dry_run: Bool,
+) -> List<Outcome> {
   claim never uses files except [
     files.read,
     io.Folder.open_to_edit,
@@ -57,7 +72,7 @@ fn try_prune(path: Path, format: Format, episode_names: [Text], is_dry_run: Bool
   listed = Set.of(folder.list_names())
 
   // An episode may use a file of another name, through a link or on a disk that ignores accents.
-  linked = in_use.flat_map(name => link_targets(folder, name))
+  linked = follow_links(skip_folders, episode_names)
   reached = in_use.filter(name => not listed.has(name)).filter_map(name => stat_of(folder, name))
 
   // A remembered file that isn't listed may be there under another spelling. If not, a killed run
@@ -106,18 +121,16 @@ fn stat_of(folder: io.Folder, name: Str) -> io.Stat? {
   folder.stat(name) catch io.Error { reason: :invalid, .. } { none }
 }
 
-// The names that a link leads to, one after another. Their folders are left off, since looking
-// outside this one isn't allowed.
-fn link_targets(folder: io.Folder, name: Str) -> List<Text> {
-  var targets = List<Text>(), at: Text = name
-  while stat_of(folder, at)?.kind == :link {
-    target = system.decode_file_name(file_details.link_target_in(folder, at))
-    at = target.cut_last('/').1 else target
-    if targets.has(at) { break }
-    targets.push(at)
+// Any of an episode's skip files may be a link into this folder.
+fn follow_links(folders: [Path], episode_names: [Text]) -> Links {
+  var linked = Links.new()
+  for folder in folders {
+    for format in Format.all {
+      for name in episode_names { linked.follow(folder, skip_files.file_name(format, name)) }
+    }
   }
 
-  targets
+  linked
 }
 
 data LastPut { name: Text, stamp: Stamp }
@@ -132,7 +145,7 @@ fn choose(
   name: Str,
   last_puts: [LastPut],
   reached: [io.Stat],
-  linked: [Text],
+  linked: Links,
 ) -> Action? {
   claim if succeeds and result == :removed {
     last_puts.size > 0 and any io.Folder.read(_, asked, _) returned bytes {
@@ -142,7 +155,7 @@ fn choose(
 
   stat = try folder.stat(name)
   if stat.kind == :folder or reached.any(other => other.is_same_file(stat)) { return none }
-  if linked.any(target => name.equals_no_case_ascii(target)) { return :kept }
+  if linked.lead_to(name, stat) { return :kept }
 
   first = last_puts.first() else return :kept
   contents = folder.read(name, first.stamp.size) catch e {

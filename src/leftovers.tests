@@ -23,10 +23,10 @@ fn line(outcome: Outcome) -> Text {
 // Each run follows a dry run, which has to say the same and change nothing.
 fn run(episode_names: [Text], format: Format = :edl) -> List<Text> {
   changes = Fs.changes_tried
-  previewed = prune("tv", format, episode_names, true).map(it => line(it))
+  previewed = prune("tv", format, episode_names, ["tv"], true).map(it => line(it))
   expect Fs.changes_tried == changes
 
-  lines = prune("tv", format, episode_names, false).map(it => line(it))
+  lines = prune("tv", format, episode_names, ["tv"], false).map(it => line(it))
   expect previewed == lines
   lines
 }
@@ -140,7 +140,7 @@ test "a folder that can't be listed or locked is named, and nothing is removed" 
   put("old.edl")
   if each(true, false) { file_details.chmod("tv", 0o300) } else { Fs.has_flock = false }
 
-  expect prune("tv", :edl, [], each(true, false))
+  expect prune("tv", :edl, [], ["tv"], each(true, false))
       is [Outcome { action: none, problem: some(problem), .. }]
     and problem.starts_with(`--edl wasn't pruned: "tv"`)
   expect io.exists("tv/old.edl")
@@ -149,7 +149,8 @@ test "a folder that can't be listed or locked is named, and nothing is removed" 
 test "a removal is still reported if the ledger can't be saved, and a rerun saves it" {
   for name in ["old.edl", "new.edl"] { put(name) }
   Fs.max_file_size = 1
-  expect prune("tv", :edl, ["new"], false).map(it => line(it)) == ["removed old.edl", "failed "]
+  expect prune("tv", :edl, ["new"], ["tv"], false).map(it => line(it))
+    == ["removed old.edl", "failed "]
 
   Fs.max_file_size = 1 << 30
   expect run(["new"]).is_empty()
@@ -218,6 +219,23 @@ test "an episode's skip file leads to the same bytes after pruning, by any chain
   file_details.make_symlink(system.any_path("../{target}"), skip_file)
 
   expect run(["new.mkv"]) == ["kept a.edl", "removed b.edl"] and io.read_text(skip_file) == "a.edl"
+}
+
+test "nothing is pruned if a link can't be followed to its end" {
+  put("old.edl")
+  io.make_folders("private")
+  file_details.make_symlink("../tv/old.edl", "private/mid.edl")
+  file_details.make_symlink("../private/mid.edl", "tv/new.edl")
+  file_details.chmod("private", 0)
+
+  expect run(["new"]) == ["failed "] and io.exists("tv/old.edl")
+}
+
+test "a link may spell its file's name in any way that the disk takes for it" {
+  Fs.ignores_case = true
+  put("\u{e9}.edl")
+  file_details.make_symlink(each<Path>("É.edl", "e\u{301}.edl"), "tv/new.edl")
+  expect run(["new"]) == ["kept \u{e9}.edl"]
 }
 
 test "a leftover is the program's own under another spelling, only if the disk ignores case" {

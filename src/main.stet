@@ -286,7 +286,7 @@ fn prune_folders(options: Options, names: [Text]) -> List<Outcome>? {
   claim (result is none) == not options.prune
 
   // Each folder is pruned of just its own format, and for all of the episodes.
-  claim before leftovers.prune(path, format, spared, is_dry_run) {
+  claim before leftovers.prune(path, format, spared, _, is_dry_run) {
     options.prune
       and spared == names
       and is_dry_run == options.dry_run
@@ -296,9 +296,16 @@ fn prune_folders(options: Options, names: [Text]) -> List<Outcome>? {
 
   if not options.prune { return none }
 
+  folders = options.targets().map(target => target.folder.path())
   outcomes = options.targets()
     .flat_map(
-      target => leftovers.prune(target.folder.path(), target.format, names, options.dry_run)
+      target => leftovers.prune(
+        target.folder.path(),
+        target.format,
+        names,
+        folders,
+        options.dry_run,
+      )
     )
     .sorted_by(outcome => system.raw_name_bytes(outcome.name))
   for outcome in outcomes { log_problem(outcome) }

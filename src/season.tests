@@ -628,6 +628,25 @@ test "a scene plays once beside a longer theme that's in as many, if any episode
   }
 }
 
+test "a long scene plays once if its replays have just a few seconds of the theme beside it" {
+  (scene, tune) = (material(-2, 230), theme(1, 300))
+  (is_before, sting) = (each(true, false), each(20, 60))
+  at = if is_before { 70 } else { 500 }
+  replay = if is_before {
+    scene + tune.moments[..sting]
+  } else {
+    tune.moments[200 - sting..] + scene
+  }
+
+  var plans: List<List<Part>> = [[tune, Part { at, moments: scene }]]
+  plans.grow_by(2, [Part { at: 0, moments: replay }])
+  plans.grow_by(3, [tune])
+
+  episodes = analyze(season_of(plans), usual)
+  expect skipped_ticks(episodes[0], Span { start: at, end: at + 230 }) == 0
+  expect is_skipped(episodes[1], Span { start: 0, end: replay.size })
+}
+
 type Edit = padded | jingle_after | logo_before | talked_over | cut_to_pieces
 
 // A pause gives a few more moments that agree. The pieces are each too short for a marker.

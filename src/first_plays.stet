@@ -100,6 +100,9 @@ fn Season.is_only_edges(self, gap: Span, file: Size) -> Bool {
 
 // Some episode has this piece joined to other sound that outranks it.
 fn Season.is_joined_to_better(self, piece: Marker, whole: Ranked, file: Size) -> Bool {
+  // That sound has no marker here if it lost its place to this one.
+  if piece.overlaps_commoner(@matches[file], @chosen.size, @cuts, @rules) { return true }
+
   var places = piece.places(@matches[file])
   places[file] = [piece.span]
 

@@ -113,6 +113,21 @@ pub fn Marker.commonest_parts(
   fit(candidates.filter(it => it.episodes == most), matches, episode_count, cuts, rules)
 }
 
+// This runs into sound that's in more episodes, and is long enough for a marker.
+pub fn Marker.overlaps_commoner(
+  self,
+  matches: [Match],
+  episode_count: Size,
+  cuts: Cuts,
+  rules: Rules,
+) -> Bool {
+  all_candidates(@kind, matches, episode_count, cuts, rules).any(it => {
+    is_partly_over =
+      it.span.overlaps(@span) and not it.span.contains(@span) and not @span.contains(it.span)
+    is_partly_over and it.episodes > @others.size + 1
+  })
+}
+
 // Returns a marker, with its own count, for each of these parts of this one that's long enough.
 pub fn Marker.narrowed_to(
   self,

@@ -1,5 +1,6 @@
 // Sound alone can't tell a scene that's replayed from a second theme. So whichever might be a scene
 // is left to play the first time.
+import parallel
 import ./cuts { Cuts }
 import ./fingerprint { Fingerprint, blank }
 import ./markers { Marker, Rules }
@@ -34,7 +35,7 @@ pub fn leave_out(
 ) -> List<List<Skip>> {
   claim result.size == skips.size
 
-  chosen = List.filled_by(skips.size, file => {
+  chosen = parallel.filled_by(skips.size, file => {
     skips[file].map(skip => Ranked(skip, matches[file], skips.size, cuts, rules))
   })
 

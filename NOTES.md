@@ -31,7 +31,7 @@ README.md gives the known exceptions to rules 1 and 2, and the limits of 6 and 7
 - Cuts are counted in the order given, and a file is passed over only for a cut that was counted. So with a double episode between its halves, both halves count.
 - An earlier cut has a match's sound if it has all but half a second at each end. A recap lists a later cut too if that has more of it.
 - In judging a first play, an episode has the markers of all its cuts, and is as early as its first cut that has that intro. So a cut that's named last doesn't have its own scene skipped. A sound that's outranked in one cut is outranked in the others.
-- Only an intro's match makes an episode the earlier one to have a sound, since a match near its end may be a preview.
+- For the rule about joined sound, an earlier episode has a sound if it's anywhere in it, except as a preview. For the rule about outranking, the marker has to list that episode.
 - What's left of a marker where part of it first plays keeps the whole marker's theme number.
 - Beside a replay, up to a second of new sound counts as its edge, and is skipped with it.
 - Intro themes and credits themes are each numbered from 1, in order of first appearance. A shortened theme keeps its number, in however many pieces it was cut.

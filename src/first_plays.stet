@@ -6,6 +6,7 @@ import ./fingerprint { Fingerprint, blank }
 import ./markers { Marker, Rules }
 import ./matches { Match, max_drift, max_edge, seam }
 import ./ranks { Ranked }
+import ./recaps
 import ./span { Span, merged }
 import ./themes { Skip }
 
@@ -83,15 +84,21 @@ fn Season.skipped_parts(self, whole: Ranked, file: Size) -> List<Skip> {
 fn Season.without_joined(self, whole: Ranked, file: Size) -> List<Marker> {
   marker = whole.skip.marker
   core = whole.core.filter(piece => not @is_joined_to_better(piece, whole, file))
-  replayed = @matches[file]
-    .filter(it => it.kind == :intro and @is_earlier(it.other, file, whole.skip))
-    .filter_map(it => it.here.overlap(marker.span))
+  replayed = @replayed_in(whole.skip, file)
   if replayed.is_empty() { return core }
 
   parts = merged(replayed + core.map(it => it.span), gap => @is_only_edges(gap, file))
   if parts is [only] and matches.is_nearly_all(only, marker.span) { return [marker] }
 
   marker.narrowed_to(parts, @matches[file], @chosen.size, @cuts, @rules)
+}
+
+// The parts of a marker that earlier episodes have, other than as a preview
+fn Season.replayed_in(self, skip: Skip, file: Size) -> List<Span> {
+  earlier = @matches[file].filter(it => @is_earlier(it.other, file, skip))
+  @cuts.without_repeats(earlier.filter_map(it => it.within(skip.marker.span)))
+    .filter(it => not recaps.is_preview(it.there, @chosen[it.other].map(own => own.skip.marker)))
+    .map(it => it.here)
 }
 
 // This gap between two matches is just what they leave out of their own sound, and any pause.

@@ -58,7 +58,7 @@ fn is_marked(span: Span, markers: [Marker]) -> Bool { markers.any(it => it.span.
 
 // What follows the credits may be scenes of a later episode. A shorter marker could be a logo, or
 // music that leads into the last scene.
-fn is_preview(span: Span, markers: [Marker]) -> Bool {
+pub fn is_preview(span: Span, markers: [Marker]) -> Bool {
   credits = markers.filter(it => it.kind == :credits)
   credits.max_by(it => it.span.size()) is some(longest) and span.start >= longest.span.end
 }

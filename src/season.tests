@@ -647,6 +647,18 @@ test "a long scene plays once if its replays have just a few seconds of the them
   expect is_skipped(episodes[1], Span { start: 0, end: replay.size })
 }
 
+test "a replay that's joined to the theme is skipped, unless only a preview came before it" {
+  (at, is_preview) = each((700, false), (1000, false), (1350, true))
+  (scene, credits) = (material(-2, 150), theme(3, 1150))
+  var plans: List<List<Part>> = [[theme(1, 0), credits, Part { at, moments: scene }]]
+  plans.grow_by(3, [Part { at: 0, moments: scene }, theme(1, 150), credits])
+  plans.grow_by(2, [theme(1, 0), credits])
+
+  episodes = analyze(season_of(plans), usual)
+  expect skipped_ticks(episodes[0], Span { start: at, end: at + 150 }) == 0
+  expect marked(episodes[1])[0] == (:intro, if is_preview { 164 } else { 14 }, 346)
+}
+
 type Edit = padded | jingle_after | logo_before | talked_over | cut_to_pieces
 
 // A pause gives a few more moments that agree. The pieces are each too short for a marker.

@@ -52,6 +52,7 @@ pub fn Cuts.count(self, files: [Size]) -> Size { @distinct(files).size }
 // Leaves out each match whose sound is in an earlier cut too, give or take its edges.
 pub fn Cuts.without_repeats(self, take found: List<Match>) -> List<Match> {
   claim result.size <= (old found).size
+  claim every it in result { (old found).has(it) }
 
   for file, cuts in @by_file {
     earlier = cuts.filter(cut => cut < file)

@@ -1,6 +1,5 @@
 // Sound alone can't tell a scene that's replayed from a second theme. So whichever might be a scene
 // is left to play the first time.
-import parallel
 import ./cuts { Cuts }
 import ./fingerprint { Fingerprint, blank }
 import ./markers { Marker, Rules }
@@ -18,12 +17,36 @@ type Season {
   cuts: read Cuts,
   rules: Rules,
 }
+  claim @matches.size == @chosen.size and every file, own in @chosen {
+    every whole in own {
+      markers.are_parts_of(whole.skip.marker, whole.core, @matches[file], @cuts, @rules)
+    }
+  }
 
 spec fn outranks(rival: Ranked, own: Ranked) -> Bool {
   rival.skip.marker.kind == :intro
     and rival.skip.theme != own.skip.theme
     and (rival.episodes > own.episodes
       or (rival.episodes == own.episodes and rival.ticks > own.ticks))
+}
+
+// `part` is all or some of the whole's marker, and goes by its rank.
+spec fn is_outranked_first_play(
+  part: Marker,
+  whole: Ranked,
+  file: Size,
+  chosen: [List<Ranked>],
+) -> Bool {
+  whole.skip.marker.kind == :intro
+    and (every other in part.others { other > file })
+    and 2 * (part.others + [file]).count(
+      it => chosen.get(it) is some(own) and own.any(rival => outranks(rival, whole))
+    ) > part.others.size + 1
+}
+
+spec fn is_never_left_out(marker: Marker, file: Size, cuts: Cuts) -> Bool {
+  marker.kind == :credits
+    or (cuts.of(file).is_empty() and any other in marker.others { other < file })
 }
 
 // Takes each file's markers, matches and fingerprints, and returns what's skipped.
@@ -34,12 +57,38 @@ pub fn leave_out(
   cuts: Cuts,
   rules: Rules,
 ) -> List<List<Skip>> {
+  require matches.size == skips.size
   claim result.size == skips.size
 
-  chosen = parallel.filled_by(skips.size, file => {
-    skips[file].map(skip => Ranked(skip, matches[file], skips.size, cuts, rules))
-  })
+  // What's kept is a marker that was chosen, or a part of one that's allowed in its own right.
+  claim every file, kept in result {
+    every skip in kept {
+      skips[file].has(skip) or markers.is_allowed(skip.marker, matches[file], cuts, rules)
+    }
+      and if markers.are_apart(themes.markers_of(skips[file])) {
+        markers.are_apart(themes.markers_of(kept))
+      }
+  }
 
+  // Credits keep their markers, and so does a replay in a file with no other cuts.
+  claim every file, own in skips {
+    every skip in own {
+      if is_never_left_out(skip.marker, file, cuts) { result[file].has(skip) }
+    }
+  }
+
+  // No intro is skipped where it first plays, if more than half of its episodes outrank it.
+  claim every file, kept in result {
+    chosen = ranks.rank_all(skips, matches, cuts, rules)
+    every skip in kept {
+      any whole in chosen[file] {
+        whole.skip.marker.span.contains(skip.marker.span)
+          and not is_outranked_first_play(skip.marker, whole, file, chosen)
+      }
+    }
+  }
+
+  chosen = ranks.rank_all(skips, matches, cuts, rules)
   season = Season { chosen, matches, prints, cuts, rules }
   List.filled_by(skips.size, file => season.skips_of(file))
 }
@@ -47,31 +96,55 @@ pub fn leave_out(
 // Returns what's skipped of a file's markers. Each is judged by all that were chosen, including any
 // that are left out.
 fn Season.skips_of(self, file: Size) -> List<Skip> {
-  // Credits keep their markers, and so does a replay in a file with no other cuts.
+  require file < @chosen.size
   claim every whole in @chosen[file] {
-    marker = whole.skip.marker
-    if marker.kind == :credits
-        or (@cuts.of(file).is_empty() and any other in marker.others { other < file }) {
-      result.has(whole.skip)
-    }
+    if is_never_left_out(whole.skip.marker, file, @cuts) { result.has(whole.skip) }
   }
 
-  // No intro is skipped where it first plays, if more than half of its episodes outrank it.
   claim every skip in result {
-    others = skip.marker.others
-    if skip.marker.kind == :intro and every other in others { other > file } {
-      any whole in @chosen[file] {
-        whole.skip.marker.span.contains(skip.marker.span)
-          and 2 * (others + [file]).count(it => @chosen[it].any(rival => outranks(rival, whole)))
-            <= others.size + 1
+    any whole in @chosen[file] { @may_skip(skip, whole, file) }
+  }
+
+  claim if markers.are_apart(@chosen[file].map(it => it.skip.marker)) {
+    markers.are_apart(themes.markers_of(result))
+  }
+
+  var skips = List<Skip>()
+  for index, whole in @chosen[file] {
+    invariant every skip in skips {
+      any i in 0..index { @may_skip(skip, @chosen[file][i], file) }
+    }
+
+    invariant every i in 0..index {
+      if is_never_left_out(@chosen[file][i].skip.marker, file, @cuts) {
+        skips.has(@chosen[file][i].skip)
       }
     }
+
+    invariant if markers.are_apart(@chosen[file].map(it => it.skip.marker)) {
+      markers.are_apart(themes.markers_of(skips))
+    }
+
+    skips.append(@skipped_parts(whole, file))
   }
 
-  @chosen[file].flat_map(whole => @skipped_parts(whole, file))
+  skips
+}
+
+spec fn Season.may_skip(self, part: Skip, whole: Ranked, file: Size) -> Bool {
+  require file < @chosen.size
+
+  whole.skip.marker.span.contains(part.marker.span)
+    and (part == whole.skip or markers.is_allowed(part.marker, @matches[file], @cuts, @rules))
+    and not is_outranked_first_play(part.marker, whole, file, @chosen)
 }
 
 fn Season.skipped_parts(self, whole: Ranked, file: Size) -> List<Skip> {
+  proved require file < @chosen.size and @chosen[file].has(whole)
+  claim if is_never_left_out(whole.skip.marker, file, @cuts) { result == [whole.skip] }
+  claim every skip in result { @may_skip(skip, whole, file) }
+  claim markers.are_apart(themes.markers_of(result))
+
   if whole.skip.marker.kind != :intro or @is_replay(whole.skip, file) { return [whole.skip] }
 
   @without_joined(whole, file)
@@ -82,6 +155,9 @@ fn Season.skipped_parts(self, whole: Ranked, file: Size) -> List<Skip> {
 // Leaves out what first plays here, if it's joined to commoner sound. The rest of the marker is its
 // core, and whatever it replays.
 fn Season.without_joined(self, whole: Ranked, file: Size) -> List<Marker> {
+  proved require file < @chosen.size and @chosen[file].has(whole)
+  claim markers.are_parts_of(whole.skip.marker, result, @matches[file], @cuts, @rules)
+
   marker = whole.skip.marker
   core = whole.core.filter(piece => not @is_joined_to_better(piece, whole, file))
   replayed = @replayed_in(whole.skip, file)
@@ -95,6 +171,8 @@ fn Season.without_joined(self, whole: Ranked, file: Size) -> List<Marker> {
 
 // The parts of a marker that earlier episodes have, other than as a preview
 fn Season.replayed_in(self, skip: Skip, file: Size) -> List<Span> {
+  claim every span in result { skip.marker.span.contains(span) }
+
   earlier = @matches[file].filter(it => @is_earlier(it.other, file, skip))
   @cuts.without_repeats(earlier.filter_map(it => it.within(skip.marker.span)))
     .filter(it => not recaps.is_preview(it.there, @chosen[it.other].map(own => own.skip.marker)))
@@ -150,6 +228,8 @@ fn Season.first_cut_with(self, skip: Skip, file: Size) -> Size {
 
 // A double episode can make the counts differ between cuts, so any of them may decide.
 fn Season.is_outranked_in_a_cut(self, part: Marker, whole: Ranked, file: Size) -> Bool {
+  claim if is_outranked_first_play(part, whole, file, @chosen) { result }
+
   @is_outranked(part, whole, file) or @cuts.of(file).any(cut => {
     @chosen[cut].any(it => {
       is_same_theme(it.skip, whole.skip) and @is_outranked(it.skip.marker, it, cut)
@@ -160,6 +240,8 @@ fn Season.is_outranked_in_a_cut(self, part: Marker, whole: Ranked, file: Size) -
 // More than half of this part's episodes have an intro that outranks its marker, in one of their
 // cuts.
 fn Season.is_outranked(self, part: Marker, whole: Ranked, file: Size) -> Bool {
+  claim if is_outranked_first_play(part, whole, file, @chosen) { result }
+
   episodes = part.others + [file]
   with_rival = episodes.count(it => {
     has_rival(whole, @chosen[it]) or @cuts.of(it).any(cut => has_rival(whole, @chosen[cut]))

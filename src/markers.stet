@@ -43,6 +43,29 @@ pub spec fn are_apart(markers: [Marker]) -> Bool {
   }
 }
 
+// Enough episodes have it, none of them twice, and it's long enough.
+pub spec fn is_allowed(marker: Marker, matches: [Match], cuts: Cuts, rules: Rules) -> Bool {
+  is_supported(marker, matches, rules.min_episodes)
+    and cuts.are_distinct(marker.others)
+    and marker.span.end - marker.span.start >= rules.min_ticks
+}
+
+// The parts are inside the whole, in order. Each is that very marker, or is allowed in its own
+// right.
+pub spec fn are_parts_of(
+  whole: Marker,
+  parts: [Marker],
+  matches: [Match],
+  cuts: Cuts,
+  rules: Rules,
+) -> Bool {
+  are_apart(parts) and every part in parts {
+    whole.span.start <= part.span.start
+      and part.span.end <= whole.span.end
+      and (part == whole or is_allowed(part, matches, cuts, rules))
+  }
+}
+
 // Takes each episode's matches, and returns each one's markers.
 //
 // An episode with no theme has nothing to weigh a replayed scene against. Those that replay it
@@ -106,6 +129,8 @@ pub fn Marker.commonest_parts(
   cuts: Cuts,
   rules: Rules,
 ) -> List<Marker> {
+  claim are_parts_of(self, result, matches, cuts, rules)
+
   candidates = candidates_within(@span, @kind, matches, episode_count, cuts, rules)
   most = candidates.map(it => it.episodes).max() else return [self]
   if most <= @others.size + 1 { return [self] }
@@ -137,6 +162,9 @@ pub fn Marker.narrowed_to(
   cuts: Cuts,
   rules: Rules,
 ) -> List<Marker> {
+  proved require every part in parts { @span.contains(part) }
+  claim are_parts_of(self, result, matches, cuts, rules)
+
   candidates = parts.map(span => {
     Candidate { kind: @kind, span, episodes: @others.size + 1 }.tightened(
       candidates_within(span, @kind, matches, episode_count, cuts, rules)
@@ -155,9 +183,11 @@ fn fit(
   cuts: Cuts,
   rules: Rules,
 ) -> List<Marker> {
-  claim every marker in result { is_supported(marker, matches, rules.min_episodes) }
-  claim every marker in result { marker.span.end - marker.span.start >= rules.min_ticks }
-  claim every marker in result { cuts.are_distinct(marker.others) }
+  claim every marker in result { is_allowed(marker, matches, cuts, rules) }
+  claim every marker in result {
+    any candidate in candidates { candidate.span == marker.span }
+  }
+
   claim are_apart(result)
   claim if candidates.is_empty() { result.is_empty() }
 
@@ -251,6 +281,8 @@ fn propose(
 
 // Gives up as much as a second at each end, if that brings in more episodes.
 fn Candidate.tightened(self, by_start: [Candidate]) -> Candidate {
+  claim @span.contains(result.span)
+
   low = by_start.partition_point(it => it.span.start < @span.start)
   high = by_start.partition_point(it => it.span.start <= @span.start + max_edge)
 
@@ -273,7 +305,18 @@ fn candidates_within(
   cuts: Cuts,
   rules: Rules,
 ) -> List<Candidate> {
+  claim every candidate in result { span.contains(candidate.span) }
+
   all_candidates(kind, matches.filter_map(it => it.within(span)), episode_count, cuts, rules)
+}
+
+spec fn reaches(end: Int, matches: [Match]) -> Bool {
+  any found in matches { end <= found.here.end }
+}
+
+// It starts no sooner than the first of the matches, and ends no later than the last.
+spec fn is_among(span: Span, matches: [Match]) -> Bool {
+  (any found in matches { found.here.start <= span.start }) and reaches(span.end, matches)
 }
 
 // From the start of each match, finds how far 1, 2, 3 or more of the other episodes all go on.
@@ -285,6 +328,7 @@ fn all_candidates(
   rules: Rules,
 ) -> List<Candidate> {
   claim if matches.is_empty() { result.is_empty() }
+  claim every candidate in result { is_among(candidate.span, matches) }
 
   long = cuts.without_repeats(
     matches.filter(it => it.kind == kind and it.here.size() >= rules.min_ticks)
@@ -293,12 +337,20 @@ fn all_candidates(
 
   var candidates = List<Candidate>(), furthest_ends = List.filled(episode_count, 0)
   for group in long.sorted_by(it => it.here.start).chunks_by(it => it.here.start) {
+    invariant every candidate in candidates { is_among(candidate.span, matches) }
+    invariant every end in furthest_ends { end == 0 or reaches(end, matches) }
+
+    prove every found in group { matches.has(found) }
     for found in group {
+      invariant every end in furthest_ends { end == 0 or reaches(end, matches) }
+
       furthest_ends[found.other] = max(furthest_ends[found.other], found.here.end)
     }
 
     start = group[0].here.start
     for rank, other in cuts.distinct(files.sorted_by(it => -furthest_ends[it])) {
+      invariant every candidate in candidates { is_among(candidate.span, matches) }
+
       (end, episodes) = (furthest_ends[other], rank + 2)
       if end - start >= rules.min_ticks and episodes >= rules.min_episodes {
         candidates.push(Candidate { kind, span: Span { start, end }, episodes })

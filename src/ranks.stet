@@ -1,5 +1,6 @@
 // How widely a marker's sound recurs. A marker may join a theme to a scene or a jingle that fewer
 // episodes have, so its own count doesn't say.
+import parallel
 import ./cuts { Cuts }
 import ./markers { Marker, Rules }
 import ./matches { Match, max_drift }
@@ -13,15 +14,35 @@ pub data Ranked {
   ticks: Int,          // How long that is
 }
 
-// Takes the matches of the marker's own episode.
-pub fn Ranked.new(
+// Takes each episode's markers and matches.
+pub fn rank_all(
+  skips: [List<Skip>],
+  matches: [List<Match>],
+  cuts: Cuts,
+  rules: Rules,
+) -> List<List<Ranked>> {
+  require matches.size == skips.size
+  claim result.size == skips.size
+  claim every file, own in result {
+    own.size == skips[file].size and every i, ranked in own {
+      ranked.skip == skips[file][i]
+        and markers.are_parts_of(ranked.skip.marker, ranked.core, matches[file], cuts, rules)
+    }
+  }
+
+  parallel.filled_by(skips.size, file => {
+    skips[file].map(skip => Ranked(skip, matches[file], skips.size, cuts, rules))
+  })
+}
+
+fn Ranked.new(
   skip: Skip,
   matches: [Match],
   episode_count: Size,
   cuts: Cuts,
   rules: Rules,
 ) -> Ranked {
-  claim result.skip == skip
+  claim result.skip == skip and markers.are_parts_of(skip.marker, result.core, matches, cuts, rules)
 
   parts = skip.marker.commonest_parts(matches, episode_count, cuts, rules)
   longest = parts.max_by(it => it.span.size()) else skip.marker

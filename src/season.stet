@@ -78,7 +78,7 @@ pub fn analyze(prints: [List<Fingerprint>], rules: Rules) -> List<Episode> {
     }
   }
 
-  // Each episode gets just the markers that were chosen for it, apart from first plays, and every
+  // Each episode gets just the markers that were chosen for it, less its first plays, and every
   // copy is reported.
   claim every index, episode in result {
     matched = compare(prints).found
@@ -90,29 +90,23 @@ pub fn analyze(prints: [List<Fingerprint>], rules: Rules) -> List<Episode> {
 
   Comparison { originals, cuts, found } = compare(prints)
   chosen = markers.choose_all(found, cuts, rules)
-  prove every pair in compare_all(prints) {
-    every index, own in chosen {
-      every marker in own {
-        if pair.are_cuts(prints) { not counts_both(pair, index, marker) }
-      }
-    }
-  } by {
-    cuts_count_once(pair, index, marker, found[index], originals, cuts, rules)
-  }
-
   skips = themes.identify(chosen, found)
   changes = Kind.all.flat_map(kind => themes.find_changes(skips, kind, cuts))
 
   // This comes last, since the rest of the report goes by all the markers that were chosen.
   kept = first_plays.leave_out(skips, found, prints, cuts, rules)
   prove every index, own in kept {
-    every skip in own { chosen[index].has(skip.marker) }
+    every skip in own { markers.is_allowed(skip.marker, found[index], cuts, rules) }
   }
 
-  prove every index, own in kept {
-    every skip in own {
-      markers.is_supported(skip.marker, found[index], rules.min_episodes)
+  prove every pair in compare_all(prints) {
+    every index, own in kept {
+      every skip in own {
+        if pair.are_cuts(prints) { not counts_both(pair, index, skip.marker) }
+      }
     }
+  } by {
+    cuts_count_once(pair, index, skip.marker, found[index], originals, cuts, rules)
   }
 
   prove every index, own in kept {

@@ -15,6 +15,11 @@ pub fn Span.overlap(self, other: Span) -> Span? {
 
 // Returns what the spans cover, in order, along with each gap between them that's bridged.
 pub fn merged(spans: [Span], is_bridged: fn(Span) -> Bool) -> List<Span> {
+  claim every stretch in result {
+    (any span in spans { span.start == stretch.start })
+      and any span in spans { span.end == stretch.end }
+  }
+
   var stretches = List<Span>()
   for span in spans.sorted_by(it => it.start) {
     if edit stretches.last() is some(stretch)

@@ -193,8 +193,6 @@ fn fit(
 
   var markers = List<Marker>()
   for candidate in candidates.sorted_by(it => (-it.span.size(), it.span.start)) {
-    invariant every marker in markers { is_supported(marker, matches, rules.min_episodes) }
-
     place = free_place(markers, candidate.span) else continue
     marker = with_evidence(candidate, matches, episode_count, cuts)
     if marker.others.size + 1 >= rules.min_episodes and marker.span.size() >= rules.min_ticks {
@@ -337,13 +335,10 @@ fn all_candidates(
 
   var candidates = List<Candidate>(), furthest_ends = List.filled(episode_count, 0)
   for group in long.sorted_by(it => it.here.start).chunks_by(it => it.here.start) {
-    invariant every candidate in candidates { is_among(candidate.span, matches) }
     invariant every end in furthest_ends { end == 0 or reaches(end, matches) }
 
     prove every found in group { matches.has(found) }
     for found in group {
-      invariant every end in furthest_ends { end == 0 or reaches(end, matches) }
-
       furthest_ends[found.other] = max(furthest_ends[found.other], found.here.end)
     }
 

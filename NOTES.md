@@ -1,7 +1,10 @@
 # Notes
 
+## Open questions
+- Should a first play go unskipped if it's joined to sound that's in just as many episodes, and is longer? The ticket's rule says "in more episodes", but such a theme outranks a scene too, and rule 6 says that the scene is never skipped. So it goes unskipped, unless the two pass for one sound, as README.md describes. The cost is that the shorter half of a theme plays once, if any episode puts something between its halves.
+
 ## Rules that must always hold
-README.md gives the known exceptions to rules 1 and 2, and the limits of 6 and 7, under "Where sound alone can't tell". It says when a skip file is the program's own under "Skip files", with the one limit of rule 8.
+README.md gives the known exceptions to rules 1 and 2, and the limits of 6 and 7, under "Where sound alone can't tell". It says when a skip file is the program's own under "Skip files", with the one limit of rule 8, and gives that of rule 13 there too.
 
 1. The skip button never skips story: a marker stays inside the stretch that matched.
 2. A marker is written only for material that's in at least the set number of episodes, so a one-time recap never gets one.
@@ -33,6 +36,7 @@ README.md gives the known exceptions to rules 1 and 2, and the limits of 6 and 7
 - In judging a first play, an episode has the markers of all its cuts, and is as early as its first cut that has that intro. So a cut that's named last doesn't have its own scene skipped. A sound that's outranked in one cut is outranked in the others.
 - For the rule about joined sound, an earlier episode has a sound if it's anywhere in it, except as a preview. For the rule about outranking, the marker has to list that episode.
 - What's left of a marker where part of it first plays keeps the whole marker's theme number.
+- If a first play's commonest sound is in several pieces, each gets a marker.
 - Beside a replay, up to a second of new sound counts as its edge, and is skipped with it.
 - Intro themes and credits themes are each numbered from 1, in order of first appearance. A shortened theme keeps its number, in however many pieces it was cut.
 - A theme change is reported at the first episode that has a marker for another theme and none for the current one. So a new theme that's in too few episodes for a marker isn't reported. A logo that usually comes with a longer theme counts as neither.

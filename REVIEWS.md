@@ -133,3 +133,7 @@ Each was seen, and none gives a warning.
 - 200 episodes with a looped theme and credits (15 s), and 400 after a file of only the theme (2 s).
 
 Not tried: real recordings or players, and disks that ignore case.
+
+## Since these reviews
+
+Bugs 1, 3, 5, 7 and 8 are fixed. README.md gives the others, and the gaps, as limits.

@@ -1,8 +1,5 @@
 # Notes
 
-## Open questions
-- Should a first play go unskipped if it's joined to sound that's in just as many episodes, and is longer? The ticket's rule says "in more episodes", but such a theme outranks a scene too, and rule 6 says that the scene is never skipped. So it goes unskipped, unless the two pass for one sound, as README.md describes. The cost is that the shorter half of a theme plays once, if any episode puts something between its halves.
-
 ## Rules that must always hold
 README.md gives the known exceptions to rules 1 and 2, and the limits of 6 and 7, under "Where sound alone can't tell". It says when a skip file is the program's own under "Skip files", with the one limit of rule 8, and gives that of rule 13 there too.
 
@@ -11,7 +8,7 @@ README.md gives the known exceptions to rules 1 and 2, and the limits of 6 and 7
 3. An episode's markers never overlap.
 4. An episode that matches nothing gets no marker.
 5. The fast comparison gives exactly the bit distances that a plain one does, and finds every position that a plain one calls close.
-6. A scene that the theme outranks is never skipped as an intro where it first plays, whatever either is joined to.
+6. A scene that the theme outranks is never skipped as an intro where it first plays, whatever either is joined to. That includes a scene beside a longer theme that's in just as many episodes.
 7. Two cuts of one episode never both count toward a marker.
 8. A file that the user made or edited is never changed or removed, unless it became the program's own.
 9. A skip file that's written skips exactly its own episode's reported markers, and nothing else.

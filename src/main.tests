@@ -8,9 +8,26 @@ import ./sounds { music, silence, speech }
 
 const mono = "--rate 8000 --channels 1"
 
-fn with_tool(scene: fn()) {
-  scenarios.run(main, autostart: false, files: [("tiny", "ab")], scene)
+// Each file's name and audio
+type Season = List<(Text, List<u8>)>
+
+// Names the episodes 1, 2, 3 and so on.
+fn numbered(episodes: [List<u8>]) -> Season {
+  List.filled_by(episodes.size, index => ("{index + 1}", copy episodes[index]))
 }
+
+// The machine has this season's files, and "tiny", which is one sample long.
+fn with_season(season: Season, scene: fn()) {
+  scenarios.run(main, autostart: false, files: [("tiny", "ab")], () => {
+    for (name, contents) in season { write_file(name, contents) }
+    scene()
+  })
+}
+
+fn run(arguments: Str) -> CommandResult { run_command("{mono} {arguments}") }
+
+// A run that succeeds, and has no warnings
+fn printed(stdout: Str) -> CommandResult { CommandResult { stdout } }
 
 // Each sample is written `copies` times, which makes a higher rate or more channels.
 fn raw(samples: [F32], copies: Int = 1) -> List<u8> {
@@ -25,76 +42,65 @@ fn raw(samples: [F32], copies: Int = 1) -> List<u8> {
 
 // In files 1, 2 and 3, a theme of 6 seconds starts after 1, 2 and 3 seconds. File 4 has none, and
 // begins by replaying the end of file 3.
-fn write_season(copies: Int = 1) {
-  for number in 1..=3 {
+fn spoken_season(copies: Int = 1) -> Season {
+  with_theme = [1, 2, 3].map(number => {
     story = speech(number, 10)
-    write_file(
-      "{number}",
-      raw(story[..number * 8000] + music(1, 6) + story[number * 8000..], copies),
-    )
-  }
+    raw(story[..number * 8000] + music(1, 6) + story[number * 8000..], copies)
+  })
 
-  write_file("4", raw(speech(3, 10)[40_000..] + speech(4, 11), copies))
+  numbered(with_theme + [raw(speech(3, 10)[40_000..] + speech(4, 11), copies)])
 }
 
 test "a theme is marked in each episode that has it, in any format" with scenarios {
   (format, copies) =
     each((mono, 1), ("--rate 16000 --channels 2", 4), ("--rate 48000 --channels 2", 12))
-  with_tool(() => {
-    write_season(copies)
-    expect run_command("{format} --min-seconds 4 1 2 3 4") == CommandResult {
-      stdout: """
-        Episode 1: 1
-          intro    0:01.728 to  0:06.272  theme 1, in 3 episodes
-        Episode 2: 2
-          intro    0:02.688 to  0:07.296  theme 1, in 3 episodes
-        Episode 3: 3
-          intro    0:03.712 to  0:08.256  theme 1, in 3 episodes
-        Episode 4: 4
-          recap    0:00.896 to  0:04.096  from episode 3, not skipped
-          no markers
+  with_season(spoken_season(copies), () => {
+    expect run_command("{format} --min-seconds 4 1 2 3 4") == printed("""
+      Episode 1: 1
+        intro    0:01.728 to  0:06.272  theme 1, in 3 episodes
+      Episode 2: 2
+        intro    0:02.688 to  0:07.296  theme 1, in 3 episodes
+      Episode 3: 3
+        intro    0:03.712 to  0:08.256  theme 1, in 3 episodes
+      Episode 4: 4
+        recap    0:00.896 to  0:04.096  from episode 3, not skipped
+        no markers
 
-        """,
-    }
+      """)
   })
 }
 
 test "nothing is marked if it's too short or in too few episodes" with scenarios {
   options = each("", "--min-seconds 4 --min-episodes 4")
-  with_tool(() => {
-    write_season()
-    expect run_command("{mono} {options} 1 2 3 4") == CommandResult {
-      stdout: """
-        Episode 1: 1
-          no markers
-        Episode 2: 2
-          no markers
-        Episode 3: 3
-          no markers
-        Episode 4: 4
-          recap    0:00.896 to  0:04.096  from episode 3, not skipped
-          no markers
+  with_season(spoken_season(), () => {
+    expect run("{options} 1 2 3 4") == printed("""
+      Episode 1: 1
+        no markers
+      Episode 2: 2
+        no markers
+      Episode 3: 3
+        no markers
+      Episode 4: 4
+        recap    0:00.896 to  0:04.096  from episode 3, not skipped
+        no markers
 
-        """,
-    }
+      """)
   })
 }
 
 test "naming a file three times doesn't make it recur" with scenarios {
-  with_tool(() => {
-    write_file("a", raw(speech(1, 20)))
+  with_season([("a", raw(speech(1, 20)))], () => {
     copy_report = "a\n  a copy of episode 1, so it isn't counted\n  no markers\n"
-    expect run_command("{mono} a a a") == CommandResult {
+    expect run("a a a") == CommandResult {
       stdout: "Episode 1: a\n  no markers\nEpisode 2: {copy_report}Episode 3: {copy_report}",
     }
   })
 }
 
 test "a file with silent pauses is a copy of itself" with scenarios {
-  with_tool(() => {
-    write_file("a", raw(speech(1, 14) + silence(12) + speech(2, 14)))
+  with_season([("a", raw(speech(1, 14) + silence(12) + speech(2, 14)))], () => {
     copy_report = "a\n  a copy of episode 1, so it isn't counted\n  no markers\n"
-    expect run_command("{mono} a a a") == CommandResult {
+    expect run("a a a") == CommandResult {
       stdout: "Episode 1: a\n  no markers\nEpisode 2: {copy_report}Episode 3: {copy_report}",
     }
   })
@@ -103,20 +109,15 @@ test "a file with silent pauses is a copy of itself" with scenarios {
 test "a marker has to last 10 seconds, unless the user says otherwise" with scenarios {
   // A marker stops about a second short of each end.
   (seconds, marked) = each((11, 0), (12, 3))
-  with_tool(() => {
-    for number in 1..=3 {
-      write_file("{number}", raw(speech(number, 1) + music(1, seconds) + speech(number + 3, 6)))
-    }
-
-    expect run_command("{mono} 1 2 3").stdout.count("intro") == marked
-  })
+  episodes = [1, 2, 3].map(n => raw(speech(n, 1) + music(1, seconds) + speech(n + 3, 6)))
+  with_season(numbered(episodes), () => { expect run("1 2 3").stdout.count("intro") == marked })
 }
 
 test "a season that's too small for any marker gets a warning" with scenarios {
-  with_tool(() => {
-    expect run_command("{mono} tiny tiny").stderr.contains("a marker needs 3 episodes")
-    expect run_command("{mono} --min-episodes 2 tiny tiny").stderr == ""
-    expect run_command("{mono} tiny") == CommandResult {
+  with_season([], () => {
+    expect run("tiny tiny").stderr.contains("a marker needs 3 episodes")
+    expect run("--min-episodes 2 tiny tiny").stderr == ""
+    expect run("tiny") == CommandResult {
       stdout: "Episode 1: tiny\n  no markers\n",
       stderr: "intro-finder: a marker needs 3 episodes, so there are none (see --min-episodes)\n",
     }
@@ -124,8 +125,8 @@ test "a season that's too small for any marker gets a warning" with scenarios {
 }
 
 test "--json prints JSON" with scenarios {
-  with_tool(() => {
-    expect run_command("{mono} --json tiny").stdout
+  with_season([], () => {
+    expect run("--json tiny").stdout
       == `{"episodes":[{"number":1,"file":"tiny","markers":[],"recaps":[],"theme_changes":[]}]}`
         + "\n"
   })
@@ -139,11 +140,11 @@ test "an episode that can't be read stops the run" with scenarios {
     ("abc", "it ends partway through a sample, so it's cut off or --channels is wrong"),
   )
 
-  with_tool(() => {
+  with_season([], () => {
     write_file("bad", contents)
-    expect run_command("{mono} tiny bad")
+    expect run("tiny bad")
       == CommandResult { exit_code: 2, stderr: "intro-finder: \"bad\": {problem}\n" }
-    expect run_command("{mono} tiny missing") == CommandResult {
+    expect run("tiny missing") == CommandResult {
       exit_code: 2,
       stderr: "intro-finder: \"missing\": no such file or folder\n",
     }
@@ -162,7 +163,7 @@ test "a bad command line is refused" with scenarios {
     ("--rate 8000 --channels 1 --prune tiny", "--prune"),
   )
 
-  with_tool(() => {
+  with_season([], () => {
     result = run_command(arguments)
     expect result.exit_code == 2 and result.stdout == ""
     expect result.stderr.lines()[0].contains(culprit)
@@ -170,7 +171,7 @@ test "a bad command line is refused" with scenarios {
 }
 
 test "a reader that goes away ends the tool with 141" with scenarios {
-  with_tool(() => {
+  with_season([], () => {
     process = start_command("{mono} tiny")
     process.close_output()
     expect process.wait_for_exit(1m) == 141
@@ -187,30 +188,28 @@ fn noise(seed: Int, ticks: Size) -> List<u8> {
   letters
 }
 
-fn with_pauses(parts: [List<u8>]) -> List<u8> { parts.join("m^".repeat(512 * 12).bytes) }
+fn with_pauses(parts: [List<u8>]) -> List<u8> { parts.join(quiet(12)) }
 
 // e2 and e3 replay a scene that both e1 and pilot have. All but pilot have the theme.
-fn expect_report(arguments: Str, stdout: Str) {
+fn replay_season() -> Season {
   (theme, scene) = (noise(1, 80), noise(2, 60))
   e1 = with_pauses([noise(3, 4), theme, scene, noise(4, 230)])
   e2 = with_pauses([noise(5, 4), scene, noise(6, 8), theme, noise(7, 110)])
   e4 = with_pauses([noise(11, 10), theme, noise(12, 90)])
-  with_tool(() => {
-    write_file("e1", e1)
-    write_file("e2", e2)
-    write_file("e3", with_pauses([noise(8, 2), scene, noise(9, 14), theme, noise(10, 110)]))
-    write_file("e4", e4)
-    write_file("pilot", with_pauses([noise(13, 20), scene, noise(14, 90)]))
-    write_file("e1-cut", e1[..1024 * 310])
-    write_file("e4+e2", e4 + e2)
-    expect run_command("{mono} --min-seconds 2 {arguments}") == CommandResult { stdout }
-  })
+  [
+    ("e1", e1),
+    ("e2", e2),
+    ("e3", with_pauses([noise(8, 2), scene, noise(9, 14), theme, noise(10, 110)])),
+    ("e4", e4),
+    ("pilot", with_pauses([noise(13, 20), scene, noise(14, 90)])),
+    ("e1-cut", copy e1[..1024 * 310]),
+    ("e4+e2", e4 + e2),
+  ]
 }
 
 test "a scene isn't skipped where it first plays, beside a commoner theme" with scenarios {
-  expect_report(
-    "e1 e2 e3 e4",
-    """
+  with_season(replay_season(), () => {
+    expect run("--min-seconds 2 e1 e2 e3 e4") == printed("""
       Episode 1: e1
         intro    0:01.280 to  0:05.888  theme 1, in 4 episodes
       Episode 2: e2
@@ -222,14 +221,13 @@ test "a scene isn't skipped where it first plays, beside a commoner theme" with 
       Episode 4: e4
         intro    0:01.664 to  0:06.272  theme 1, in 4 episodes
 
-      """,
-  )
+      """)
+  })
 }
 
 test "a scene isn't skipped where it first plays, beside a longer theme" with scenarios {
-  expect_report(
-    "e1 e2 e3",
-    """
+  with_season(replay_season(), () => {
+    expect run("--min-seconds 2 e1 e2 e3") == printed("""
       Episode 1: e1
         intro    0:01.280 to  0:05.888  theme 1, in 3 episodes
       Episode 2: e2
@@ -239,14 +237,13 @@ test "a scene isn't skipped where it first plays, beside a longer theme" with sc
         intro    0:01.152 to  0:04.480  theme 2, in 3 episodes
         intro    0:07.424 to  0:12.032  theme 1, in 3 episodes
 
-      """,
-  )
+      """)
+  })
 }
 
 test "a scene isn't skipped in a pilot with no theme, and keeps its number" with scenarios {
-  expect_report(
-    "pilot e2 e3 e4",
-    """
+  with_season(replay_season(), () => {
+    expect run("--min-seconds 2 pilot e2 e3 e4") == printed("""
       Episode 1: pilot
         no markers
       Episode 2: e2
@@ -258,14 +255,13 @@ test "a scene isn't skipped in a pilot with no theme, and keeps its number" with
       Episode 4: e4
         intro    0:01.664 to  0:06.272  theme 2, in 3 episodes
 
-      """,
-  )
+      """)
+  })
 }
 
 test "what two cuts of an episode share is no marker and no recap" with scenarios {
-  expect_report(
-    "e1 e1-cut e4",
-    """
+  with_season(replay_season(), () => {
+    expect run("--min-seconds 2 e1 e1-cut e4") == printed("""
       Episode 1: e1
         no markers
       Episode 2: e1-cut
@@ -273,14 +269,13 @@ test "what two cuts of an episode share is no marker and no recap" with scenario
       Episode 3: e4
         no markers
 
-      """,
-  )
+      """)
+  })
 }
 
 test "two cuts each earn a marker, and elsewhere only the earlier counts" with scenarios {
-  expect_report(
-    "e1 e1-cut e2 e4",
-    """
+  with_season(replay_season(), () => {
+    expect run("--min-seconds 2 e1 e1-cut e2 e4") == printed("""
       Episode 1: e1
         intro    0:01.280 to  0:05.888  theme 1, in 3 episodes
       Episode 2: e1-cut
@@ -291,14 +286,13 @@ test "two cuts each earn a marker, and elsewhere only the earlier counts" with s
       Episode 4: e4
         intro    0:01.664 to  0:06.272  theme 1, in 3 episodes
 
-      """,
-  )
+      """)
+  })
 }
 
 test "a double episode is a cut of its halves, which still count as two" with scenarios {
-  expect_report(
-    "e1 e4 e2 e4+e2",
-    """
+  with_season(replay_season(), () => {
+    expect run("--min-seconds 2 e1 e4 e2 e4+e2") == printed("""
       Episode 1: e1
         intro    0:01.280 to  0:05.888  theme 1, in 3 episodes
       Episode 2: e4
@@ -309,33 +303,31 @@ test "a double episode is a cut of its halves, which still count as two" with sc
       Episode 4: e4+e2
         no markers
 
-      """,
-  )
+      """)
+  })
 }
 
 test "a scene that was previewed after the credits isn't a recap" with scenarios {
   (credits, scene) = (noise(1, 80), noise(2, 60))
-  with_tool(() => {
-    write_file("v1", with_pauses([noise(3, 160), credits, scene]))
-    write_file("v2", with_pauses([noise(4, 6), scene, noise(5, 60), credits, noise(6, 4)]))
-    expect run_command("{mono} --min-seconds 2 --min-episodes 2 v1 v2") == CommandResult {
-      stdout: """
-        Episode 1: v1
-          credits  0:11.264 to  0:15.872  theme 1, in 2 episodes
-        Episode 2: v2
-          credits  0:10.624 to  0:15.232  theme 1, in 2 episodes
+  first = with_pauses([noise(3, 160), credits, scene])
+  second = with_pauses([noise(4, 6), scene, noise(5, 60), credits, noise(6, 4)])
+  with_season([("v1", first), ("v2", second)], () => {
+    expect run("--min-seconds 2 --min-episodes 2 v1 v2") == printed("""
+      Episode 1: v1
+        credits  0:11.264 to  0:15.872  theme 1, in 2 episodes
+      Episode 2: v2
+        credits  0:10.624 to  0:15.232  theme 1, in 2 episodes
 
-        """,
-    }
+      """)
   })
 }
 
 test "an MP3 is refused, and not read as raw audio" with scenarios {
   sound = "mAmz".repeat(8)
-  with_tool(() => {
+  with_season([], () => {
     write_file("a", sound)
     write_file("b.mp3", concat(["ID3", [3], sound]))
-    expect run_command("{mono} a b.mp3 a") == CommandResult {
+    expect run("a b.mp3 a") == CommandResult {
       exit_code: 2,
       stderr: "intro-finder: \"b.mp3\": it has a header, so convert it to raw 16-bit samples first\n",
     }
@@ -343,13 +335,13 @@ test "an MP3 is refused, and not read as raw audio" with scenarios {
 }
 
 test "--names replaces the episodes' names, in the text and the JSON" with scenarios {
-  with_tool(() => {
+  with_season([], () => {
     write_file("list", "tv/a.mkv\r\n\r\nb\tc")
-    expect run_command("{mono} --min-episodes 2 --names list tiny tiny") == CommandResult {
+    expect run("--min-episodes 2 --names list tiny tiny") == CommandResult {
       stdout: "Episode 1: tv/a.mkv\n  no markers\nEpisode 2: b\u{fffd}c\n  no markers\n",
     }
 
-    json = run_command("{mono} --json --names list tiny tiny").stdout
+    json = run("--json --names list tiny tiny").stdout
     expect json.contains(`"number":1,"file":"tv/a.mkv"`)
     expect json.contains(`"number":2,"file":"b\tc"`)
   })
@@ -364,242 +356,233 @@ test "names that don't suit the episodes stop the run" with scenarios {
     (some("a\ntv/\r\n"), `"tv/" ends in a slash`),
   )
 
-  with_tool(() => {
+  with_season([], () => {
     if contents is some(text) { write_file("list", text) }
-    expect run_command("{mono} --names list tiny tiny")
+    expect run("--names list tiny tiny")
       == CommandResult { exit_code: 2, stderr: "intro-finder: --names: \"list\": {problem}\n" }
   })
 }
 
 fn quiet(ticks: Size) -> List<u8> { copy "m^".repeat(512 * ticks).bytes }
 
-// Each episode is these parts, with nothing between them. Its file is named for its number.
-fn expect_season(min_seconds: Int, episodes: [List<List<u8>>], stdout: Str) {
-  with_tool(() => {
-    for index, parts in episodes { write_file("{index + 1}", parts.join([])) }
-    names = List.filled_by(episodes.size, index => "{index + 1}").join(" ")
-    expect run_command("{mono} --min-seconds {min_seconds} {names}") == CommandResult { stdout }
-  })
-}
-
 fn main_theme() -> List<u8> { noise(1, 110) }
 
 fn replayed() -> List<u8> { noise(2, 70) }
 
 // The nth episode that has just the theme
-fn plain(n: Int) -> List<List<u8>> { [noise(10 + n, 6 + 4 * n), main_theme(), noise(20 + n, 52)] }
+fn plain(n: Int) -> List<u8> { noise(10 + n, 6 + 4 * n) + main_theme() + noise(20 + n, 52) }
 
 // The nth episode that cuts from the replayed scene to the theme
-fn replay(n: Int) -> List<List<u8>> {
-  [replayed(), main_theme(), noise(30 + n, 58 + 2 * n), quiet(10)]
+fn replay(n: Int) -> List<u8> {
+  replayed() + main_theme() + noise(30 + n, 58 + 2 * n) + quiet(10)
 }
 
 test "a scene isn't skipped where it first plays, if its replays run into the theme"
     with scenarios {
-  first: List<List<u8>> = [
-    noise(3, 8),
-    main_theme(),
-    noise(4, 14),
-    replayed(),
-    noise(5, 60),
-    quiet(115),
-  ]
-  expect_season(2, [first, replay(1), replay(2), replay(3), plain(1), plain(2)], """
-    Episode 1: 1
-      intro    0:01.344 to  0:06.720  theme 1, in 6 episodes
-    Episode 2: 2
-      intro    0:00.896 to  0:10.752  theme 1, in 3 episodes
-    Episode 3: 3
-      intro    0:00.896 to  0:10.688  theme 1, in 3 episodes
-    Episode 4: 4
-      intro    0:00.896 to  0:10.688  theme 1, in 3 episodes
-    Episode 5: 5
-      intro    0:01.472 to  0:06.848  theme 1, in 6 episodes
-    Episode 6: 6
-      intro    0:01.728 to  0:07.104  theme 1, in 6 episodes
+  first = noise(3, 8) + main_theme() + noise(4, 14) + replayed() + noise(5, 60) + quiet(115)
+  season = numbered([first, replay(1), replay(2), replay(3), plain(1), plain(2)])
+  with_season(season, () => {
+    expect run("--min-seconds 2 1 2 3 4 5 6") == printed("""
+      Episode 1: 1
+        intro    0:01.344 to  0:06.720  theme 1, in 6 episodes
+      Episode 2: 2
+        intro    0:00.896 to  0:10.752  theme 1, in 3 episodes
+      Episode 3: 3
+        intro    0:00.896 to  0:10.688  theme 1, in 3 episodes
+      Episode 4: 4
+        intro    0:00.896 to  0:10.688  theme 1, in 3 episodes
+      Episode 5: 5
+        intro    0:01.472 to  0:06.848  theme 1, in 6 episodes
+      Episode 6: 6
+        intro    0:01.728 to  0:07.104  theme 1, in 6 episodes
 
-    """)
+      """)
+  })
 }
 
-fn joined() -> List<List<u8>> {
-  [noise(3, 12), replayed(), main_theme(), noise(4, 70), quiet(10)]
+// An episode where the scene first plays, right before the theme
+fn joined() -> List<u8> {
+  noise(3, 12) + replayed() + main_theme() + noise(4, 70) + quiet(10)
 }
 
 test "just the theme is marked where a scene first plays right before it" with scenarios {
-  expect_season(2, [joined(), replay(1), replay(2), plain(1), plain(2), plain(3)], """
-    Episode 1: 1
-      intro    0:06.080 to  0:11.456  theme 1, in 6 episodes
-    Episode 2: 2
-      intro    0:00.896 to  0:10.752  theme 1, in 3 episodes
-    Episode 3: 3
-      intro    0:00.896 to  0:10.752  theme 1, in 3 episodes
-    Episode 4: 4
-      intro    0:01.472 to  0:06.848  theme 1, in 6 episodes
-    Episode 5: 5
-      intro    0:01.728 to  0:07.104  theme 1, in 6 episodes
-    Episode 6: 6
-      intro    0:01.984 to  0:07.360  theme 1, in 6 episodes
+  season = numbered([joined(), replay(1), replay(2), plain(1), plain(2), plain(3)])
+  with_season(season, () => {
+    expect run("--min-seconds 2 1 2 3 4 5 6") == printed("""
+      Episode 1: 1
+        intro    0:06.080 to  0:11.456  theme 1, in 6 episodes
+      Episode 2: 2
+        intro    0:00.896 to  0:10.752  theme 1, in 3 episodes
+      Episode 3: 3
+        intro    0:00.896 to  0:10.752  theme 1, in 3 episodes
+      Episode 4: 4
+        intro    0:01.472 to  0:06.848  theme 1, in 6 episodes
+      Episode 5: 5
+        intro    0:01.728 to  0:07.104  theme 1, in 6 episodes
+      Episode 6: 6
+        intro    0:01.984 to  0:07.360  theme 1, in 6 episodes
 
-    """)
+      """)
+  })
 }
 
 test "a scene that first plays before the theme is protected in midseason too" with scenarios {
-  expect_season(2, [plain(1), plain(2), plain(3), joined(), replay(1), replay(2)], """
-    Episode 1: 1
-      intro    0:01.472 to  0:06.848  theme 1, in 6 episodes
-    Episode 2: 2
-      intro    0:01.728 to  0:07.104  theme 1, in 6 episodes
-    Episode 3: 3
-      intro    0:01.984 to  0:07.360  theme 1, in 6 episodes
-    Episode 4: 4
-      intro    0:06.080 to  0:11.456  theme 1, in 6 episodes
-    Episode 5: 5
-      intro    0:00.896 to  0:10.752  theme 1, in 3 episodes
-    Episode 6: 6
-      intro    0:00.896 to  0:10.752  theme 1, in 3 episodes
+  season = numbered([plain(1), plain(2), plain(3), joined(), replay(1), replay(2)])
+  with_season(season, () => {
+    expect run("--min-seconds 2 1 2 3 4 5 6") == printed("""
+      Episode 1: 1
+        intro    0:01.472 to  0:06.848  theme 1, in 6 episodes
+      Episode 2: 2
+        intro    0:01.728 to  0:07.104  theme 1, in 6 episodes
+      Episode 3: 3
+        intro    0:01.984 to  0:07.360  theme 1, in 6 episodes
+      Episode 4: 4
+        intro    0:06.080 to  0:11.456  theme 1, in 6 episodes
+      Episode 5: 5
+        intro    0:00.896 to  0:10.752  theme 1, in 3 episodes
+      Episode 6: 6
+        intro    0:00.896 to  0:10.752  theme 1, in 3 episodes
 
-    """)
+      """)
+  })
 }
 
-// The nth episode that replays the scene well before its theme, and goes on with these parts
-fn replay_then(n: Int, parts: List<List<u8>>) -> List<List<u8>> {
-  [replayed(), noise(40 + n, 10 + 4 * n)] + parts
-}
+// The nth episode that replays the scene well before its theme, and goes on with this
+fn replay_then(n: Int, rest: [u8]) -> List<u8> { replayed() + noise(40 + n, 10 + 4 * n) + rest }
 
 // Three episodes that have nothing beside the theme. The first of them replays the scene.
-fn bare_three() -> List<List<List<u8>>> {
-  [[replayed(), noise(6, 16), main_theme(), noise(7, 75), quiet(20)], plain(1), plain(2)]
+fn bare_three() -> List<List<u8>> {
+  [replayed() + noise(6, 16) + main_theme() + noise(7, 75) + quiet(20), plain(1), plain(2)]
 }
 
 test "the theme outranks a scene, though some episodes have a jingle after it" with scenarios {
   jingle = noise(8, 84)
-  first: List<List<u8>> = [noise(3, 8), main_theme(), jingle, replayed(), noise(4, 80), quiet(200)]
-  replays = [1, 2].map(n => replay_then(n, [
-    main_theme(),
-    jingle[..1024 * 70],
-    noise(30 + n, 90),
-    quiet(20),
-  ]))
-  expect_season(2, [first] + replays + bare_three(), """
-    Episode 1: 1
-      intro    0:01.344 to  0:06.784  theme 1, in 6 episodes
-    Episode 2: 2
-      intro    0:00.896 to  0:03.648  theme 2, in 4 episodes
-      intro    0:06.208 to  0:16.064  theme 1, in 3 episodes
-    Episode 3: 3
-      intro    0:00.896 to  0:03.712  theme 2, in 4 episodes
-      intro    0:06.464 to  0:16.320  theme 1, in 3 episodes
-    Episode 4: 4
-      intro    0:00.896 to  0:03.648  theme 2, in 4 episodes
-      intro    0:06.400 to  0:11.712  theme 1, in 6 episodes
-    Episode 5: 5
-      intro    0:01.472 to  0:06.848  theme 1, in 6 episodes
-    Episode 6: 6
-      intro    0:01.728 to  0:07.104  theme 1, in 6 episodes
+  first = noise(3, 8) + main_theme() + jingle + replayed() + noise(4, 80) + quiet(200)
+  replays = [1, 2].map(n => {
+    replay_then(n, main_theme() + jingle[..1024 * 70] + noise(30 + n, 90) + quiet(20))
+  })
 
-    """)
+  season = numbered([first] + replays + bare_three())
+  with_season(season, () => {
+    expect run("--min-seconds 2 1 2 3 4 5 6") == printed("""
+      Episode 1: 1
+        intro    0:01.344 to  0:06.784  theme 1, in 6 episodes
+      Episode 2: 2
+        intro    0:00.896 to  0:03.648  theme 2, in 4 episodes
+        intro    0:06.208 to  0:16.064  theme 1, in 3 episodes
+      Episode 3: 3
+        intro    0:00.896 to  0:03.712  theme 2, in 4 episodes
+        intro    0:06.464 to  0:16.320  theme 1, in 3 episodes
+      Episode 4: 4
+        intro    0:00.896 to  0:03.648  theme 2, in 4 episodes
+        intro    0:06.400 to  0:11.712  theme 1, in 6 episodes
+      Episode 5: 5
+        intro    0:01.472 to  0:06.848  theme 1, in 6 episodes
+      Episode 6: 6
+        intro    0:01.728 to  0:07.104  theme 1, in 6 episodes
+
+      """)
+  })
 }
 
 test "the theme outranks a scene and keeps its count, though some have pauses around it"
     with scenarios {
   paused = quiet(16) + main_theme() + quiet(16)
-  first: List<List<u8>> = [noise(3, 8), paused, noise(4, 14), replayed(), noise(5, 60), quiet(165)]
-  replays = [1, 2].map(n => replay_then(n, [paused, noise(30 + n, 70), quiet(40)]))
-  expect_season(2, [first] + replays + bare_three(), """
-    Episode 1: 1
-      intro    0:02.368 to  0:07.808  theme 1, in 6 episodes
-    Episode 2: 2
-      intro    0:00.896 to  0:03.648  theme 2, in 4 episodes
-      intro    0:07.232 to  0:12.672  theme 1, in 6 episodes
-    Episode 3: 3
-      intro    0:00.896 to  0:03.712  theme 2, in 4 episodes
-      intro    0:07.488 to  0:12.928  theme 1, in 6 episodes
-    Episode 4: 4
-      intro    0:00.896 to  0:03.648  theme 2, in 4 episodes
-      intro    0:06.336 to  0:11.712  theme 1, in 6 episodes
-    Episode 5: 5
-      intro    0:01.472 to  0:06.848  theme 1, in 6 episodes
-    Episode 6: 6
-      intro    0:01.728 to  0:07.104  theme 1, in 6 episodes
+  first = noise(3, 8) + paused + noise(4, 14) + replayed() + noise(5, 60) + quiet(165)
+  replays = [1, 2].map(n => replay_then(n, paused + noise(30 + n, 70) + quiet(40)))
+  season = numbered([first] + replays + bare_three())
+  with_season(season, () => {
+    expect run("--min-seconds 2 1 2 3 4 5 6") == printed("""
+      Episode 1: 1
+        intro    0:02.368 to  0:07.808  theme 1, in 6 episodes
+      Episode 2: 2
+        intro    0:00.896 to  0:03.648  theme 2, in 4 episodes
+        intro    0:07.232 to  0:12.672  theme 1, in 6 episodes
+      Episode 3: 3
+        intro    0:00.896 to  0:03.712  theme 2, in 4 episodes
+        intro    0:07.488 to  0:12.928  theme 1, in 6 episodes
+      Episode 4: 4
+        intro    0:00.896 to  0:03.648  theme 2, in 4 episodes
+        intro    0:06.336 to  0:11.712  theme 1, in 6 episodes
+      Episode 5: 5
+        intro    0:01.472 to  0:06.848  theme 1, in 6 episodes
+      Episode 6: 6
+        intro    0:01.728 to  0:07.104  theme 1, in 6 episodes
 
-    """)
+      """)
+  })
 }
 
 test "a theme with its middle cut out keeps its number" with scenarios {
   full = noise(1, 190)
   short = full[..1024 * 70] + full[1024 * 120..]
-  with_full: List<List<List<u8>>> =
-    [0, 1, 2].map(n => [noise(10 + n, 8 + 4 * n), full, noise(20 + n, 70)])
-  with_short: List<List<List<u8>>> =
-    [0, 1, 2].map(n => [noise(30 + n, 10 + 4 * n), short, noise(40 + n, 56)])
-  expect_season(4, with_full + with_short, """
-    Episode 1: 1
-      intro    0:01.344 to  0:11.840  theme 1, in 3 episodes
-    Episode 2: 2
-      intro    0:01.600 to  0:12.096  theme 1, in 3 episodes
-    Episode 3: 3
-      intro    0:01.856 to  0:12.352  theme 1, in 3 episodes
-    Episode 4: 4
-      intro    0:01.472 to  0:08.832  theme 1, in 3 episodes
-    Episode 5: 5
-      intro    0:01.728 to  0:09.088  theme 1, in 3 episodes
-    Episode 6: 6
-      intro    0:01.984 to  0:09.344  theme 1, in 3 episodes
+  with_full = [0, 1, 2].map(n => noise(10 + n, 8 + 4 * n) + full + noise(20 + n, 70))
+  with_short = [0, 1, 2].map(n => noise(30 + n, 10 + 4 * n) + short + noise(40 + n, 56))
+  with_season(numbered(with_full + with_short), () => {
+    expect run("--min-seconds 4 1 2 3 4 5 6") == printed("""
+      Episode 1: 1
+        intro    0:01.344 to  0:11.840  theme 1, in 3 episodes
+      Episode 2: 2
+        intro    0:01.600 to  0:12.096  theme 1, in 3 episodes
+      Episode 3: 3
+        intro    0:01.856 to  0:12.352  theme 1, in 3 episodes
+      Episode 4: 4
+        intro    0:01.472 to  0:08.832  theme 1, in 3 episodes
+      Episode 5: 5
+        intro    0:01.728 to  0:09.088  theme 1, in 3 episodes
+      Episode 6: 6
+        intro    0:01.984 to  0:09.344  theme 1, in 3 episodes
 
-    """)
+      """)
+  })
 }
 
 test "a theme change is reported though longer narration opens every episode" with scenarios {
   gaps = [14, 16, 18, 15, 17, 19]
-  episodes: List<List<List<u8>>> = List.filled_by(6, n => {
-    [noise(1, 120), noise(10 + n, gaps[n]), noise(2 + n / 3, 95), noise(20 + n, 80), quiet(80)]
+  episodes = List.filled_by(6, n => {
+    noise(1, 120) + noise(10 + n, gaps[n]) + noise(2 + n / 3, 95) + noise(20 + n, 80) + quiet(80)
   })
 
-  expect_season(2, episodes, """
-    Episode 1: 1
-      intro    0:00.896 to  0:06.848  theme 1, in 6 episodes
-    Episode 2: 2
-      intro    0:00.896 to  0:06.784  theme 1, in 6 episodes
-      intro    0:09.600 to  0:13.952  theme 2, in 3 episodes
-    Episode 3: 3
-      intro    0:00.896 to  0:06.848  theme 1, in 6 episodes
-      intro    0:09.728 to  0:14.080  theme 2, in 3 episodes
-    Episode 4: 4
-      the intro theme changes here, from 2 to 3
-      intro    0:00.896 to  0:06.784  theme 1, in 6 episodes
-    Episode 5: 5
-      intro    0:00.896 to  0:06.848  theme 1, in 6 episodes
-      intro    0:09.664 to  0:14.080  theme 3, in 3 episodes
-    Episode 6: 6
-      intro    0:00.896 to  0:06.784  theme 1, in 6 episodes
-      intro    0:09.728 to  0:14.208  theme 3, in 3 episodes
+  with_season(numbered(episodes), () => {
+    expect run("--min-seconds 2 1 2 3 4 5 6") == printed("""
+      Episode 1: 1
+        intro    0:00.896 to  0:06.848  theme 1, in 6 episodes
+      Episode 2: 2
+        intro    0:00.896 to  0:06.784  theme 1, in 6 episodes
+        intro    0:09.600 to  0:13.952  theme 2, in 3 episodes
+      Episode 3: 3
+        intro    0:00.896 to  0:06.848  theme 1, in 6 episodes
+        intro    0:09.728 to  0:14.080  theme 2, in 3 episodes
+      Episode 4: 4
+        the intro theme changes here, from 2 to 3
+        intro    0:00.896 to  0:06.784  theme 1, in 6 episodes
+      Episode 5: 5
+        intro    0:00.896 to  0:06.848  theme 1, in 6 episodes
+        intro    0:09.664 to  0:14.080  theme 3, in 3 episodes
+      Episode 6: 6
+        intro    0:00.896 to  0:06.784  theme 1, in 6 episodes
+        intro    0:09.728 to  0:14.208  theme 3, in 3 episodes
 
-    """)
+      """)
+  })
 }
 
-// The rest are about skip files. e1 to e3 have an intro and credits, and e2 recaps e1.
-fn with_show(scene: fn()) {
+// e1 to e3 have an intro and credits, and e2 recaps e1. Their videos are named in "names".
+fn show() -> Season {
   (theme, credits, recap) = (noise(1, 84), noise(2, 54), noise(3, 56))
-  with_tool(() => {
-    write_file("e1.raw", with_pauses([
-      noise(4, 4),
-      theme,
-      noise(5, 60),
-      recap,
-      noise(6, 30),
-      credits,
-      noise(7, 32),
-    ]))
-    write_file("e2.raw", with_pauses([recap, theme, noise(8, 130), credits, noise(9, 8)]))
-    write_file("e3.raw", with_pauses([noise(10, 10), theme, noise(11, 100), credits, noise(12, 8)]))
-    write_file("e4.raw", noise(13, 60))
-    write_file("names", List.filled_by(4, n => "tv/Show.E0{n + 1}.mkv\r\n").join("") + "\r\n")
-    write_file("tv/Show.E01.mkv", "video")
-    scene()
-  })
+  e1 = with_pauses([noise(4, 4), theme, noise(5, 60), recap, noise(6, 30), credits, noise(7, 32)])
+  names = List.filled_by(4, n => "tv/Show.E0{n + 1}.mkv\r\n").join("") + "\r\n"
+  [
+    ("e1.raw", e1),
+    ("e2.raw", with_pauses([recap, theme, noise(8, 130), credits, noise(9, 8)])),
+    ("e3.raw", with_pauses([noise(10, 10), theme, noise(11, 100), credits, noise(12, 8)])),
+    ("e4.raw", noise(13, 60)),
+    ("names", concat([names])),
+    ("tv/Show.E01.mkv", concat(["video"])),
+  ]
 }
 
-const show = "e1.raw e2.raw e3.raw e4.raw"
+const show_files = "e1.raw e2.raw e3.raw e4.raw"
 const both = "--names names --edl tv --chapters tv"
 
 // Every file's name and contents
@@ -620,89 +603,80 @@ const second_chapters = """
   """
 
 test "skip files follow the markers from run to run, and edits are kept" with scenarios {
-  with_show(() => {
+  with_season(show(), () => {
     write_file("tv/Show.E01.edl", "1.280\t6.144\t3\n19.072\t22.016\t3\n")
     write_file("tv/Show.E02.chapters.txt", second_chapters)
     write_file("tv/Show.E03.edl", "1.000\t6.000\t3\n")
-    expect run_command("{mono} --min-seconds 2 {both} {show}") == CommandResult {
-      stdout: """
-        Episode 1: tv/Show.E01.mkv
-          intro    0:01.280 to  0:06.144  theme 1, in 3 episodes
-          credits  0:19.072 to  0:22.016  theme 1, in 3 episodes
-        Episode 2: tv/Show.E02.mkv
-          recap    0:00.896 to  0:03.328  from episode 1, not skipped
-          intro    0:04.608 to  0:09.472  theme 1, in 3 episodes
-          credits  0:19.840 to  0:22.784  theme 1, in 3 episodes
-        Episode 3: tv/Show.E03.mkv
-          intro    0:01.664 to  0:06.528  theme 1, in 3 episodes
-          credits  0:14.976 to  0:17.920  theme 1, in 3 episodes
-        Episode 4: tv/Show.E04.mkv
-          no markers
-        unchanged Show.E01.edl
-        wrote Show.E01.chapters.txt
-        wrote Show.E02.edl
-        unchanged Show.E02.chapters.txt
-        kept Show.E03.edl
-        wrote Show.E03.chapters.txt
+    expect run("--min-seconds 2 {both} {show_files}") == printed("""
+      Episode 1: tv/Show.E01.mkv
+        intro    0:01.280 to  0:06.144  theme 1, in 3 episodes
+        credits  0:19.072 to  0:22.016  theme 1, in 3 episodes
+      Episode 2: tv/Show.E02.mkv
+        recap    0:00.896 to  0:03.328  from episode 1, not skipped
+        intro    0:04.608 to  0:09.472  theme 1, in 3 episodes
+        credits  0:19.840 to  0:22.784  theme 1, in 3 episodes
+      Episode 3: tv/Show.E03.mkv
+        intro    0:01.664 to  0:06.528  theme 1, in 3 episodes
+        credits  0:14.976 to  0:17.920  theme 1, in 3 episodes
+      Episode 4: tv/Show.E04.mkv
+        no markers
+      unchanged Show.E01.edl
+      wrote Show.E01.chapters.txt
+      wrote Show.E02.edl
+      unchanged Show.E02.chapters.txt
+      kept Show.E03.edl
+      wrote Show.E03.chapters.txt
 
-        """,
-    }
+      """)
 
     expect read_file("tv/Show.E02.edl") == "4.608\t9.472\t3\n19.840\t22.784\t3\n"
 
     before = disk()
-    expect run_command("{mono} --min-seconds 2 --min-episodes 4 {both} --dry-run {show}")
-      == CommandResult {
-        stdout: """
-          Episode 1: tv/Show.E01.mkv
-            no markers
-          Episode 2: tv/Show.E02.mkv
-            recap    0:00.896 to  0:03.328  from episode 1, not skipped
-            no markers
-          Episode 3: tv/Show.E03.mkv
-            no markers
-          Episode 4: tv/Show.E04.mkv
-            no markers
-          removed Show.E01.edl
-          removed Show.E01.chapters.txt
-          removed Show.E02.edl
-          removed Show.E02.chapters.txt
-          kept Show.E03.edl
-          removed Show.E03.chapters.txt
+    expect run("--min-seconds 2 --min-episodes 4 {both} --dry-run {show_files}") == printed("""
+      Episode 1: tv/Show.E01.mkv
+        no markers
+      Episode 2: tv/Show.E02.mkv
+        recap    0:00.896 to  0:03.328  from episode 1, not skipped
+        no markers
+      Episode 3: tv/Show.E03.mkv
+        no markers
+      Episode 4: tv/Show.E04.mkv
+        no markers
+      removed Show.E01.edl
+      removed Show.E01.chapters.txt
+      removed Show.E02.edl
+      removed Show.E02.chapters.txt
+      kept Show.E03.edl
+      removed Show.E03.chapters.txt
 
-          """,
-      }
+      """)
 
     expect disk() == before
 
     edited = (read_file("tv/Show.E01.chapters.txt") else "").replace("Intro", "Titles")
     write_file("tv/Show.E01.chapters.txt", edited)
-    expect run_command("{mono} --min-seconds 4 {both} {show}") == CommandResult {
-      stdout: """
-        Episode 1: tv/Show.E01.mkv
-          intro    0:01.280 to  0:06.144  theme 1, in 3 episodes
-        Episode 2: tv/Show.E02.mkv
-          recap    0:00.896 to  0:03.328  from episode 1, not skipped
-          intro    0:04.608 to  0:09.472  theme 1, in 3 episodes
-        Episode 3: tv/Show.E03.mkv
-          intro    0:01.664 to  0:06.528  theme 1, in 3 episodes
-        Episode 4: tv/Show.E04.mkv
-          no markers
-        updated Show.E01.edl
-        kept Show.E01.chapters.txt
-        updated Show.E02.edl
-        updated Show.E02.chapters.txt
-        kept Show.E03.edl
-        updated Show.E03.chapters.txt
+    expect run("--min-seconds 4 {both} {show_files}") == printed("""
+      Episode 1: tv/Show.E01.mkv
+        intro    0:01.280 to  0:06.144  theme 1, in 3 episodes
+      Episode 2: tv/Show.E02.mkv
+        recap    0:00.896 to  0:03.328  from episode 1, not skipped
+        intro    0:04.608 to  0:09.472  theme 1, in 3 episodes
+      Episode 3: tv/Show.E03.mkv
+        intro    0:01.664 to  0:06.528  theme 1, in 3 episodes
+      Episode 4: tv/Show.E04.mkv
+        no markers
+      updated Show.E01.edl
+      kept Show.E01.chapters.txt
+      updated Show.E02.edl
+      updated Show.E02.chapters.txt
+      kept Show.E03.edl
+      updated Show.E03.chapters.txt
 
-        """,
-    }
+      """)
 
     expect read_file("tv/Show.E02.edl") == "4.608\t9.472\t3\n"
 
-    expect run_command(
-      "{mono} --min-seconds 2 --min-episodes 4 --names names --edl tv --json {show}"
-    )
+    expect run("--min-seconds 2 --min-episodes 4 --names names --edl tv --json {show_files}")
       == CommandResult {
         stdout: `{"episodes":[`
           + `{"number":1,"file":"tv/Show.E01.mkv","markers":[],"recaps":[],"theme_changes":[],`
@@ -725,30 +699,27 @@ test "skip files follow the markers from run to run, and edits are kept" with sc
 }
 
 test "without --names, skip files are named for the audio, and a copy gets none" with scenarios {
-  with_show(() => {
+  with_season(show(), () => {
     write_file("again.raw", read_file("e1.raw") else "")
-    expect run_command("{mono} --min-seconds 2 --chapters tv e1.raw ./e2.raw e3.raw again.raw")
-      == CommandResult {
-        stdout: """
-          Episode 1: e1.raw
-            intro    0:01.280 to  0:06.144  theme 1, in 3 episodes
-            credits  0:19.072 to  0:22.016  theme 1, in 3 episodes
-          Episode 2: ./e2.raw
-            recap    0:00.896 to  0:03.328  from episode 1, not skipped
-            intro    0:04.608 to  0:09.472  theme 1, in 3 episodes
-            credits  0:19.840 to  0:22.784  theme 1, in 3 episodes
-          Episode 3: e3.raw
-            intro    0:01.664 to  0:06.528  theme 1, in 3 episodes
-            credits  0:14.976 to  0:17.920  theme 1, in 3 episodes
-          Episode 4: again.raw
-            a copy of episode 1, so it isn't counted
-            no markers
-          wrote e1.chapters.txt
-          wrote e2.chapters.txt
-          wrote e3.chapters.txt
+    expect run("--min-seconds 2 --chapters tv e1.raw ./e2.raw e3.raw again.raw") == printed("""
+      Episode 1: e1.raw
+        intro    0:01.280 to  0:06.144  theme 1, in 3 episodes
+        credits  0:19.072 to  0:22.016  theme 1, in 3 episodes
+      Episode 2: ./e2.raw
+        recap    0:00.896 to  0:03.328  from episode 1, not skipped
+        intro    0:04.608 to  0:09.472  theme 1, in 3 episodes
+        credits  0:19.840 to  0:22.784  theme 1, in 3 episodes
+      Episode 3: e3.raw
+        intro    0:01.664 to  0:06.528  theme 1, in 3 episodes
+        credits  0:14.976 to  0:17.920  theme 1, in 3 episodes
+      Episode 4: again.raw
+        a copy of episode 1, so it isn't counted
+        no markers
+      wrote e1.chapters.txt
+      wrote e2.chapters.txt
+      wrote e3.chapters.txt
 
-          """,
-      }
+      """)
 
     expect read_file("tv/e2.chapters.txt") == second_chapters
   })
@@ -757,23 +728,26 @@ test "without --names, skip files are named for the audio, and a copy gets none"
 test "a run that's refused changes nothing" with scenarios {
   (arguments, problem) = each(
     (
-      "--names twins --edl tv {show}",
+      "--names twins --edl tv {show_files}",
       `"a/pilot.E01.mkv" and "d/pilot.e01.mp4" would have the same skip files`,
     ),
-    ("--chapters tv {show} ./e4.raw", `"e4.raw" and "./e4.raw" would have the same skip files`),
+    (
+      "--chapters tv {show_files} ./e4.raw",
+      `"e4.raw" and "./e4.raw" would have the same skip files`,
+    ),
     (
       "--names names --edl tv e1.raw e2.raw e3.raw",
       `--names: "names": it has 4 names for 3 episodes`,
     ),
-    ("--edl tv --chapters nowhere {show}", `--chapters: "nowhere": no such file or folder`),
-    ("--edl names --chapters tv {show}", `--edl: "names": it isn't a folder`),
-    ("--edl tv {show} missing", `"missing": no such file or folder`),
+    ("--edl tv --chapters nowhere {show_files}", `--chapters: "nowhere": no such file or folder`),
+    ("--edl names --chapters tv {show_files}", `--edl: "names": it isn't a folder`),
+    ("--edl tv {show_files} missing", `"missing": no such file or folder`),
   )
 
-  with_show(() => {
+  with_season(show(), () => {
     write_file("twins", "a/pilot.E01.mkv\nb.mkv\nc.mkv\nd/pilot.e01.mp4\n")
     before = disk()
-    expect run_command("{mono} --min-seconds 2 {arguments}")
+    expect run("--min-seconds 2 {arguments}")
       == CommandResult { exit_code: 2, stderr: "intro-finder: {problem}\n" }
     expect disk() == before
   })
@@ -782,9 +756,9 @@ test "a run that's refused changes nothing" with scenarios {
 test "a skip file that can't be written is named, and the rest are done" with scenarios {
   option = each("--dry-run", "")
   long = "x".repeat(250)  // This only leaves room for ".edl".
-  with_show(() => {
+  with_season(show(), () => {
     write_file("names", "{long}\nb\tb\nc\nd\n")
-    result = run_command("{mono} --min-seconds 2 {both} {option} {show}")
+    result = run("--min-seconds 2 {both} {option} {show_files}")
     expect result.exit_code == 3
     expect result.stderr.lines() is [line] and line.contains("{long}.chapters.txt")
     expect result.stdout.ends_with(
@@ -857,9 +831,9 @@ fn both_lines(action: Str, videos: [Str]) -> Text {
   videos.map(video => "{action} {video}.edl\n{action} {video}.chapters.txt\n").join("")
 }
 
-fn run_as(videos: [Str], options: Str, episodes: Str = show) -> CommandResult {
+fn run_as(videos: [Str], options: Str, episodes: Str = show_files) -> CommandResult {
   write_file("names", videos.map(video => "tv/{video}.mkv\n").join(""))
-  run_command("{mono} --min-seconds 2 --names names {options} {episodes}")
+  run("--min-seconds 2 --names names {options} {episodes}")
 }
 
 const folders = "--edl tv --chapters tv"
@@ -870,7 +844,7 @@ test "--prune clears away the skip files of videos that were renamed" with scena
   titled: [Str] = ["Show.E01", "Show.E02.Fog", "Show.E03.Rain", "Show.E04"]
   again: [Str] = ["show.e01", "Show.E02.Fog", "Show.E03.Storm", "Show.E04"]
   others = ["Show.E02.TBA.mkv", "Show.E02.TBA.srt", "notes.txt", "Show.E02.TBA.edl.bak"]
-  with_show(() => {
+  with_season(show(), () => {
     for name in others { write_file("tv/{name}", name) }
     expect run_as(first, "{folders} --prune")
       == CommandResult { stdout: show_text(first) + both_lines("wrote", first[..3]) }
@@ -928,8 +902,8 @@ test "--prune clears away the skip files of videos that were renamed" with scena
 }
 
 test "a refused or dry run prunes nothing, and an edited leftover is kept" with scenarios {
-  with_show(() => {
-    expect run_command("{mono} --min-seconds 2 {both} {show}").exit_code == 0
+  with_season(show(), () => {
+    expect run("--min-seconds 2 {both} {show_files}").exit_code == 0
     write_file("tv/Show.E02.edl", "4.000\t9.472\t3\n")
     before = disk()
     for arguments in [
@@ -938,17 +912,17 @@ test "a refused or dry run prunes nothing, and an edited leftover is kept" with 
       "--chapters nowhere tiny",
       "--names names tiny",
     ] {
-      expect run_command("{mono} --prune --edl tv {arguments}").exit_code == 2
+      expect run("--prune --edl tv {arguments}").exit_code == 2
     }
 
-    expect run_command("{mono} --prune --edl tv --dry-run --json tiny").stdout.ends_with(
+    expect run("--prune --edl tv --dry-run --json tiny").stdout.ends_with(
       `"leftovers":[{"name":"Show.E01.edl","action":"removed"},`
         + `{"name":"Show.E02.edl","action":"kept"},{"name":"Show.E03.edl","action":"removed"}]}`
         + "\n"
     )
     expect disk() == before
 
-    result = run_command("{mono} --prune --edl tv tiny")
+    result = run("--prune --edl tv tiny")
     expect result.exit_code == 0
       and result.stdout
         == "Episode 1: tiny\n  no markers\n"
@@ -959,10 +933,10 @@ test "a refused or dry run prunes nothing, and an edited leftover is kept" with 
 
 test "leftovers are sorted by their bytes, across both folders" with scenarios {
   not_utf8 = system.decode_file_name([0x80])
-  with_tool(() => {
+  with_season([], () => {
     for name in ["é", "a\nb", "Z", not_utf8] { write_file("one/{name}.edl", "") }
     for name in ["two/b.chapters.txt", "two/c.edl", "one/d.chapters.txt"] { write_file(name, "") }
-    expect run_command("{mono} --prune --edl one --chapters two tiny").stdout.lines()[2..] == [
+    expect run("--prune --edl one --chapters two tiny").stdout.lines()[2..] == [
       "kept Z.edl",
       "kept a\u{fffd}b.edl",
       "kept b.chapters.txt",
@@ -974,10 +948,10 @@ test "leftovers are sorted by their bytes, across both folders" with scenarios {
 
 test "a leftover that can't be removed is named, and the rest are done" with scenarios {
   option = each("--dry-run", "")
-  with_show(() => {
-    expect run_command("{mono} --min-seconds 2 --names names --edl tv {show}").exit_code == 0
+  with_season(show(), () => {
+    expect run("--min-seconds 2 --names names --edl tv {show_files}").exit_code == 0
     main_host().edit_disk(disk => disk.denied.push("tv/Show.E02.edl"))
-    result = run_command("{mono} --min-episodes 2 --prune --edl tv {option} tiny e4.raw")
+    result = run("--min-episodes 2 --prune --edl tv {option} tiny e4.raw")
     expect result.exit_code == 3
     expect result.stderr.lines() is [line] and line.contains("Show.E02.edl")
     expect result.stdout.ends_with("  no markers\nremoved Show.E01.edl\nremoved Show.E03.edl\n")

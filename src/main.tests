@@ -88,21 +88,18 @@ test "nothing is marked if it's too short or in too few episodes" with scenarios
   })
 }
 
-test "naming a file three times doesn't make it recur" with scenarios {
-  with_season([("a", raw(speech(1, 20)))], () => {
-    copy_report = "a\n  a copy of episode 1, so it isn't counted\n  no markers\n"
-    expect run("a a a") == CommandResult {
-      stdout: "Episode 1: a\n  no markers\nEpisode 2: {copy_report}Episode 3: {copy_report}",
-    }
-  })
-}
+test "naming a file three times doesn't make it recur, even if it has silent pauses"
+    with scenarios {
+  sound = if each(false, true) {
+    speech(1, 14) + silence(12) + speech(2, 14)
+  } else {
+    speech(1, 20)
+  }
 
-test "a file with silent pauses is a copy of itself" with scenarios {
-  with_season([("a", raw(speech(1, 14) + silence(12) + speech(2, 14)))], () => {
+  with_season([("a", raw(sound))], () => {
     copy_report = "a\n  a copy of episode 1, so it isn't counted\n  no markers\n"
-    expect run("a a a") == CommandResult {
-      stdout: "Episode 1: a\n  no markers\nEpisode 2: {copy_report}Episode 3: {copy_report}",
-    }
+    expect run("a a a")
+      == printed("Episode 1: a\n  no markers\nEpisode 2: {copy_report}Episode 3: {copy_report}")
   })
 }
 
@@ -133,16 +130,18 @@ test "--json prints JSON" with scenarios {
 }
 
 test "an episode that can't be read stops the run" with scenarios {
-  (contents, problem) = each(
+  has_header = "it has a header, so convert it to raw 16-bit samples first"
+  (contents, problem) = each<(Str, Str)>(
     ("", "it's empty"),
-    ("RIFF....WAVE", "it has a header, so convert it to raw 16-bit samples first"),
-    ("....ftypisom", "it has a header, so convert it to raw 16-bit samples first"),
+    ("RIFF....WAVE", has_header),
+    ("....ftypisom", has_header),
+    ("ID3\u{3}mAmzmAmz", has_header),
     ("abc", "it ends partway through a sample, so it's cut off or --channels is wrong"),
   )
 
   with_season([], () => {
     write_file("bad", contents)
-    expect run("tiny bad")
+    expect run(each("tiny bad", "tiny bad tiny"))
       == CommandResult { exit_code: 2, stderr: "intro-finder: \"bad\": {problem}\n" }
     expect run("tiny missing") == CommandResult {
       exit_code: 2,
@@ -319,18 +318,6 @@ test "a scene that was previewed after the credits isn't a recap" with scenarios
         credits  0:10.624 to  0:15.232  theme 1, in 2 episodes
 
       """)
-  })
-}
-
-test "an MP3 is refused, and not read as raw audio" with scenarios {
-  sound = "mAmz".repeat(8)
-  with_season([], () => {
-    write_file("a", sound)
-    write_file("b.mp3", concat(["ID3", [3], sound]))
-    expect run("a b.mp3 a") == CommandResult {
-      exit_code: 2,
-      stderr: "intro-finder: \"b.mp3\": it has a header, so convert it to raw 16-bit samples first\n",
-    }
   })
 }
 
@@ -582,6 +569,29 @@ fn show() -> Season {
   ]
 }
 
+// The show's report, with these names for its episodes. The last may have a note.
+fn show_report(names: [Text], note: Str = "") -> Text {
+  """
+    Episode 1: {names[0]}
+      intro    0:01.280 to  0:06.144  theme 1, in 3 episodes
+      credits  0:19.072 to  0:22.016  theme 1, in 3 episodes
+    Episode 2: {names[1]}
+      recap    0:00.896 to  0:03.328  from episode 1, not skipped
+      intro    0:04.608 to  0:09.472  theme 1, in 3 episodes
+      credits  0:19.840 to  0:22.784  theme 1, in 3 episodes
+    Episode 3: {names[2]}
+      intro    0:01.664 to  0:06.528  theme 1, in 3 episodes
+      credits  0:14.976 to  0:17.920  theme 1, in 3 episodes
+    Episode 4: {names[3]}
+    {note}  no markers
+
+    """
+}
+
+// The same, with the episodes named for these videos
+fn show_text(videos: [Str]) -> Text { show_report(videos.map(video => "tv/{video}.mkv")) }
+
+const show_videos: [Str] = ["Show.E01", "Show.E02", "Show.E03", "Show.E04"]
 const show_files = "e1.raw e2.raw e3.raw e4.raw"
 const both = "--names names --edl tv --chapters tv"
 
@@ -607,27 +617,17 @@ test "skip files follow the markers from run to run, and edits are kept" with sc
     write_file("tv/Show.E01.edl", "1.280\t6.144\t3\n19.072\t22.016\t3\n")
     write_file("tv/Show.E02.chapters.txt", second_chapters)
     write_file("tv/Show.E03.edl", "1.000\t6.000\t3\n")
-    expect run("--min-seconds 2 {both} {show_files}") == printed("""
-      Episode 1: tv/Show.E01.mkv
-        intro    0:01.280 to  0:06.144  theme 1, in 3 episodes
-        credits  0:19.072 to  0:22.016  theme 1, in 3 episodes
-      Episode 2: tv/Show.E02.mkv
-        recap    0:00.896 to  0:03.328  from episode 1, not skipped
-        intro    0:04.608 to  0:09.472  theme 1, in 3 episodes
-        credits  0:19.840 to  0:22.784  theme 1, in 3 episodes
-      Episode 3: tv/Show.E03.mkv
-        intro    0:01.664 to  0:06.528  theme 1, in 3 episodes
-        credits  0:14.976 to  0:17.920  theme 1, in 3 episodes
-      Episode 4: tv/Show.E04.mkv
-        no markers
-      unchanged Show.E01.edl
-      wrote Show.E01.chapters.txt
-      wrote Show.E02.edl
-      unchanged Show.E02.chapters.txt
-      kept Show.E03.edl
-      wrote Show.E03.chapters.txt
+    expect run("--min-seconds 2 {both} {show_files}") == printed(
+      show_text(show_videos) + """
+        unchanged Show.E01.edl
+        wrote Show.E01.chapters.txt
+        wrote Show.E02.edl
+        unchanged Show.E02.chapters.txt
+        kept Show.E03.edl
+        wrote Show.E03.chapters.txt
 
-      """)
+        """
+    )
 
     expect read_file("tv/Show.E02.edl") == "4.608\t9.472\t3\n19.840\t22.784\t3\n"
 
@@ -701,25 +701,11 @@ test "skip files follow the markers from run to run, and edits are kept" with sc
 test "without --names, skip files are named for the audio, and a copy gets none" with scenarios {
   with_season(show(), () => {
     write_file("again.raw", read_file("e1.raw") else "")
-    expect run("--min-seconds 2 --chapters tv e1.raw ./e2.raw e3.raw again.raw") == printed("""
-      Episode 1: e1.raw
-        intro    0:01.280 to  0:06.144  theme 1, in 3 episodes
-        credits  0:19.072 to  0:22.016  theme 1, in 3 episodes
-      Episode 2: ./e2.raw
-        recap    0:00.896 to  0:03.328  from episode 1, not skipped
-        intro    0:04.608 to  0:09.472  theme 1, in 3 episodes
-        credits  0:19.840 to  0:22.784  theme 1, in 3 episodes
-      Episode 3: e3.raw
-        intro    0:01.664 to  0:06.528  theme 1, in 3 episodes
-        credits  0:14.976 to  0:17.920  theme 1, in 3 episodes
-      Episode 4: again.raw
-        a copy of episode 1, so it isn't counted
-        no markers
-      wrote e1.chapters.txt
-      wrote e2.chapters.txt
-      wrote e3.chapters.txt
-
-      """)
+    names: List<Text> = ["e1.raw", "./e2.raw", "e3.raw", "again.raw"]
+    expect run("--min-seconds 2 --chapters tv {names.join(" ")}") == printed(
+      show_report(names, note: "  a copy of episode 1, so it isn't counted\n")
+        + "wrote e1.chapters.txt\nwrote e2.chapters.txt\nwrote e3.chapters.txt\n"
+    )
 
     expect read_file("tv/e2.chapters.txt") == second_chapters
   })
@@ -768,25 +754,6 @@ test "a skip file that can't be written is named, and the rest are done" with sc
 
     expect (read_file("tv/b\tb.edl") is none) == (option == "--dry-run")
   })
-}
-
-// The rest are about pruning. These make the reports of the show's first four episodes.
-fn show_text(videos: [Str]) -> Text {
-  """
-    Episode 1: tv/{videos[0]}.mkv
-      intro    0:01.280 to  0:06.144  theme 1, in 3 episodes
-      credits  0:19.072 to  0:22.016  theme 1, in 3 episodes
-    Episode 2: tv/{videos[1]}.mkv
-      recap    0:00.896 to  0:03.328  from episode 1, not skipped
-      intro    0:04.608 to  0:09.472  theme 1, in 3 episodes
-      credits  0:19.840 to  0:22.784  theme 1, in 3 episodes
-    Episode 3: tv/{videos[2]}.mkv
-      intro    0:01.664 to  0:06.528  theme 1, in 3 episodes
-      credits  0:14.976 to  0:17.920  theme 1, in 3 episodes
-    Episode 4: tv/{videos[3]}.mkv
-      no markers
-
-    """
 }
 
 fn unchanged_json(videos: [Str], endings: [Str], listed: Str) -> Text {

@@ -1,7 +1,7 @@
 // Scenes that later episodes replay.
 import server/scenarios
 import ../main { numbered, printed, run, with_season }
-import ./noise { noise, quiet }
+import ./noise { noise, quiet, with_pauses }
 import ./seasons { replay_season }
 
 fn main_theme() -> List<u8> { noise(1, 110) }
@@ -199,6 +199,32 @@ test "the theme outranks a scene and keeps its count, though some have pauses ar
         intro    0:01.472 to  0:06.848  theme 1, in 6 episodes
       Episode 6: 6
         intro    0:01.728 to  0:07.104  theme 1, in 6 episodes
+
+      """)
+  })
+}
+
+test "a scene plays once if it's joined to a longer theme that's in just as many episodes"
+    with scenarios {
+  (scene, theme) = (noise(2, 56), noise(1, 76))
+  season = numbered([
+    with_pauses([noise(11, 4), scene, theme, noise(21, 70)]),
+    with_pauses([noise(12, 8), scene, theme, noise(22, 72)]),
+    with_pauses([noise(13, 12), scene, theme, noise(23, 74)]),
+    with_pauses([noise(14, 2), scene, noise(15, 20), theme, noise(24, 120)]),
+  ])
+
+  with_season(season, () => {
+    expect run("--min-seconds 2 1 2 3 4") == printed("""
+      Episode 1: 1
+        intro    0:05.632 to  0:09.984  theme 1, in 4 episodes
+      Episode 2: 2
+        intro    0:01.536 to  0:10.240  theme 1, in 3 episodes
+      Episode 3: 3
+        intro    0:01.792 to  0:10.496  theme 1, in 3 episodes
+      Episode 4: 4
+        intro    0:01.152 to  0:04.224  theme 1, in 4 episodes
+        intro    0:07.552 to  0:11.904  theme 1, in 4 episodes
 
       """)
   })

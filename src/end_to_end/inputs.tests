@@ -1,7 +1,8 @@
 // The options, the episodes and their names, and what's refused.
 import server/scenarios { CommandResult, run_command, write_file }
-import ../main { disk, mono, printed, run, with_season }
-import ./seasons { show, show_files }
+import ../main { disk, mono, numbered, printed, run, with_season }
+import ./noise { noise, with_pauses }
+import ./seasons { new_credits_season, show, show_files }
 
 test "a bad command line is refused" with scenarios {
   (arguments, culprit) = each(
@@ -96,5 +97,40 @@ test "a run that's refused changes nothing" with scenarios {
     expect run("--min-seconds 2 {arguments}")
       == CommandResult { exit_code: 2, stderr: "intro-finder: {problem}\n" }
     expect disk() == before
+  })
+}
+
+test "two episodes are too few for a marker, though they share a theme" with scenarios {
+  with_season(new_credits_season(), () => {
+    result = run("--min-seconds 2 s4 s5")
+    expect result.exit_code == 0 and result.stderr.contains("--min-episodes")
+    expect result.stdout == "Episode 1: s4\n  no markers\nEpisode 2: s5\n  no markers\n"
+  })
+}
+
+test "a stereo file that ends between its channels stops the run" with scenarios {
+  with_season(new_credits_season(), () => {
+    write_file("odd", "mAmzmA")
+    result = run_command("--rate 8000 --channels 2 s4 s5 odd")
+    expect result.exit_code == 2 and result.stdout == "" and result.stderr.contains("partway")
+  })
+}
+
+test "16 kHz stereo is marked at its true times" with scenarios {
+  episodes = [1, 2, 3].map(n => {
+    audio = with_pauses([noise(10 + n, 2 * n), noise(1, 56), noise(20 + n, 44)])
+    audio.chunks(2).map(sample => concat([sample, sample, sample, sample])).join([])
+  })
+
+  with_season(numbered(episodes), () => {
+    expect run_command("--rate 16000 --channels 2 --min-seconds 2 1 2 3") == printed("""
+      Episode 1: 1
+        intro    0:01.152 to  0:04.224  theme 1, in 3 episodes
+      Episode 2: 2
+        intro    0:01.280 to  0:04.352  theme 1, in 3 episodes
+      Episode 3: 3
+        intro    0:01.408 to  0:04.480  theme 1, in 3 episodes
+
+      """)
   })
 }

@@ -2,7 +2,7 @@
 import system
 import server/scenarios { CommandResult, main_host, read_file, write_file }
 import ../main { disk, printed, run, with_season }
-import ./seasons { both, show, show_files, show_text }
+import ./seasons { both, new_credits_season, show, show_files, show_text }
 
 const folders = "--edl tv --chapters tv"
 
@@ -170,5 +170,36 @@ test "a leftover that can't be removed is named, and the rest are done" with sce
     expect result.exit_code == 3
     expect result.stderr.lines() is [line] and line.contains("Show.E02.edl")
     expect result.stdout.ends_with("  no markers\nremoved Show.E01.edl\nremoved Show.E03.edl\n")
+  })
+}
+
+test "an edited leftover and another tool's file still hold what they did" with scenarios {
+  (edited, others) = ("1.500\t5.000\t3\n", "1.000\t2.000\t3\n")
+  with_season(new_credits_season(), () => {
+    write_file("tv/other.edl", others)
+    expect run("--min-seconds 2 --edl tv s1 s2 s3 s4 s5 s6").exit_code == 0
+
+    write_file("tv/s2.edl", edited)
+    expect run("--min-seconds 2 --edl tv --prune s4 s5 s6") == printed("""
+      Episode 1: s4
+        intro    0:01.408 to  0:04.736  theme 1, in 3 episodes
+        credits  0:11.264 to  0:14.464  theme 1, in 3 episodes
+      Episode 2: s5
+        intro    0:01.664 to  0:04.992  theme 1, in 3 episodes
+        credits  0:11.776 to  0:14.976  theme 1, in 3 episodes
+      Episode 3: s6
+        intro    0:01.920 to  0:05.248  theme 1, in 3 episodes
+        credits  0:12.288 to  0:15.488  theme 1, in 3 episodes
+      unchanged s4.edl
+      unchanged s5.edl
+      unchanged s6.edl
+      kept other.edl
+      removed s1.edl
+      kept s2.edl
+      removed s3.edl
+
+      """)
+
+    expect read_file("tv/s2.edl") == edited and read_file("tv/other.edl") == others
   })
 }

@@ -59,3 +59,19 @@ pub fn show_report(names: [Text], note: Str = "") -> Text {
 
 // The same, with the episodes named for these videos
 pub fn show_text(videos: [Str]) -> Text { show_report(videos.map(video => "tv/{video}.mkv")) }
+
+// s1 to s6 have one intro. The credits change at s4, and s3 recaps both of the episodes before it.
+pub fn new_credits_season() -> Season {
+  (theme, old_credits, new_credits) = (noise(1, 60), noise(2, 56), noise(3, 58))
+  (first, second) = (noise(4, 56), noise(5, 56))
+  episodes: List<List<List<u8>>> = [
+    [noise(11, 4), theme, noise(21, 70), first, noise(31, 20), old_credits, noise(41, 4)],
+    [noise(12, 8), theme, noise(22, 72), second, noise(32, 22), old_credits, noise(42, 4)],
+    [noise(13, 2), first, second, theme, noise(23, 100), old_credits, noise(43, 4)],
+    [noise(14, 6), theme, noise(24, 70), new_credits, noise(44, 4)],
+    [noise(15, 10), theme, noise(25, 74), new_credits, noise(45, 4)],
+    [noise(16, 14), theme, noise(26, 78), new_credits, noise(46, 4)],
+  ]
+
+  List.filled_by(episodes.size, index => ("s{index + 1}", with_pauses(episodes[index])))
+}

@@ -1,7 +1,8 @@
 // Theme numbers, theme changes and recaps.
-import server/scenarios
+import server/scenarios { write_file }
 import ../main { numbered, printed, run, with_season }
 import ./noise { noise, quiet, with_pauses }
+import ./seasons { new_credits_season }
 
 test "a theme with its middle cut out keeps its number" with scenarios {
   full = noise(1, 190)
@@ -69,5 +70,74 @@ test "a scene that was previewed after the credits isn't a recap" with scenarios
         credits  0:10.624 to  0:15.232  theme 1, in 2 episodes
 
       """)
+  })
+}
+
+test "a change of credits and a recap of two episodes are reported" with scenarios {
+  with_season(new_credits_season(), () => {
+    write_file("tv/other.edl", "1.000\t2.000\t3\n")
+    expect run("--min-seconds 2 --edl tv s1 s2 s3 s4 s5 s6") == printed("""
+      Episode 1: s1
+        intro    0:01.280 to  0:04.608  theme 1, in 6 episodes
+        credits  0:17.536 to  0:20.608  theme 1, in 3 episodes
+      Episode 2: s2
+        intro    0:01.536 to  0:04.864  theme 1, in 6 episodes
+        credits  0:18.048 to  0:21.120  theme 1, in 3 episodes
+      Episode 3: s3
+        recap    0:01.152 to  0:08.576  from episodes 1, 2, not skipped
+        intro    0:09.856 to  0:13.184  theme 1, in 6 episodes
+        credits  0:21.632 to  0:24.704  theme 1, in 3 episodes
+      Episode 4: s4
+        the credits theme changes here, from 1 to 2
+        intro    0:01.408 to  0:04.736  theme 1, in 6 episodes
+        credits  0:11.264 to  0:14.464  theme 2, in 3 episodes
+      Episode 5: s5
+        intro    0:01.664 to  0:04.992  theme 1, in 6 episodes
+        credits  0:11.776 to  0:14.976  theme 2, in 3 episodes
+      Episode 6: s6
+        intro    0:01.920 to  0:05.248  theme 1, in 6 episodes
+        credits  0:12.288 to  0:15.488  theme 2, in 3 episodes
+      wrote s1.edl
+      wrote s2.edl
+      wrote s3.edl
+      wrote s4.edl
+      wrote s5.edl
+      wrote s6.edl
+
+      """)
+  })
+}
+
+test "the JSON has the change and the recap too, and numbers them past a copy" with scenarios {
+  with_season(new_credits_season(), () => {
+    expect run("--min-seconds 2 --json s1 s2 s2 s3 s4 s5 s6") == printed(
+      `{"episodes":[`
+        + `{"number":1,"file":"s1","markers":[`
+        + `{"kind":"intro","start_ms":1280,"end_ms":4608,"theme":1,"also_in":[2,4,5,6,7]},`
+        + `{"kind":"credits","start_ms":17536,"end_ms":20608,"theme":1,"also_in":[2,4]}],`
+        + `"recaps":[],"theme_changes":[]},`
+        + `{"number":2,"file":"s2","markers":[`
+        + `{"kind":"intro","start_ms":1536,"end_ms":4864,"theme":1,"also_in":[1,4,5,6,7]},`
+        + `{"kind":"credits","start_ms":18048,"end_ms":21120,"theme":1,"also_in":[1,4]}],`
+        + `"recaps":[],"theme_changes":[]},`
+        + `{"number":3,"file":"s2","copy_of":2,"markers":[],"recaps":[],"theme_changes":[]},`
+        + `{"number":4,"file":"s3","markers":[`
+        + `{"kind":"intro","start_ms":9856,"end_ms":13184,"theme":1,"also_in":[1,2,5,6,7]},`
+        + `{"kind":"credits","start_ms":21632,"end_ms":24704,"theme":1,"also_in":[1,2]}],`
+        + `"recaps":[{"start_ms":1152,"end_ms":8576,"sources":[1,2]}],"theme_changes":[]},`
+        + `{"number":5,"file":"s4","markers":[`
+        + `{"kind":"intro","start_ms":1408,"end_ms":4736,"theme":1,"also_in":[1,2,4,6,7]},`
+        + `{"kind":"credits","start_ms":11264,"end_ms":14464,"theme":2,"also_in":[6,7]}],`
+        + `"recaps":[],"theme_changes":[{"kind":"credits","from":1,"to":2}]},`
+        + `{"number":6,"file":"s5","markers":[`
+        + `{"kind":"intro","start_ms":1664,"end_ms":4992,"theme":1,"also_in":[1,2,4,5,7]},`
+        + `{"kind":"credits","start_ms":11776,"end_ms":14976,"theme":2,"also_in":[5,7]}],`
+        + `"recaps":[],"theme_changes":[]},`
+        + `{"number":7,"file":"s6","markers":[`
+        + `{"kind":"intro","start_ms":1920,"end_ms":5248,"theme":1,"also_in":[1,2,4,5,6]},`
+        + `{"kind":"credits","start_ms":12288,"end_ms":15488,"theme":2,"also_in":[5,6]}],`
+        + `"recaps":[],"theme_changes":[]}]}`
+        + "\n"
+    )
   })
 }

@@ -2,7 +2,7 @@ import ./matches { Pair }
 
 fn uncut(file_count: Size) -> Cuts { Cuts(file_count, []) }
 
-const usual = Rules { min_episodes: 3, min_ticks: 100 }
+pub const usual = Rules { min_episodes: 3, min_ticks: 100 }
 
 fn heard(other: Size, start: Size, end: Size, kind: Kind? = :intro) -> Match {
   Match { other, here: Span { start, end }, there: Span { start, end }, kind }

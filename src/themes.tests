@@ -1,3 +1,8 @@
+import ./fingerprint { Fingerprint }
+import ./markers { usual }
+import ./plans { Part, changes_of, season_of, themes_of }
+import ./prints { material }
+import ./season { analyze }
 import ./span { Span }
 
 test "two markers have one theme only if they share more than half of the shorter" {
@@ -9,61 +14,100 @@ test "two markers have one theme only if they share more than half of the shorte
   expect identify([[long], [short]], [[], [found]])[1] == [Skip { marker: short, theme }]
 }
 
-fn sound(theme: Int, size: Size, kind: Kind = :intro) -> Skip {
-  span = Span { start: 1000 * theme, end: 1000 * theme + size }
-  Skip { marker: Marker { kind, span, others: [] }, theme }
+test "a shortened theme is the same theme" {
+  full: List<Part> = [Part { at: 0, moments: material(-1, 400) }]
+  short: List<Part> = [Part { at: 90, moments: material(-1, 130) }]
+  episodes = analyze(season_of([full, full, full, short]), usual)
+  expect themes_of(episodes) == [[1], [1], [1], [1]]
+  expect changes_of(episodes).is_empty()
 }
 
-fn changes_in(season: [List<Skip>], kind: Kind = :intro) -> List<(Size, Int, Int)> {
-  find_changes(season, kind, Cuts(season.size, [])).map(it => (it.episode, it.from, it.to))
+test "a theme keeps its number when its shortened cuts come first" {
+  full = material(-1, 400)
+  plans: List<List<Part>> = [
+    [Part { at: 0, moments: full[..130] }],
+    [Part { at: 0, moments: full[250..] }],
+  ]
+  episodes = analyze(season_of(plans + List.filled(3, [Part { at: 0, moments: full }])), usual)
+
+  // The shorter cut could be a scene, and so could the middle, so each of those plays once.
+  expect themes_of(episodes) == [[], [1], [1, 1], [1], [1]]
+  expect changes_of(episodes).is_empty()
 }
 
-// A theme's length, beside a sound of 400 ticks that stays
-table Length | ticks: Size {
-  under_half | 199
-  half       | 200
-  shorter    | 300
-  as_long    | 400
-  longer     | 500
+type Cut = whole | head | tail | head_and_tail | twice
+
+test "one theme has one number, however each episode cuts it" (cuts: [Cut; 3]) {
+  full = material(-1, 300)
+  (whole, head, tail) = (
+    Part { at: 0, moments: full },
+    Part { at: 0, moments: full[..130] },
+    Part { at: 200, moments: full[170..] },
+  )
+
+  plans: List<List<Part>> = cuts.map(cut => match cut {
+    :whole => List.filled(1, whole)
+    :head => [head]
+    :tail => [tail]
+    :head_and_tail => [head, tail]
+    :twice => [whole, Part { ..whole, at: 400 }]
+  })
+
+  episodes = analyze(season_of(plans + List.filled(3, [whole])), usual)
+  expect themes_of(episodes).all(own => own.all(theme => theme == 1))
+  expect changes_of(episodes).is_empty()
+
+  // One end could be a scene, so it may play once, unless it's in more episodes than the other.
+  for i, episode in episodes {
+    if not episode.skips.is_empty() { continue }
+
+    expect i < cuts.size and cuts[i] is :head | :tail
+    other_end: Cut = if cuts[i] == :head { :tail } else { :head }
+    expect cuts[..i].all(cut => cut == other_end)
+    expect cuts.count(cut => cut == other_end) >= cuts.count(cut => cut == cuts[i])
+  }
 }
 
-data Era { length: Length, has_handover: Bool, has_special: Bool }
+// What a shortened theme does with each eighth of the whole
+type Eighth = kept | cut_out | paused_before
 
-test "each change is reported once, where it is, beside sound that's at most twice as long" (
-  eras: [Era; 3],
-  also_staying: Length?,
+test "a shortened theme keeps its number, in however many pieces it was cut" (
+  eighths: [Eighth; 8],
+  is_alternating: Bool,
+  is_short_first: Bool,
 ) {
-  kind = each(Kind.all)
-  var staying: List<Skip> = [sound(8, 400, kind)]
-  if also_staying is some(length) and length.ticks < 400 {
-    staying.push(sound(9, length.ticks + 1, kind))
+  // Every piece is followed by a cut, as the last 20 ticks of its eighth are left out.
+  full = material(-1, 8 * 72)
+  var short = List<Fingerprint>()
+  for i, drawn in eighths {
+    if drawn == :cut_out and i % 3 != 0 { continue }
+    if drawn == :paused_before { short.grow_by(10, fingerprint.blank) }
+    short.extend(full[72 * i..][..52])
   }
 
-  // An era may begin with an episode that has the last theme too, and then one that has neither.
-  var season = List<List<Skip>>(), expected = List<(Size, Int, Int)>(), last: Skip? = none
-  for i, era in eras {
-    tune = sound(i + 1, era.length.ticks, kind)
-    if era.has_handover and last is some(before) { season.push(staying + [before, tune]) }
-    if era.has_special { season.push(staying) }
-    if era.length != :under_half {
-      if last is some(before) { expected.push((season.size, before.theme, tune.theme)) }
-      last = tune
-    }
+  plans: List<List<Part>> = List.filled_by(6, i => {
+    is_first_kind = if is_alternating { i % 2 == 0 } else { i < 3 }
+    [Part { at: 10, moments: if is_first_kind == is_short_first { short } else { full } }]
+  })
 
-    season.grow_by(4, staying + [tune])
-  }
-
-  expect changes_in(season, kind) == expected
+  episodes = analyze(season_of(plans), usual)
+  expect themes_of(episodes) == [[1], [1], [1], [1], [1], [1]] and changes_of(episodes).is_empty()
 }
 
-test "beside a longer sound, a theme may change back" {
-  (before, after): (List<Skip>, List<Skip>) =
-    ([sound(1, 400), sound(2, 300)], [sound(1, 400), sound(3, each(300, 500))])
-  expect changes_in([before, before, before, after, after, after, before]) == [(3, 2, 3), (6, 3, 2)]
-}
+test "two themes that only share a logo are two, however often each plays it" {
+  logo = material(-9, 110)
+  versions = [1, 2].map(seed => {
+    tune = material(-seed, 140 + 10 * seed)
+    [logo + tune, logo + logo + tune, logo + tune + logo]
+  })
 
-test "a sound that comes and goes beside a steady theme is no change" (has_extra: [Bool; 8]) {
-  steady: List<Skip> = [sound(1, 400), sound(2, 300)]
-  extra = sound(3, each(250, 350))
-  expect changes_in(has_extra.map(it => if it { steady + [extra] } else { steady })).is_empty()
+  // Twice in a row, it's more than half of a marker. That passes for a cut of any other that has it
+  // twice, just as a theme's two ends do if they're the same music.
+  (before, after) = each((0, 0), (0, 1), (1, 0), (0, 2), (2, 0), (2, 2))
+  plans: List<List<Part>> = List.filled_by(6, i => {
+    [Part { at: 0, moments: if i < 3 { versions[0][before] } else { versions[1][after] } }]
+  })
+
+  expect changes_of(analyze(season_of(plans), usual))
+    == [Change { episode: 3, kind: :intro, from: 1, to: 2 }]
 }

@@ -1,14 +1,9 @@
 import file_details
-import system { FakeDisk }
+import system
 import ./skip_files { SkipFile }
+import ./skip_folder { disk_with_folder }
 
 with Fs, Disk, FileInfo, FileControl = disk_with_folder()
-
-fn disk_with_folder() -> FakeDisk {
-  var disk = FakeDisk.new()
-  disk.files["tv/old.mkv"] = []
-  disk
-}
 
 fn put(name: Str, contents: Str = "1") {
   expect skip_folder.update("tv", SkipFile { name, contents: "{contents}" }).problem is none

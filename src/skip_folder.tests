@@ -3,9 +3,10 @@ import system { FakeDisk }
 
 with Fs, Disk, FileInfo, FileControl = disk_with_folder()
 
-fn disk_with_folder() -> FakeDisk {
+// The folder tv has just a video.
+pub fn disk_with_folder() -> FakeDisk {
   var disk = FakeDisk.new()
-  disk.files["tv/video"] = []
+  disk.files["tv/old.mkv"] = []
   disk
 }
 
@@ -137,5 +138,5 @@ test "it works on a share or a USB disk that lacks some features" {
 test "nothing is written where runs can't take turns, since they could swap drafts" {
   Fs.has_flock = false
   expect run("1") is Outcome { action: none, problem: some(_), .. }
-  expect io.list_names("tv") == ["video"]
+  expect io.list_names("tv") == ["old.mkv"]
 }

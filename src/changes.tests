@@ -6,14 +6,14 @@ import ./plans { Part, changes_of, season_of, theme, themes_of }
 import ./prints { material }
 import ./season { analyze }
 import ./span { Span }
-import ./themes { Change, Skip, find_changes }
+import ./themes { Change, Themed, find_changes }
 
-fn sound(theme: Int, size: Size, kind: Kind = :intro) -> Skip {
+fn sound(theme: Int, size: Size, kind: Kind = :intro) -> Themed {
   span = Span { start: 1000 * theme, end: 1000 * theme + size }
-  Skip { marker: Marker { kind, span, others: [] }, theme }
+  Themed { marker: Marker { kind, span, others: [] }, theme }
 }
 
-fn changes_in(season: [List<Skip>], kind: Kind = :intro) -> List<(Size, Int, Int)> {
+fn changes_in(season: [List<Themed>], kind: Kind = :intro) -> List<(Size, Int, Int)> {
   find_changes(season, kind, Cuts(season.size, [])).map(it => (it.episode, it.from, it.to))
 }
 
@@ -33,13 +33,13 @@ test "each change is reported once, where it is, beside sound that's at most twi
   also_staying: Length?,
 ) {
   kind = each(Kind.all)
-  var staying: List<Skip> = [sound(8, 400, kind)]
+  var staying: List<Themed> = [sound(8, 400, kind)]
   if also_staying is some(length) and length.ticks < 400 {
     staying.push(sound(9, length.ticks + 1, kind))
   }
 
   // An era may begin with an episode that has the last theme too, and then one that has neither.
-  var season = List<List<Skip>>(), expected = List<(Size, Int, Int)>(), last: Skip? = none
+  var season = List<List<Themed>>(), expected = List<(Size, Int, Int)>(), last: Themed? = none
   for i, era in eras {
     tune = sound(i + 1, era.length.ticks, kind)
     if era.has_handover and last is some(before) { season.push(staying + [before, tune]) }
@@ -56,13 +56,13 @@ test "each change is reported once, where it is, beside sound that's at most twi
 }
 
 test "beside a longer sound, a theme may change back" {
-  (before, after): (List<Skip>, List<Skip>) =
+  (before, after): (List<Themed>, List<Themed>) =
     ([sound(1, 400), sound(2, 300)], [sound(1, 400), sound(3, each(300, 500))])
   expect changes_in([before, before, before, after, after, after, before]) == [(3, 2, 3), (6, 3, 2)]
 }
 
 test "a sound that comes and goes beside a steady theme is no change" (has_extra: [Bool; 8]) {
-  steady: List<Skip> = [sound(1, 400), sound(2, 300)]
+  steady: List<Themed> = [sound(1, 400), sound(2, 300)]
   extra = sound(3, each(250, 350))
   expect changes_in(has_extra.map(it => if it { steady + [extra] } else { steady })).is_empty()
 }

@@ -7,7 +7,7 @@ import ./matches { Match, max_drift, max_edge, seam }
 import ./ranks { Ranked }
 import ./recaps
 import ./span { Span, merged }
-import ./themes { Skip }
+import ./themes { Themed }
 
 // All that a first play is judged by. Each list has an item for each file.
 type Season {
@@ -50,13 +50,13 @@ spec fn is_never_left_out(marker: Marker, file: Size, cuts: Cuts) -> Bool {
 }
 
 // Takes each file's markers, matches and fingerprints, and returns what's skipped.
-pub fn leave_out(
-  skips: [List<Skip>],
+pub fn what_to_skip(
+  skips: [List<Themed>],
   matches: [List<Match>],
   prints: [List<Fingerprint>],
   cuts: Cuts,
   rules: Rules,
-) -> List<List<Skip>> {
+) -> List<List<Themed>> {
   require matches.size == skips.size
   claim result.size == skips.size
 
@@ -95,7 +95,7 @@ pub fn leave_out(
 
 // Returns what's skipped of a file's markers. Each is judged by all that were chosen, including any
 // that are left out.
-fn Season.skips_of(self, file: Size) -> List<Skip> {
+fn Season.skips_of(self, file: Size) -> List<Themed> {
   require file < @chosen.size
   claim every whole in @chosen[file] {
     if is_never_left_out(whole.skip.marker, file, @cuts) { result.has(whole.skip) }
@@ -109,7 +109,7 @@ fn Season.skips_of(self, file: Size) -> List<Skip> {
     markers.are_apart(themes.markers_of(result))
   }
 
-  var skips = List<Skip>()
+  var skips = List<Themed>()
   for index, whole in @chosen[file] {
     invariant every skip in skips {
       any i in 0..index { @may_skip(skip, @chosen[file][i], file) }
@@ -131,7 +131,7 @@ fn Season.skips_of(self, file: Size) -> List<Skip> {
   skips
 }
 
-spec fn Season.may_skip(self, part: Skip, whole: Ranked, file: Size) -> Bool {
+spec fn Season.may_skip(self, part: Themed, whole: Ranked, file: Size) -> Bool {
   require file < @chosen.size
 
   whole.skip.marker.span.contains(part.marker.span)
@@ -139,7 +139,7 @@ spec fn Season.may_skip(self, part: Skip, whole: Ranked, file: Size) -> Bool {
     and not is_outranked_first_play(part.marker, whole, file, @chosen)
 }
 
-fn Season.skipped_parts(self, whole: Ranked, file: Size) -> List<Skip> {
+fn Season.skipped_parts(self, whole: Ranked, file: Size) -> List<Themed> {
   proved require file < @chosen.size and @chosen[file].has(whole)
   claim if is_never_left_out(whole.skip.marker, file, @cuts) { result == [whole.skip] }
   claim every skip in result { @may_skip(skip, whole, file) }
@@ -148,7 +148,7 @@ fn Season.skipped_parts(self, whole: Ranked, file: Size) -> List<Skip> {
   if whole.skip.marker.kind != :intro or @is_replay(whole.skip, file) { return [whole.skip] }
 
   @without_joined(whole, file)
-    .map(marker => Skip { ..whole.skip, marker })
+    .map(marker => Themed { ..whole.skip, marker })
     .filter(part => @is_replay(part, file) or not @is_outranked_in_a_cut(part.marker, whole, file))
 }
 
@@ -170,7 +170,7 @@ fn Season.without_joined(self, whole: Ranked, file: Size) -> List<Marker> {
 }
 
 // The parts of a marker that earlier episodes have, other than as a preview
-fn Season.replayed_in(self, skip: Skip, file: Size) -> List<Span> {
+fn Season.replayed_in(self, skip: Themed, file: Size) -> List<Span> {
   claim every span in result { skip.marker.span.contains(span) }
 
   earlier = @matches[file].filter(it => @is_earlier(it.other, file, skip))
@@ -211,17 +211,17 @@ fn Season.is_direct_cut(self, a: Span, b: Span, file: Size) -> Bool {
   between.size <= seam + max_drift and not between.has(blank)
 }
 
-fn Season.is_replay(self, skip: Skip, file: Size) -> Bool {
+fn Season.is_replay(self, skip: Themed, file: Size) -> Bool {
   skip.marker.others.any(other => @is_earlier(other, file, skip))
 }
 
 // A cut may be named after the episodes that follow its own, and doesn't replay those.
-fn Season.is_earlier(self, other: Size, file: Size, skip: Skip) -> Bool {
+fn Season.is_earlier(self, other: Size, file: Size, skip: Themed) -> Bool {
   other < file and @first_cut_with(skip, other) <= @first_cut_with(skip, file)
 }
 
 // The earliest of a file and those of its cuts that have a marker for this theme
-fn Season.first_cut_with(self, skip: Skip, file: Size) -> Size {
+fn Season.first_cut_with(self, skip: Themed, file: Size) -> Size {
   marked = @cuts.of(file).filter(cut => @chosen[cut].any(it => is_same_theme(it.skip, skip)))
   min(file, marked.min() else file)
 }
@@ -256,4 +256,6 @@ fn has_rival(own: Ranked, chosen: [Ranked]) -> Bool {
   })
 }
 
-fn is_same_theme(a: Skip, b: Skip) -> Bool { a.marker.kind == b.marker.kind and a.theme == b.theme }
+fn is_same_theme(a: Themed, b: Themed) -> Bool {
+  a.marker.kind == b.marker.kind and a.theme == b.theme
+}

@@ -4,7 +4,7 @@ import ./fingerprint { tick_ms }
 import ./matches { Kind }
 import ./season
 import ./skip_folder { Action, Outcome }
-import ./themes { Skip }
+import ./themes { Themed }
 
 data Report is Json { episodes: List<Episode>, leftovers: List<SkipFile>? }
 
@@ -23,7 +23,7 @@ data Recap { start_ms: Int, end_ms: Int, sources: List<Int> }
 data Change { kind: Kind, from: Int, to: Int }
 data SkipFile { name: Text, action: Action }
 
-spec fn is_marker_for(marker: Marker, skip: Skip) -> Bool {
+spec fn is_marker_for(marker: Marker, skip: Themed) -> Bool {
   marker.kind == skip.marker.kind
     and marker.start_ms == 64 * skip.marker.span.start
     and marker.end_ms == 64 * skip.marker.span.end

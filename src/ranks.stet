@@ -5,10 +5,10 @@ import ./cuts { Cuts }
 import ./markers { Marker, Rules }
 import ./matches { Match, max_drift }
 import ./span { merged }
-import ./themes { Skip }
+import ./themes { Themed }
 
 pub data Ranked {
-  skip: Skip,
+  skip: Themed,
   core: List<Marker>,  // The marker's commonest sound, which may be in several pieces
   episodes: Int,       // How many episodes have that, counting this one
   ticks: Int,          // How long that is
@@ -16,7 +16,7 @@ pub data Ranked {
 
 // Takes each episode's markers and matches.
 pub fn rank_all(
-  skips: [List<Skip>],
+  skips: [List<Themed>],
   matches: [List<Match>],
   cuts: Cuts,
   rules: Rules,
@@ -36,7 +36,7 @@ pub fn rank_all(
 }
 
 fn Ranked.new(
-  skip: Skip,
+  skip: Themed,
   matches: [Match],
   episode_count: Size,
   cuts: Cuts,

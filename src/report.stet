@@ -6,7 +6,7 @@ import ./recaps { Recap }
 import ./season { Episode }
 import ./skip_folder { Outcome }
 import ./span { Span }
-import ./themes { Change, Skip }
+import ./themes { Change, Themed }
 
 spec fn time_text(ms: Int) -> [u8] {
   signed_decimal(ms / 60_000)
@@ -30,12 +30,12 @@ spec fn row_text(label: [u8], span: Span, detail: [u8]) -> [u8] {
     + "\n"
 }
 
-spec fn marker_line(skip: Skip) -> [u8] {
+spec fn marker_line(skip: Themed) -> [u8] {
   Marker { kind, span, others } = skip.marker
   row_text(kind.name, span, "theme {skip.theme}, in {others.size + 1} episodes")
 }
 
-spec fn marker_lines(skips: [Skip]) -> [u8] {
+spec fn marker_lines(skips: [Themed]) -> [u8] {
   if skips.is_empty() { "  no markers\n" } else { skips.flat_map(it => marker_line(it)) }
 }
 
@@ -122,7 +122,7 @@ fn heading(index: Size, name: Str, copy_of: Size?, changes: [Change], recaps: [R
   text
 }
 
-fn marker_rows(skips: [Skip]) -> Text {
+fn marker_rows(skips: [Themed]) -> Text {
   claim result == marker_lines(skips)
 
   if skips.is_empty() { return "  no markers\n" }
@@ -133,7 +133,7 @@ fn marker_rows(skips: [Skip]) -> Text {
   text
 }
 
-fn marker_row(skip: Skip) -> Text {
+fn marker_row(skip: Themed) -> Text {
   claim result == marker_line(skip)
 
   detail = "theme {skip.theme}, in {skip.marker.others.size + 1} episodes"

@@ -4,7 +4,7 @@ pub fn sample() -> List<Episode> {
   [
     Episode {
       copy_of: none,
-      skips: [Skip { marker, theme: 2 }],
+      skips: [Themed { marker, theme: 2 }],
       recaps: [Recap { span: Span { start: 1, end: 100 }, sources: [0, 4] }],
       changes: [Change { episode: 0, kind: :credits, from: 1, to: 2 }],
     },

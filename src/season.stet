@@ -9,11 +9,11 @@ import ./recaps { Recap }
 import ./runs
 import ./search
 import ./span { Span }
-import ./themes { Change, Skip }
+import ./themes { Change, Themed }
 
 pub data Episode {
-  copy_of: Size?,  // The earlier episode that this is a second file of
-  skips: List<Skip>,
+  copy_of: Size?,       // The earlier episode that this is a second file of
+  skips: List<Themed>,  // The markers that are reported and skipped
   recaps: List<Recap>,
   changes: List<Change>,  // The themes that change with this episode
 }
@@ -84,17 +84,17 @@ pub fn analyze(prints: [List<Fingerprint>], rules: Rules) -> List<Episode> {
     matched = compare(prints).found
     numbered = themes.identify(markers.choose_all(matched, compare(prints).cuts, rules), matched)
     episode.skips
-        == first_plays.leave_out(numbered, matched, prints, compare(prints).cuts, rules)[index]
+        == first_plays.what_to_skip(numbered, matched, prints, compare(prints).cuts, rules)[index]
       and episode.copy_of == compare(prints).originals[index]
   }
 
   Comparison { originals, cuts, found } = compare(prints)
   chosen = markers.choose_all(found, cuts, rules)
-  skips = themes.identify(chosen, found)
-  changes = Kind.all.flat_map(kind => themes.find_changes(skips, kind, cuts))
+  themed = themes.identify(chosen, found)
+  changes = Kind.all.flat_map(kind => themes.find_changes(themed, kind, cuts))
 
   // This comes last, since the rest of the report goes by all the markers that were chosen.
-  kept = first_plays.leave_out(skips, found, prints, cuts, rules)
+  kept = first_plays.what_to_skip(themed, found, prints, cuts, rules)
   prove every index, own in kept {
     every skip in own { markers.is_allowed(skip.marker, found[index], cuts, rules) }
   }

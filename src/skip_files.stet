@@ -2,7 +2,7 @@
 import ./fingerprint { tick_ms }
 import ./markers
 import ./matches { Kind }
-import ./themes { Skip }
+import ./themes { Themed }
 
 pub table Format | suffix: Str {
   edl            | ".edl"
@@ -15,7 +15,7 @@ pub data SkipFile {
 }
 
 // The text has the player skip just these markers.
-pub spec fn skips_exactly(text: [u8], format: Format, skips: [Skip]) -> Bool {
+pub spec fn skips_exactly(text: [u8], format: Format, skips: [Themed]) -> Bool {
   match format {
     :edl => text == skips.flat_map(skip => edl_line(skip))
     :chapters => any all: List<Chapter> {
@@ -24,7 +24,7 @@ pub spec fn skips_exactly(text: [u8], format: Format, skips: [Skip]) -> Bool {
   }
 }
 
-pub fn SkipFile.new(format: Format, episode_name: Str, skips: [Skip]) -> SkipFile {
+pub fn SkipFile.new(format: Format, episode_name: Str, skips: [Themed]) -> SkipFile {
   claim result.name == file_name(format, episode_name)
   claim (result.contents is none) == skips.is_empty()
   claim if markers.are_apart(themes.markers_of(skips)) and result.contents is some(text) {
@@ -69,13 +69,13 @@ spec fn seconds_text(ms: Int) -> [u8] {
   signed_decimal(ms / 1000) + "." + zero_padded(ms % 1000, 3)
 }
 
-spec fn edl_line(skip: Skip) -> [u8] {
+spec fn edl_line(skip: Themed) -> [u8] {
   span = skip.marker.span
   seconds_text(64 * span.start) + "\t" + seconds_text(64 * span.end) + "\t3\n"
 }
 
 // The 3 marks a commercial break, which a player skips once and lets you seek back into.
-fn edl(skips: [Skip]) -> Text {
+fn edl(skips: [Themed]) -> Text {
   claim result == skips.flat_map(skip => edl_line(skip))
 
   var text = ""
@@ -96,7 +96,7 @@ fn seconds(ticks: Size) -> Text {
 // A chapter lasts until the next one starts. It's story if it has no kind.
 data Chapter { start: Size, kind: Kind? }
 
-spec fn is_chapter_for(all: [Chapter], index: Int, skip: Skip) -> Bool {
+spec fn is_chapter_for(all: [Chapter], index: Int, skip: Themed) -> Bool {
   0 <= index < all.size - 1
     and all[index].kind == skip.marker.kind
     and all[index].start == skip.marker.span.start
@@ -104,7 +104,7 @@ spec fn is_chapter_for(all: [Chapter], index: Int, skip: Skip) -> Bool {
 }
 
 // The chapters are in order from zero. Each marker is just one of them, and all the rest are story.
-spec fn are_chapters_of(all: [Chapter], skips: [Skip]) -> Bool {
+spec fn are_chapters_of(all: [Chapter], skips: [Themed]) -> Bool {
   all.size > 0
     and all[0].start == 0
     and (every i in 1..all.size { all[i - 1].start < all[i].start })
@@ -116,7 +116,7 @@ spec fn are_chapters_of(all: [Chapter], skips: [Skip]) -> Bool {
     }
 }
 
-fn chapters(skips: [Skip]) -> List<Chapter> {
+fn chapters(skips: [Themed]) -> List<Chapter> {
   claim if markers.are_apart(themes.markers_of(skips)) { are_chapters_of(result, skips) }
 
   var found = List<Chapter>(), story_start: Size = 0

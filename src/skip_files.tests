@@ -1,8 +1,8 @@
 import ./markers { Marker }
 import ./span { Span }
 
-fn skip(kind: Kind, start: Size, end: Size) -> Skip {
-  Skip { marker: Marker { kind, span: Span { start, end }, others: [1, 2] }, theme: 1 }
+fn skip(kind: Kind, start: Size, end: Size) -> Themed {
+  Themed { marker: Marker { kind, span: Span { start, end }, others: [1, 2] }, theme: 1 }
 }
 
 test "a skip file has its episode's name, without folders or the last extension" {

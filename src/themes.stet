@@ -6,25 +6,26 @@ import ./matches { Kind, Match, seam }
 import ./runs { Shared }
 import ./span { merged }
 
-// Intros and credits each have their themes numbered from 1, in order of first appearance.
-pub data Skip { marker: Marker, theme: Int }
+// A marker and its theme. Intros and credits each have their themes numbered from 1, in order of
+// first appearance.
+pub data Themed { marker: Marker, theme: Int }
 
-pub spec fn markers_of(skips: [Skip]) -> [Marker] { skips.map(skip => skip.marker) }
+pub spec fn markers_of(themed: [Themed]) -> [Marker] { themed.map(it => it.marker) }
 
 // `from` is replaced by `to`, starting with this episode.
 pub data Change { episode: Size, kind: Kind, from: Int, to: Int }
 
 // Takes each episode's markers and matches.
-pub fn identify(markers: [List<Marker>], matches: [List<Match>]) -> List<List<Skip>> {
+pub fn identify(markers: [List<Marker>], matches: [List<Match>]) -> List<List<Themed>> {
   require markers.size == matches.size
   claim result.size == markers.size
-  claim every index, skips in result { markers_of(skips) == markers[index] }
+  claim every index, themed in result { markers_of(themed) == markers[index] }
 
   fullest = fullest_versions(markers, matches)
 
-  var numbers = Map<Place, Int>(), counts = Map<Kind, Int>(), season = List<List<Skip>>()
+  var numbers = Map<Place, Int>(), counts = Map<Kind, Int>(), season = List<List<Themed>>()
   for episode, own in markers {
-    var skips = List<Skip>()
+    var themed = List<Themed>()
     for index, marker in own {
       version = fullest[Place { episode, index }]
       if not numbers.has(version) {
@@ -32,10 +33,10 @@ pub fn identify(markers: [List<Marker>], matches: [List<Match>]) -> List<List<Sk
         numbers[version] = counts[marker.kind]
       }
 
-      skips.push(Skip { marker, theme: numbers[version] })
+      themed.push(Themed { marker, theme: numbers[version] })
     }
 
-    season.push(skips)
+    season.push(themed)
   }
 
   season
@@ -124,14 +125,14 @@ fn shared_ticks(pieces: [Shared]) -> Int {
 // An episode's theme is that of its longest marker. One that has no theme, or only the current
 // theme's logo, is passed over. So is one that has the current theme as well as another. If that
 // theme doesn't change, one that's beside it still may.
-pub fn find_changes(season: [List<Skip>], kind: Kind, cuts: Cuts) -> List<Change> {
+pub fn find_changes(season: [List<Themed>], kind: Kind, cuts: Cuts) -> List<Change> {
   heard = season.map(skips => skips.filter(skip => skip.marker.kind == kind))
 
-  var changes = List<Change>(), current: Skip? = none, lately = Map<Int, Stint>()
+  var changes = List<Change>(), current: Themed? = none, lately = Map<Int, Stint>()
   for episode, skips in heard {
     longest = skips.max_by(skip => skip.size()) else continue
     before = current else longest
-    var change: (Skip, Skip)? = none
+    var change: (Themed, Themed)? = none
     if longest.theme == before.theme {
       if longest.size() >= before.size() { current = longest }
     } else if before.is_among(skips) {
@@ -157,16 +158,16 @@ pub fn find_changes(season: [List<Skip>], kind: Kind, cuts: Cuts) -> List<Change
 }
 
 // A theme's longest marker since the last change, and its first and last episodes in that time
-type Stint { skip: Skip, first: Size, last: Size }
+type Stint { skip: Themed, first: Size, last: Size }
 
 // Finds a sound that this episode lacks, and the newer one that has its place. The episode's other
 // sounds stay, and neither of the two may be less than half as long as one of those.
 fn change_beside_longer(
-  skips: [Skip],
+  skips: [Themed],
   lately: Map<Int, Stint>,
-  season: [List<Skip>],
+  season: [List<Themed>],
   cuts: Cuts,
-) -> (Skip, Skip)? {
+) -> (Themed, Themed)? {
   if skips.size < 2 { return none }
 
   ended = lately.values().filter(stint => not stint.skip.is_among(skips))
@@ -185,19 +186,19 @@ fn change_beside_longer(
   none
 }
 
-fn Skip.size(self) -> Size { @marker.span.size() }
+fn Themed.size(self) -> Size { @marker.span.size() }
 
 // A logo has a theme's number if the two run together elsewhere, so the length has to fit too.
-fn Skip.is_among(self, skips: [Skip]) -> Bool {
+fn Themed.is_among(self, skips: [Themed]) -> Bool {
   skips.any(it => it.theme == @theme and 2 * it.size() > @size())
 }
 
-fn Skip.files_among(self, season: [List<Skip>]) -> List<Size> {
+fn Themed.files_among(self, season: [List<Themed>]) -> List<Size> {
   List.filled_by(season.size, file => Size(file)).filter(file => @is_among(season[file]))
 }
 
 // They're together in more than half as many episodes as have the rarer of the two.
-fn Skip.usually_comes_with(self, other: Skip, season: [List<Skip>], cuts: Cuts) -> Bool {
+fn Themed.usually_comes_with(self, other: Themed, season: [List<Themed>], cuts: Cuts) -> Bool {
   (ours, theirs) = (@files_among(season), other.files_among(season))
   together = ours.filter(file => other.is_among(season[file]))
   2 * cuts.count(together) > min(cuts.count(ours), cuts.count(theirs))
@@ -206,7 +207,7 @@ fn Skip.usually_comes_with(self, other: Skip, season: [List<Skip>], cuts: Cuts) 
 // A logo is heard with its theme. It also comes second to a longer marker in more than half as many
 // episodes as have the rarer of the two, which a theme that shares one episode with another
 // doesn't.
-fn Skip.is_logo_of(self, theme: Skip, season: [List<Skip>], cuts: Cuts) -> Bool {
+fn Themed.is_logo_of(self, theme: Themed, season: [List<Themed>], cuts: Cuts) -> Bool {
   (with_logo, with_theme) = (@files_among(season), theme.files_among(season))
   second = with_logo.filter(file => season[file].max_by(it => it.size())?.theme != @theme)
   with_logo.any(file => theme.is_among(season[file]))

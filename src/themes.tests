@@ -11,7 +11,7 @@ test "two markers have one theme only if they share more than half of the shorte
   short = Marker { ..long, span: Span { start: 0, end: 200 } }
   span = Span { start: 0, end: shared }
   found = Match { other: 0, here: span, there: span, kind: :intro }
-  expect identify([[long], [short]], [[], [found]])[1] == [Skip { marker: short, theme }]
+  expect identify([[long], [short]], [[], [found]])[1] == [Themed { marker: short, theme }]
 }
 
 test "a shortened theme is the same theme" {

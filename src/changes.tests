@@ -1,6 +1,7 @@
 import ./cuts { Cuts }
 import ./fingerprint { Fingerprint }
-import ./markers { Marker, usual }
+import ./markers { Marker }
+import ./rules { usual }
 import ./matches { Kind }
 import ./plans { Part, changes_of, season_of, theme, themes_of }
 import ./prints { material }

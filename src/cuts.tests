@@ -1,5 +1,5 @@
 import ./fingerprint { Fingerprint }
-import ./markers { Rules, usual }
+import ./rules { Rules, usual }
 import ./plans { Length, Part, clip, marked, recaps_of, season_of, story, theme }
 import ./prints { material, noisy }
 import ./season { analyze }

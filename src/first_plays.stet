@@ -1,25 +1,20 @@
 // Sound alone can't tell a scene that's replayed from a second theme. So whichever might be a scene
 // is left to play the first time.
+import ./comparison { Comparison }
 import ./cuts { Cuts }
-import ./fingerprint { Fingerprint, blank }
-import ./markers { Marker, Rules }
-import ./matches { Match, max_drift, max_edge, seam }
+import ./fingerprint { blank }
+import ./markers { Marker }
+import ./matches { max_drift, max_edge, seam }
 import ./ranks { Ranked }
 import ./recaps
 import ./span { Span, merged }
 import ./themes { Themed }
 
 // All that a first play is judged by. Each list has an item for each file.
-type Season {
-  chosen: [List<Ranked>],
-  matches: [List<Match>],
-  prints: [List<Fingerprint>],
-  cuts: read Cuts,
-  rules: Rules,
-}
-  claim @matches.size == @chosen.size and every file, own in @chosen {
+type Season { chosen: [List<Ranked>], comparison: read Comparison }
+  claim @comparison.matches.size == @chosen.size and every file, own in @chosen {
     every whole in own {
-      markers.are_parts_of(whole.skip.marker, whole.core, @matches[file], @cuts, @rules)
+      markers.are_parts_of(whole.skip.marker, whole.core, file, @comparison)
     }
   }
 
@@ -49,21 +44,15 @@ spec fn is_never_left_out(marker: Marker, file: Size, cuts: Cuts) -> Bool {
     or (cuts.of(file).is_empty() and any other in marker.others { other < file })
 }
 
-// Takes each file's markers, matches and fingerprints, and returns what's skipped.
-pub fn what_to_skip(
-  skips: [List<Themed>],
-  matches: [List<Match>],
-  prints: [List<Fingerprint>],
-  cuts: Cuts,
-  rules: Rules,
-) -> List<List<Themed>> {
-  require matches.size == skips.size
+// Takes each file's markers, and returns what's skipped.
+pub fn what_to_skip(skips: [List<Themed>], comparison: Comparison) -> List<List<Themed>> {
+  require comparison.file_count() == skips.size
   claim result.size == skips.size
 
   // What's kept is a marker that was chosen, or a part of one that's allowed in its own right.
   claim every file, kept in result {
     every skip in kept {
-      skips[file].has(skip) or markers.is_allowed(skip.marker, matches[file], cuts, rules)
+      skips[file].has(skip) or markers.is_allowed(skip.marker, file, comparison)
     }
       and if markers.are_apart(themes.markers_of(skips[file])) {
         markers.are_apart(themes.markers_of(kept))
@@ -73,13 +62,13 @@ pub fn what_to_skip(
   // Credits keep their markers, and so does a replay in a file with no other cuts.
   claim every file, own in skips {
     every skip in own {
-      if is_never_left_out(skip.marker, file, cuts) { result[file].has(skip) }
+      if is_never_left_out(skip.marker, file, comparison.cuts) { result[file].has(skip) }
     }
   }
 
   // No intro is skipped where it first plays, if more than half of its episodes outrank it.
   claim every file, kept in result {
-    chosen = ranks.rank_all(skips, matches, cuts, rules)
+    chosen = ranks.rank_all(skips, comparison)
     every skip in kept {
       any whole in chosen[file] {
         whole.skip.marker.span.contains(skip.marker.span)
@@ -88,8 +77,8 @@ pub fn what_to_skip(
     }
   }
 
-  chosen = ranks.rank_all(skips, matches, cuts, rules)
-  season = Season { chosen, matches, prints, cuts, rules }
+  chosen = ranks.rank_all(skips, comparison)
+  season = Season { chosen, comparison }
   List.filled_by(skips.size, file => season.skips_of(file))
 }
 
@@ -98,7 +87,7 @@ pub fn what_to_skip(
 fn Season.skips_of(self, file: Size) -> List<Themed> {
   require file < @chosen.size
   claim every whole in @chosen[file] {
-    if is_never_left_out(whole.skip.marker, file, @cuts) { result.has(whole.skip) }
+    if is_never_left_out(whole.skip.marker, file, @comparison.cuts) { result.has(whole.skip) }
   }
 
   claim every skip in result {
@@ -116,7 +105,7 @@ fn Season.skips_of(self, file: Size) -> List<Themed> {
     }
 
     invariant every i in 0..index {
-      if is_never_left_out(@chosen[file][i].skip.marker, file, @cuts) {
+      if is_never_left_out(@chosen[file][i].skip.marker, file, @comparison.cuts) {
         skips.has(@chosen[file][i].skip)
       }
     }
@@ -135,13 +124,13 @@ spec fn Season.may_skip(self, part: Themed, whole: Ranked, file: Size) -> Bool {
   require file < @chosen.size
 
   whole.skip.marker.span.contains(part.marker.span)
-    and (part == whole.skip or markers.is_allowed(part.marker, @matches[file], @cuts, @rules))
+    and (part == whole.skip or markers.is_allowed(part.marker, file, @comparison))
     and not is_outranked_first_play(part.marker, whole, file, @chosen)
 }
 
 fn Season.skipped_parts(self, whole: Ranked, file: Size) -> List<Themed> {
   proved require file < @chosen.size and @chosen[file].has(whole)
-  claim if is_never_left_out(whole.skip.marker, file, @cuts) { result == [whole.skip] }
+  claim if is_never_left_out(whole.skip.marker, file, @comparison.cuts) { result == [whole.skip] }
   claim every skip in result { @may_skip(skip, whole, file) }
   claim markers.are_apart(themes.markers_of(result))
 
@@ -156,7 +145,7 @@ fn Season.skipped_parts(self, whole: Ranked, file: Size) -> List<Themed> {
 // core, and whatever it replays.
 fn Season.without_joined(self, whole: Ranked, file: Size) -> List<Marker> {
   proved require file < @chosen.size and @chosen[file].has(whole)
-  claim markers.are_parts_of(whole.skip.marker, result, @matches[file], @cuts, @rules)
+  claim markers.are_parts_of(whole.skip.marker, result, file, @comparison)
 
   marker = whole.skip.marker
   core = whole.core.filter(piece => not @is_joined_to_better(piece, whole, file))
@@ -166,30 +155,30 @@ fn Season.without_joined(self, whole: Ranked, file: Size) -> List<Marker> {
   parts = merged(replayed + core.map(it => it.span), gap => @is_only_edges(gap, file))
   if parts is [only] and matches.is_nearly_all(only, marker.span) { return [marker] }
 
-  marker.narrowed_to(parts, @matches[file], @chosen.size, @cuts, @rules)
+  marker.narrowed_to(parts, file, @comparison)
 }
 
 // The parts of a marker that earlier episodes have, other than as a preview
 fn Season.replayed_in(self, skip: Themed, file: Size) -> List<Span> {
   claim every span in result { skip.marker.span.contains(span) }
 
-  earlier = @matches[file].filter(it => @is_earlier(it.other, file, skip))
-  @cuts.without_repeats(earlier.filter_map(it => it.within(skip.marker.span)))
+  earlier = @comparison.matches[file].filter(it => @is_earlier(it.other, file, skip))
+  @comparison.cuts.without_repeats(earlier.filter_map(it => it.within(skip.marker.span)))
     .filter(it => not recaps.is_preview(it.there, @chosen[it.other].map(own => own.skip.marker)))
     .map(it => it.here)
 }
 
 // This gap between two matches is just what they leave out of their own sound, and any pause.
 fn Season.is_only_edges(self, gap: Span, file: Size) -> Bool {
-  @prints[file][gap.start..gap.end].count(moment => moment != blank) <= seam + max_edge
+  @comparison.prints[file][gap.start..gap.end].count(moment => moment != blank) <= seam + max_edge
 }
 
 // Some episode has this piece joined to other sound that outranks it.
 fn Season.is_joined_to_better(self, piece: Marker, whole: Ranked, file: Size) -> Bool {
   // That sound has no marker here if it lost its place to this one.
-  if piece.overlaps_commoner(@matches[file], @chosen.size, @cuts, @rules) { return true }
+  if piece.overlaps_commoner(file, @comparison) { return true }
 
-  var places = piece.places(@matches[file])
+  var places = piece.places(@comparison.matches[file])
   places[file] = [piece.span]
 
   places.any((other, spans) => @chosen[other].any(rival => {
@@ -207,7 +196,7 @@ fn Season.is_joined_to_better(self, piece: Marker, whole: Ranked, file: Size) ->
 
 // One sound follows the other in this file, with no pause or other sound between.
 fn Season.is_direct_cut(self, a: Span, b: Span, file: Size) -> Bool {
-  between = @prints[file][min(a.end, b.end)..max(a.start, b.start)]
+  between = @comparison.prints[file][min(a.end, b.end)..max(a.start, b.start)]
   between.size <= seam + max_drift and not between.has(blank)
 }
 
@@ -222,7 +211,8 @@ fn Season.is_earlier(self, other: Size, file: Size, skip: Themed) -> Bool {
 
 // The earliest of a file and those of its cuts that have a marker for this theme
 fn Season.first_cut_with(self, skip: Themed, file: Size) -> Size {
-  marked = @cuts.of(file).filter(cut => @chosen[cut].any(it => is_same_theme(it.skip, skip)))
+  marked =
+    @comparison.cuts.of(file).filter(cut => @chosen[cut].any(it => is_same_theme(it.skip, skip)))
   min(file, marked.min() else file)
 }
 
@@ -230,7 +220,7 @@ fn Season.first_cut_with(self, skip: Themed, file: Size) -> Size {
 fn Season.is_outranked_in_a_cut(self, part: Marker, whole: Ranked, file: Size) -> Bool {
   claim if is_outranked_first_play(part, whole, file, @chosen) { result }
 
-  @is_outranked(part, whole, file) or @cuts.of(file).any(cut => {
+  @is_outranked(part, whole, file) or @comparison.cuts.of(file).any(cut => {
     @chosen[cut].any(it => {
       is_same_theme(it.skip, whole.skip) and @is_outranked(it.skip.marker, it, cut)
     })
@@ -244,7 +234,8 @@ fn Season.is_outranked(self, part: Marker, whole: Ranked, file: Size) -> Bool {
 
   episodes = part.others + [file]
   with_rival = episodes.count(it => {
-    has_rival(whole, @chosen[it]) or @cuts.of(it).any(cut => has_rival(whole, @chosen[cut]))
+    has_rival(whole, @chosen[it])
+      or @comparison.cuts.of(it).any(cut => has_rival(whole, @chosen[cut]))
   })
 
   2 * with_rival > episodes.size

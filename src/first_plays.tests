@@ -1,4 +1,6 @@
-import ./markers { usual }
+import ./comparison { with_matches }
+import ./fingerprint { blank }
+import ./rules { Rules, usual }
 import ./matches { Kind }
 import ./plans { Part, clip, is_skipped, marked, season_of, skipped_ticks, theme }
 import ./prints { material }
@@ -11,11 +13,9 @@ fn intro(theme: Int, size: Size, others: List<Size>) -> Themed {
 
 // With no matches, nothing is joined.
 fn skipped_at_first(season: [List<Themed>]) -> List<Themed> {
-  (matches, prints) = (season.map(_ => List<Match>()), season.map(_ => List.filled(4000, blank)))
-  what_to_skip(season, matches, prints, Cuts(season.size, []), Rules {
-    min_episodes: 3,
-    min_ticks: 50,
-  })[0]
+  prints = season.map(_ => List.filled(4000, blank))
+  rules = Rules { ..usual, min_ticks: 50 }
+  what_to_skip(season, Comparison { ..with_matches(0, [], season.size, prints), rules })[0]
 }
 
 // Episode 0 has a scene that 1, 2 and 3 replay. This many of those have the rival too.

@@ -1,4 +1,4 @@
-import ./markers { usual }
+import ./rules { usual }
 import ./plans { Part, is_skipped, marked, season_of, skipped_ticks, theme }
 import ./prints { material }
 import ./season { analyze }

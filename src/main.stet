@@ -7,7 +7,7 @@ import ./audio
 import ./fingerprint { Fingerprint, tick_ms }
 import ./json_report
 import ./leftovers
-import ./markers
+import ./rules { MinEpisodes, Rules }
 import ./names as name_list
 import ./recording
 import ./report
@@ -19,16 +19,16 @@ import ./skip_folder { Outcome }
 // each episode in order, as raw signed 16-bit little-endian audio.
 data Options {
   episodes: Files,
-  rate: audio.Rate,                       // samples a second
-  channels: audio.Channels,               // 1 for mono, 2 for stereo
-  min_episodes: markers.MinEpisodes = 3,  // only mark sound that's in this many episodes
-  min_seconds: Seconds = 10,              // only write markers that are this long
-  json: Bool,                             // print JSON instead of text
-  names: cli.File?,                       // name the episodes from this list, one to a line
-  edl: cli.File?,                         // write each episode's NAME.edl in this folder
-  chapters: cli.File?,                    // write each episode's NAME.chapters.txt in this folder
-  prune: Bool,                            // then remove other episodes' skip files there
-  dry_run: Bool,                          // print what the run would, and change nothing
+  rate: audio.Rate,               // samples a second
+  channels: audio.Channels,       // 1 for mono, 2 for stereo
+  min_episodes: MinEpisodes = 3,  // only mark sound that's in this many episodes
+  min_seconds: Seconds = 10,      // only write markers that are this long
+  json: Bool,                     // print JSON instead of text
+  names: cli.File?,               // name the episodes from this list, one to a line
+  edl: cli.File?,                 // write each episode's NAME.edl in this folder
+  chapters: cli.File?,            // write each episode's NAME.chapters.txt in this folder
+  prune: Bool,                    // then remove other episodes' skip files there
+  dry_run: Bool,                  // print what the run would, and change nothing
 } where not prune or edl is not none or chapters is not none, "--prune needs --edl or --chapters"
 
 Options is cli.Cli {
@@ -52,11 +52,11 @@ fn Options.targets(self) -> List<Target> {
   targets
 }
 
-fn Options.rules(self) -> markers.Rules {
+fn Options.rules(self) -> Rules {
   claim result.min_episodes == @min_episodes
   claim 64 * (result.min_ticks - 1) < 1000 * @min_seconds <= 64 * result.min_ticks
 
-  markers.Rules { min_episodes: @min_episodes, min_ticks: (@min_seconds * 1000).ceil_div(tick_ms) }
+  Rules { min_episodes: @min_episodes, min_ticks: (@min_seconds * 1000).ceil_div(tick_ms) }
 }
 
 // A reason to stop before anything is printed or changed

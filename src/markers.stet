@@ -1,17 +1,7 @@
 // Decides which parts of an episode may be skipped.
-import ./cuts { Cuts }
+import ./comparison { Comparison }
 import ./matches { Kind, Match, is_nearly_all, max_edge }
 import ./span { Span }
-
-pub type MinEpisodes = Int where it >= 2
-
-pub data Rules {
-  min_episodes: MinEpisodes,  // This counts the marker's own episode.
-  min_ticks: Int,
-} where min_ticks >= 1
-
-// Sound recurs if it's in this many episodes. A one-time recap is in two, counting its source.
-pub fn Rules.recurring_episodes(self) -> Int { max(@min_episodes, 3) }
 
 pub data Marker {
   kind: Kind,
@@ -43,11 +33,12 @@ pub spec fn are_apart(markers: [Marker]) -> Bool {
   }
 }
 
-// Enough episodes have it, none of them twice, and it's long enough.
-pub spec fn is_allowed(marker: Marker, matches: [Match], cuts: Cuts, rules: Rules) -> Bool {
-  is_supported(marker, matches, rules.min_episodes)
-    and cuts.are_distinct(marker.others)
-    and marker.span.end - marker.span.start >= rules.min_ticks
+// Enough episodes have this marker of the file's, none of them twice, and it's long enough.
+pub spec fn is_allowed(marker: Marker, file: Size, comparison: Comparison) -> Bool {
+  file < comparison.file_count()
+    and is_supported(marker, comparison.matches[file], comparison.rules.min_episodes)
+    and comparison.cuts.are_distinct(marker.others)
+    and marker.span.end - marker.span.start >= comparison.rules.min_ticks
 }
 
 // The parts are inside the whole, in order. Each is that very marker, or is allowed in its own
@@ -55,45 +46,42 @@ pub spec fn is_allowed(marker: Marker, matches: [Match], cuts: Cuts, rules: Rule
 pub spec fn are_parts_of(
   whole: Marker,
   parts: [Marker],
-  matches: [Match],
-  cuts: Cuts,
-  rules: Rules,
+  file: Size,
+  comparison: Comparison,
 ) -> Bool {
   are_apart(parts) and every part in parts {
     whole.span.start <= part.span.start
       and part.span.end <= whole.span.end
-      and (part == whole or is_allowed(part, matches, cuts, rules))
+      and (part == whole or is_allowed(part, file, comparison))
   }
 }
 
-// Takes each episode's matches, and returns each one's markers.
+// Returns each file's markers.
 //
 // An episode with no theme has nothing to weigh a replayed scene against. Those that replay it
 // usually do, so a marker is only kept if enough episodes chose its sound.
-pub fn choose_all(matches: [List<Match>], cuts: Cuts, rules: Rules) -> List<List<Marker>> {
-  claim result.size == matches.size
-  claim every index, own in result {
-    are_apart(own) and every marker in own {
-      is_supported(marker, matches[index], rules.min_episodes)
-        and cuts.are_distinct(marker.others)
-        and marker.span.end - marker.span.start >= rules.min_ticks
-    }
+pub fn choose_all(comparison: Comparison) -> List<List<Marker>> {
+  claim result.size == comparison.file_count()
+  claim every file, own in result {
+    are_apart(own) and every marker in own { is_allowed(marker, file, comparison) }
   }
 
-  chosen = matches.map(own => choose(own, matches.size, cuts, rules))
-  List.filled_by(matches.size, index => {
-    chosen[index].filter(it => it.times_chosen(matches[index], chosen, cuts) >= rules.min_episodes)
+  chosen = List.filled_by(comparison.file_count(), file => choose(file, comparison))
+  List.filled_by(chosen.size, file => {
+    chosen[file].filter(
+      it => it.times_chosen(file, chosen, comparison) >= comparison.rules.min_episodes
+    )
   })
 }
 
 // How many episodes have a marker on this sound, counting its own
-fn Marker.times_chosen(self, matches: [Match], chosen: [List<Marker>], cuts: Cuts) -> Int {
+fn Marker.times_chosen(self, file: Size, chosen: [List<Marker>], comparison: Comparison) -> Int {
   var others = List<Size>()
-  for other, places in @places(matches) {
+  for other, places in @places(comparison.matches[file]) {
     if places.any(there => chosen[other].any(it => it.span.overlaps(there))) { others.push(other) }
   }
 
-  cuts.count(others.sorted()) + 1
+  comparison.cuts.count(others.sorted()) + 1
 }
 
 // Where each other file has all of this sound
@@ -109,44 +97,31 @@ pub fn Marker.places(self, matches: [Match]) -> Map<Size, List<Span>> {
 }
 
 // Returns an episode's markers in order of time. Where two would overlap, the longer one wins.
-fn choose(matches: [Match], episode_count: Size, cuts: Cuts, rules: Rules) -> List<Marker> {
-  claim every marker in result { is_supported(marker, matches, rules.min_episodes) }
-  claim every marker in result { marker.span.end - marker.span.start >= rules.min_ticks }
-  claim every marker in result { cuts.are_distinct(marker.others) }
+fn choose(file: Size, comparison: Comparison) -> List<Marker> {
+  require file < comparison.file_count()
+  claim every marker in result { is_allowed(marker, file, comparison) }
   claim are_apart(result)
-  claim if matches.is_empty() { result.is_empty() }
+  claim if comparison.matches[file].is_empty() { result.is_empty() }
 
-  candidates = Kind.all.flat_map(kind => propose(kind, matches, episode_count, cuts, rules))
-  fit(candidates, matches, episode_count, cuts, rules)
+  candidates = Kind.all.flat_map(kind => propose(kind, file, comparison))
+  fit(candidates, file, comparison)
 }
 
 // Returns markers for the parts of this one that the most episodes have. That's all of it, unless
 // a part that's long enough for a marker is in more.
-pub fn Marker.commonest_parts(
-  self,
-  matches: [Match],
-  episode_count: Size,
-  cuts: Cuts,
-  rules: Rules,
-) -> List<Marker> {
-  claim are_parts_of(self, result, matches, cuts, rules)
+pub fn Marker.commonest_parts(self, file: Size, comparison: Comparison) -> List<Marker> {
+  claim are_parts_of(self, result, file, comparison)
 
-  candidates = candidates_within(@span, @kind, matches, episode_count, cuts, rules)
+  candidates = candidates_within(@span, @kind, file, comparison)
   most = candidates.map(it => it.episodes).max() else return [self]
   if most <= @others.size + 1 { return [self] }
 
-  fit(candidates.filter(it => it.episodes == most), matches, episode_count, cuts, rules)
+  fit(candidates.filter(it => it.episodes == most), file, comparison)
 }
 
 // This runs into sound that's in more episodes, and is long enough for a marker.
-pub fn Marker.overlaps_commoner(
-  self,
-  matches: [Match],
-  episode_count: Size,
-  cuts: Cuts,
-  rules: Rules,
-) -> Bool {
-  all_candidates(@kind, matches, episode_count, cuts, rules).any(it => {
+pub fn Marker.overlaps_commoner(self, file: Size, comparison: Comparison) -> Bool {
+  all_candidates(@kind, comparison.matches[file], comparison).any(it => {
     is_partly_over =
       it.span.overlaps(@span) and not it.span.contains(@span) and not @span.contains(it.span)
     is_partly_over and it.episodes > @others.size + 1
@@ -154,36 +129,23 @@ pub fn Marker.overlaps_commoner(
 }
 
 // Returns a marker, with its own count, for each of these parts of this one that's long enough.
-pub fn Marker.narrowed_to(
-  self,
-  parts: [Span],
-  matches: [Match],
-  episode_count: Size,
-  cuts: Cuts,
-  rules: Rules,
-) -> List<Marker> {
+pub fn Marker.narrowed_to(self, parts: [Span], file: Size, comparison: Comparison) -> List<Marker> {
   proved require every part in parts { @span.contains(part) }
-  claim are_parts_of(self, result, matches, cuts, rules)
+  claim are_parts_of(self, result, file, comparison)
 
   candidates = parts.map(span => {
     Candidate { kind: @kind, span, episodes: @others.size + 1 }.tightened(
-      candidates_within(span, @kind, matches, episode_count, cuts, rules)
+      candidates_within(span, @kind, file, comparison)
     )
   })
 
-  fit(candidates, matches, episode_count, cuts, rules)
+  fit(candidates, file, comparison)
 }
 
 // Every marker is made here, which checks its count and its length, and that it overlaps no longer
 // one.
-fn fit(
-  candidates: [Candidate],
-  matches: [Match],
-  episode_count: Size,
-  cuts: Cuts,
-  rules: Rules,
-) -> List<Marker> {
-  claim every marker in result { is_allowed(marker, matches, cuts, rules) }
+fn fit(candidates: [Candidate], file: Size, comparison: Comparison) -> List<Marker> {
+  claim every marker in result { is_allowed(marker, file, comparison) }
   claim every marker in result {
     any candidate in candidates { candidate.span == marker.span }
   }
@@ -191,10 +153,11 @@ fn fit(
   claim are_apart(result)
   claim if candidates.is_empty() { result.is_empty() }
 
+  rules = comparison.rules
   var markers = List<Marker>()
   for candidate in candidates.sorted_by(it => (-it.span.size(), it.span.start)) {
     place = free_place(markers, candidate.span) else continue
-    marker = with_evidence(candidate, matches, episode_count, cuts)
+    marker = with_evidence(candidate, file, comparison)
     if marker.others.size + 1 >= rules.min_episodes and marker.span.size() >= rules.min_ticks {
       markers.insert(place, marker)
     }
@@ -220,24 +183,20 @@ fn free_place(markers: [Marker], span: Span) -> Size? {
   markers.size
 }
 
-fn with_evidence(
-  candidate: Candidate,
-  matches: [Match],
-  episode_count: Size,
-  cuts: Cuts,
-) -> Marker {
+fn with_evidence(candidate: Candidate, file: Size, comparison: Comparison) -> Marker {
+  require file < comparison.file_count()
   claim result.span == candidate.span
-  claim is_supported(result, matches, result.others.size + 1)
-  claim cuts.are_distinct(result.others)
+  claim is_supported(result, comparison.matches[file], result.others.size + 1)
+  claim comparison.cuts.are_distinct(result.others)
 
-  (kind, span) = (candidate.kind, candidate.span)
+  (kind, span, matches) = (candidate.kind, candidate.span, comparison.matches[file][..])
   var others = List<Size>()
-  for other in 0..episode_count {
+  for other in 0..comparison.file_count() {
     invariant every earlier in others {
       earlier < other and is_matched_in(earlier, kind, span, matches)
     }
 
-    if cuts.has_cut_among(other, others) { continue }
+    if comparison.cuts.has_cut_among(other, others) { continue }
     if matches.any(it => it.other == other and it.kind == kind and it.here.contains(span)) {
       others.push(other)
     }
@@ -256,16 +215,12 @@ fn Candidate.weight(self) -> Int { @span.size() * @span.size() * @episodes }
 // A marker has to be in at least half as many episodes as this episode's main theme. Otherwise a
 // scene that a few episodes replay would be marked too, and the few matches that reach furthest
 // would decide the theme's edges.
-fn propose(
-  kind: Kind,
-  matches: [Match],
-  episode_count: Size,
-  cuts: Cuts,
-  rules: Rules,
-) -> List<Candidate> {
-  claim if matches.is_empty() { result.is_empty() }
+fn propose(kind: Kind, file: Size, comparison: Comparison) -> List<Candidate> {
+  require file < comparison.file_count()
+  claim if comparison.matches[file].is_empty() { result.is_empty() }
 
-  candidates = all_candidates(kind, matches, episode_count, cuts, rules)
+  rules = comparison.rules
+  candidates = all_candidates(kind, comparison.matches[file], comparison)
   recurring = candidates.filter(it => it.episodes >= rules.recurring_episodes())
   main_theme = recurring.max_by(it => it.weight()) else {
     // Any of these could be a recap, so only the likeliest is taken for the theme.
@@ -298,14 +253,12 @@ fn Candidate.tightened(self, by_start: [Candidate]) -> Candidate {
 fn candidates_within(
   span: Span,
   kind: Kind,
-  matches: [Match],
-  episode_count: Size,
-  cuts: Cuts,
-  rules: Rules,
+  file: Size,
+  comparison: Comparison,
 ) -> List<Candidate> {
   claim every candidate in result { span.contains(candidate.span) }
 
-  all_candidates(kind, matches.filter_map(it => it.within(span)), episode_count, cuts, rules)
+  all_candidates(kind, comparison.matches[file].filter_map(it => it.within(span)), comparison)
 }
 
 spec fn reaches(end: Int, matches: [Match]) -> Bool {
@@ -318,22 +271,17 @@ spec fn is_among(span: Span, matches: [Match]) -> Bool {
 }
 
 // From the start of each match, finds how far 1, 2, 3 or more of the other episodes all go on.
-fn all_candidates(
-  kind: Kind,
-  matches: [Match],
-  episode_count: Size,
-  cuts: Cuts,
-  rules: Rules,
-) -> List<Candidate> {
+fn all_candidates(kind: Kind, matches: [Match], comparison: Comparison) -> List<Candidate> {
   claim if matches.is_empty() { result.is_empty() }
   claim every candidate in result { is_among(candidate.span, matches) }
 
+  Comparison { cuts, rules, .. } = comparison
   long = cuts.without_repeats(
     matches.filter(it => it.kind == kind and it.here.size() >= rules.min_ticks)
   )
-  files = List.filled_by(episode_count, file => Size(file))
+  files = List.filled_by(comparison.file_count(), file => Size(file))
 
-  var candidates = List<Candidate>(), furthest_ends = List.filled(episode_count, 0)
+  var candidates = List<Candidate>(), furthest_ends = List.filled(files.size, 0)
   for group in long.sorted_by(it => it.here.start).chunks_by(it => it.here.start) {
     invariant every end in furthest_ends { end == 0 or reaches(end, matches) }
 

@@ -1,8 +1,7 @@
+import ./comparison { with_matches }
+import ./cuts { Cuts }
 import ./matches { Pair }
-
-fn uncut(file_count: Size) -> Cuts { Cuts(file_count, []) }
-
-pub const usual = Rules { min_episodes: 3, min_ticks: 100 }
+import ./rules { Rules, usual }
 
 fn heard(other: Size, start: Size, end: Size, kind: Kind? = :intro) -> Match {
   Match { other, here: Span { start, end }, there: Span { start, end }, kind }
@@ -12,12 +11,17 @@ fn heard_in(others: [Size], start: Size, end: Size) -> List<Match> {
   others.map(other => heard(other, start, end))
 }
 
+// The markers of the first of these files
+fn chosen(matches: [Match], file_count: Size, rules: Rules = usual) -> List<Marker> {
+  choose(0, Comparison { ..with_matches(0, matches, file_count), rules })
+}
+
 fn spans(matches: [Match], rules: Rules = usual) -> List<(Int, Int)> {
-  choose(matches, 12, uncut(12), rules).map(marker => (marker.span.start, marker.span.end))
+  chosen(matches, 12, rules).map(marker => (marker.span.start, marker.span.end))
 }
 
 test "a marker is the part that enough episodes have" {
-  expect choose([heard(4, 100, 400), heard(1, 110, 420)], 5, uncut(5), usual)
+  expect chosen([heard(4, 100, 400), heard(1, 110, 420)], 5)
     == [Marker { kind: :intro, span: Span { start: 110, end: 400 }, others: [1, 4] }]
 }
 
@@ -64,7 +68,7 @@ test "one episode's shortened theme doesn't shorten the others'" {
 
 test "a marker gives up a second at each end, and no more, to be in more episodes" {
   widest = heard_in([1, 2], 100, 400)
-  expect choose(widest + [heard(3, 115, 400), heard(4, 100, 385)], 5, uncut(5), usual)
+  expect chosen(widest + [heard(3, 115, 400), heard(4, 100, 385)], 5)
     == [Marker { kind: :intro, span: Span { start: 115, end: 385 }, others: [1, 2, 3, 4] }]
 
   expect spans(widest + [heard(3, 116, 400), heard(4, 100, 384)]) == [(100, 400)]
@@ -82,7 +86,7 @@ test "no episode is lost from a marker because its edges are up to a second off"
 ) {
   kind = each(Kind.all)
   matches = List.filled_by(7, i => heard(i, 100 + edges[i].0, 400 - edges[i].1, kind))
-  expect choose(matches, 8, uncut(8), usual).map(it => it.others.size) == [7]
+  expect chosen(matches, 8).map(it => it.others.size) == [7]
 }
 
 test "a logo, a theme and credits each get a marker, in order" {
@@ -105,7 +109,7 @@ test "every skipped tick is in enough episodes, and the best theme is never miss
   matches =
     drawn.map(((other, start, size, kind)) => heard(other % 4, start, start + size + 1, kind))
   rules = Rules { min_episodes: if is_strict { 3 } else { 2 }, min_ticks: 3 }
-  markers = choose(matches, 4, uncut(4), rules)
+  markers = chosen(matches, 4, rules)
 
   var could_mark = false
   for tick in 0..24 {
@@ -124,15 +128,20 @@ test "every skipped tick is in enough episodes, and the best theme is never miss
 }
 
 // Files 1 and 2 are one episode.
-fn two_cuts() -> Cuts { Cuts(4, [Pair { first: 1, second: 2, shared: [] }]) }
+fn with_two_cuts(matches: [Match]) -> Comparison {
+  Comparison {
+    ..with_matches(0, matches, 4),
+    cuts: Cuts(4, [Pair { first: 1, second: 2, shared: [] }]),
+  }
+}
 
 test "the earlier cut is listed even if the later one's match reaches a few ticks further" {
-  expect choose([heard(1, 103, 397), heard(2, 100, 400), heard(3, 100, 400)], 4, two_cuts(), usual)
+  expect choose(0, with_two_cuts([heard(1, 103, 397), heard(2, 100, 400), heard(3, 100, 400)]))
     == [Marker { kind: :intro, span: Span { start: 103, end: 397 }, others: [1, 3] }]
 }
 
 test "a cut doesn't make up the number of episodes that chose a sound" {
   marker = Marker { kind: :intro, span: Span { start: 0, end: 200 }, others: [1, 3] }
-  expect marker.times_chosen(heard_in([2, 1, 3], 0, 200), [[], [marker], [marker], []], two_cuts())
-    == 2
+  compared = with_two_cuts(heard_in([2, 1, 3], 0, 200))
+  expect marker.times_chosen(0, [[], [marker], [marker], []], compared) == 2
 }

@@ -1,8 +1,9 @@
 // How widely a marker's sound recurs. A marker may join a theme to a scene or a jingle that fewer
 // episodes have, so its own count doesn't say.
 import parallel
-import ./cuts { Cuts }
-import ./markers { Marker, Rules }
+import ./comparison { Comparison }
+import ./markers { Marker }
+import ./rules { Rules }
 import ./matches { Match, max_drift }
 import ./span { merged }
 import ./themes { Themed }
@@ -14,40 +15,29 @@ pub data Ranked {
   ticks: Int,          // How long that is
 }
 
-// Takes each episode's markers and matches.
-pub fn rank_all(
-  skips: [List<Themed>],
-  matches: [List<Match>],
-  cuts: Cuts,
-  rules: Rules,
-) -> List<List<Ranked>> {
-  require matches.size == skips.size
-  claim result.size == skips.size
+// Takes each file's markers.
+pub fn rank_all(themed: [List<Themed>], comparison: Comparison) -> List<List<Ranked>> {
+  require themed.size == comparison.file_count()
+  claim result.size == themed.size
   claim every file, own in result {
-    own.size == skips[file].size and every i, ranked in own {
-      ranked.skip == skips[file][i]
-        and markers.are_parts_of(ranked.skip.marker, ranked.core, matches[file], cuts, rules)
+    own.size == themed[file].size and every i, ranked in own {
+      ranked.skip == themed[file][i]
+        and markers.are_parts_of(ranked.skip.marker, ranked.core, file, comparison)
     }
   }
 
-  parallel.filled_by(skips.size, file => {
-    skips[file].map(skip => Ranked(skip, matches[file], skips.size, cuts, rules))
-  })
+  parallel.filled_by(themed.size, file => themed[file].map(it => Ranked(it, file, comparison)))
 }
 
-fn Ranked.new(
-  skip: Themed,
-  matches: [Match],
-  episode_count: Size,
-  cuts: Cuts,
-  rules: Rules,
-) -> Ranked {
-  claim result.skip == skip and markers.are_parts_of(skip.marker, result.core, matches, cuts, rules)
+fn Ranked.new(skip: Themed, file: Size, comparison: Comparison) -> Ranked {
+  claim result.skip == skip and markers.are_parts_of(skip.marker, result.core, file, comparison)
 
-  parts = skip.marker.commonest_parts(matches, episode_count, cuts, rules)
+  matches = comparison.matches[file]
+  parts = skip.marker.commonest_parts(file, comparison)
   longest = parts.max_by(it => it.span.size()) else skip.marker
   core = parts.filter(it => it == longest or are_one_sound(it, longest, matches))
-  others = max(longest.others.size, cuts.count(having_enough_of(longest, matches, rules)))
+  having_enough = having_enough_of(longest, matches, comparison.rules)
+  others = max(longest.others.size, comparison.cuts.count(having_enough))
   Ranked { skip, core, episodes: others + 1, ticks: core.sum(it => it.span.size()) }
 }
 

@@ -1,7 +1,8 @@
 // Finds "previously on" sequences. They're reported, but never get a marker.
-import ./cuts { Cuts }
+import ./comparison { Comparison }
 import ./fingerprint { tick_ms }
-import ./markers { Marker, Rules }
+import ./markers { Marker }
+import ./rules { Rules }
 import ./matches { Match }
 import ./span { Span }
 
@@ -16,16 +17,12 @@ const latest_start = 5 * 60_000 / tick_ms
 // Clips that are this close together are parts of one recap.
 const max_gap = 10_000 / tick_ms
 
-// Takes one episode's matches, and the whole season's markers.
-pub fn find(
-  episode: Size,
-  ticks: Size,
-  found: [Match],
-  markers: [List<Marker>],
-  cuts: Cuts,
-  rules: Rules,
-) -> List<Recap> {
-  openings = other_openings(found, ticks, markers.size, cuts)
+// Takes the whole season's markers.
+pub fn find(episode: Size, markers: [List<Marker>], comparison: Comparison) -> List<Recap> {
+  Comparison { cuts, rules, .. } = comparison
+  found = comparison.matches[episode]
+  ticks = comparison.prints[episode].size
+  openings = other_openings(episode, comparison)
   clips = cuts.without_repeats(found.filter(it => it.other < episode)).filter(clip => {
     clip.here.start < latest_start
       and matches.is_in_opening(clip.here, ticks)
@@ -76,9 +73,11 @@ fn is_recurring(clip: Match, openings: [Int], rules: Rules) -> Bool {
 
 // For each tick, how many other episodes open with its sound. A loop can give an episode many
 // thousands of matches, so they're only gone through once.
-fn other_openings(found: [Match], ticks: Size, episode_count: Size, cuts: Cuts) -> List<Int> {
-  var counts = List.filled(ticks, 0), counted_to = List.filled(episode_count, 0)
-  intros = cuts.without_repeats(found.filter(it => it.kind == :intro))
+fn other_openings(episode: Size, comparison: Comparison) -> List<Int> {
+  cuts = comparison.cuts
+  var counts = List.filled(comparison.prints[episode].size, 0)
+  var counted_to = List.filled(comparison.file_count(), 0)
+  intros = cuts.without_repeats(comparison.matches[episode].filter(it => it.kind == :intro))
   for it in intros.sorted_by(it => it.here.start) {
     var from = max(it.here.start, counted_to[it.other])
     for cut in cuts.of(it.other) { from = max(from, counted_to[cut]) }

@@ -1,4 +1,6 @@
-import ./markers { usual }
+import ./rules { usual }
+import ./comparison { with_matches }
+import ./fingerprint { blank }
 import ./plans { Part, clip, marked, recaps_of, season_of, story, theme }
 import ./prints { material }
 import ./season { analyze }
@@ -22,7 +24,8 @@ fn spans(
   ticks: Size = 40_000,
   markers: [List<Marker>] = [[], []],
 ) -> List<(Int, Int)> {
-  find(1, ticks, clips, markers, Cuts(markers.size, []), usual)
+  prints = markers.map(_ => List.filled(ticks, blank))
+  find(1, markers, with_matches(1, clips, markers.size, prints))
     .map(recap => (recap.span.start, recap.span.end))
 }
 
@@ -47,7 +50,8 @@ test "sound that's marked in either episode isn't a recap" {
 test "a loop that gives 200,000 matches is soon seen to recur" {
   clips =
     List.filled_by(200_000, n => Match { ..replay(n % 4000, 50), other: n / 4000, kind: :intro })
-  expect find(50, 40_000, clips, List.filled(51, List<Marker>()), Cuts(51, []), usual).is_empty()
+  prints = List.filled(51, List.filled(40_000, blank))
+  expect find(50, List.filled(51, List<Marker>()), with_matches(50, clips, 51, prints)).is_empty()
 }
 
 test "a recap's clips are joined and traced, and neither they nor their sources are skipped" {

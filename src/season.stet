@@ -1,13 +1,12 @@
-// Compares every episode with every other, and puts together what's known about each.
-import parallel
-import ./cuts { Cuts }
+// Puts together what's known about each episode.
+import ./comparison { Comparison, compare, compare_all }
 import ./fingerprint { Fingerprint }
 import ./first_plays
-import ./markers { Marker, Rules }
-import ./matches { Kind, Match, Pair }
+import ./markers { Marker }
+import ./rules { Rules }
+import ./matches { Kind, Pair }
 import ./recaps { Recap }
 import ./runs
-import ./search
 import ./span { Span }
 import ./themes { Change, Themed }
 
@@ -81,22 +80,21 @@ pub fn analyze(prints: [List<Fingerprint>], rules: Rules) -> List<Episode> {
   // Each episode gets just the markers that were chosen for it, less its first plays, and every
   // copy is reported.
   claim every index, episode in result {
-    matched = compare(prints).found
-    numbered = themes.identify(markers.choose_all(matched, compare(prints).cuts, rules), matched)
-    episode.skips
-        == first_plays.what_to_skip(numbered, matched, prints, compare(prints).cuts, rules)[index]
-      and episode.copy_of == compare(prints).originals[index]
+    compared = compare(prints, rules)
+    numbered = themes.identify(markers.choose_all(compared), compared.matches)
+    episode.skips == first_plays.what_to_skip(numbered, compared)[index]
+      and episode.copy_of == compared.originals[index]
   }
 
-  Comparison { originals, cuts, found } = compare(prints)
-  chosen = markers.choose_all(found, cuts, rules)
-  themed = themes.identify(chosen, found)
-  changes = Kind.all.flat_map(kind => themes.find_changes(themed, kind, cuts))
+  comparison = compare(prints, rules)
+  chosen = markers.choose_all(comparison)
+  themed = themes.identify(chosen, comparison.matches)
+  changes = Kind.all.flat_map(kind => themes.find_changes(themed, kind, comparison.cuts))
 
   // This comes last, since the rest of the report goes by all the markers that were chosen.
-  kept = first_plays.what_to_skip(themed, found, prints, cuts, rules)
+  kept = first_plays.what_to_skip(themed, comparison)
   prove every index, own in kept {
-    every skip in own { markers.is_allowed(skip.marker, found[index], cuts, rules) }
+    every skip in own { markers.is_allowed(skip.marker, index, comparison) }
   }
 
   prove every pair in compare_all(prints) {
@@ -106,178 +104,45 @@ pub fn analyze(prints: [List<Fingerprint>], rules: Rules) -> List<Episode> {
       }
     }
   } by {
-    cuts_count_once(pair, index, skip.marker, found[index], originals, cuts, rules)
+    cuts_count_once(pair, index, skip.marker, comparison)
   }
 
   prove every index, own in kept {
     every skip in own {
-      originals[index] is none and every other in skip.marker.others {
+      comparison.originals[index] is none and every other in skip.marker.others {
         other != index
           and other < prints.size
-          and originals[other] is none
+          and comparison.originals[other] is none
           and is_heard_in(prints[index], skip.marker.span, prints[other])
       }
     }
   }
 
   List.filled_by(prints.size, index => Episode {
-    copy_of: originals[index],
+    copy_of: comparison.originals[index],
     skips: kept[index],
-    recaps: recaps.find(index, prints[index].size, found[index], chosen, cuts, rules),
+    recaps: recaps.find(index, chosen, comparison),
     changes: changes.filter(change => change.episode == index),
   })
 }
 
 // A marker only lists files that it has a match with, and those are neither copies nor its own
 // cuts.
-proof fn cuts_count_once(
-  pair: Pair,
-  index: Int,
-  marker: Marker,
-  found: [Match],
-  originals: [Size?],
-  cuts: Cuts,
-  rules: Rules,
-) {
-  require markers.is_supported(marker, found, rules.min_episodes), cuts.are_distinct(marker.others)
-  require 0 <= index < originals.size, pair.second < originals.size
-  require every it in found {
-    it.other < originals.size
-      and originals[index] is none
-      and originals[it.other] is none
-      and not cuts.has(min(index, it.other), max(index, it.other))
+proof fn cuts_count_once(pair: Pair, index: Size, marker: Marker, comparison: Comparison) {
+  require comparison.originals.size == comparison.file_count()
+  require index < comparison.file_count(), pair.second < comparison.file_count()
+  require markers.is_allowed(marker, index, comparison)
+  require every it in comparison.matches[index] {
+    it.other < comparison.file_count()
+      and comparison.originals[index] is none
+      and comparison.originals[it.other] is none
+      and not comparison.cuts.has(min(index, it.other), max(index, it.other))
   }
 
-  require if originals[pair.first] is none and originals[pair.second] is none {
-    cuts.has(pair.first, pair.second)
+  require if comparison.originals[pair.first] is none
+      and comparison.originals[pair.second] is none {
+    comparison.cuts.has(pair.first, pair.second)
   }
 
   claim not counts_both(pair, index, marker)
-}
-
-// For each episode, the first one that it's a copy of, its other cuts, and its matches
-type Comparison { originals: List<Size?>, cuts: Cuts, found: List<List<Match>> }
-
-fn compare(prints: [List<Fingerprint>]) -> Comparison {
-  claim result.originals == find_originals(compare_all(prints), prints)
-  claim result.originals.size == prints.size and result.found.size == prints.size
-  claim every index, own in result.found {
-    every it in own {
-      it.other != index
-        and it.other < prints.size
-        and result.originals[index] is none
-        and result.originals[it.other] is none
-        and runs.is_same_sound(prints[index], it.here, prints[it.other], it.there)
-        and if it.kind is some(kind) {
-          matches.can_be(kind, it.here, prints[index].size)
-            and matches.can_be(kind, it.there, prints[it.other].size)
-        }
-    }
-  }
-
-  // No two cuts are missed, unless one is a copy, and none has a match with another.
-  claim every pair in compare_all(prints) {
-    if pair.are_cuts(prints)
-        and result.originals[pair.first] is none
-        and result.originals[pair.second] is none {
-      result.cuts.has(pair.first, pair.second)
-    }
-  }
-
-  claim every index, own in result.found {
-    every it in own {
-      not result.cuts.has(min(index, it.other), max(index, it.other))
-    }
-  }
-
-  lengths: List<Size> = prints.map(moments => moments.size)
-  var pairs = compare_all(prints)
-
-  // If copies were counted, a whole episode would pass for material that recurs.
-  originals = find_originals(pairs, prints)
-  pairs.retain(pair => originals[pair.first] is none and originals[pair.second] is none)
-
-  // So would most of one, between two cuts of it.
-  judged = parallel.map(pairs, pair => if pair.are_cuts(prints) { some(pair) } else { none })
-  cuts = Cuts(prints.size, judged.filter_map(pair => pair))
-  pairs.retain(pair => not cuts.of(pair.second).has(pair.first))
-
-  prove every pair in pairs {
-    every it in pair.shared {
-      runs.is_same_sound(prints[pair.second], it.second, prints[pair.first], it.first)
-    }
-  } by {
-    runs.same_sound_is_mutual(prints[pair.first], it.first, prints[pair.second], it.second)
-  }
-
-  found = matches.by_episode(pairs, lengths)
-  Comparison { originals, cuts, found }
-}
-
-// For each episode, the first one that it's a copy of
-fn find_originals(pairs: [Pair], prints: [List<Fingerprint>]) -> List<Size?> {
-  claim result.size == prints.size
-
-  // Of any two files of one episode, the later is a copy, and no other file is.
-  claim every pair in pairs {
-    if pair.is_one_episode(prints) { result.get(pair.second) is some(some(_)) }
-  }
-
-  claim every index, original in result {
-    if original is some(first) {
-      any pair in pairs {
-        pair.first == first and pair.second == index and pair.is_one_episode(prints)
-      }
-    }
-  }
-
-  var originals: List<Size?> = List.filled(prints.size, none)
-  for pair in pairs {
-    if originals[pair.second] is none and pair.is_one_episode(prints) {
-      originals[pair.second] = pair.first
-    }
-  }
-
-  originals
-}
-
-spec fn has_pair(first: Int, second: Int, pairs: [Pair]) -> Bool {
-  any pair in pairs { pair.first == first and pair.second == second }
-}
-
-spec fn has_pairs_before(end: Int, pairs: [Pair]) -> Bool {
-  every second in 0..end {
-    every first in 0..second { has_pair(first, second, pairs) }
-  }
-}
-
-fn compare_all(prints: [List<Fingerprint>]) -> List<Pair> {
-  claim every pair in result {
-    pair.second < prints.size
-      and runs.are_shared(prints[pair.first], prints[pair.second], pair.shared)
-  }
-
-  // No two episodes go uncompared.
-  claim has_pairs_before(prints.size, result)
-
-  index = search.Index(prints)
-
-  // The last episode has the most to be compared with, so it goes first.
-  var found =
-    parallel.filled_by(prints.size, n => runs.find_shared_with(index, prints.size - 1 - n))
-  found.reverse()
-
-  var pairs = List<Pair>()
-  for second, own in take found {
-    invariant has_pairs_before(second, pairs)
-
-    for first, shared in take own {
-      invariant has_pairs_before(second, pairs)
-      invariant every earlier in 0..first { has_pair(earlier, second, pairs) }
-
-      pairs.push(Pair { first, second, shared })
-    }
-  }
-
-  pairs
 }

@@ -1,4 +1,4 @@
-import ./markers { usual }
+import ./rules { usual }
 import ./plans { Length, Part, changes_of, clip, marked, season_of, story, theme }
 import ./prints { material }
 

@@ -1,5 +1,5 @@
 import ./fingerprint { Fingerprint }
-import ./markers { usual }
+import ./rules { usual }
 import ./plans { Part, changes_of, season_of, themes_of }
 import ./prints { material }
 import ./season { analyze }

@@ -1,5 +1,6 @@
 // Sound alone can't tell a scene that's replayed from a second theme. So whichever might be a scene
 // is left to play the first time.
+import ./candidates { Candidate }
 import ./comparison { Comparison }
 import ./cuts { Cuts }
 import ./fingerprint { blank }
@@ -14,7 +15,7 @@ import ./themes { Themed }
 type Season { chosen: [List<Ranked>], comparison: read Comparison }
   claim @comparison.matches.size == @chosen.size and every file, own in @chosen {
     every whole in own {
-      markers.are_parts_of(whole.skip.marker, whole.core, file, @comparison)
+      ranks.are_parts_of(whole.skip.marker, whole.core, file, @comparison)
     }
   }
 
@@ -145,7 +146,7 @@ fn Season.skipped_parts(self, whole: Ranked, file: Size) -> List<Themed> {
 // core, and whatever it replays.
 fn Season.without_joined(self, whole: Ranked, file: Size) -> List<Marker> {
   proved require file < @chosen.size and @chosen[file].has(whole)
-  claim markers.are_parts_of(whole.skip.marker, result, file, @comparison)
+  claim ranks.are_parts_of(whole.skip.marker, result, file, @comparison)
 
   marker = whole.skip.marker
   core = whole.core.filter(piece => not @is_joined_to_better(piece, whole, file))
@@ -155,7 +156,20 @@ fn Season.without_joined(self, whole: Ranked, file: Size) -> List<Marker> {
   parts = merged(replayed + core.map(it => it.span), gap => @is_only_edges(gap, file))
   if parts is [only] and matches.is_nearly_all(only, marker.span) { return [marker] }
 
-  marker.narrowed_to(parts, file, @comparison)
+  narrowed_to(marker, parts, file, @comparison)
+}
+
+// Returns a marker, with its own count, for each of these parts of one that's long enough.
+fn narrowed_to(marker: Marker, parts: [Span], file: Size, comparison: Comparison) -> List<Marker> {
+  proved require every part in parts { marker.span.contains(part) }
+  claim ranks.are_parts_of(marker, result, file, comparison)
+
+  proposed = parts.map(span => {
+    candidate = Candidate { kind: marker.kind, span, episodes: marker.others.size + 1 }
+    candidate.tightened(candidates.find_within(span, marker.kind, file, comparison))
+  })
+
+  markers.fit(proposed, file, comparison)
 }
 
 // The parts of a marker that earlier episodes have, other than as a preview
@@ -176,7 +190,7 @@ fn Season.is_only_edges(self, gap: Span, file: Size) -> Bool {
 // Some episode has this piece joined to other sound that outranks it.
 fn Season.is_joined_to_better(self, piece: Marker, whole: Ranked, file: Size) -> Bool {
   // That sound has no marker here if it lost its place to this one.
-  if piece.overlaps_commoner(file, @comparison) { return true }
+  if overlaps_commoner(piece, file, @comparison) { return true }
 
   var places = piece.places(@comparison.matches[file])
   places[file] = [piece.span]
@@ -192,6 +206,16 @@ fn Season.is_joined_to_better(self, piece: Marker, whole: Ranked, file: Size) ->
       and (rival.skip.theme == whole.skip.theme
         or spans.any(span => @is_direct_cut(span, theirs.span, other)))
   }))
+}
+
+// The piece runs into sound that's in more episodes, and is long enough for a marker.
+fn overlaps_commoner(piece: Marker, file: Size, comparison: Comparison) -> Bool {
+  span = piece.span
+  candidates.find(piece.kind, comparison.matches[file], comparison).any(it => {
+    is_partly_over =
+      it.span.overlaps(span) and not it.span.contains(span) and not span.contains(it.span)
+    is_partly_over and it.episodes > piece.others.size + 1
+  })
 }
 
 // One sound follows the other in this file, with no pause or other sound between.

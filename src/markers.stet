@@ -1,6 +1,7 @@
 // Decides which parts of an episode may be skipped.
+import ./candidates { Candidate }
 import ./comparison { Comparison }
-import ./matches { Kind, Match, is_nearly_all, max_edge }
+import ./matches { Kind, Match }
 import ./span { Span }
 
 pub data Marker {
@@ -39,21 +40,6 @@ pub spec fn is_allowed(marker: Marker, file: Size, comparison: Comparison) -> Bo
     and is_supported(marker, comparison.matches[file], comparison.rules.min_episodes)
     and comparison.cuts.are_distinct(marker.others)
     and marker.span.end - marker.span.start >= comparison.rules.min_ticks
-}
-
-// The parts are inside the whole, in order. Each is that very marker, or is allowed in its own
-// right.
-pub spec fn are_parts_of(
-  whole: Marker,
-  parts: [Marker],
-  file: Size,
-  comparison: Comparison,
-) -> Bool {
-  are_apart(parts) and every part in parts {
-    whole.span.start <= part.span.start
-      and part.span.end <= whole.span.end
-      and (part == whole or is_allowed(part, file, comparison))
-  }
 }
 
 // Returns each file's markers.
@@ -103,48 +89,32 @@ fn choose(file: Size, comparison: Comparison) -> List<Marker> {
   claim are_apart(result)
   claim if comparison.matches[file].is_empty() { result.is_empty() }
 
-  candidates = Kind.all.flat_map(kind => propose(kind, file, comparison))
-  fit(candidates, file, comparison)
+  fit(Kind.all.flat_map(kind => propose(kind, file, comparison)), file, comparison)
 }
 
-// Returns markers for the parts of this one that the most episodes have. That's all of it, unless
-// a part that's long enough for a marker is in more.
-pub fn Marker.commonest_parts(self, file: Size, comparison: Comparison) -> List<Marker> {
-  claim are_parts_of(self, result, file, comparison)
+// A marker has to be in at least half as many episodes as this episode's main theme. Otherwise a
+// scene that a few episodes replay would be marked too, and the few matches that reach furthest
+// would decide the theme's edges.
+fn propose(kind: Kind, file: Size, comparison: Comparison) -> List<Candidate> {
+  require file < comparison.file_count()
+  claim if comparison.matches[file].is_empty() { result.is_empty() }
 
-  candidates = candidates_within(@span, @kind, file, comparison)
-  most = candidates.map(it => it.episodes).max() else return [self]
-  if most <= @others.size + 1 { return [self] }
+  rules = comparison.rules
+  found = candidates.find(kind, comparison.matches[file], comparison)
+  recurring = found.filter(it => it.episodes >= rules.recurring_episodes())
+  main_theme = recurring.max_by(it => it.weight()) else {
+    // Any of these could be a recap, so only the likeliest is taken for the theme.
+    likeliest = found.max_by(it => it.weight()) else return []
+    return [likeliest]
+  }
 
-  fit(candidates.filter(it => it.episodes == most), file, comparison)
-}
-
-// This runs into sound that's in more episodes, and is long enough for a marker.
-pub fn Marker.overlaps_commoner(self, file: Size, comparison: Comparison) -> Bool {
-  all_candidates(@kind, comparison.matches[file], comparison).any(it => {
-    is_partly_over =
-      it.span.overlaps(@span) and not it.span.contains(@span) and not @span.contains(it.span)
-    is_partly_over and it.episodes > @others.size + 1
-  })
-}
-
-// Returns a marker, with its own count, for each of these parts of this one that's long enough.
-pub fn Marker.narrowed_to(self, parts: [Span], file: Size, comparison: Comparison) -> List<Marker> {
-  proved require every part in parts { @span.contains(part) }
-  claim are_parts_of(self, result, file, comparison)
-
-  candidates = parts.map(span => {
-    Candidate { kind: @kind, span, episodes: @others.size + 1 }.tightened(
-      candidates_within(span, @kind, file, comparison)
-    )
-  })
-
-  fit(candidates, file, comparison)
+  quorum = max(main_theme.episodes.ceil_div(2), rules.recurring_episodes())
+  recurring.filter(it => it.episodes == quorum).map(it => it.tightened(recurring))
 }
 
 // Every marker is made here, which checks its count and its length, and that it overlaps no longer
 // one.
-fn fit(candidates: [Candidate], file: Size, comparison: Comparison) -> List<Marker> {
+pub fn fit(candidates: [Candidate], file: Size, comparison: Comparison) -> List<Marker> {
   claim every marker in result { is_allowed(marker, file, comparison) }
   claim every marker in result {
     any candidate in candidates { candidate.span == marker.span }
@@ -203,103 +173,4 @@ fn with_evidence(candidate: Candidate, file: Size, comparison: Comparison) -> Ma
   }
 
   Marker { kind, span, others }
-}
-
-// A span, and how many episodes have all of it, counting this one
-type Candidate { kind: Kind, span: Span, episodes: Int }
-
-// How likely this is to be the main theme. Length counts twice, so that a short logo in every
-// episode doesn't outweigh a theme that only has part of the season.
-fn Candidate.weight(self) -> Int { @span.size() * @span.size() * @episodes }
-
-// A marker has to be in at least half as many episodes as this episode's main theme. Otherwise a
-// scene that a few episodes replay would be marked too, and the few matches that reach furthest
-// would decide the theme's edges.
-fn propose(kind: Kind, file: Size, comparison: Comparison) -> List<Candidate> {
-  require file < comparison.file_count()
-  claim if comparison.matches[file].is_empty() { result.is_empty() }
-
-  rules = comparison.rules
-  candidates = all_candidates(kind, comparison.matches[file], comparison)
-  recurring = candidates.filter(it => it.episodes >= rules.recurring_episodes())
-  main_theme = recurring.max_by(it => it.weight()) else {
-    // Any of these could be a recap, so only the likeliest is taken for the theme.
-    likeliest = candidates.max_by(it => it.weight()) else return []
-    return [likeliest]
-  }
-
-  quorum = max(main_theme.episodes.ceil_div(2), rules.recurring_episodes())
-  recurring.filter(it => it.episodes == quorum).map(it => it.tightened(recurring))
-}
-
-// Gives up as much as a second at each end, if that brings in more episodes.
-fn Candidate.tightened(self, by_start: [Candidate]) -> Candidate {
-  claim @span.contains(result.span)
-
-  low = by_start.partition_point(it => it.span.start < @span.start)
-  high = by_start.partition_point(it => it.span.start <= @span.start + max_edge)
-
-  var best = self
-  for other in by_start[low..high] {
-    is_near = is_nearly_all(other.span, @span)
-    if is_near and (other.episodes, other.span.size()) > (best.episodes, best.span.size()) {
-      best = other
-    }
-  }
-
-  best
-}
-
-fn candidates_within(
-  span: Span,
-  kind: Kind,
-  file: Size,
-  comparison: Comparison,
-) -> List<Candidate> {
-  claim every candidate in result { span.contains(candidate.span) }
-
-  all_candidates(kind, comparison.matches[file].filter_map(it => it.within(span)), comparison)
-}
-
-spec fn reaches(end: Int, matches: [Match]) -> Bool {
-  any found in matches { end <= found.here.end }
-}
-
-// It starts no sooner than the first of the matches, and ends no later than the last.
-spec fn is_among(span: Span, matches: [Match]) -> Bool {
-  (any found in matches { found.here.start <= span.start }) and reaches(span.end, matches)
-}
-
-// From the start of each match, finds how far 1, 2, 3 or more of the other episodes all go on.
-fn all_candidates(kind: Kind, matches: [Match], comparison: Comparison) -> List<Candidate> {
-  claim if matches.is_empty() { result.is_empty() }
-  claim every candidate in result { is_among(candidate.span, matches) }
-
-  Comparison { cuts, rules, .. } = comparison
-  long = cuts.without_repeats(
-    matches.filter(it => it.kind == kind and it.here.size() >= rules.min_ticks)
-  )
-  files = List.filled_by(comparison.file_count(), file => Size(file))
-
-  var candidates = List<Candidate>(), furthest_ends = List.filled(files.size, 0)
-  for group in long.sorted_by(it => it.here.start).chunks_by(it => it.here.start) {
-    invariant every end in furthest_ends { end == 0 or reaches(end, matches) }
-
-    prove every found in group { matches.has(found) }
-    for found in group {
-      furthest_ends[found.other] = max(furthest_ends[found.other], found.here.end)
-    }
-
-    start = group[0].here.start
-    for rank, other in cuts.distinct(files.sorted_by(it => -furthest_ends[it])) {
-      invariant every candidate in candidates { is_among(candidate.span, matches) }
-
-      (end, episodes) = (furthest_ends[other], rank + 2)
-      if end - start >= rules.min_ticks and episodes >= rules.min_episodes {
-        candidates.push(Candidate { kind, span: Span { start, end }, episodes })
-      }
-    }
-  }
-
-  candidates
 }

@@ -1,6 +1,7 @@
 // How widely a marker's sound recurs. A marker may join a theme to a scene or a jingle that fewer
 // episodes have, so its own count doesn't say.
 import parallel
+import ./candidates
 import ./comparison { Comparison }
 import ./markers { Marker }
 import ./rules { Rules }
@@ -15,6 +16,21 @@ pub data Ranked {
   ticks: Int,          // How long that is
 }
 
+// The parts are inside the whole, in order. Each is that very marker, or is allowed in its own
+// right.
+pub spec fn are_parts_of(
+  whole: Marker,
+  parts: [Marker],
+  file: Size,
+  comparison: Comparison,
+) -> Bool {
+  markers.are_apart(parts) and every part in parts {
+    whole.span.start <= part.span.start
+      and part.span.end <= whole.span.end
+      and (part == whole or markers.is_allowed(part, file, comparison))
+  }
+}
+
 // Takes each file's markers.
 pub fn rank_all(themed: [List<Themed>], comparison: Comparison) -> List<List<Ranked>> {
   require themed.size == comparison.file_count()
@@ -22,7 +38,7 @@ pub fn rank_all(themed: [List<Themed>], comparison: Comparison) -> List<List<Ran
   claim every file, own in result {
     own.size == themed[file].size and every i, ranked in own {
       ranked.skip == themed[file][i]
-        and markers.are_parts_of(ranked.skip.marker, ranked.core, file, comparison)
+        and are_parts_of(ranked.skip.marker, ranked.core, file, comparison)
     }
   }
 
@@ -30,15 +46,27 @@ pub fn rank_all(themed: [List<Themed>], comparison: Comparison) -> List<List<Ran
 }
 
 fn Ranked.new(skip: Themed, file: Size, comparison: Comparison) -> Ranked {
-  claim result.skip == skip and markers.are_parts_of(skip.marker, result.core, file, comparison)
+  claim result.skip == skip and are_parts_of(skip.marker, result.core, file, comparison)
 
   matches = comparison.matches[file]
-  parts = skip.marker.commonest_parts(file, comparison)
+  parts = commonest_parts(skip.marker, file, comparison)
   longest = parts.max_by(it => it.span.size()) else skip.marker
   core = parts.filter(it => it == longest or are_one_sound(it, longest, matches))
   having_enough = having_enough_of(longest, matches, comparison.rules)
   others = max(longest.others.size, comparison.cuts.count(having_enough))
   Ranked { skip, core, episodes: others + 1, ticks: core.sum(it => it.span.size()) }
+}
+
+// Returns markers for the parts of this one that the most episodes have. That's all of it, unless
+// a part that's long enough for a marker is in more.
+fn commonest_parts(marker: Marker, file: Size, comparison: Comparison) -> List<Marker> {
+  claim are_parts_of(marker, result, file, comparison)
+
+  inside = candidates.find_within(marker.span, marker.kind, file, comparison)
+  most = inside.map(it => it.episodes).max() else return [marker]
+  if most <= marker.others.size + 1 { return [marker] }
+
+  markers.fit(inside.filter(it => it.episodes == most), file, comparison)
 }
 
 // The files that have as much of this sound as a marker takes, even if they cut it into pieces

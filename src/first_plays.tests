@@ -5,6 +5,7 @@ import ./matches { Kind }
 import ./plans { Part, clip, is_skipped, marked, season_of, skipped_ticks, theme }
 import ./prints { material }
 import ./season { analyze }
+import ./span { Span }
 
 fn intro(theme: Int, size: Size, others: List<Size>) -> Themed {
   span = Span { start: 1000 * theme, end: 1000 * theme + size }

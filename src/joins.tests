@@ -2,7 +2,6 @@ import ./rules { usual }
 import ./plans { Part, is_skipped, marked, season_of, skipped_ticks, theme }
 import ./prints { material }
 import ./season { analyze }
-import ./span { Span }
 
 // Where an episode has the scene, going by the theme's place
 table Placing | is_first: Bool | gap: Size {

@@ -10,11 +10,30 @@ import ./span { merged }
 import ./themes { Themed }
 
 pub data Ranked {
-  skip: Themed,
+  marker: Marker,
+  theme: Int,
   core: List<Marker>,  // The marker's commonest sound, which may be in several pieces
   episodes: Int,       // How many episodes have that, counting this one
   ticks: Int,          // How long that is
 }
+
+// A sound ranks higher if it's in more episodes, or is in as many and is longer.
+pub fn Ranked.rank(self) -> (Int, Int) { (@episodes, @ticks) }
+
+pub fn Ranked.has_theme_of(self, other: Ranked) -> Bool {
+  @marker.kind == other.marker.kind and @theme == other.theme
+}
+
+pub spec fn Ranked.themed(self) -> Themed { Themed { marker: @marker, theme: @theme } }
+
+// Every marker that was chosen in a season, before any is cut down for a first play
+pub type Ranking {
+  pub readonly by_file: List<List<Ranked>>,
+  pub readonly comparison: read Comparison,
+}
+  claim @by_file.size == @comparison.file_count() and every file, own in @by_file {
+    every whole in own { are_parts_of(whole.marker, whole.core, file, @comparison) }
+  }
 
 // The parts are inside the whole, in order. Each is that very marker, or is allowed in its own
 // right.
@@ -32,29 +51,29 @@ pub spec fn are_parts_of(
 }
 
 // Takes each file's markers.
-pub fn rank_all(themed: [List<Themed>], comparison: Comparison) -> List<List<Ranked>> {
+pub fn Ranking.new(themed: [List<Themed>], comparison: Comparison) -> Ranking {
   require themed.size == comparison.file_count()
-  claim result.size == themed.size
-  claim every file, own in result {
-    own.size == themed[file].size and every i, ranked in own {
-      ranked.skip == themed[file][i]
-        and are_parts_of(ranked.skip.marker, ranked.core, file, comparison)
-    }
+  claim identical(result.comparison, comparison)
+  claim every file, own in result.by_file {
+    own.size == themed[file].size and every i, ranked in own { ranked.themed() == themed[file][i] }
   }
 
-  parallel.filled_by(themed.size, file => themed[file].map(it => Ranked(it, file, comparison)))
+  by_file =
+    parallel.filled_by(themed.size, file => themed[file].map(it => Ranked(it, file, comparison)))
+  Ranking { by_file, comparison }
 }
 
-fn Ranked.new(skip: Themed, file: Size, comparison: Comparison) -> Ranked {
-  claim result.skip == skip and are_parts_of(skip.marker, result.core, file, comparison)
+fn Ranked.new(themed: Themed, file: Size, comparison: Comparison) -> Ranked {
+  claim result.themed() == themed and are_parts_of(themed.marker, result.core, file, comparison)
 
+  Themed { marker, theme } = themed
   matches = comparison.matches[file]
-  parts = commonest_parts(skip.marker, file, comparison)
-  longest = parts.max_by(it => it.span.size()) else skip.marker
+  parts = commonest_parts(marker, file, comparison)
+  longest = parts.max_by(it => it.span.size()) else marker
   core = parts.filter(it => it == longest or are_one_sound(it, longest, matches))
   having_enough = having_enough_of(longest, matches, comparison.rules)
   others = max(longest.others.size, comparison.cuts.count(having_enough))
-  Ranked { skip, core, episodes: others + 1, ticks: core.sum(it => it.span.size()) }
+  Ranked { marker, theme, core, episodes: others + 1, ticks: core.sum(it => it.span.size()) }
 }
 
 // Returns markers for the parts of this one that the most episodes have. That's all of it, unless
@@ -81,8 +100,6 @@ fn having_enough_of(marker: Marker, matches: [Match], rules: Rules) -> List<Size
     })
     .sorted()
 }
-
-pub fn Ranked.rank(self) -> (Int, Int) { (@episodes, @ticks) }
 
 // A theme that's talked over, or has a part cut out, is left with pieces that the same episodes
 // have, in the same order and no further apart. Any other part could be a scene.

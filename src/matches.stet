@@ -20,8 +20,11 @@ pub const max_drift = 8
 // A pause beside a sound can move an edge by more than that, but not by more than this second.
 pub const max_edge = 1000 / tick_ms
 
-// Matches stop short of their sound's ends, so a cut from one sound to another leaves this gap.
-pub const seam = 28
+// A cut from one sound to another leaves this gap between their matches, since each stops 14 ticks
+// short of it.
+pub const seam = 2 * runs.unmatched_edge
+
+expect seam == 28
 
 // Where the other episode has this part of the match
 pub fn Match.place_of(self, part: Span) -> Span {

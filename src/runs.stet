@@ -115,6 +115,9 @@ const min_run = 3 * block_size
 // A run can overshoot by chance, so this many ticks are taken off each end.
 const margin = 3
 
+// How far a match stops short of each end of its sound. See `Diagonal.shared_sound`.
+pub const unmatched_edge = moment_ticks + margin
+
 // Neighboring moments hear much of the same sound, so a run has weaker echoes on the diagonals that
 // are up to this far from its own.
 const echo_reach = 3

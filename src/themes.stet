@@ -119,7 +119,11 @@ fn shared_ticks(pieces: [Shared]) -> Int {
   here = merged(pieces.map(it => it.first), gap => gap.size() <= max_gap)
   there = merged(pieces.map(it => it.second), gap => gap.size() <= max_gap)
   longest = here.map(it => it.size()).max() else 0
-  min(longest, there.sum(it => it.size() + seam) - seam)
+
+  // `longest` includes the seams between its pieces. To match, the second marker's pieces are
+  // measured as if they were played back to back, with a seam between each two.
+  back_to_back = there.sum(it => it.size()) + seam * (there.size - 1)
+  min(longest, back_to_back)
 }
 
 // An episode's theme is that of its longest marker. One that has no theme, or only the current

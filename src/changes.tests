@@ -1,13 +1,10 @@
-import ./cuts { Cuts }
 import ./fingerprint { Fingerprint }
 import ./markers { Marker }
 import ./rules { usual }
-import ./matches { Kind }
 import ./plans { Part, changes_of, season_of, theme, themes_of }
 import ./prints { material }
 import ./season { analyze }
 import ./span { Span }
-import ./themes { Change, Themed, find_changes }
 
 fn sound(theme: Int, size: Size, kind: Kind = :intro) -> Themed {
   span = Span { start: 1000 * theme, end: 1000 * theme + size }
@@ -15,7 +12,7 @@ fn sound(theme: Int, size: Size, kind: Kind = :intro) -> Themed {
 }
 
 fn changes_in(season: [List<Themed>], kind: Kind = :intro) -> List<(Size, Int, Int)> {
-  find_changes(season, kind, Cuts(season.size, [])).map(it => (it.episode, it.from, it.to))
+  find(season, kind, Cuts(season.size, [])).map(it => (it.episode, it.from, it.to))
 }
 
 // A theme's length, beside a sound of 400 ticks that stays
@@ -27,10 +24,10 @@ table Length | ticks: Size {
   longer     | 500
 }
 
-data Era { length: Length, has_handover: Bool, has_special: Bool }
+data Spell { length: Length, has_handover: Bool, has_special: Bool }
 
 test "each change is reported once, where it is, beside sound that's at most twice as long" (
-  eras: [Era; 3],
+  spells: [Spell; 3],
   also_staying: Length?,
 ) {
   kind = each(Kind.all)
@@ -39,13 +36,13 @@ test "each change is reported once, where it is, beside sound that's at most twi
     staying.push(sound(9, length.ticks + 1, kind))
   }
 
-  // An era may begin with an episode that has the last theme too, and then one that has neither.
+  // A spell may begin with an episode that has the last theme too, and then one that has neither.
   var season = List<List<Themed>>(), expected = List<(Size, Int, Int)>(), last: Themed? = none
-  for i, era in eras {
-    tune = sound(i + 1, era.length.ticks, kind)
-    if era.has_handover and last is some(before) { season.push(staying + [before, tune]) }
-    if era.has_special { season.push(staying) }
-    if era.length != :under_half {
+  for i, spell in spells {
+    tune = sound(i + 1, spell.length.ticks, kind)
+    if spell.has_handover and last is some(before) { season.push(staying + [before, tune]) }
+    if spell.has_special { season.push(staying) }
+    if spell.length != :under_half {
       if last is some(before) { expected.push((season.size, before.theme, tune.theme)) }
       last = tune
     }
@@ -66,6 +63,16 @@ test "a sound that comes and goes beside a steady theme is no change" (has_extra
   steady: List<Themed> = [sound(1, 400), sound(2, 300)]
   extra = sound(3, each(250, 350))
   expect changes_in(has_extra.map(it => if it { steady + [extra] } else { steady })).is_empty()
+}
+
+test "the main sound is measured only in the episodes where it's the longest" {
+  var season = List.filled(3, List.filled(1, sound(1, 200)))
+  season.push([sound(1, 400), sound(2, 500)])
+
+  // This has over half of the 200 ticks, so it still has the main sound. It hasn't half of 400.
+  season.push([sound(1, 150), sound(2, 500)])
+  season.grow_by(3, [sound(2, 500)])
+  expect changes_in(season) == [(5, 1, 2)]
 }
 
 test "a midseason change is noticed, apart from the credits and across a gap" {

@@ -1,10 +1,10 @@
 // Seasons of made-up fingerprints for tests, and ways to look at what's found in them.
+import ./changes { Change }
 import ./fingerprint { Fingerprint }
 import ./matches { Kind }
 import ./prints { material }
 import ./season { Episode }
 import ./span { Span }
-import ./themes { Change }
 
 // Material that's played at a given moment of an episode
 pub data Part { at: Size, moments: List<Fingerprint> }

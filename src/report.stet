@@ -1,12 +1,13 @@
 // Writes out what was found. Times are exact, since rounding could move a marker into the story.
 import printf
+import ./changes { Change }
 import ./fingerprint { tick_ms }
 import ./markers { Marker }
 import ./recaps { Recap }
 import ./season { Episode }
 import ./skip_folder { Outcome }
 import ./span { Span }
-import ./themes { Change, Themed }
+import ./themes { Themed }
 
 spec fn time_text(ms: Int) -> [u8] {
   signed_decimal(ms / 60_000)

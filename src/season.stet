@@ -1,4 +1,5 @@
 // Puts together what's known about each episode.
+import ./changes { Change }
 import ./comparison { Comparison, compare, compare_all }
 import ./fingerprint { Fingerprint }
 import ./first_plays
@@ -8,7 +9,7 @@ import ./matches { Kind, Pair }
 import ./recaps { Recap }
 import ./runs
 import ./span { Span }
-import ./themes { Change, Themed }
+import ./themes { Themed }
 
 pub data Episode {
   copy_of: Size?,       // The earlier episode that this is a second file of
@@ -89,7 +90,7 @@ pub fn analyze(prints: [List<Fingerprint>], rules: Rules) -> List<Episode> {
   comparison = compare(prints, rules)
   chosen = markers.choose_all(comparison)
   themed = themes.identify(chosen, comparison.matches)
-  changes = Kind.all.flat_map(kind => themes.find_changes(themed, kind, comparison.cuts))
+  all_changes = Kind.all.flat_map(kind => changes.find(themed, kind, comparison.cuts))
 
   // This comes last, since the rest of the report goes by all the markers that were chosen.
   kept = first_plays.what_to_skip(themed, comparison)
@@ -122,7 +123,7 @@ pub fn analyze(prints: [List<Fingerprint>], rules: Rules) -> List<Episode> {
     copy_of: comparison.originals[index],
     skips: kept[index],
     recaps: recaps.find(index, chosen, comparison),
-    changes: changes.filter(change => change.episode == index),
+    changes: all_changes.filter(change => change.episode == index),
   })
 }
 

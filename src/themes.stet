@@ -1,5 +1,4 @@
-// Tells a season's themes apart, and notices where one gives way to another.
-import ./cuts { Cuts }
+// Tells a season's themes apart, and numbers them.
 import ./fingerprint { tick_ms }
 import ./markers { Marker }
 import ./matches { Kind, Match, seam }
@@ -11,9 +10,6 @@ import ./span { merged }
 pub data Themed { marker: Marker, theme: Int }
 
 pub spec fn markers_of(themed: [Themed]) -> [Marker] { themed.map(it => it.marker) }
-
-// `from` is replaced by `to`, starting with this episode.
-pub data Change { episode: Size, kind: Kind, from: Int, to: Int }
 
 // Takes each episode's markers and matches.
 pub fn identify(markers: [List<Marker>], matches: [List<Match>]) -> List<List<Themed>> {
@@ -124,96 +120,4 @@ fn shared_ticks(pieces: [Shared]) -> Int {
   // measured as if they were played back to back, with a seam between each two.
   back_to_back = there.sum(it => it.size()) + seam * (there.size - 1)
   min(longest, back_to_back)
-}
-
-// An episode's theme is that of its longest marker. One that has no theme, or only the current
-// theme's logo, is passed over. So is one that has the current theme as well as another. If that
-// theme doesn't change, one that's beside it still may.
-pub fn find_changes(season: [List<Themed>], kind: Kind, cuts: Cuts) -> List<Change> {
-  heard = season.map(skips => skips.filter(skip => skip.marker.kind == kind))
-
-  var changes = List<Change>(), current: Themed? = none, lately = Map<Int, Stint>()
-  for episode, skips in heard {
-    longest = skips.max_by(skip => skip.size()) else continue
-    before = current else longest
-    var change: (Themed, Themed)? = none
-    if longest.theme == before.theme {
-      if longest.size() >= before.size() { current = longest }
-    } else if before.is_among(skips) {
-      if before.is_logo_of(longest, heard, cuts) { current = longest }
-    } else if not longest.is_logo_of(before, heard, cuts) {
-      change = (before, longest)
-    }
-
-    if (change else change_beside_longer(skips, lately, heard, cuts)) is some((from, to)) {
-      changes.push(Change { episode, kind, from: from.theme, to: to.theme })
-      current = longest
-      lately = Map()
-    }
-
-    for skip in skips {
-      edit stint = lately.get_or_insert(skip.theme, Stint { skip, first: episode, last: episode })
-      stint.last = episode
-      if skip.size() > stint.skip.size() { stint.skip = skip }
-    }
-  }
-
-  changes
-}
-
-// A theme's longest marker since the last change, and its first and last episodes in that time
-type Stint { skip: Themed, first: Size, last: Size }
-
-// Finds a sound that this episode lacks, and the newer one that has its place. The episode's other
-// sounds stay, and neither of the two may be less than half as long as one of those.
-fn change_beside_longer(
-  skips: [Themed],
-  lately: Map<Int, Stint>,
-  season: [List<Themed>],
-  cuts: Cuts,
-) -> (Themed, Themed)? {
-  if skips.size < 2 { return none }
-
-  ended = lately.values().filter(stint => not stint.skip.is_among(skips))
-  for gone in ended.sorted_by(stint => (-stint.last, -stint.skip.size())) {
-    others = skips.filter(it => it.theme != gone.skip.theme)
-    newer = others.filter(it => {
-      not (lately.get(it.theme) is some(own) and own.first <= gone.first)
-        and not it.usually_comes_with(gone.skip, season, cuts)
-    })
-
-    come = newer.max_by(it => it.size()) else continue
-    stays = others.filter(it => not newer.has(it)).max_by(it => it.size()) else continue
-    if 2 * min(gone.skip.size(), come.size()) >= stays.size() { return (gone.skip, come) }
-  }
-
-  none
-}
-
-fn Themed.size(self) -> Size { @marker.span.size() }
-
-// A logo has a theme's number if the two run together elsewhere, so the length has to fit too.
-fn Themed.is_among(self, skips: [Themed]) -> Bool {
-  skips.any(it => it.theme == @theme and 2 * it.size() > @size())
-}
-
-fn Themed.files_among(self, season: [List<Themed>]) -> List<Size> {
-  List.filled_by(season.size, file => Size(file)).filter(file => @is_among(season[file]))
-}
-
-// They're together in more than half as many episodes as have the rarer of the two.
-fn Themed.usually_comes_with(self, other: Themed, season: [List<Themed>], cuts: Cuts) -> Bool {
-  (ours, theirs) = (@files_among(season), other.files_among(season))
-  together = ours.filter(file => other.is_among(season[file]))
-  2 * cuts.count(together) > min(cuts.count(ours), cuts.count(theirs))
-}
-
-// A logo is heard with its theme. It also comes second to a longer marker in more than half as many
-// episodes as have the rarer of the two, which a theme that shares one episode with another
-// doesn't.
-fn Themed.is_logo_of(self, theme: Themed, season: [List<Themed>], cuts: Cuts) -> Bool {
-  (with_logo, with_theme) = (@files_among(season), theme.files_among(season))
-  second = with_logo.filter(file => season[file].max_by(it => it.size())?.theme != @theme)
-  with_logo.any(file => theme.is_among(season[file]))
-    and 2 * cuts.count(second) > min(cuts.count(with_logo), cuts.count(with_theme))
 }

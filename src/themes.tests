@@ -1,3 +1,4 @@
+import ./changes { Change }
 import ./fingerprint { Fingerprint }
 import ./rules { usual }
 import ./plans { Part, changes_of, season_of, themes_of }

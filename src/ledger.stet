@@ -28,7 +28,7 @@ Saved is Json { is_saved = true }
 
 pub type Ledger {
   own: Map<Text, Stamp>,
-  is_saved: Bool,  // The disk has just this, whether or not there's a draft.
+  pub readonly is_saved: Bool,  // The disk has just this, whether or not there's a draft.
 }
 
 // One that's lost or damaged owns nothing, so that files are kept.
@@ -49,33 +49,27 @@ pub fn Ledger.read(folder: io.Folder) -> Ledger {
 
 pub fn Ledger.stamp_of(self, name: Str) -> Stamp? { @own.get(name) }
 
-pub fn Ledger.has_saved(self, name: Str, stamp: Stamp?) -> Bool {
-  @is_saved and stamp == @stamp_of(name)
-}
-
-// With no stamp, the program has nothing at that name. This also clears up after a killed run.
-pub fn Ledger.record(edit self, folder: io.Folder, name: Str, stamp: Stamp?) {
-  claim never uses files except [files.read, io.Folder.remove, save]
-
-  if not @has_saved(name, stamp) {
-    if stamp is some(it) { @own[name] = it } else { @own.swap_remove(name) }
-    @is_saved = false
-  }
-
-  @settle(folder)
-}
-
 pub fn Ledger.names(self) -> List<Text> { @own.keys() }
 
-// This is `record` with no stamp, for many names in one save.
-pub fn Ledger.forget(edit self, folder: io.Folder, names: [Text]) {
+// With no stamp, the program has nothing at that name. The disk isn't changed until `settle`.
+pub fn Ledger.note(edit self, name: Str, stamp: Stamp?) {
+  if stamp == @stamp_of(name) { return }
+
+  if stamp is some(it) { @own[name] = it } else { @own.swap_remove(name) }
+  @is_saved = false
+}
+
+// Saves what's been noted, and clears up after a killed run. A draft may only come or go while the
+// saved ledger has no `next`, or it would change its meaning.
+pub fn Ledger.settle(edit self, folder: io.Folder) {
   claim never uses files except [files.read, io.Folder.remove, save]
 
-  for name in names {
-    if @own.swap_remove(name) is not none { @is_saved = false }
+  if not @is_saved {
+    save(folder, Saved { own: @own, next: none })
+    @is_saved = true
   }
 
-  @settle(folder)
+  if folder.exists(draft_name) { folder.remove(draft_name) }
 }
 
 // Writes the draft. Renaming that to `name` then makes it the program's own in the same step.
@@ -88,16 +82,6 @@ pub fn Ledger.draft(edit self, folder: io.Folder, name: Str, contents: [u8]) {
   folder.stage(name, contents, at: draft_name)
   @is_saved = false
   save(folder, Saved { own: @own, next: Next { name, stamp: Stamp(name, contents) } })
-}
-
-// A draft may only come or go while the saved ledger has no `next`, or it would change its meaning.
-fn Ledger.settle(edit self, folder: io.Folder) {
-  if not @is_saved {
-    save(folder, Saved { own: @own, next: none })
-    @is_saved = true
-  }
-
-  if folder.exists(draft_name) { folder.remove(draft_name) }
 }
 
 // This replaces even a damaged ledger that's read-only, or isn't a file.

@@ -5,27 +5,32 @@ with Fs, Disk, FileInfo, FileControl = FakeDisk.new()
 
 fn owner_of(folder: io.Folder, name: Str) -> Stamp? { Ledger.read(folder).stamp_of(name) }
 
+fn record(folder: io.Folder, edit ledger: Ledger, name: Str, stamp: Stamp?) {
+  ledger.note(name, stamp)
+  ledger.settle(folder)
+}
+
 fn folder_that_owns(name: Str, contents: Str) -> io.Folder {
   folder = io.Folder.open_or_create("tv")
   var ledger = Ledger.read(folder)
-  ledger.record(folder, name, Stamp(name, contents))
+  record(folder, edit ledger, name, Stamp(name, contents))
   folder
 }
 
 test "each file is remembered until it's forgotten" {
   folder = folder_that_owns("a", "one")
   var ledger = Ledger.read(folder)
-  ledger.record(folder, "b", Stamp("b", "one"))
+  record(folder, edit ledger, "b", Stamp("b", "one"))
   expect owner_of(folder, "a") == Stamp("a", "one")
 
-  ledger.record(folder, "a", none)
+  record(folder, edit ledger, "a", none)
   expect owner_of(folder, "a") is none and owner_of(folder, "b") == Stamp("b", "one")
 }
 
 test "nothing is saved if there's nothing to remember" {
   folder = io.Folder.open_or_create("tv")
   var ledger = Ledger.read(folder)
-  ledger.record(folder, "a", none)
+  record(folder, edit ledger, "a", none)
   expect folder.list_names().is_empty()
 }
 

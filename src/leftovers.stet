@@ -1,10 +1,9 @@
 // Removes the skip files that belong to no episode, unless they're somebody else's.
 import io
-import unix { FileInfo }
 import ./ledger { Ledger, Stamp }
 import ./links { Links }
 import ./skip_files { Format }
-import ./skip_folder { Action, Outcome, failure, unrecorded }
+import ./skip_folder { Action, Outcome, check_writable, failure, unrecorded }
 
 // Returns each leftover's outcome. A problem with the folder or its ledger has one too, with no
 // name. `skip_folders` has every folder of the episodes' skip files, including this one.
@@ -42,10 +41,10 @@ fn try_prune(
     io.Folder.lock,
     io.Folder.sync,
     io.Folder.remove,
-    Ledger.forget,
+    Ledger.settle,
   ]
   claim before io.Folder.open_to_edit(at) { at == path }
-  claim if is_dry_run { io.Folder.remove never called and Ledger.forget never called }
+  claim if is_dry_run { io.Folder.remove never called and Ledger.settle never called }
 
   // What's removed has this format's ending, is no episode's, and was the program's own at the last
   // look.
@@ -170,12 +169,9 @@ fn choose(
   if last_puts.all(put => put.stamp == Stamp(put.name, contents)) { :removed } else { :kept }
 }
 
-fn check_writable(path: Path) {
-  if FileInfo.check_access(path, :write) is :failed(reason) { fail io.error(path, reason) }
-}
-
 // The sync comes first, or a power cut could bring back a file that's been forgotten.
 fn forget(folder: io.Folder, edit book: Ledger, names: [Text]) {
   folder.sync()
-  book.forget(folder, names)
+  for name in names { book.note(name, none) }
+  book.settle(folder)
 }

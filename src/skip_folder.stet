@@ -61,7 +61,7 @@ fn try_update(path: Path, file: SkipFile) -> Outcome {
     io.Folder.rename,
     io.Folder.remove,
     Ledger.draft,
-    Ledger.record,
+    Ledger.settle,
   ]
 
   // Only this file is replaced or removed, and only if it was the program's own at the last look.
@@ -100,9 +100,8 @@ fn try_update(path: Path, file: SkipFile) -> Outcome {
 
   folder.sync()  // Even with no change, since a killed run may have left one unsynced.
 
-  book.record(folder, file.name, stamp_after(action, file, book)) catch e {
-    return unrecorded(file.name, action, e)
-  }
+  book.note(file.name, stamp_after(action, file, book))
+  book.settle(folder) catch e { return unrecorded(file.name, action, e) }
 
   Outcome { name: file.name, action, problem: none }
 }
@@ -110,17 +109,22 @@ fn try_update(path: Path, file: SkipFile) -> Outcome {
 fn try_preview(path: Path, file: SkipFile) -> Outcome {
   folder = io.Folder.open_to_read(path)
   _lock = folder.lock(shared: true)
-  book = Ledger.read(folder)
+  var book = Ledger.read(folder)
 
   action = choose(look(folder, file, book.stamp_of(file.name)), file.contents is not none)
-  if FileInfo.check_access(path, :write) is :failed(reason) {
-    if action is some(:wrote | :updated | :removed) { fail io.error(path, reason) }
-    if not book.has_saved(file.name, stamp_after(action, file, book)) {
-      return unrecorded(file.name, action, io.error(path, reason))
-    }
+  book.note(file.name, stamp_after(action, file, book))
+  if action is some(:wrote | :updated | :removed) {
+    check_writable(path)
+  } else if not book.is_saved {
+    check_writable(path) catch e { return unrecorded(file.name, action, e) }
   }
 
   Outcome { name: file.name, action, problem: none }
+}
+
+// A dry run does this in place of a change to the folder, so that it fails if the change would.
+pub fn check_writable(path: Path) {
+  if FileInfo.check_access(path, :write) is :failed(reason) { fail io.error(path, reason) }
 }
 
 // A kept file keeps its stamp, so it's the program's own again if the edit is undone.

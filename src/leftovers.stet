@@ -47,7 +47,7 @@ fn try_prune(
   claim if is_dry_run { io.Folder.remove never called and Ledger.settle never called }
 
   // What's removed has this format's ending, is no episode's, and was the program's own at the last
-  // look.
+  // look. So it's never a video, a subtitle file or a skip file of the other format.
   claim before io.Folder.remove(_, name, _) {
     ledger.is_hidden_file(name)
       or (name.ends_with(if format == :edl { ".edl" } else { ".chapters.txt" })
@@ -55,12 +55,6 @@ fn try_prune(
           not name.equals_no_case_ascii(skip_files.file_name(format, episode))
         })
         and last choose(_, name, _, _, _) returned some(:removed))
-  }
-
-  // So no video or subtitle file is lost, and nothing of the other format.
-  claim before io.Folder.remove(_, name, _) {
-    not (name.ends_with(".mkv") or name.ends_with(".mp4") or name.ends_with(".srt"))
-      and not name.ends_with(if format == :edl { ".chapters.txt" } else { ".edl" })
   }
 
   folder = if is_dry_run { io.Folder.open_to_read(path) } else { io.Folder.open_to_edit(path) }

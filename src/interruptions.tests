@@ -12,10 +12,15 @@ import ./skip_folder { Outcome }
 // markers, and `prune EPISODE...`.
 fn small_tool() -> u8 {
   args = Env.args().map(arg => "{arg}")
+  var is_folder_done = true
   outcomes: List<Outcome> = match args {
     ["update", name, contents] => [skip_folder.update("tv", skip_file(name, contents))]
     ["preview", name, contents] => [skip_folder.preview("tv", skip_file(name, contents))]
-    ["prune", ..] => leftovers.prune("tv", :edl, args[1..], ["tv"], false)
+    ["prune", ..] => {
+      pruned = leftovers.prune("tv", :edl, args[1..], ["tv"], false)
+      is_folder_done = pruned.folder_problems.is_empty()
+      pruned.leftovers
+    }
     else => return 2
   }
 
@@ -23,7 +28,7 @@ fn small_tool() -> u8 {
     if outcome.action is some(action) { Console.print("{action.name} {outcome.name}") }
   }
 
-  if outcomes.all(outcome => outcome.problem is none) { 0 } else { 3 }
+  if is_folder_done and outcomes.all(outcome => outcome.problem is none) { 0 } else { 3 }
 }
 
 fn skip_file(name: Str, contents: Str) -> SkipFile {

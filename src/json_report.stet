@@ -1,6 +1,7 @@
 // The report for programs to read. Episodes are numbered from 1, and times are in milliseconds.
 import json { Json }
 import ./fingerprint { tick_ms }
+import ./leftovers { Pruned }
 import ./matches { Kind }
 import ./season
 import ./skip_folder { Action, Outcome }
@@ -56,7 +57,7 @@ pub fn encode(
   names: [Text],
   episodes: [season.Episode],
   outcomes: List<List<Outcome>>? = none,
-  leftovers: List<Outcome>? = none,
+  pruned: Pruned? = none,
 ) -> Text {
   require names.size == episodes.size
   claim lists_markers(result, names, episodes)
@@ -65,7 +66,7 @@ pub fn encode(
     describe(index, names[index], episodes[index], outcomes.map(all => actions(all[index])))
   })
 
-  report = Report { episodes: described, leftovers: leftovers.map(all => actions(all)) }
+  report = Report { episodes: described, leftovers: pruned.map(it => actions(it.leftovers)) }
   "{json.encode(report)}\n"
 }
 

@@ -3,17 +3,25 @@ import io
 import ./ledger { Ledger, Stamp }
 import ./links { Links }
 import ./skip_files { Format }
-import ./skip_folder { Action, Outcome, check_writable, failure, unrecorded }
+import ./skip_folder { Action, Outcome, check_writable, failure, ledger_problem }
 
-// Returns each leftover's outcome. A problem with the folder or its ledger has one too, with no
-// name. `skip_folders` has every folder of the episodes' skip files, including this one.
+pub data Pruned {
+  leftovers: List<Outcome>,
+  folder_problems: List<Text>,  // A folder couldn't be pruned at all, or its ledger saved.
+}
+
+pub fn Pruned.problems(self) -> List<Text> {
+  @folder_problems + @leftovers.filter_map(outcome => copy outcome.problem)
+}
+
+// `skip_folders` has every folder of the episodes' skip files, including this one.
 pub fn prune(
   path: Path,
   format: Format,
   episode_names: [Text],
   skip_folders: [Path],
   is_dry_run: Bool,
-) -> List<Outcome> {
+) -> Pruned {
   claim never uses files except [try_prune]
   claim before try_prune(at, asked, names, folders, is_dry) {
     at == path
@@ -24,7 +32,7 @@ pub fn prune(
   }
 
   try_prune(path, format, episode_names, skip_folders, is_dry_run) catch e {
-    [Outcome { name: "", action: none, problem: "--{format.name} wasn't pruned: {e}" }]
+    Pruned { leftovers: [], folder_problems: ["--{format.name} wasn't pruned: {e}"] }
   }
 }
 
@@ -34,7 +42,7 @@ fn try_prune(
   episode_names: [Text],
   skip_folders: [Path],
   is_dry_run: Bool,
-) -> List<Outcome> {
+) -> Pruned {
   claim never uses files except [
     files.read,
     io.Folder.open_to_edit,
@@ -98,11 +106,11 @@ fn try_prune(
 
   if not gone.is_empty() {
     (if is_dry_run { check_writable(path) } else { forget(folder, edit book, gone) }) catch e {
-      outcomes.push(unrecorded("", none, e))
+      return Pruned { leftovers: outcomes, folder_problems: [ledger_problem(e)] }
     }
   }
 
-  outcomes
+  Pruned { leftovers: outcomes, folder_problems: [] }
 }
 
 fn is_leftover(name: Str, format: Format, in_use: [Text]) -> Bool {

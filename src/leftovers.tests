@@ -15,13 +15,17 @@ fn line(outcome: Outcome) -> Text {
   "{verb} {outcome.name}"
 }
 
+fn lines_of(pruned: Pruned) -> List<Text> {
+  pruned.leftovers.map(it => line(it)) + pruned.folder_problems.map(_ => "folder failed")
+}
+
 // Each run follows a dry run, which has to say the same and change nothing.
 fn run(episode_names: [Text], format: Format = :edl) -> List<Text> {
   changes = Fs.changes_tried
-  previewed = prune("tv", format, episode_names, ["tv"], true).map(it => line(it))
+  previewed = lines_of(prune("tv", format, episode_names, ["tv"], true))
   expect Fs.changes_tried == changes
 
-  lines = prune("tv", format, episode_names, ["tv"], false).map(it => line(it))
+  lines = lines_of(prune("tv", format, episode_names, ["tv"], false))
   expect previewed == lines
   lines
 }
@@ -136,7 +140,7 @@ test "a folder that can't be listed or locked is named, and nothing is removed" 
   if each(true, false) { file_details.chmod("tv", 0o300) } else { Fs.has_flock = false }
 
   expect prune("tv", :edl, [], ["tv"], each(true, false))
-      is [Outcome { action: none, problem: some(problem), .. }]
+      is Pruned { leftovers: [], folder_problems: [problem] }
     and problem.starts_with(`--edl wasn't pruned: "tv"`)
   expect io.exists("tv/old.edl")
 }
@@ -144,8 +148,7 @@ test "a folder that can't be listed or locked is named, and nothing is removed" 
 test "a removal is still reported if the ledger can't be saved, and a rerun saves it" {
   for name in ["old.edl", "new.edl"] { put(name) }
   Fs.max_file_size = 1
-  expect prune("tv", :edl, ["new"], ["tv"], false).map(it => line(it))
-    == ["removed old.edl", "failed "]
+  expect lines_of(prune("tv", :edl, ["new"], ["tv"], false)) == ["removed old.edl", "folder failed"]
 
   Fs.max_file_size = 1 << 30
   expect run(["new"]).is_empty()
@@ -223,7 +226,7 @@ test "nothing is pruned if a link can't be followed to its end" {
   file_details.make_symlink("../private/mid.edl", "tv/new.edl")
   file_details.chmod("private", 0)
 
-  expect run(["new"]) == ["failed "] and io.exists("tv/old.edl")
+  expect run(["new"]) == ["folder failed"] and io.exists("tv/old.edl")
 }
 
 test "a link may spell its file's name in any way that the disk takes for it" {

@@ -6,7 +6,7 @@ import system
 import ./audio
 import ./fingerprint { Fingerprint, tick_ms }
 import ./json_report
-import ./leftovers
+import ./leftovers { Pruned }
 import ./rules { MinEpisodes, Rules }
 import ./names as name_list
 import ./recording
@@ -277,12 +277,12 @@ fn update_skip_file(folder: cli.File, file: SkipFile, is_dry_run: Bool) -> Outco
     skip_folder.update(folder.path(), file)
   }
 
-  log_problem(outcome)
+  if outcome.problem is some(problem) { log_problem(problem) }
   outcome
 }
 
 // Returns the leftovers' outcomes in the order that they're reported, or none without --prune.
-fn prune_folders(options: Options, names: [Text]) -> List<Outcome>? {
+fn prune_folders(options: Options, names: [Text]) -> Pruned? {
   claim (result is none) == not options.prune
 
   // Each folder is pruned of just its own format, and for all of the episodes.
@@ -297,25 +297,20 @@ fn prune_folders(options: Options, names: [Text]) -> List<Outcome>? {
   if not options.prune { return none }
 
   folders = options.targets().map(target => target.folder.path())
-  outcomes = options.targets()
-    .flat_map(
-      target => leftovers.prune(
-        target.folder.path(),
-        target.format,
-        names,
-        folders,
-        options.dry_run,
-      )
-    )
-    .sorted_by(outcome => system.raw_name_bytes(outcome.name))
-  for outcome in outcomes { log_problem(outcome) }
+  var pruned = Pruned { leftovers: [], folder_problems: [] }
+  for target in options.targets() {
+    own = leftovers.prune(target.folder.path(), target.format, names, folders, options.dry_run)
+    pruned.leftovers.append(take own.leftovers)
+    pruned.folder_problems.append(take own.folder_problems)
+  }
 
-  outcomes
+  pruned.leftovers.sort_by(outcome => system.raw_name_bytes(outcome.name))
+  for problem in pruned.problems() { log_problem(problem) }
+
+  pruned
 }
 
-fn log_problem(outcome: Outcome) {
-  if outcome.problem is some(problem) { Log.line("intro-finder: {system.unquoted_line(problem)}") }
-}
+fn log_problem(problem: Str) { Log.line("intro-finder: {system.unquoted_line(problem)}") }
 
 // Returns false if a skip file or a leftover had a problem.
 fn print_markers(options: Options, names: [Text], prints: [List<Fingerprint>]) -> Bool
@@ -361,5 +356,5 @@ fn print_markers(options: Options, names: [Text], prints: [List<Fingerprint>]) -
 
   io.with_stdout(add => add(output))
   (outcomes else []).all(own => own.all(outcome => outcome.problem is none))
-    and (pruned else []).all(outcome => outcome.problem is none)
+    and (pruned?.problems() else []).is_empty()
 }

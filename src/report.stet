@@ -2,6 +2,7 @@
 import printf
 import ./changes { Change }
 import ./fingerprint { tick_ms }
+import ./leftovers { Pruned }
 import ./markers { Marker }
 import ./recaps { Recap }
 import ./season { Episode }
@@ -83,14 +84,15 @@ pub fn as_text(names: [Text], episodes: [Episode]) -> Text {
 
 // These lines follow the report. It takes each episode's outcomes, if skip files were asked for,
 // and the leftovers', if pruning was.
-pub fn action_lines(outcomes: List<List<Outcome>>?, leftovers: List<Outcome>?) -> Text {
+pub fn action_lines(outcomes: List<List<Outcome>>?, pruned: Pruned?) -> Text {
   claim if outcomes is none { result.is_empty() }
 
   by_episode = outcomes else return ""
   var text = ""
   for own in by_episode { text.add(lines_for(own)) }
 
-  text + lines_for(leftovers else [])
+  if pruned is some(it) { text.add(lines_for(it.leftovers)) }
+  text
 }
 
 fn lines_for(outcomes: [Outcome]) -> Text {

@@ -39,8 +39,10 @@ pub fn failure(name: Str, error: io.Error) -> Outcome {
   Outcome { name, action: none, problem: "\"{name}\" wasn't done: {error}" }
 }
 
-pub fn unrecorded(name: Str, action: Action?, error: io.Error) -> Outcome {
-  Outcome { name, action, problem: "can't remember which files are its own: {error}" }
+pub fn ledger_problem(error: io.Error) -> Text { "can't remember which files are its own: {error}" }
+
+fn unrecorded(name: Str, action: Action?, error: io.Error) -> Outcome {
+  Outcome { name, action, problem: ledger_problem(error) }
 }
 
 spec fn is_draft_of(file: SkipFile, from: Str, to: Str) -> Bool {

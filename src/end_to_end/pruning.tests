@@ -203,3 +203,19 @@ test "an edited leftover and another tool's file still hold what they did" with 
     expect read_file("tv/s2.edl") == edited and read_file("tv/other.edl") == others
   })
 }
+
+test "a folder's own problem fails the run, and is named before any leftover's" with scenarios {
+  is_one_denied = each(false, true)
+  with_season(show(), () => {
+    expect run("--min-seconds 2 --names names --edl tv {show_files}").exit_code == 0
+    main_host().edit_disk(disk => {
+      disk.max_file_size = 1  // So the ledger can't be saved.
+      if is_one_denied { disk.denied.push("tv/Show.E02.edl") }
+    })
+
+    result = run("--min-episodes 2 --prune --edl tv tiny e4.raw")
+    problems = result.stderr.lines()
+    expect result.exit_code == 3 and result.stdout.ends_with("removed Show.E03.edl\n")
+    expect problems.size == 1 + Int(is_one_denied) and problems[0].contains("can't remember")
+  })
+}

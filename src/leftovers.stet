@@ -1,7 +1,8 @@
 // Removes the skip files that belong to no episode, unless they're somebody else's.
 import io
+import ./in_use { InUse }
 import ./ledger { Ledger, Stamp }
-import ./links { Links }
+import ./links { or_missing }
 import ./skip_files { Format }
 import ./skip_folder { Action, Outcome, check_writable, failure, ledger_problem }
 
@@ -62,34 +63,32 @@ fn try_prune(
         and (every episode in episode_names {
           not name.equals_no_case_ascii(skip_files.file_name(format, episode))
         })
-        and last choose(_, name, _, _, _) returned some(:removed))
+        and last choose(_, name, _, _) returned some(:removed))
   }
 
   folder = if is_dry_run { io.Folder.open_to_read(path) } else { io.Folder.open_to_edit(path) }
   _lock = folder.lock(shared: is_dry_run)  // Another season's run may share the ledger.
   var book = Ledger.read(folder)
 
-  in_use = episode_names.map(name => skip_files.file_name(format, name))
+  own_names = episode_names.map(name => skip_files.file_name(format, name))
   listed = Set.of(folder.list_names())
-
-  // An episode may use a file of another name, through a link or on a disk that ignores accents.
-  linked = follow_links(skip_folders, episode_names)
-  reached = in_use.filter(name => not listed.has(name)).filter_map(name => stat_of(folder, name))
+  in_use =
+    InUse(folder, own_names.filter(name => not listed.has(name)), episode_names, skip_folders)
 
   // A remembered file that isn't listed may be there under another spelling. If not, a killed run
   // may have removed it, and a file that's put back is the user's.
   var respelled = List<Text>(), gone = List<Text>()
   for name in book.names() {
-    if listed.has(name) or not is_leftover(name, format, in_use) { continue }
-    if stat_of(folder, name) is none { gone.push(name) } else { respelled.push(name) }
+    if listed.has(name) or not is_leftover(name, format, own_names) { continue }
+    if or_missing(() => folder.stat(name)) is none { gone.push(name) } else { respelled.push(name) }
   }
 
   var outcomes = List<Outcome>()
   for name in listed {
-    if not is_leftover(name, format, in_use) { continue }
+    if not is_leftover(name, format, own_names) { continue }
     spellings = [name] + respelled.filter(other => other.equals_no_case_ascii(name))
     action = {
-      chosen = choose(folder, name, stamps_of(book, spellings), reached, linked)
+      chosen = choose(folder, name, stamps_of(book, spellings), in_use)
       if chosen == :removed {
         if is_dry_run { check_writable(path) } else { folder.remove(name, durable: false) }
         gone.append(spellings)
@@ -113,25 +112,8 @@ fn try_prune(
   Pruned { leftovers: outcomes, folder_problems: [] }
 }
 
-fn is_leftover(name: Str, format: Format, in_use: [Text]) -> Bool {
-  name.ends_with(format.suffix) and not in_use.any(used => name.equals_no_case_ascii(used))
-}
-
-// This is none for a name that the disk can't hold, too.
-fn stat_of(folder: io.Folder, name: Str) -> io.Stat? {
-  folder.stat(name) catch io.Error { reason: :invalid, .. } { none }
-}
-
-// Any of an episode's skip files may be a link into this folder.
-fn follow_links(folders: [Path], episode_names: [Text]) -> Links {
-  var linked = Links.new()
-  for folder in folders {
-    for format in Format.all {
-      for name in episode_names { linked.follow(folder, skip_files.file_name(format, name)) }
-    }
-  }
-
-  linked
+fn is_leftover(name: Str, format: Format, own_names: [Text]) -> Bool {
+  name.ends_with(format.suffix) and not own_names.any(own => name.equals_no_case_ascii(own))
 }
 
 data LastPut { name: Text, stamp: Stamp }
@@ -141,13 +123,7 @@ fn stamps_of(book: Ledger, names: [Text]) -> List<LastPut> {
 }
 
 // A folder is no leftover, and nor is an episode's file under another spelling.
-fn choose(
-  folder: io.Folder,
-  name: Str,
-  last_puts: [LastPut],
-  reached: [io.Stat],
-  linked: Links,
-) -> Action? {
+fn choose(folder: io.Folder, name: Str, last_puts: [LastPut], in_use: InUse) -> Action? {
   claim if succeeds and result == :removed {
     last_puts.size > 0 and any io.Folder.read(_, asked, _) returned bytes {
       asked == name and every put in last_puts { put.stamp == Stamp(put.name, bytes) }
@@ -155,8 +131,13 @@ fn choose(
   }
 
   stat = try folder.stat(name)
-  if stat.kind == :folder or reached.any(other => other.is_same_file(stat)) { return none }
-  if linked.lead_to(name, stat) { return :kept }
+  if stat.kind == :folder { return none }
+
+  match in_use.use_of(name, stat) {
+    some(:respelled) => return none
+    some(:linked) => return :kept
+    none => {}
+  }
 
   first = last_puts.first() else return :kept
   contents = folder.read(name, first.stamp.size) catch e {

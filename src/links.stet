@@ -5,33 +5,30 @@ import io
 import system
 import unix { Metadata }
 
-// Where some links lead
-pub type Links { names: List<Text> = [], files: List<Metadata> = [] }
-
-pub fn Links.new() -> Links { Links {} }
-
-// A link may name a file that isn't there yet, or spell it in a way that only the disk knows.
-pub fn Links.lead_to(self, name: Str, file: io.Stat) -> Bool {
-  @names.any(it => it.equals_no_case_ascii(name))
-    or @files.any(it => it.device == file.device and it.inode == file.inode)
+// A link on the way from a skip file
+pub data Link {
+  target_name: Text,  // This has no folders.
+  end: Metadata?,     // The file that it leads to in the end, if there is one
 }
 
-// Adds where this file leads, if it's a link. This fails if a folder on the way can't be entered.
-pub fn Links.follow(edit self, folder: Path, name: Str) {
-  var at: Text = "{folder}/{name}", passed = List<Metadata>()
-  while metadata_of(at, false) is some(link) and link.kind == :link {
-    if passed.any(it => it.is_same_file(link)) { break }
+// Returns each link on the way from this file, starting with itself if it's one. This fails if a
+// folder on the way can't be entered.
+pub fn follow(folder: Path, name: Str) -> List<Link> {
+  var at: Text = "{folder}/{name}", passed = List<Metadata>(), links = List<Link>()
+  loop {
+    path = system.any_path(at)
+    link = or_missing(() => file_details.metadata(path, false)) else return links
+    if link.kind != :link or passed.any(it => it.is_same_file(link)) { return links }
     passed.push(link)
-    if metadata_of(at, true) is some(file) { @files.push(file) }
 
-    target = system.decode_file_name(file_details.link_target(system.any_path(at)))
-    @names.push(target.cut_last('/').1 else target)
+    end = or_missing(() => file_details.metadata(path, true))
+    target = system.decode_file_name(file_details.link_target(path))
+    links.push(Link { target_name: target.cut_last('/').1 else target, end })
     at = if target.starts_with("/") { target } else { "{at.cut_last('/').0}/{target}" }
   }
 }
 
-// This is none for a loop of links, and for a name that the disk can't hold, too.
-fn metadata_of(at: Str, is_followed: Bool) -> Metadata? {
-  path = system.any_path(at)
-  file_details.metadata(path, is_followed) catch io.Error { reason: :invalid, .. } { none }
+// There's no file behind a loop of links, or at a name that the disk can't hold.
+pub fn or_missing<T>(look: fn() -> T? fails io.Error) -> T? {
+  look() catch io.Error { reason: :invalid, .. } { none }
 }

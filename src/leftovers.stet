@@ -71,49 +71,95 @@ fn try_prune(
   var book = Ledger.read(folder)
 
   own_names = episode_names.map(name => skip_files.file_name(format, name))
-  listed = Set.of(folder.list_names())
-  in_use =
-    InUse(folder, own_names.filter(name => not listed.has(name)), episode_names, skip_folders)
+  job = Job { path, folder, format, own_names, listed: Set.of(folder.list_names()), is_dry_run }
+  in_use = InUse(folder, job.unlisted_own_names(), episode_names, skip_folders)
 
-  // A remembered file that isn't listed may be there under another spelling. If not, a killed run
-  // may have removed it, and a file that's put back is the user's.
-  var respelled = List<Text>(), gone = List<Text>()
-  for name in book.names() {
-    if listed.has(name) or not is_leftover(name, format, own_names) { continue }
-    if or_missing(() => folder.stat(name)) is none { gone.push(name) } else { respelled.push(name) }
+  var unlisted = job.sort_out_unlisted(book)
+  leftovers = job.remove_leftovers(book, in_use, edit unlisted)
+  job.forget(edit book, unlisted.gone) catch e {
+    return Pruned { leftovers, folder_problems: [ledger_problem(e)] }
   }
 
-  var outcomes = List<Outcome>()
-  for name in listed {
-    if not is_leftover(name, format, own_names) { continue }
-    spellings = [name] + respelled.filter(other => other.equals_no_case_ascii(name))
-    action = {
-      chosen = choose(folder, name, stamps_of(book, spellings), in_use)
-      if chosen == :removed {
-        if is_dry_run { check_writable(path) } else { folder.remove(name, durable: false) }
-        gone.append(spellings)
-      }
+  Pruned { leftovers, folder_problems: [] }
+}
 
-      chosen
-    } catch e {
+// A folder that's locked for pruning
+type Job {
+  path: Path,
+  folder: read io.Folder,
+  format: Format,
+  own_names: List<Text>,  // The episodes' skip file names
+  listed: Set<Text>,
+  is_dry_run: Bool,
+}
+
+fn Job.is_leftover(self, name: Str) -> Bool {
+  name.ends_with(@format.suffix) and not @own_names.any(own => name.equals_no_case_ascii(own))
+}
+
+fn Job.unlisted_own_names(self) -> List<Text> { @own_names.filter(name => not @listed.has(name)) }
+
+// The leftovers that the ledger remembers, and the folder doesn't list
+type Unlisted {
+  respelled: List<Text>,  // These are there under another spelling.
+  gone: List<Text>,
+}
+
+// A killed run may have removed one. It's forgotten too, since a file that's put back is the
+// user's.
+fn Job.sort_out_unlisted(self, book: Ledger) -> Unlisted {
+  var unlisted = Unlisted { respelled: [], gone: [] }
+  for name in book.names() {
+    if @listed.has(name) or not @is_leftover(name) { continue }
+
+    is_there = or_missing(() => @folder.stat(name)) is not none
+    if is_there { unlisted.respelled.push(name) } else { unlisted.gone.push(name) }
+  }
+
+  unlisted
+}
+
+// Returns each leftover's outcome, and adds the spellings of those it removes to what's gone.
+fn Job.remove_leftovers(
+  self,
+  book: Ledger,
+  in_use: InUse,
+  edit unlisted: Unlisted,
+) -> List<Outcome> {
+  var outcomes = List<Outcome>()
+  for name in @listed {
+    if not @is_leftover(name) { continue }
+
+    spellings = [name] + unlisted.respelled.filter(other => other.equals_no_case_ascii(name))
+    action = @remove_if_own(name, stamps_of(book, spellings), in_use) catch e {
       outcomes.push(failure(name, e))
       continue
     }
 
+    if action == :removed { unlisted.gone.append(spellings) }
     if action is not none { outcomes.push(Outcome { name, action, problem: none }) }
   }
 
-  if not gone.is_empty() {
-    (if is_dry_run { check_writable(path) } else { forget(folder, edit book, gone) }) catch e {
-      return Pruned { leftovers: outcomes, folder_problems: [ledger_problem(e)] }
-    }
-  }
-
-  Pruned { leftovers: outcomes, folder_problems: [] }
+  outcomes
 }
 
-fn is_leftover(name: Str, format: Format, own_names: [Text]) -> Bool {
-  name.ends_with(format.suffix) and not own_names.any(own => name.equals_no_case_ascii(own))
+fn Job.remove_if_own(self, name: Str, last_puts: [LastPut], in_use: InUse) -> Action? {
+  action = choose(@folder, name, last_puts, in_use)
+  if action == :removed {
+    if @is_dry_run { check_writable(@path) } else { @folder.remove(name, durable: false) }
+  }
+
+  action
+}
+
+fn Job.forget(self, edit book: Ledger, names: [Text]) {
+  if names.is_empty() { return }
+  if @is_dry_run { return check_writable(@path) }
+
+  // The sync comes first, or a power cut could bring back a file that's been forgotten.
+  @folder.sync()
+  for name in names { book.note(name, none) }
+  book.settle(@folder)
 }
 
 data LastPut { name: Text, stamp: Stamp }
@@ -150,11 +196,4 @@ fn choose(folder: io.Folder, name: Str, last_puts: [LastPut], in_use: InUse) -> 
 
   // The ledger doesn't say which spelling was written last, so the file has to match them all.
   if last_puts.all(put => put.stamp == Stamp(put.name, contents)) { :removed } else { :kept }
-}
-
-// The sync comes first, or a power cut could bring back a file that's been forgotten.
-fn forget(folder: io.Folder, edit book: Ledger, names: [Text]) {
-  folder.sync()
-  for name in names { book.note(name, none) }
-  book.settle(folder)
 }

@@ -3,12 +3,20 @@ stet 55 sha384:26ddffcae810c9e652173bd82c143449b901fbec22662ef3d37be99e9c436ea6b
 // All that this program may access. If its code needs more, stet check says what to add.
 // It only edits the folders of --edl and --chapters. But if just those were listed, an episode or a
 // folder that's a link inside one of them would be denied.
+//
 // An episode's skip file may be a link that passes through any folder, and pruning has to follow it.
+// So only src/links may turn any text into a path. It has just FileInfo, which describes a file
+// or a link, and can't read what's in a file.
 limits src/main.stet
   may edit args
   may read anything
   only src/ledger, src/leftovers, src/skip_folder may use files except files.read
+  only src/in_use, src/ledger, src/leftovers, src/main, src/recording, src/skip_folder may use files.read except FileInfo
+  only src/ may use FileInfo
+  only src/links may use system.any_path
 
 limits slow/make_load.stet
   may edit args
   only slow/make_load may use files except files.read
+  only slow/make_load may use files.read except FileInfo
+  only slow/make_load may use FileInfo

@@ -14,6 +14,8 @@ pub data Link {
 // Returns each link on the way from this file, starting with itself if it's one. This fails if a
 // folder on the way can't be entered.
 pub fn follow(folder: Path, name: Str) -> List<Link> {
+  claim never uses files except [file_details.metadata, file_details.link_target]
+
   var at: Text = "{folder}/{name}", passed = List<Metadata>(), links = List<Link>()
   loop {
     path = system.any_path(at)

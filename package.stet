@@ -11,7 +11,7 @@ limits src/main.stet
   may edit args
   may read anything
   only src/ledger, src/leftovers, src/skip_folder may use files except files.read
-  only src/in_use, src/ledger, src/leftovers, src/main, src/recording, src/skip_folder may use files.read except FileInfo
+  only src/in_use, src/inputs, src/ledger, src/leftovers, src/recording, src/skip_folder may use files.read except FileInfo
   only src/ may use FileInfo
   only src/links may use system.any_path
 

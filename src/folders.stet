@@ -77,4 +77,9 @@ pub fn prune_folders(options: Options, names: [Text]) -> Pruned? {
   pruned
 }
 
+pub fn had_problem(outcomes: List<List<Outcome>>?, pruned: Pruned?) -> Bool {
+  (outcomes else []).any(own => own.any(outcome => outcome.problem is not none))
+    or (pruned is some(it) and not it.problems().is_empty())
+}
+
 fn log_problem(problem: Str) { Log.line("intro-finder: {system.unquoted_line(problem)}") }

@@ -4,9 +4,9 @@ stet 55 sha384:26ddffcae810c9e652173bd82c143449b901fbec22662ef3d37be99e9c436ea6b
 // It only edits the folders of --edl and --chapters. But if just those were listed, an episode or a
 // folder that's a link inside one of them would be denied.
 //
-// An episode's skip file may be a link that passes through any folder, and pruning has to follow it.
-// So only src/links may turn any text into a path. It has just FileInfo, which describes a file
-// or a link, and can't read what's in a file.
+// It may read anything only because an episode's skip file may be a link through any folder, which
+// pruning has to follow. So src/links alone may turn any text into a path. All that it may use on
+// one is FileInfo, which describes a file or a link, and can't read what's in a file.
 limits src/main.stet
   may edit args
   may read anything

@@ -1,4 +1,4 @@
-// Notices where one theme gives way to another. There are two rules, and the first comes first:
+// Notices where one theme gives way to another. There are two rules, tried in this order:
 // - The main sound changes, when an episode lacks it and has another as its longest.
 // - A sound changes beside one that stays, such as narration that opens every episode.
 import ./cuts { Cuts }

@@ -81,7 +81,7 @@ fn is_joined(rival: Ranked, whole: Ranked, places: [Span], moments: [Fingerprint
   if is_under_one_marker(rival, places) { return true }
 
   rival.episodes > whole.episodes
-    and (is_joined_elsewhere(rival, whole)
+    and (has_same_number(rival, whole)
       or places.any(place => is_direct_cut(place, rival.marker.span, moments)))
 }
 
@@ -91,7 +91,7 @@ fn is_under_one_marker(rival: Ranked, places: [Span]) -> Bool {
 }
 
 // Different sounds only get one theme number by being joined somewhere, perhaps through a third.
-fn is_joined_elsewhere(rival: Ranked, whole: Ranked) -> Bool { rival.theme == whole.theme }
+fn has_same_number(rival: Ranked, whole: Ranked) -> Bool { rival.theme == whole.theme }
 
 // One sound follows the other, with no pause or other sound between. The two mustn't overlap.
 fn is_direct_cut(a: Span, b: Span, moments: [Fingerprint]) -> Bool {
